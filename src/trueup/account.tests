@@ -1,0 +1,64 @@
+// Takes the action in place, and returns the money that moved.
+fn Account.act(edit self, action: Action, demand: Demand) -> ignorable Amounts {
+  step = @after(action, demand)
+  self = step.account
+  step.amounts
+}
+
+fn opened(cost: Yen, forecast: Quantity) -> Account {
+  Account {}.after(:set_cost(cost), :ongoing(forecast)).account
+}
+
+test "the cost is spread over the forecast, rounded up to the sen" {
+  expect opened(1000, 100).surcharge() == 1000
+  expect opened(1000, 300).surcharge() == 334
+  expect opened(1, 1_000_000).surcharge() == 1
+  expect opened(0, 100).surcharge() == 0
+}
+
+test "the shipment that passes the cost is refunded the excess, and the surcharge stops" {
+  var account = opened(1000, 100)
+  expect account.act(:ship(60), :ongoing(40)) == Amounts { surcharge: 600 }
+  expect account.act(:ship(60), :ongoing(0)) == Amounts { surcharge: 600, refund: 200 }
+  expect account.surcharge() == 0
+  expect account.act(:ship(60), :ongoing(0)) == Amounts {}
+  expect account.recovered() == 1000
+}
+
+test "fractions of a yen carry over to the next shipment" {
+  var account = opened(40, 100)
+  expect account.act(:ship(2), :ongoing(98)) == Amounts {}
+  expect account.act(:ship(1), :ongoing(97)) == Amounts { surcharge: 1 }
+
+  // The 20 sen that are waiting count as paid, so the same forecast gives the same rate.
+  account.act(:respread, :ongoing(97))
+  expect account.surcharge() == 40
+  expect account.act(:ship(97), :ongoing(0)) == Amounts { surcharge: 39 }
+}
+
+test "a lower forecast raises the rate, and an empty one leaves it" {
+  var account = opened(1000, 100)
+  account.act(:ship(50), :ongoing(50))
+  expect account.act(:respread, :ongoing(20)) == Amounts {}
+  expect account.surcharge() == 2500
+  expect account.act(:respread, :ongoing(0)) == Amounts {}
+  expect account.surcharge() == 2500
+}
+
+test "the rest is billed once when demand ends" {
+  var account = opened(1000, 100)
+  account.act(:ship(30), :ongoing(70))
+  expect account.act(:respread, :ended) == Amounts { lump_sum: 700 }
+  expect account.act(:respread, :ended) == Amounts {}
+}
+
+test "a cost that's lowered below what was collected brings a refund" {
+  var account = opened(1000, 100)
+  account.act(:ship(90), :ongoing(10))
+  expect account.act(:set_cost(850), :ongoing(10)) == Amounts { refund: 50 }
+}
+
+test "a surcharge that's too large to hold is refused" {
+  expect opened(9_999_999_999_999, 1)
+    .after(:ship(each(2, 999_999_999_999_999)), :ongoing(0)) fails TooLarge {}
+}

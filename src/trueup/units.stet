@@ -1,0 +1,22 @@
+// The numbers that the library counts in. Each has at most 15 digits, which is all that a
+// spreadsheet or a JavaScript reader of the results keeps exactly.
+
+pub const sen_per_yen = 100
+
+// Everything that's billed or refunded is a whole number of yen.
+pub type Yen = Int where 0 <= it <= 9_999_999_999_999
+
+// Hundredths of a yen. A surcharge on a cheap part is often less than one yen.
+pub type Sen = Int where 0 <= it <= 999_999_999_999_999
+
+// A number of pieces.
+pub type Quantity = Int where 0 <= it <= 999_999_999_999_999
+
+// A total wouldn't fit in its type.
+pub data TooLarge {}
+
+pub fn yen(amount: Int) -> Yen { Yen.of(amount) else fail TooLarge {} }
+
+pub fn sen(amount: Int) -> Sen { Sen.of(amount) else fail TooLarge {} }
+
+pub fn quantity(pieces: Int) -> Quantity { Quantity.of(pieces) else fail TooLarge {} }
