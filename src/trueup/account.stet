@@ -7,17 +7,25 @@ pub type Demand =
   | ongoing(Quantity)  // Their active parts use it, and this many more pieces are forecast.
   | ended              // Their parts used it, and no active one does now.
 
-pub type Action = ship(Quantity) | set_cost(Yen) | respread
+pub type Action =
+  | ship(Quantity)
+  | reject(Quantity, Sen)  // These pieces were shipped with this surcharge on each.
+  | set_cost(Yen)
+  | respread
 
 // The money that one action moves.
 pub data Amounts {
-  surcharge: Yen = 0,  // billed with a shipment
-  lump_sum: Yen = 0,   // billed because no active part is left to carry a surcharge
-  refund: Yen = 0,     // collected beyond the cost, and paid back
+  surcharge: Yen = 0,         // billed with a shipment
+  lump_sum: Yen = 0,          // billed because no active part is left to carry a surcharge
+  refund: Yen = 0,            // collected beyond the cost, and paid back
+  reject_credit: Yen = 0,     // the surcharge on rejected pieces, paid back
+  already_refunded: Yen = 0,  // the part of that credit that an earlier refund has covered
 }
 
 // What the customer pays in all, which is negative if they get money back.
-pub fn Amounts.net(self) -> Int { @surcharge + @lump_sum - @refund }
+pub fn Amounts.net(self) -> Int {
+  @surcharge + @lump_sum - @refund - (@reject_credit - @already_refunded)
+}
 
 pub type Account {
   pub readonly agreed_cost: Yen = 0,
@@ -26,11 +34,16 @@ pub type Account {
   pub readonly accrued: Sen = 0,
   pub readonly lump_sums: Yen = 0,
   pub readonly refunds: Yen = 0,
+  // What's been refunded since anything was last owed. Rejects come out of this first, so that the
+  // surcharge doesn't start again while the good pieces alone have covered the cost.
+  excess: Yen = 0,
   // The surcharge for each piece, while anything is owed.
   pub readonly rate: Sen = 0,
 }
   // The maker never keeps more than the cost, or pays back more than it got.
   claim 0 <= @accrued / 100 + @lump_sums - @refunds <= @agreed_cost
+  claim @excess <= @refunds
+  claim if @excess > 0 { @accrued / 100 + @lump_sums - @refunds == @agreed_cost }
 
 pub fn Account.cost(self) -> Int { @agreed_cost }
 
@@ -44,6 +57,11 @@ pub fn Account.surcharge(self) -> Sen {
   claim if @recovered() >= @cost() { result == 0 }
 
   if @owed() > 0 { @rate } else { 0 }
+}
+
+// Whether this many more pieces at today's surcharge would recover the whole cost.
+pub spec fn Account.is_covered_by(self, pieces: Int) -> Bool {
+  (@accrued + pieces * @surcharge()) / 100 + @lump_sums - @refunds >= @cost()
 }
 
 // An account after an action, and the money that moved.
@@ -62,26 +80,53 @@ pub fn Account.after(self, action: Action, demand: Demand) -> Step fails TooLarg
     result.account.owed() == 0 and result.amounts.lump_sum == 0
   }
 
+  // A reject takes its pieces' surcharge off the books, and bills nothing while parts are active.
+  claim if succeeds and action is :reject(pieces, billed_rate) {
+    result.account.accrued == @accrued - pieces * billed_rate
+      and (demand is :ended or result.amounts.net() <= 0)
+  }
+
   // A lump sum is charged only when demand has ended, and then it leaves nothing owed.
   claim if succeeds and demand is not :ended { result.amounts.lump_sum == 0 }
   claim if succeeds and demand is :ended { result.account.owed() == 0 }
 
+  // The forecast recovers the cost. A shipment leaves the rate, and keeps that so.
+  claim if succeeds and action is not :ship(_) and demand is :ongoing(remaining) and remaining > 0 {
+    result.account.is_covered_by(remaining)
+  }
+
+  claim if succeeds and action is :ship(pieces) {
+    result.account.rate == @rate and every later: Quantity {
+      if @is_covered_by(pieces + later) { result.account.is_covered_by(later) }
+    }
+  }
+
   var agreed_cost = @agreed_cost, accrued = @accrued
   match action {
     :ship(pieces) => accrued = sen(accrued + surcharge_on(pieces, @surcharge()))
+    :reject(pieces, billed_rate) => {
+      accrued = Sen.of(accrued - surcharge_on(pieces, billed_rate))
+        else panic("only pieces that were shipped are rejected")
+    }
     :set_cost(cost) => agreed_cost = cost
     :respread => {}
   }
 
-  surcharge = accrued / sen_per_yen - @accrued / sen_per_yen
-  owed = agreed_cost - (@recovered() + surcharge)
+  billed = accrued / sen_per_yen - @accrued / sen_per_yen
+  surcharge = max(billed, 0)
+  reject_credit = max(-billed, 0)
+
+  // Any credit beyond what the maker still holds must have been refunded too.
+  already_refunded = max(min(reject_credit, @excess), reject_credit - @recovered())
+
+  owed = agreed_cost - (@recovered() + billed + already_refunded)
   refund = max(-owed, 0)
   lump_sum = if demand is :ended { max(owed, 0) } else { 0 }
 
   // With no forecast left to spread over, the last rate stays for any further orders.
   var rate = @rate
-  if owed > 0 and demand is :ongoing(remaining) and remaining > 0 and action is not :ship(_) {
-    rate = spread(owed * sen_per_yen - accrued % sen_per_yen, remaining)
+  if owed > 0 and demand is :ongoing(remaining) and remaining > 0 {
+    rate = action.next_rate(@rate, spread(owed * sen_per_yen - accrued % sen_per_yen, remaining))
   }
 
   Step {
@@ -89,10 +134,20 @@ pub fn Account.after(self, action: Action, demand: Demand) -> Step fails TooLarg
       agreed_cost,
       accrued,
       lump_sums: yen(@lump_sums + lump_sum),
-      refunds: yen(@refunds + refund),
+      refunds: yen(@refunds - already_refunded + refund),
+      excess: if owed > 0 { 0 } else { max(@excess - already_refunded, 0) + refund },
       rate,
     },
-    amounts: Amounts { surcharge, lump_sum, refund },
+    amounts: Amounts { surcharge, lump_sum, refund, reject_credit, already_refunded },
+  }
+}
+
+// Prices should hold still in everyday trade, so only a revision sets the rate afresh.
+fn Action.next_rate(self, current: Sen, needed: Sen) -> Sen {
+  match self {
+    :ship(_) => current
+    :reject(_, _) => max(current, needed)
+    :set_cost(_) | :respread => needed
   }
 }
 

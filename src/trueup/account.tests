@@ -62,3 +62,54 @@ test "a surcharge that's too large to hold is refused" {
   expect opened(9_999_999_999_999, 1)
     .after(:ship(each(2, 999_999_999_999_999)), :ongoing(0)) fails TooLarge {}
 }
+
+test "rejects are credited at the rate that they were billed" {
+  var account = opened(1000, 100)
+  account.act(:ship(50), :ongoing(50))
+  account.act(:respread, :ongoing(10))
+  expect account.act(:reject(10, 1000), :ongoing(20)) == Amounts { reject_credit: 100 }
+  expect account.owed() == 600
+  expect account.surcharge() == 5000
+}
+
+test "a reject raises the rate if the forecast would otherwise fall short" {
+  var account = opened(1000, 100)
+  account.act(:ship(50), :ongoing(50))
+  account.act(:respread, :ongoing(500))
+  account.act(:reject(50, 1000), :ongoing(550))
+  expect account.surcharge() == 182
+}
+
+test "rejects come out of a refunded excess before the surcharge starts again" {
+  var account = opened(1000, 100)
+  account.act(:ship(120), :ongoing(0))
+  expect account.act(:reject(15, 1000), :ongoing(0))
+    == Amounts { reject_credit: 150, already_refunded: 150 }
+  expect account.surcharge() == 0
+  expect account.act(:reject(15, 1000), :ongoing(10))
+    == Amounts { reject_credit: 150, already_refunded: 50 }
+  expect account.owed() == 100
+  expect account.surcharge() == 1000
+}
+
+test "an old refund doesn't swallow the credit for a later shipment's rejects" {
+  var account = opened(1000, 100)
+  account.act(:ship(120), :ongoing(0))
+  account.act(:set_cost(2000), :ongoing(100))
+  account.act(:ship(100), :ongoing(0))
+  expect account.act(:reject(5, 1000), :ongoing(5)) == Amounts { reject_credit: 50 }
+}
+
+test "a customer never gets back more than they paid" {
+  var account = opened(1000, 100)
+  account.act(:ship(120), :ongoing(0))
+  account.act(:set_cost(2000), :ongoing(100))
+  expect account.act(:reject(120, 1000), :ongoing(220)).net() == -1000
+}
+
+test "a reject after the lump sum moves its credit to another lump sum" {
+  var account = opened(1000, 100)
+  account.act(:ship(30), :ongoing(70))
+  account.act(:respread, :ended)
+  expect account.act(:reject(10, 1000), :ended) == Amounts { reject_credit: 100, lump_sum: 100 }
+}
