@@ -45,6 +45,8 @@ pub type Account {
   claim @excess <= @refunds
   claim if @excess > 0 { @accrued / 100 + @lump_sums - @refunds == @agreed_cost }
 
+pub fn Account.new() -> Account { Account {} }
+
 pub fn Account.cost(self) -> Int { @agreed_cost }
 
 // All that the customer has been billed, less all that they got back.

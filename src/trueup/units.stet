@@ -20,3 +20,11 @@ pub fn yen(amount: Int) -> Yen { Yen.of(amount) else fail TooLarge {} }
 pub fn sen(amount: Int) -> Sen { Sen.of(amount) else fail TooLarge {} }
 
 pub fn quantity(pieces: Int) -> Quantity { Quantity.of(pieces) else fail TooLarge {} }
+
+// How many pieces a mold should make.
+pub type RatedLife = Quantity where it >= 1
+
+// Yen and sen, for one piece.
+pub type Price = Decimal(2) where 0 <= it <= 9_999_999_999_999.99
+
+pub fn price(amount: Sen) -> Price { Price.units(amount) }

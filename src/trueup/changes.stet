@@ -1,0 +1,86 @@
+// Checks each kind of event against the ledger, and says what it would change.
+import ./account { Action }
+import ./events { Event, NewMold, NewPart, NewShipment, Refusal }
+import ./ledger { Ledger }
+import ./records { AccountId, Mold, Part, Shipment, Surcharge }
+import ./units { Quantity, quantity }
+
+// The records to store, whether they're new or not, and what to do to each account.
+internal data Change {
+  molds: List<Mold> = [],
+  part: Part? = none,
+  shipment: Shipment? = none,
+  actions: Map<AccountId, Action> = Map(),
+}
+
+internal fn for_event(books: Ledger, event: Event) -> Change {
+  match event {
+    :mold(new) => add_mold(books, new)
+    :part(new) => add_part(books, new)
+    :ship(new) => ship(books, new)
+  }
+}
+
+fn add_mold(books: Ledger, new: NewMold) -> Change {
+  if books.molds.has(new.id) { fail Refusal.duplicate(:mold, new.id) }
+
+  var actions = Map<AccountId, Action>()
+  for customer, cost in new.costs {
+    actions[AccountId { mold: new.id, customer }] = :set_cost(cost)
+  }
+
+  Change { molds: [Mold { id: new.id, rated_life: new.rated_life }], actions }
+}
+
+fn add_part(books: Ledger, new: NewPart) -> Change {
+  if books.parts.has(new.id) { fail Refusal.duplicate(:part, new.id) }
+
+  part = Part {
+    id: new.id,
+    customer: new.customer,
+    base_price: new.base_price,
+    forecast: new.forecast,
+    molds: new.molds,
+  }
+
+  check_shares(books, part)
+  Change { part, actions: for_each(part.accounts(), :respread) }
+}
+
+fn ship(books: Ledger, new: NewShipment) -> Change {
+  if books.shipments.has(new.id) { fail Refusal.duplicate(:shipment, new.id) }
+
+  part = find_part(books, new.part)
+  accounts = part.accounts()
+  surcharges = accounts.map(id => Surcharge { mold: id.mold, rate: books.accounts[id].surcharge() })
+  Change {
+    molds: worn_molds(books, part, new.quantity),
+    part: Part { ..part, good: quantity(part.good + new.quantity) },
+    shipment: Shipment { id: new.id, part: part.id, good: new.quantity, surcharges },
+    actions: for_each(accounts, :ship(new.quantity)),
+  }
+}
+
+fn find_part(books: Ledger, id: Str) -> read Part {
+  books.parts.get(id) else fail Refusal.unknown(:part, id)
+}
+
+// Without an agreed share, even one of zero, a misspelled customer would get the mold for free.
+fn check_shares(books: Ledger, part: Part) {
+  for id in part.accounts() {
+    if not books.molds.has(id.mold) { fail Refusal.unknown(:mold, id.mold) }
+    if not books.accounts.has(id) { fail Refusal.no_share(id.mold, id.customer) }
+  }
+}
+
+// The part's molds, after they've pressed this many more pieces.
+fn worn_molds(books: Ledger, part: Part, pieces: Quantity) -> List<Mold> {
+  part.molds.map(id => Mold {
+    ..books.molds[id],
+    pressed: quantity(books.molds[id].pressed + pieces),
+  })
+}
+
+fn for_each(accounts: [AccountId], action: Action) -> Map<AccountId, Action> {
+  Map.of(accounts, id => (id, action))
+}

@@ -1,0 +1,52 @@
+// What the sales office tells the ledger, and what it gets back.
+import ./account { Amounts }
+import ./units { Price, Quantity, RatedLife, Yen }
+
+pub type Event = mold(NewMold) | part(NewPart) | ship(NewShipment)
+
+// `costs` has each customer's agreed share. Only their parts may use the mold.
+pub data NewMold { id: Text, rated_life: RatedLife, costs: Map<Text, Yen> }
+
+// Each piece is pressed once in each of `molds`. `forecast` counts good pieces over the part's
+// life.
+pub data NewPart {
+  id: Text,
+  customer: Text,
+  base_price: Price,
+  forecast: Quantity,
+  molds: Set<Text>,
+}
+
+pub data NewShipment { id: Text, part: Text, quantity: Quantity }
+
+pub data Outcome {
+  postings: List<Posting> = [],
+  // These apply from the next shipment on.
+  prices: List<PriceChange> = [],
+}
+
+// Money to bill or pay back to one customer, for one mold.
+pub data Posting { mold: Text, customer: Text, amounts: Amounts }
+
+// `was` is none for a new part.
+pub data PriceChange { part: Text, was: Price?, now: Price }
+
+// Why an event wasn't recorded.
+pub type Refusal =
+  | duplicate(Kind, Text)
+  | unknown(Kind, Text)
+  | no_share(mold: Text, customer: Text)
+  | too_large
+
+pub type Kind = mold | part | shipment
+
+pub Refusal is Shown {
+  fn text(self) -> Text {
+    match self {
+      :duplicate(kind, id) => "{kind.name} {id} is already recorded"
+      :unknown(kind, id) => "there's no {kind.name} {id}"
+      :no_share(mold, customer) => "{customer} has no agreed share of the cost of mold {mold}"
+      :too_large => "an amount, a price or a quantity would be too large"
+    }
+  }
+}

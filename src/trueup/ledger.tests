@@ -1,0 +1,67 @@
+import ./events { NewMold, NewPart, NewShipment }
+import ./units { Quantity, Yen }
+
+// Unless a test says otherwise, the customer is Aoba and a part's base price is 100 yen.
+fn mold(id: Text, cost: Yen) -> Event {
+  :mold(NewMold { id, rated_life: 1000, costs: Map.of_pairs([("Aoba", cost)]) })
+}
+
+fn part(id: Text, forecast: Quantity, molds: [Text], customer: Text = "Aoba") -> Event {
+  :part(NewPart { id, customer, base_price: 100, forecast, molds: Set.of(molds) })
+}
+
+fn ship(id: Text, part_id: Text, pieces: Quantity) -> Event {
+  :ship(NewShipment { id, part: part_id, quantity: pieces })
+}
+
+fn ledger_of(history: [Event]) -> Ledger {
+  var books = Ledger.new()
+  for event in history { _ = books.record(event) }
+  books
+}
+
+fn posting(mold_id: Text, amounts: Amounts, customer: Text = "Aoba") -> Posting {
+  Posting { mold: mold_id, customer, amounts }
+}
+
+fn repriced(part_id: Text, was: Price?, now: Price) -> PriceChange {
+  PriceChange { part: part_id, was, now }
+}
+
+test "a price has a surcharge for each mold, spread over all the parts that share it" {
+  var books = ledger_of([mold("M", 1000), mold("N", 50)])
+  expect books.record(part("A", 100, ["M", "N"]))
+    == Outcome { prices: [repriced("A", none, 110.5)] }
+  expect books.record(part("B", 300, ["M"]))
+    == Outcome { prices: [repriced("B", none, 102.5), repriced("A", 110.5, 103)] }
+  expect books.unit_price("A") == 103
+  expect books.unit_price("C") is none
+}
+
+test "one part can pay off a shared mold, which lowers the price of both" {
+  var books = ledger_of([mold("M", 1000), part("A", 100, ["M"]), part("B", 100, ["M"])])
+  expect books.record(ship("S1", "A", 150))
+    == Outcome { postings: [posting("M", Amounts { surcharge: 750 })] }
+  expect books.record(ship("S2", "A", 51)) == Outcome {
+    postings: [posting("M", Amounts { surcharge: 255, refund: 5 })],
+    prices: [repriced("A", 105, 100), repriced("B", 105, 100)],
+  }
+
+  expect books.record(ship("S3", "B", 100)) == Outcome {}
+}
+
+test "ids are used once, and must be known" {
+  var books = ledger_of([mold("M", 1000), part("A", 100, ["M"]), ship("S", "A", 1)])
+  expect books.record(mold("M", 5)) fails Refusal.duplicate(:mold, "M")
+  expect books.record(part("A", 5, [])) fails Refusal.duplicate(:part, "A")
+  expect books.record(ship("S", "A", 1)) fails Refusal.duplicate(:shipment, "S")
+  expect books.record(part("B", 5, ["X"])) fails Refusal.unknown(:mold, "X")
+  expect books.record(part("B", 5, ["M"], "Kita")) fails Refusal.no_share("M", "Kita")
+  expect books.record(ship("T", "B", 1)) fails Refusal.unknown(:part, "B")
+}
+
+test "a price that's too large to hold is refused" {
+  var books = ledger_of([mold("M", 9_999_999_999_999)])
+  expect books.record(part("A", 1, ["M"])) fails Refusal.too_large
+  expect books.parts.is_empty()
+}

@@ -1,0 +1,36 @@
+// What the ledger remembers of molds, parts and shipments.
+import ./units { Price, Quantity, RatedLife, Sen }
+
+// Each customer has an account for each mold that they pay toward.
+pub data AccountId { mold: Text, customer: Text }
+
+pub data Mold {
+  id: Text,
+  rated_life: RatedLife,
+  pressed: Quantity = 0,  // pieces made, good or not
+}
+
+pub data Part {
+  id: Text,
+  customer: Text,
+  base_price: Price,
+  forecast: Quantity,
+  molds: Set<Text>,
+  good: Quantity = 0,  // pieces shipped and not rejected
+}
+
+// The good pieces that are still forecast.
+pub fn Part.remaining(self) -> Quantity { max(@forecast - @good, 0) }
+
+pub fn Part.accounts(self) -> List<AccountId> {
+  @molds.map(mold => AccountId { mold, customer: @customer })
+}
+
+pub fn Part.uses_account(self, id: AccountId) -> Bool {
+  @customer == id.customer and @molds.has(id.mold)
+}
+
+pub data Shipment { id: Text, part: Text, good: Quantity, surcharges: List<Surcharge> }
+
+// What each piece in a shipment carried for one mold.
+pub data Surcharge { mold: Text, rate: Sen }
