@@ -1,6 +1,6 @@
 // Checks each kind of event against the ledger, and says what it would change.
 import ./account { Action }
-import ./events { Event, NewMold, NewPart, NewShipment, Refusal }
+import ./events { Cost, Event, Forecast, NewMold, NewPart, NewShipment, Redesign, Refusal }
 import ./ledger { Ledger }
 import ./records { AccountId, Mold, Part, Shipment, Surcharge }
 import ./units { Quantity, quantity }
@@ -18,6 +18,10 @@ internal fn for_event(books: Ledger, event: Event) -> Change {
     :mold(new) => add_mold(books, new)
     :part(new) => add_part(books, new)
     :ship(new) => ship(books, new)
+    :forecast(revision) => revise_forecast(books, revision)
+    :cost(revision) => revise_cost(books, revision)
+    :redesign(revision) => redesign(books, revision)
+    :discontinue(notice) => discontinue(books, notice.part)
   }
 }
 
@@ -50,7 +54,7 @@ fn add_part(books: Ledger, new: NewPart) -> Change {
 fn ship(books: Ledger, new: NewShipment) -> Change {
   if books.shipments.has(new.id) { fail Refusal.duplicate(:shipment, new.id) }
 
-  part = find_part(books, new.part)
+  part = active_part(books, new.part)
   accounts = part.accounts()
   surcharges = accounts.map(id => Surcharge { mold: id.mold, rate: books.accounts[id].surcharge() })
   Change {
@@ -61,8 +65,42 @@ fn ship(books: Ledger, new: NewShipment) -> Change {
   }
 }
 
-fn find_part(books: Ledger, id: Str) -> read Part {
-  books.parts.get(id) else fail Refusal.unknown(:part, id)
+fn revise_forecast(books: Ledger, revision: Forecast) -> Change {
+  part = active_part(books, revision.part)
+  Change {
+    part: Part { ..part, forecast: revision.total },
+    actions: for_each(part.accounts(), :respread),
+  }
+}
+
+fn revise_cost(books: Ledger, revision: Cost) -> Change {
+  if not books.molds.has(revision.mold) { fail Refusal.unknown(:mold, revision.mold) }
+
+  id = AccountId { mold: revision.mold, customer: revision.customer }
+  Change { actions: for_each([id], :set_cost(revision.cost)) }
+}
+
+fn redesign(books: Ledger, revision: Redesign) -> Change {
+  before = active_part(books, revision.part)
+  part = Part {
+    ..before,
+    molds: revision.molds,
+    base_price: revision.base_price else before.base_price,
+  }
+
+  check_shares(books, part)
+  Change { part, actions: for_each(before.accounts() + part.accounts(), :respread) }
+}
+
+fn discontinue(books: Ledger, part_id: Str) -> Change {
+  part = active_part(books, part_id)
+  Change { part: Part { ..part, is_active: false }, actions: for_each(part.accounts(), :respread) }
+}
+
+fn active_part(books: Ledger, id: Str) -> read Part {
+  part = books.parts.get(id) else fail Refusal.unknown(:part, id)
+  if not part.is_active { fail Refusal.discontinued(id) }
+  part
 }
 
 // Without an agreed share, even one of zero, a misspelled customer would get the mold for free.

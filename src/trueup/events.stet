@@ -2,7 +2,14 @@
 import ./account { Amounts }
 import ./units { Price, Quantity, RatedLife, Yen }
 
-pub type Event = mold(NewMold) | part(NewPart) | ship(NewShipment)
+pub type Event =
+  | mold(NewMold)
+  | part(NewPart)
+  | ship(NewShipment)
+  | forecast(Forecast)
+  | cost(Cost)
+  | redesign(Redesign)
+  | discontinue(Discontinuation)
 
 // `costs` has each customer's agreed share. Only their parts may use the mold.
 pub data NewMold { id: Text, rated_life: RatedLife, costs: Map<Text, Yen> }
@@ -18,6 +25,17 @@ pub data NewPart {
 }
 
 pub data NewShipment { id: Text, part: Text, quantity: Quantity }
+
+// `total` takes the place of the part's forecast, so it includes the good pieces already shipped.
+pub data Forecast { part: Text, total: Quantity }
+
+// Revises a customer's agreed share, as after a final invoice or rework, or agrees a new one.
+pub data Cost { mold: Text, customer: Text, cost: Yen }
+
+// From now on, the part is pressed in `molds`. It keeps its base price if none is given.
+pub data Redesign { part: Text, molds: Set<Text>, base_price: Price? = none }
+
+pub data Discontinuation { part: Text }
 
 pub data Outcome {
   postings: List<Posting> = [],
@@ -36,6 +54,7 @@ pub type Refusal =
   | duplicate(Kind, Text)
   | unknown(Kind, Text)
   | no_share(mold: Text, customer: Text)
+  | discontinued(part: Text)
   | too_large
 
 pub type Kind = mold | part | shipment
@@ -46,6 +65,7 @@ pub Refusal is Shown {
       :duplicate(kind, id) => "{kind.name} {id} is already recorded"
       :unknown(kind, id) => "there's no {kind.name} {id}"
       :no_share(mold, customer) => "{customer} has no agreed share of the cost of mold {mold}"
+      :discontinued(part) => "part {part} is discontinued"
       :too_large => "an amount, a price or a quantity would be too large"
     }
   }

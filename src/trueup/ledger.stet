@@ -33,9 +33,10 @@ pub fn Ledger.record(edit self, event: Event) -> Outcome fails Refusal {
   Outcome { postings: postings(steps), prices }
 }
 
-// What one piece costs if it ships now, or none if there's no such part.
+// What one piece costs if it ships now, or none if there's no such active part.
 pub fn Ledger.unit_price(self, part_id: Str) -> Price? {
   part = try @parts.get(part_id)
+  if not part.is_active { return none }
   @price_after(part, Map()) catch _ { panic("a price is checked whenever it changes") }
 }
 
@@ -82,6 +83,7 @@ fn Ledger.price_changes(self, changed: Part?, steps: Map<AccountId, Step>) -> Li
   var prices = List<PriceChange>()
   for part_id in affected {
     part = if changed is some(new) and new.id == part_id { new } else { @parts[part_id] }
+    if not part.is_active { continue }
     was = @unit_price(part_id)
     now = @price_after(part, steps)
     if was != now { prices.push(PriceChange { part: part_id, was, now }) }

@@ -1,4 +1,4 @@
-import ./events { NewMold, NewPart, NewShipment }
+import ./events { Cost, Discontinuation, Forecast, NewMold, NewPart, NewShipment, Redesign }
 import ./units { Quantity, Yen }
 
 // Unless a test says otherwise, the customer is Aoba and a part's base price is 100 yen.
@@ -13,6 +13,20 @@ fn part(id: Text, forecast: Quantity, molds: [Text], customer: Text = "Aoba") ->
 fn ship(id: Text, part_id: Text, pieces: Quantity) -> Event {
   :ship(NewShipment { id, part: part_id, quantity: pieces })
 }
+
+fn forecast(part_id: Text, total: Quantity) -> Event {
+  :forecast(Forecast { part: part_id, total })
+}
+
+fn cost(mold_id: Text, customer: Text, amount: Yen) -> Event {
+  :cost(Cost { mold: mold_id, customer, cost: amount })
+}
+
+fn redesign(part_id: Text, molds: [Text], base_price: Price? = none) -> Event {
+  :redesign(Redesign { part: part_id, molds: Set.of(molds), base_price })
+}
+
+fn discontinue(part_id: Text) -> Event { :discontinue(Discontinuation { part: part_id }) }
 
 fn ledger_of(history: [Event]) -> Ledger {
   var books = Ledger.new()
@@ -64,4 +78,67 @@ test "a price that's too large to hold is refused" {
   var books = ledger_of([mold("M", 9_999_999_999_999)])
   expect books.record(part("A", 1, ["M"])) fails Refusal.too_large
   expect books.parts.is_empty()
+}
+
+test "when orders fall, the remainder is respread over what's left" {
+  var books = ledger_of([mold("M", 1000), part("A", 100, ["M"]), ship("S", "A", 40)])
+  expect books.record(forecast("A", 70)) == Outcome { prices: [repriced("A", 110, 120)] }
+  expect books.record(forecast("A", each(0, 40))) == Outcome {}
+}
+
+test "a shared mold brings a lump sum only when the last of its parts is discontinued" {
+  var books =
+    ledger_of([mold("M", 1000), part("A", 100, ["M"]), part("B", 100, ["M"]), ship("S", "A", 40)])
+  expect books.record(discontinue("A")) == Outcome { prices: [repriced("B", 105, 108)] }
+  expect books.unit_price("A") is none
+  expect books.record(discontinue("B"))
+    == Outcome { postings: [posting("M", Amounts { lump_sum: 800 })] }
+}
+
+test "an active part puts off the lump sum even with nothing forecast" {
+  var books = ledger_of([mold("M", 1000), part("A", 100, ["M"]), part("B", 0, ["M"])])
+  expect books.record(discontinue("A")) == Outcome {}
+}
+
+test "another customer's part neither puts off a lump sum nor carries it" {
+  var books = ledger_of([
+    mold("M", 1000),
+    cost("M", "Kita", 500),
+    part("A", 100, ["M"]),
+    part("K", 100, ["M"], "Kita"),
+  ])
+  expect books.record(discontinue("A"))
+    == Outcome { postings: [posting("M", Amounts { lump_sum: 1000 })] }
+  expect books.unit_price("K") == 105
+}
+
+test "a design change settles the mold that it drops, and carries on with the one that it keeps" {
+  var books = ledger_of([
+    mold("Old", 1000),
+    mold("Kept", 200),
+    mold("New", 300),
+    part("A", 100, ["Old", "Kept"]),
+    ship("S", "A", 40),
+  ])
+  expect books.record(redesign("A", ["Kept", "New"], 90)) == Outcome {
+    postings: [posting("Old", Amounts { lump_sum: 600 })],
+    prices: [repriced("A", 112, 97)],
+  }
+
+  // The old mold has been paid for, so going back to it is free.
+  expect books.record(redesign("A", ["Kept", "New", "Old"])) == Outcome {}
+}
+
+test "a revised cost is respread, and bills nothing before any part uses the mold" {
+  var books = ledger_of([mold("M", 1000)])
+  expect books.record(cost("M", "Aoba", 2000)) == Outcome {}
+  _ = books.record(part("A", 100, ["M"]))
+  expect books.record(cost("M", "Aoba", 500)) == Outcome { prices: [repriced("A", 120, 105)] }
+  expect books.record(cost("X", "Aoba", 500)) fails Refusal.unknown(:mold, "X")
+}
+
+test "a discontinued part can't be shipped or revised" {
+  var books = ledger_of([mold("M", 1000), part("A", 100, ["M"]), discontinue("A")])
+  event = each(ship("S", "A", 1), forecast("A", 5), redesign("A", []), discontinue("A"))
+  expect books.record(event) fails Refusal.discontinued("A")
 }

@@ -17,6 +17,7 @@ pub data Part {
   forecast: Quantity,
   molds: Set<Text>,
   good: Quantity = 0,  // pieces shipped and not rejected
+  is_active: Bool = true,
 }
 
 // The good pieces that are still forecast.
@@ -27,7 +28,7 @@ pub fn Part.accounts(self) -> List<AccountId> {
 }
 
 pub fn Part.uses_account(self, id: AccountId) -> Bool {
-  @customer == id.customer and @molds.has(id.mold)
+  @is_active and @customer == id.customer and @molds.has(id.mold)
 }
 
 pub data Shipment { id: Text, part: Text, good: Quantity, surcharges: List<Surcharge> }
