@@ -1,6 +1,8 @@
 // Checks each kind of event against the ledger, and says what it would change.
 import ./account { Action }
-import ./events { Cost, Event, Forecast, NewMold, NewPart, NewShipment, Redesign, Refusal }
+import ./events {
+  Cost, Event, Forecast, NewMold, NewPart, NewShipment, Redesign, Refusal, Rejection, Scrap,
+}
 import ./ledger { Ledger }
 import ./records { AccountId, Mold, Part, Shipment, Surcharge }
 import ./units { Quantity, quantity }
@@ -18,6 +20,8 @@ internal fn for_event(books: Ledger, event: Event) -> Change {
     :mold(new) => add_mold(books, new)
     :part(new) => add_part(books, new)
     :ship(new) => ship(books, new)
+    :reject(rejection) => reject(books, rejection)
+    :scrap(loss) => scrap(books, loss)
     :forecast(revision) => revise_forecast(books, revision)
     :cost(revision) => revise_cost(books, revision)
     :redesign(revision) => redesign(books, revision)
@@ -63,6 +67,32 @@ fn ship(books: Ledger, new: NewShipment) -> Change {
     shipment: Shipment { id: new.id, part: part.id, good: new.quantity, surcharges },
     actions: for_each(accounts, :ship(new.quantity)),
   }
+}
+
+fn reject(books: Ledger, rejection: Rejection) -> Change {
+  pieces = rejection.quantity
+  shipment =
+    books.shipments.get(rejection.shipment) else fail Refusal.unknown(:shipment, rejection.shipment)
+  if pieces > shipment.good { fail Refusal.too_many_rejects(shipment.id, shipment.good) }
+
+  // The pieces go back into the forecast of today's molds. After a design change, those may differ
+  // from the molds that they were billed for.
+  part = books.parts[shipment.part]
+  var actions = for_each(part.accounts(), :reject(pieces, 0))
+  for surcharge in shipment.surcharges {
+    actions[AccountId { mold: surcharge.mold, customer: part.customer }] =
+      :reject(pieces, surcharge.rate)
+  }
+
+  Change {
+    part: Part { ..part, good: part.good - pieces },
+    shipment: Shipment { ..shipment, good: shipment.good - pieces },
+    actions,
+  }
+}
+
+fn scrap(books: Ledger, loss: Scrap) -> Change {
+  Change { molds: worn_molds(books, active_part(books, loss.part), loss.quantity) }
 }
 
 fn revise_forecast(books: Ledger, revision: Forecast) -> Change {

@@ -6,6 +6,8 @@ pub type Event =
   | mold(NewMold)
   | part(NewPart)
   | ship(NewShipment)
+  | reject(Rejection)
+  | scrap(Scrap)
   | forecast(Forecast)
   | cost(Cost)
   | redesign(Redesign)
@@ -25,6 +27,12 @@ pub data NewPart {
 }
 
 pub data NewShipment { id: Text, part: Text, quantity: Quantity }
+
+// Pieces of a shipment that were rejected, however long afterward.
+pub data Rejection { shipment: Text, quantity: Quantity }
+
+// Pieces that were rejected at the factory. They wear their molds, and are never billed.
+pub data Scrap { part: Text, quantity: Quantity }
 
 // `total` takes the place of the part's forecast, so it includes the good pieces already shipped.
 pub data Forecast { part: Text, total: Quantity }
@@ -55,6 +63,7 @@ pub type Refusal =
   | unknown(Kind, Text)
   | no_share(mold: Text, customer: Text)
   | discontinued(part: Text)
+  | too_many_rejects(shipment: Text, good: Quantity)
   | too_large
 
 pub type Kind = mold | part | shipment
@@ -66,6 +75,7 @@ pub Refusal is Shown {
       :unknown(kind, id) => "there's no {kind.name} {id}"
       :no_share(mold, customer) => "{customer} has no agreed share of the cost of mold {mold}"
       :discontinued(part) => "part {part} is discontinued"
+      :too_many_rejects(shipment, good) => "shipment {shipment} has only {good} left to reject"
       :too_large => "an amount, a price or a quantity would be too large"
     }
   }

@@ -1,4 +1,6 @@
-import ./events { Cost, Discontinuation, Forecast, NewMold, NewPart, NewShipment, Redesign }
+import ./events {
+  Cost, Discontinuation, Forecast, NewMold, NewPart, NewShipment, Redesign, Rejection, Scrap,
+}
 import ./units { Quantity, Yen }
 
 // Unless a test says otherwise, the customer is Aoba and a part's base price is 100 yen.
@@ -12,6 +14,14 @@ fn part(id: Text, forecast: Quantity, molds: [Text], customer: Text = "Aoba") ->
 
 fn ship(id: Text, part_id: Text, pieces: Quantity) -> Event {
   :ship(NewShipment { id, part: part_id, quantity: pieces })
+}
+
+fn reject(shipment: Text, pieces: Quantity) -> Event {
+  :reject(Rejection { shipment, quantity: pieces })
+}
+
+fn scrap(part_id: Text, pieces: Quantity) -> Event {
+  :scrap(Scrap { part: part_id, quantity: pieces })
 }
 
 fn forecast(part_id: Text, total: Quantity) -> Event {
@@ -141,4 +151,39 @@ test "a discontinued part can't be shipped or revised" {
   var books = ledger_of([mold("M", 1000), part("A", 100, ["M"]), discontinue("A")])
   event = each(ship("S", "A", 1), forecast("A", 5), redesign("A", []), discontinue("A"))
   expect books.record(event) fails Refusal.discontinued("A")
+}
+
+test "a reject that undoes the payoff starts the surcharge again" {
+  var books = ledger_of([mold("M", 1000), part("A", 100, ["M"]), ship("S", "A", 100)])
+  expect books.record(reject("S", 10)) == Outcome {
+    postings: [posting("M", Amounts { reject_credit: 100 })],
+    prices: [repriced("A", 100, 110)],
+  }
+}
+
+test "a reject after a design change is credited to the mold that it was billed for" {
+  var books = ledger_of([
+    mold("Old", 1000),
+    mold("New", 600),
+    part("A", 100, ["Old"]),
+    ship("S", "A", 40),
+    redesign("A", ["New"]),
+  ])
+  expect books.record(reject("S", 10))
+    == Outcome { postings: [posting("Old", Amounts { reject_credit: 100, lump_sum: 100 })] }
+}
+
+test "a piece can be rejected only once" {
+  var books =
+    ledger_of([mold("M", 1000), part("A", 100, ["M"]), ship("S", "A", 10), reject("S", 7)])
+  expect books.record(reject("S", 4)) fails Refusal.too_many_rejects("S", 3)
+  expect books.record(reject("T", 1)) fails Refusal.unknown(:shipment, "T")
+}
+
+test "scrap and rejects wear the mold, and recover nothing" {
+  var books =
+    ledger_of([mold("M", 1000), part("A", 100, ["M"]), ship("S", "A", 10), reject("S", 10)])
+  expect books.record(scrap("A", 25)) == Outcome {}
+  expect books.molds["M"].pressed == 35
+  expect books.accounts[AccountId { mold: "M", customer: "Aoba" }].recovered() == 0
 }
