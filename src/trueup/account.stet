@@ -1,5 +1,5 @@
 // What one customer owes for one mold. All the money moves here.
-import ./units { Quantity, Sen, TooLarge, Yen, sen, sen_per_yen, yen }
+import ./units { Quantity, Sen, TooLarge, Yen, max_yen, sen, sen_per_yen, yen }
 
 // What the customer still wants from the mold.
 pub type Demand =
@@ -7,10 +7,15 @@ pub type Demand =
   | ongoing(Quantity)  // Their active parts use it, and this many more pieces are forecast.
   | ended              // Their parts used it, and no active one does now.
 
+pub fn Demand.remaining(self) -> Quantity {
+  if self is :ongoing(pieces) { pieces } else { 0 }
+}
+
 pub type Action =
   | ship(Quantity)
   | reject(Quantity, Sen)  // These pieces were shipped with this surcharge on each.
   | set_cost(Yen)
+  | add_replacement(Yen)
   | respread
 
 // The money that one action moves.
@@ -29,6 +34,7 @@ pub fn Amounts.net(self) -> Int {
 
 pub type Account {
   pub readonly agreed_cost: Yen = 0,
+  pub readonly replacement_costs: Yen = 0,
   // The exact surcharge on all good pieces. Its whole yen have been billed, and the fraction waits
   // for the next shipment, so that many small shipments cost the same as one large one.
   pub readonly accrued: Sen = 0,
@@ -41,13 +47,15 @@ pub type Account {
   pub readonly rate: Sen = 0,
 }
   // The maker never keeps more than the cost, or pays back more than it got.
-  claim 0 <= @accrued / 100 + @lump_sums - @refunds <= @agreed_cost
+  claim 0 <= @accrued / 100 + @lump_sums - @refunds <= @agreed_cost + @replacement_costs <= max_yen
   claim @excess <= @refunds
-  claim if @excess > 0 { @accrued / 100 + @lump_sums - @refunds == @agreed_cost }
+  claim if @excess > 0 {
+    @accrued / 100 + @lump_sums - @refunds == @agreed_cost + @replacement_costs
+  }
 
 pub fn Account.new() -> Account { Account {} }
 
-pub fn Account.cost(self) -> Int { @agreed_cost }
+pub fn Account.cost(self) -> Int { @agreed_cost + @replacement_costs }
 
 // All that the customer has been billed, less all that they got back.
 pub fn Account.recovered(self) -> Int { @accrued / sen_per_yen + @lump_sums - @refunds }
@@ -74,6 +82,15 @@ pub fn Account.after(self, action: Action, demand: Demand) -> Step fails TooLarg
   // The books move by exactly what's billed and paid back.
   claim if succeeds {
     result.account.recovered() == @recovered() + result.amounts.net()
+  }
+
+  // Only a revision or a replacement changes the cost.
+  claim if succeeds {
+    result.account.cost() == match action {
+      :set_cost(cost) => cost + @replacement_costs
+      :add_replacement(cost) => @cost() + cost
+      :ship(_) | :reject(_, _) | :respread => @cost()
+    }
   }
 
   // Nothing is surcharged once the cost is recovered, and only an excess is refunded.
@@ -103,7 +120,7 @@ pub fn Account.after(self, action: Action, demand: Demand) -> Step fails TooLarg
     }
   }
 
-  var agreed_cost = @agreed_cost, accrued = @accrued
+  var agreed_cost = @agreed_cost, replacement_costs = @replacement_costs, accrued = @accrued
   match action {
     :ship(pieces) => accrued = sen(accrued + surcharge_on(pieces, @surcharge()))
     :reject(pieces, billed_rate) => {
@@ -111,6 +128,7 @@ pub fn Account.after(self, action: Action, demand: Demand) -> Step fails TooLarg
         else panic("only pieces that were shipped are rejected")
     }
     :set_cost(cost) => agreed_cost = cost
+    :add_replacement(cost) => replacement_costs = yen(replacement_costs + cost)
     :respread => {}
   }
 
@@ -121,7 +139,7 @@ pub fn Account.after(self, action: Action, demand: Demand) -> Step fails TooLarg
   // Any credit beyond what the maker still holds must have been refunded too.
   already_refunded = max(min(reject_credit, @excess), reject_credit - @recovered())
 
-  owed = agreed_cost - (@recovered() + billed + already_refunded)
+  owed = yen(agreed_cost + replacement_costs) - (@recovered() + billed + already_refunded)
   refund = max(-owed, 0)
   lump_sum = if demand is :ended { max(owed, 0) } else { 0 }
 
@@ -134,6 +152,7 @@ pub fn Account.after(self, action: Action, demand: Demand) -> Step fails TooLarg
   Step {
     account: Account {
       agreed_cost,
+      replacement_costs,
       accrued,
       lump_sums: yen(@lump_sums + lump_sum),
       refunds: yen(@refunds - already_refunded + refund),
@@ -149,7 +168,7 @@ fn Action.next_rate(self, current: Sen, needed: Sen) -> Sen {
   match self {
     :ship(_) => current
     :reject(_, _) => max(current, needed)
-    :set_cost(_) | :respread => needed
+    :set_cost(_) | :add_replacement(_) | :respread => needed
   }
 }
 

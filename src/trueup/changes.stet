@@ -1,11 +1,14 @@
 // Checks each kind of event against the ledger, and says what it would change.
+import decimal
 import ./account { Action }
 import ./events {
-  Cost, Event, Forecast, NewMold, NewPart, NewShipment, Redesign, Refusal, Rejection, Scrap,
+  Cost, Event, Forecast, NewMold, NewPart, NewShipment, Redesign, Refusal, Rejection, Replacement,
+  Scrap, WornMold,
 }
 import ./ledger { Ledger }
 import ./records { AccountId, Mold, Part, Shipment, Surcharge }
-import ./units { Quantity, quantity }
+import ./replacement
+import ./units { Quantity, Yen, quantity, yen }
 
 // The records to store, whether they're new or not, and what to do to each account.
 internal data Change {
@@ -13,6 +16,7 @@ internal data Change {
   part: Part? = none,
   shipment: Shipment? = none,
   actions: Map<AccountId, Action> = Map(),
+  replacement: Replacement? = none,
 }
 
 internal fn for_event(books: Ledger, event: Event) -> Change {
@@ -26,6 +30,7 @@ internal fn for_event(books: Ledger, event: Event) -> Change {
     :cost(revision) => revise_cost(books, revision)
     :redesign(revision) => redesign(books, revision)
     :discontinue(notice) => discontinue(books, notice.part)
+    :replace(worn) => replace_mold(books, worn)
   }
 }
 
@@ -37,7 +42,8 @@ fn add_mold(books: Ledger, new: NewMold) -> Change {
     actions[AccountId { mold: new.id, customer }] = :set_cost(cost)
   }
 
-  Change { molds: [Mold { id: new.id, rated_life: new.rated_life }], actions }
+  mold = Mold { id: new.id, customers: Set.of(new.costs.keys()), rated_life: new.rated_life }
+  Change { molds: [mold], actions }
 }
 
 fn add_part(books: Ledger, new: NewPart) -> Change {
@@ -104,10 +110,10 @@ fn revise_forecast(books: Ledger, revision: Forecast) -> Change {
 }
 
 fn revise_cost(books: Ledger, revision: Cost) -> Change {
-  if not books.molds.has(revision.mold) { fail Refusal.unknown(:mold, revision.mold) }
-
+  var mold = copy find_mold(books, revision.mold)
+  mold.customers.add(revision.customer)
   id = AccountId { mold: revision.mold, customer: revision.customer }
-  Change { actions: for_each([id], :set_cost(revision.cost)) }
+  Change { molds: [mold], actions: for_each([id], :set_cost(revision.cost)) }
 }
 
 fn redesign(books: Ledger, revision: Redesign) -> Change {
@@ -125,6 +131,49 @@ fn redesign(books: Ledger, revision: Redesign) -> Change {
 fn discontinue(books: Ledger, part_id: Str) -> Change {
   part = active_part(books, part_id)
   Change { part: Part { ..part, is_active: false }, actions: for_each(part.accounts(), :respread) }
+}
+
+fn replace_mold(books: Ledger, worn: WornMold) -> Change {
+  mold = find_mold(books, worn.mold)
+  accounts = mold.accounts()
+  forecasts = accounts.map(id => Int(books.demand(id).remaining()))
+  var remaining: Quantity = 0
+  for pieces in forecasts { remaining = quantity(remaining + pieces) }
+  decision = replacement.decide(worn.cost, mold.rated_life, mold.pressed, remaining)
+
+  // Those who will use the new mold pay for it, so a customer who has left pays nothing.
+  var actions = Map<AccountId, Action>(), customers_pay = Map<Text, Yen>()
+  if decision.customers_pay > 0 {
+    shares = decimal.split_by_weights(decision.customers_pay, forecasts)
+      else fail Refusal.no_forecast(mold.id)
+    for index, id in accounts {
+      if shares[index] == 0 { continue }
+      actions[id] = :add_replacement(shares[index])
+      customers_pay[id.customer] = shares[index]
+    }
+  }
+
+  new_mold = Mold {
+    ..mold,
+    rated_life: worn.rated_life else mold.rated_life,
+    pressed: 0,
+    maker_paid: yen(mold.maker_paid + decision.maker_pays),
+  }
+
+  Change {
+    molds: [new_mold],
+    actions,
+    replacement: Replacement {
+      mold: mold.id,
+      reason: decision.reason,
+      maker_pays: decision.maker_pays,
+      customers_pay,
+    },
+  }
+}
+
+fn find_mold(books: Ledger, id: Str) -> read Mold {
+  books.molds.get(id) else fail Refusal.unknown(:mold, id)
 }
 
 fn active_part(books: Ledger, id: Str) -> read Part {

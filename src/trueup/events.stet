@@ -1,5 +1,6 @@
 // What the sales office tells the ledger, and what it gets back.
 import ./account { Amounts }
+import ./replacement { Reason }
 import ./units { Price, Quantity, RatedLife, Yen }
 
 pub type Event =
@@ -12,6 +13,7 @@ pub type Event =
   | cost(Cost)
   | redesign(Redesign)
   | discontinue(Discontinuation)
+  | replace(WornMold)
 
 // `costs` has each customer's agreed share. Only their parts may use the mold.
 pub data NewMold { id: Text, rated_life: RatedLife, costs: Map<Text, Yen> }
@@ -45,11 +47,18 @@ pub data Redesign { part: Text, molds: Set<Text>, base_price: Price? = none }
 
 pub data Discontinuation { part: Text }
 
+// `cost` and `rated_life` are the new mold's. It has the old one's rated life if none is given.
+pub data WornMold { mold: Text, cost: Yen, rated_life: RatedLife? = none }
+
 pub data Outcome {
+  replacement: Replacement? = none,
   postings: List<Posting> = [],
   // These apply from the next shipment on.
   prices: List<PriceChange> = [],
 }
+
+// Who pays for a new mold. The customers' shares aren't billed now, but spread into their prices.
+pub data Replacement { mold: Text, reason: Reason, maker_pays: Yen, customers_pay: Map<Text, Yen> }
 
 // Money to bill or pay back to one customer, for one mold.
 pub data Posting { mold: Text, customer: Text, amounts: Amounts }
@@ -64,6 +73,7 @@ pub type Refusal =
   | no_share(mold: Text, customer: Text)
   | discontinued(part: Text)
   | too_many_rejects(shipment: Text, good: Quantity)
+  | no_forecast(mold: Text)
   | too_large
 
 pub type Kind = mold | part | shipment
@@ -76,6 +86,7 @@ pub Refusal is Shown {
       :no_share(mold, customer) => "{customer} has no agreed share of the cost of mold {mold}"
       :discontinued(part) => "part {part} is discontinued"
       :too_many_rejects(shipment, good) => "shipment {shipment} has only {good} left to reject"
+      :no_forecast(mold) => "mold {mold} has no forecast left to spread a replacement over"
       :too_large => "an amount, a price or a quantity would be too large"
     }
   }

@@ -30,7 +30,7 @@ pub fn Ledger.record(edit self, event: Event) -> Outcome fails Refusal {
   }
 
   @commit(change, steps)
-  Outcome { postings: postings(steps), prices }
+  Outcome { replacement: change.replacement, postings: postings(steps), prices }
 }
 
 // What one piece costs if it ships now, or none if there's no such active part.
@@ -52,7 +52,7 @@ fn Ledger.settle(self, change: Change) -> Map<AccountId, Step> {
 }
 
 // The demand on an account, once `changed` has been stored.
-fn Ledger.demand(self, id: AccountId, changed: Part?) -> Demand {
+internal fn Ledger.demand(self, id: AccountId, changed: Part? = none) -> Demand {
   var demand = Demand.not_started
   if @users.get(id) is some(users) {
     demand = :ended
@@ -67,8 +67,7 @@ fn Ledger.demand(self, id: AccountId, changed: Part?) -> Demand {
 
 fn with_part(demand: Demand, part: Part, id: AccountId) -> Demand {
   if not part.uses_account(id) { return demand }
-  others = if demand is :ongoing(pieces) { pieces } else { 0 }
-  :ongoing(quantity(others + part.remaining()))
+  :ongoing(quantity(demand.remaining() + part.remaining()))
 }
 
 fn Ledger.price_changes(self, changed: Part?, steps: Map<AccountId, Step>) -> List<PriceChange> {

@@ -1,9 +1,12 @@
 import ./events {
-  Cost, Discontinuation, Forecast, NewMold, NewPart, NewShipment, Redesign, Rejection, Scrap,
+  Cost, Discontinuation, Forecast, NewMold, NewPart, NewShipment, Redesign, Rejection, Replacement,
+  Scrap, WornMold,
 }
-import ./units { Quantity, Yen }
+import ./replacement { Reason }
+import ./units { Quantity, RatedLife, Yen }
 
-// Unless a test says otherwise, the customer is Aoba and a part's base price is 100 yen.
+// Unless a test says otherwise, the customer is Aoba, a mold is rated for 1,000 pieces, and a
+// part's base price is 100 yen.
 fn mold(id: Text, cost: Yen) -> Event {
   :mold(NewMold { id, rated_life: 1000, costs: Map.of_pairs([("Aoba", cost)]) })
 }
@@ -38,6 +41,10 @@ fn redesign(part_id: Text, molds: [Text], base_price: Price? = none) -> Event {
 
 fn discontinue(part_id: Text) -> Event { :discontinue(Discontinuation { part: part_id }) }
 
+fn worn_out(mold_id: Text, amount: Yen, rated_life: RatedLife? = none) -> Event {
+  :replace(WornMold { mold: mold_id, cost: amount, rated_life })
+}
+
 fn ledger_of(history: [Event]) -> Ledger {
   var books = Ledger.new()
   for event in history { _ = books.record(event) }
@@ -46,6 +53,10 @@ fn ledger_of(history: [Event]) -> Ledger {
 
 fn posting(mold_id: Text, amounts: Amounts, customer: Text = "Aoba") -> Posting {
   Posting { mold: mold_id, customer, amounts }
+}
+
+fn replaced(reason: Reason, maker_pays: Yen, shares: [(Text, Yen)]) -> Replacement {
+  Replacement { mold: "M", reason, maker_pays, customers_pay: Map.of_pairs(shares) }
 }
 
 fn repriced(part_id: Text, was: Price?, now: Price) -> PriceChange {
@@ -186,4 +197,51 @@ test "scrap and rejects wear the mold, and recover nothing" {
   expect books.record(scrap("A", 25)) == Outcome {}
   expect books.molds["M"].pressed == 35
   expect books.accounts[AccountId { mold: "M", customer: "Aoba" }].recovered() == 0
+}
+
+test "after early wear, the customer's share is respread with what was still owed" {
+  var books = ledger_of([mold("M", 2000), part("A", 2000, ["M"]), ship("S", "A", 600)])
+  expect books.record(worn_out("M", 3500)) == Outcome {
+    replacement: replaced(:early_wear, 1400, [("Aoba", 2100)]),
+    prices: [repriced("A", 101, 102.5)],
+  }
+}
+
+test "the maker replaces a mold that should have outlasted the forecast" {
+  var books = ledger_of([mold("M", 2000), part("A", each(900, 1000), ["M"]), ship("S", "A", 900)])
+  expect books.record(worn_out("M", 2000))
+    == Outcome { replacement: replaced(:should_have_lasted, 2000, []) }
+  expect books.molds["M"].maker_paid == 2000
+}
+
+test "a replacement is judged by its own life" {
+  var books = ledger_of([
+    mold("M", 0),
+    part("A", 9000, ["M"]),
+    ship("S", "A", 1000),
+    worn_out("M", 800, 4000),
+    ship("T", "A", 1000),
+  ])
+  expect books.record(worn_out("M", 800)).replacement == replaced(:early_wear, 600, [("Aoba", 200)])
+}
+
+test "customers split a replacement by what they still forecast" {
+  var books = ledger_of([
+    mold("M", 0),
+    cost("M", "Kita", 0),
+    cost("M", "Gone", 0),
+    part("A", 100, ["M"]),
+    part("K", 200, ["M"], "Kita"),
+    part("G", 5000, ["M"], "Gone"),
+    ship("S", "G", 1000),
+    discontinue("G"),
+  ])
+  expect books.record(worn_out("M", 1000)).replacement
+    == replaced(:full_life, 0, [("Aoba", 333), ("Kita", 667)])
+}
+
+test "customers aren't charged for a replacement that no forecast needs" {
+  var books = ledger_of([mold("M", 2000), part("A", 1000, ["M"]), ship("S", "A", 1000)])
+  expect books.record(worn_out("M", 2000)) fails Refusal.no_forecast("M")
+  expect books.record(worn_out("X", 2000)) fails Refusal.unknown(:mold, "X")
 }

@@ -1,13 +1,20 @@
 // What the ledger remembers of molds, parts and shipments.
-import ./units { Price, Quantity, RatedLife, Sen }
+import ./units { Price, Quantity, RatedLife, Sen, Yen }
 
 // Each customer has an account for each mold that they pay toward.
 pub data AccountId { mold: Text, customer: Text }
 
+// A replacement keeps the id and the accounts of the mold that it replaces.
 pub data Mold {
   id: Text,
+  customers: Set<Text>,
   rated_life: RatedLife,
-  pressed: Quantity = 0,  // pieces made, good or not
+  pressed: Quantity = 0,  // pieces made since it was last replaced, good or not
+  maker_paid: Yen = 0,    // toward replacements
+}
+
+pub fn Mold.accounts(self) -> List<AccountId> {
+  @customers.map(customer => AccountId { mold: @id, customer })
 }
 
 pub data Part {

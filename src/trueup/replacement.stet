@@ -1,0 +1,53 @@
+// Decides who pays when a mold has to be replaced.
+import ./units { Quantity, RatedLife, Yen }
+
+pub table Reason     | explanation: Str {
+  full_life          | "it gave its rated life"
+  early_wear         | "it wore out early"
+  should_have_lasted | "it wore out early, and was rated to outlast the forecast"
+}
+
+pub data Decision { reason: Reason, maker_pays: Yen, customers_pay: Yen }
+
+// `cost` is the new mold's. The old one made `pressed` pieces, and `remaining` more are forecast.
+pub fn decide(
+  cost: Yen,
+  rated_life: RatedLife,
+  pressed: Quantity,
+  remaining: Quantity,
+) -> Decision {
+  claim result.maker_pays + result.customers_pay == cost
+
+  // Customers pay for no life that they didn't get, or for a mold that they shouldn't have needed.
+  claim result.customers_pay * rated_life <= cost * pressed
+  claim if pressed < rated_life and pressed + remaining <= rated_life { result.customers_pay == 0 }
+
+  // Otherwise they pay for all the life that they got, to within a yen.
+  claim if pressed >= rated_life { result.maker_pays == 0 }
+  claim if pressed < rated_life < pressed + remaining {
+    (result.customers_pay + 1) * rated_life > cost * pressed
+  }
+
+  if pressed >= rated_life {
+    return Decision { reason: :full_life, maker_pays: 0, customers_pay: cost }
+  }
+
+  if pressed + remaining <= rated_life {
+    return Decision { reason: :should_have_lasted, maker_pays: cost, customers_pay: 0 }
+  }
+
+  customers_pay = cost.mul_div(pressed, rated_life, :floor) else never
+  Decision { reason: :early_wear, maker_pays: cost - customers_pay, customers_pay }
+}
+
+expect decide(900, 100, each(100, 130), each(0, 50))
+  == Decision { reason: :full_life, maker_pays: 0, customers_pay: 900 }
+
+expect decide(900, 100, 60, 40)
+  == Decision { reason: :should_have_lasted, maker_pays: 900, customers_pay: 0 }
+
+expect decide(900, 100, 60, 41)
+  == Decision { reason: :early_wear, maker_pays: 360, customers_pay: 540 }
+
+expect decide(1000, 3, 2, 9)
+  == Decision { reason: :early_wear, maker_pays: 334, customers_pay: 666 }
