@@ -1,55 +1,9 @@
-import ./events {
-  Cost, Discontinuation, Forecast, NewMold, NewPart, NewShipment, Redesign, Rejection, Replacement,
-  Scrap, WornMold,
+import ./events { Replacement }
+import ./helpers {
+  cost, discontinue, forecast, ledger_of, mold, part, redesign, reject, scrap, ship, worn_out,
 }
 import ./replacement { Reason }
-import ./units { Quantity, RatedLife, Yen }
-
-// Unless a test says otherwise, the customer is Aoba, a mold is rated for 1,000 pieces, and a
-// part's base price is 100 yen.
-fn mold(id: Text, cost: Yen) -> Event {
-  :mold(NewMold { id, rated_life: 1000, costs: Map.of_pairs([("Aoba", cost)]) })
-}
-
-fn part(id: Text, forecast: Quantity, molds: [Text], customer: Text = "Aoba") -> Event {
-  :part(NewPart { id, customer, base_price: 100, forecast, molds: Set.of(molds) })
-}
-
-fn ship(id: Text, part_id: Text, pieces: Quantity) -> Event {
-  :ship(NewShipment { id, part: part_id, quantity: pieces })
-}
-
-fn reject(shipment: Text, pieces: Quantity) -> Event {
-  :reject(Rejection { shipment, quantity: pieces })
-}
-
-fn scrap(part_id: Text, pieces: Quantity) -> Event {
-  :scrap(Scrap { part: part_id, quantity: pieces })
-}
-
-fn forecast(part_id: Text, total: Quantity) -> Event {
-  :forecast(Forecast { part: part_id, total })
-}
-
-fn cost(mold_id: Text, customer: Text, amount: Yen) -> Event {
-  :cost(Cost { mold: mold_id, customer, cost: amount })
-}
-
-fn redesign(part_id: Text, molds: [Text], base_price: Price? = none) -> Event {
-  :redesign(Redesign { part: part_id, molds: Set.of(molds), base_price })
-}
-
-fn discontinue(part_id: Text) -> Event { :discontinue(Discontinuation { part: part_id }) }
-
-fn worn_out(mold_id: Text, amount: Yen, rated_life: RatedLife? = none) -> Event {
-  :replace(WornMold { mold: mold_id, cost: amount, rated_life })
-}
-
-fn ledger_of(history: [Event]) -> Ledger {
-  var books = Ledger.new()
-  for event in history { _ = books.record(event) }
-  books
-}
+import ./units { Yen }
 
 fn posting(mold_id: Text, amounts: Amounts, customer: Text = "Aoba") -> Posting {
   Posting { mold: mold_id, customer, amounts }

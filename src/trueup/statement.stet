@@ -1,0 +1,79 @@
+// Where every account, mold and price stands.
+import ./account { Account }
+import ./ledger { Ledger }
+import ./records { AccountId }
+import ./units { Price, Quantity, RatedLife, Yen, price, sen_per_yen }
+
+pub data Statement { accounts: List<AccountLine>, molds: List<MoldLine>, parts: List<PartLine> }
+
+// `cost` includes the customer's share of replacements. It equals
+// `surcharges + lump_sums - refunds + owed`.
+pub data AccountLine {
+  mold: Text,
+  customer: Text,
+  status: Status,
+  cost: Yen,
+  surcharges: Yen,  // on good pieces only
+  lump_sums: Yen,
+  refunds: Yen,
+  owed: Yen,
+  surcharge_each: Price,
+}
+
+pub table Status | label: Str {
+  recovering     | "recovering"
+  recovered      | "recovered"
+  needs_forecast | "needs a forecast"
+}
+
+pub data MoldLine { mold: Text, rated_life: RatedLife, pressed: Quantity, maker_paid: Yen }
+
+// A discontinued part has no unit price.
+pub data PartLine {
+  part: Text,
+  customer: Text,
+  forecast: Quantity,
+  good: Quantity,
+  unit_price: Price?,
+}
+
+// Lists everything in the order in which it was first recorded.
+pub fn of(books: Ledger) -> Statement {
+  Statement {
+    accounts: books.accounts.map((id, balance) => account_line(books, id, balance)),
+    molds: books.molds.map((id, mold) => MoldLine {
+      mold: id,
+      rated_life: mold.rated_life,
+      pressed: mold.pressed,
+      maker_paid: mold.maker_paid,
+    }),
+    parts: books.parts.map((id, part) => PartLine {
+      part: id,
+      customer: part.customer,
+      forecast: part.forecast,
+      good: part.good,
+      unit_price: books.unit_price(id),
+    }),
+  }
+}
+
+fn account_line(books: Ledger, id: AccountId, balance: Account) -> AccountLine {
+  AccountLine {
+    mold: id.mold,
+    customer: id.customer,
+    status: status(books, id, balance),
+    cost: balance.cost(),
+    surcharges: balance.accrued / sen_per_yen,
+    lump_sums: balance.lump_sums,
+    refunds: balance.refunds,
+    owed: balance.owed(),
+    surcharge_each: price(balance.surcharge()),
+  }
+}
+
+fn status(books: Ledger, id: AccountId, balance: Account) -> Status {
+  if balance.owed() == 0 { return :recovered }
+
+  demand = books.demand(id) catch _ { panic("a demand is checked whenever it changes") }
+  if demand.remaining() > 0 { :recovering } else { :needs_forecast }
+}

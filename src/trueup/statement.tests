@@ -1,0 +1,38 @@
+import ./helpers { discontinue, forecast, ledger_of, mold, part, reject, ship }
+
+test "an account's line adds up to its cost" {
+  books = ledger_of([mold("M", 1000), part("A", 100, ["M"]), ship("S", "A", 120), reject("S", 5)])
+  expect of(books) == Statement {
+    accounts: [
+      AccountLine {
+        mold: "M",
+        customer: "Aoba",
+        status: :recovered,
+        cost: 1000,
+        surcharges: 1150,
+        lump_sums: 0,
+        refunds: 150,
+        owed: 0,
+        surcharge_each: 0,
+      },
+    ],
+    molds: [MoldLine { mold: "M", rated_life: 1000, pressed: 120, maker_paid: 0 }],
+    parts: [PartLine { part: "A", customer: "Aoba", forecast: 100, good: 115, unit_price: 100 }],
+  }
+}
+
+test "a balance that no forecast will recover is pointed out" {
+  books = ledger_of([
+    mold("Busy", 1000),
+    mold("Unused", 1000),
+    mold("Idle", 1000),
+    mold("Dropped", 1000),
+    part("A", 100, ["Busy"]),
+    part("B", 100, ["Idle"]),
+    part("C", 100, ["Dropped"]),
+    forecast("B", 0),
+    discontinue("C"),
+  ])
+  expect of(books).accounts.map(line => line.status)
+    == [:recovering, :needs_forecast, :needs_forecast, :recovered]
+}
