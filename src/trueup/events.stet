@@ -1,4 +1,5 @@
 // What the sales office tells the ledger, and what it gets back.
+import json { Json }
 import ./account { Amounts }
 import ./replacement { Reason }
 import ./units { Price, Quantity, RatedLife, Yen }
@@ -14,6 +15,8 @@ pub type Event =
   | redesign(Redesign)
   | discontinue(Discontinuation)
   | replace(WornMold)
+
+pub Event is Json { tag = :member("type") }
 
 // `costs` has each customer's agreed share. Only their parts may use the mold.
 pub data NewMold { id: Text, rated_life: RatedLife, costs: Map<Text, Yen> }
@@ -56,6 +59,8 @@ pub data Outcome {
   // These apply from the next shipment on.
   prices: List<PriceChange> = [],
 }
+
+pub Outcome is Json
 
 // Who pays for a new mold. The customers' shares aren't billed now, but spread into their prices.
 pub data Replacement { mold: Text, reason: Reason, maker_pays: Yen, customers_pay: Map<Text, Yen> }

@@ -1,10 +1,13 @@
 // Where every account, mold and price stands.
+import json { Json }
 import ./account { Account }
 import ./ledger { Ledger }
 import ./records { AccountId }
 import ./units { Price, Quantity, RatedLife, Yen, price, sen_per_yen }
 
 pub data Statement { accounts: List<AccountLine>, molds: List<MoldLine>, parts: List<PartLine> }
+
+pub Statement is Json
 
 // `cost` includes the customer's share of replacements. It equals
 // `surcharges + lump_sums - refunds + owed`.

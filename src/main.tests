@@ -1,0 +1,58 @@
+// These tests run the real main on a simulated machine.
+import server/scenarios { CommandResult, run_command }
+
+const mold = `{"type":"mold","id":"M","rated_life":1000,"costs":{"青葉":1000}}`
+
+const part =
+  `{"type":"part","id":"A","customer":"青葉","base_price":12.5,"forecast":100,"molds":["M"]}`
+
+const shipment = `{"type":"ship","id":"S","part":"A","quantity":120}`
+
+fn with_tool(scene: fn()) {
+  scenarios.run(
+    main,
+    autostart: false,
+    files: [("journal", "{mold}\r\n\r\n{part}\r\n{shipment}")],
+    scene,
+  )
+}
+
+test "a journal's results are written as JSON" with scenarios {
+  expected = `{"entries":[`
+    + `{"line":3,"outcome":{"postings":[],"prices":[{"part":"A","now":22.50}]}},`
+    + `{"line":4,"outcome":{"postings":[{"mold":"M","customer":"青葉","amounts":`
+    + `{"surcharge":1200,"lump_sum":0,"refund":200,"reject_credit":0,"already_refunded":0}}],`
+    + `"prices":[{"part":"A","was":22.50,"now":12.50}]}}],`
+    + `"statement":{"accounts":[{"mold":"M","customer":"青葉","status":"recovered","cost":1000,`
+    + `"surcharges":1200,"lump_sums":0,"refunds":200,"owed":0,"surcharge_each":0.00}],`
+    + `"molds":[{"mold":"M","rated_life":1000,"pressed":120,"maker_paid":0}],`
+    + `"parts":[{"part":"A","customer":"青葉","forecast":100,"good":120,"unit_price":12.50}]}}`
+  with_tool(() => {
+    expect run_command("journal") == CommandResult { stdout: "{expected}\n" }
+  })
+}
+
+test "a bad line is named, and nothing is printed" with scenarios {
+  (line, problem) = each(
+    (shipment, "shipment S is already recorded"),
+    (`{"type":"reject","shipment":"S","quantity":121}`, "shipment S has only 120 left to reject"),
+    (`{"type":"reject","shipment":"S","quantity":-1}`, `"quantity": must be 0 to 999999999999999`),
+    (`{"type":"discontinue","part":"\u001b"}`, `there's no part \x1b`),
+    (
+      `{"type":"redesign","part":"A","molds":[],"price":1}`,
+      "the name at column 42 isn't allowed here. Did you mean base_price?",
+    ),
+    (`{`, "must be JSON, but ends too soon"),
+  )
+  with_tool(() => {
+    expect run_command("", input: [mold, part, shipment, line].join("\n"))
+      == CommandResult { exit_code: 1, stderr: "trueup: line 4: {problem}\n" }
+  })
+}
+
+test "a missing file exits with 2" with scenarios {
+  with_tool(() => {
+    expect run_command("x")
+      == CommandResult { exit_code: 2, stderr: "trueup: \"x\": no such file or folder\n" }
+  })
+}
