@@ -4,12 +4,16 @@ import io
 import json
 import system
 import ./journal { BadLine, Journal, Results }
+import ./report
 
 // Settles mold costs. Reads a journal with one JSON event on each line, from FILE or standard
 // input, and prints what to bill and refund, the new unit prices and a closing statement.
-data Options { file: cli.File? }
+data Options {
+  file: cli.File?,
+  is_json: Bool,  // print JSON in place of tables
+}
 
-Options is cli.Cli { file as "FILE" }
+Options is cli.Cli { file as "FILE", is_json as "--json" }
 
 fn play(file: cli.File?) -> Results {
   var played = Journal.new()
@@ -27,9 +31,8 @@ fn main() -> u8 {
     }
   }
 
-  io.write_stdout(json.encode(results) + "\n") catch e {
-    return io.report(3, "trueup: output was lost: {e}")
-  }
+  output = if options.is_json { json.encode(results) + "\n" } else { report.text(results) }
+  io.write_stdout(output) catch e { return io.report(3, "trueup: output was lost: {e}") }
 
   0
 }

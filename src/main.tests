@@ -28,7 +28,7 @@ test "a journal's results are written as JSON" with scenarios {
     + `"molds":[{"mold":"M","rated_life":1000,"pressed":120,"maker_paid":0}],`
     + `"parts":[{"part":"A","customer":"青葉","forecast":100,"good":120,"unit_price":12.50}]}}`
   with_tool(() => {
-    expect run_command("journal") == CommandResult { stdout: "{expected}\n" }
+    expect run_command("journal --json") == CommandResult { stdout: "{expected}\n" }
   })
 }
 
