@@ -13,12 +13,42 @@ pub type Ledger {
   // The parts that have ever used each account, so that an event needn't search all of them.
   users: Map<AccountId, Set<Text>> = Map(),
 }
+  // A part is stored under its id, and `users` misses none.
+  claim every part_id, part in @parts { part.id == part_id }
+  claim every part_id, part in @parts {
+    every id: AccountId {
+      if part.uses_account(id) { is_listed(@users, id, part_id) }
+    }
+  }
 
 pub fn Ledger.new() -> Ledger { Ledger {} }
 
 // Records an event, and returns the money and the prices that follow from it.
 pub fn Ledger.record(edit self, event: Event) -> Outcome fails Refusal {
   claim if fails { identical(self, old self) }
+
+  // No lump sum is charged for a mold that one of that customer's active parts uses.
+  claim if succeeds {
+    every posting in result.postings {
+      posting.amounts.lump_sum == 0 or every _, part in @parts {
+        not (part.is_active and part.customer == posting.customer and part.molds.has(posting.mold))
+      }
+    }
+  }
+
+  // Each account moves by exactly what the outcome says to bill or pay back.
+  claim if succeeds {
+    every id: AccountId {
+      @recovered(id) == (old self).recovered(id) + posted(result.postings, id)
+    }
+  }
+
+  // A shipment's id is accepted once, and is never forgotten.
+  claim if event is :ship(new) {
+    if (old @shipments).has(new.id) { fails } else { fails or @shipments.has(new.id) }
+  }
+
+  claim every id, _ in old @shipments { @shipments.has(id) }
 
   // All that can fail comes before the first edit.
   (change, steps, prices) = {
@@ -30,6 +60,10 @@ pub fn Ledger.record(edit self, event: Event) -> Outcome fails Refusal {
   }
 
   @commit(change, steps)
+  prove every id, step in steps {
+    step.amounts.lump_sum == 0 or every _, part in @parts { not part.uses_account(id) }
+  }
+
   Outcome { replacement: change.replacement, postings: postings(steps), prices }
 }
 
@@ -40,8 +74,41 @@ pub fn Ledger.unit_price(self, part_id: Str) -> Price? {
   @price_after(part, Map()) catch _ { panic("a price is checked whenever it changes") }
 }
 
+spec fn Ledger.recovered(self, id: AccountId) -> Int {
+  if @accounts.get(id) is some(balance) { balance.recovered() } else { 0 }
+}
+
+spec fn posted(list: [Posting], id: AccountId) -> Int {
+  list.sum(each => if each.mold == id.mold and each.customer == id.customer {
+    each.amounts.net()
+  } else {
+    0
+  })
+}
+
+spec fn net_of(steps: Map<AccountId, Step>, id: AccountId) -> Int {
+  if steps.get(id) is some(step) { step.amounts.net() } else { 0 }
+}
+
+// Whether no active part will use this account, once `changed` has been stored.
+spec fn Ledger.is_unused(self, id: AccountId, changed: Part?) -> Bool {
+  not (changed is some(new) and new.uses_account(id)) and every part_id, part in @parts {
+    (changed is some(new) and new.id == part_id) or not part.uses_account(id)
+  }
+}
+
 // Works out what each account that the change touches will be.
 fn Ledger.settle(self, change: Change) -> Map<AccountId, Step> {
+  claim if succeeds {
+    every id, step in result { step.amounts.lump_sum == 0 or @is_unused(id, change.part) }
+  }
+
+  claim if succeeds {
+    every id, step in result {
+      step.account.recovered() == @recovered(id) + step.amounts.net()
+    }
+  }
+
   var steps = Map<AccountId, Step>()
   for id, action in change.actions {
     before = @accounts.get(id) else Account.new()
@@ -53,10 +120,20 @@ fn Ledger.settle(self, change: Change) -> Map<AccountId, Step> {
 
 // The demand on an account, once `changed` has been stored.
 internal fn Ledger.demand(self, id: AccountId, changed: Part? = none) -> Demand {
+  claim if succeeds and result is :ended { @is_unused(id, changed) }
+
   var demand = Demand.not_started
   if @users.get(id) is some(users) {
     demand = :ended
     for part_id in users {
+      invariant demand is not :not_started
+      invariant demand is :ongoing(_) or every other, part in @parts {
+        not users.has(other)
+          or _rest.has(other)
+          or (changed is some(new) and new.id == other)
+          or not part.uses_account(id)
+      }
+
       if changed is some(part) and part.id == part_id { continue }
       demand = with_part(demand, @parts[part_id], id)
     }
@@ -103,16 +180,57 @@ fn Ledger.price_after(self, part: Part, steps: Map<AccountId, Step>) -> Price {
 }
 
 fn Ledger.commit(edit self, change: Change, steps: Map<AccountId, Step>) {
+  claim every id: AccountId {
+    @recovered(id)
+      == if steps.get(id) is some(step) {
+        step.account.recovered()
+      } else {
+        (old self).recovered(id)
+      }
+  }
+
   for id, step in steps { @accounts[id] = step.account }
   for mold in change.molds { @molds[mold.id] = mold }
   if change.shipment is some(shipment) { @shipments[shipment.id] = shipment }
   if change.part is some(part) {
-    for id in part.accounts() { @users.get_or_insert(id, Set()).add(part.id) }
+    add_user(edit @users, part)
     @parts[part.id] = part
   }
 }
 
+fn add_user(edit users: Map<AccountId, Set<Text>>, part: Part) {
+  claim every id: AccountId {
+    if part.uses_account(id) { is_listed(users, id, part.id) }
+  }
+
+  claim every id: AccountId, other: Text {
+    if is_listed(old users, id, other) { is_listed(users, id, other) }
+  }
+
+  for mold in part.molds {
+    invariant every id: AccountId {
+      if part.uses_account(id) and not _rest.has(id.mold) { is_listed(users, id, part.id) }
+    }
+
+    invariant every id: AccountId, other: Text {
+      if is_listed(old users, id, other) { is_listed(users, id, other) }
+    }
+
+    users.get_or_insert(AccountId { mold, customer: part.customer }, Set()).add(part.id)
+  }
+}
+
+spec fn is_listed(users: Map<AccountId, Set<Text>>, id: AccountId, part_id: Text) -> Bool {
+  users.get(id) is some(parts) and parts.has(part_id)
+}
+
 fn postings(steps: Map<AccountId, Step>) -> List<Posting> {
+  claim every id: AccountId { posted(result, id) == net_of(steps, id) }
+  claim every posting in result {
+    steps.get(AccountId { mold: posting.mold, customer: posting.customer }) is some(step)
+      and step.amounts == posting.amounts
+  }
+
   steps.filter_map((id, step) => {
     if step.amounts == Amounts {} { return none }
     Posting { mold: id.mold, customer: id.customer, amounts: step.amounts }
