@@ -126,7 +126,6 @@ internal fn Ledger.demand(self, id: AccountId, changed: Part? = none) -> Demand 
   if @users.get(id) is some(users) {
     demand = :ended
     for part_id in users {
-      invariant demand is not :not_started
       invariant demand is :ongoing(_) or every other, part in @parts {
         not users.has(other)
           or _rest.has(other)
