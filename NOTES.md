@@ -25,3 +25,27 @@ SPEC.md leaves these open. Each line says what the program does until the owner 
 5. A replacement is paid for exactly once, and the maker bears the life that the old mold fell short.
 6. What the books say I've paid is what I was billed, less what I got back.
 7. A record that's refused changes nothing, and no shipment is billed twice.
+
+## Other rules
+- A shipment is billed whole at the price in force, and the same outcome refunds any excess.
+- Fractions of a yen carry over to the next shipment, so a bill can differ from quantity times
+  surcharge by less than a yen for each mold.
+- A new part, a revision, a discontinuation or a customer's share of a replacement respreads the
+  molds that it touches. A shipment only ever stops a surcharge.
+- Rejects are credited at the rate that they were billed, and go back into the forecast. They raise
+  the rate only if the forecast would otherwise fall short.
+- Rejects on a mold that's paid off come out of the refunded excess first. Beyond that, the surcharge
+  starts again, or a further lump sum is due if no active part uses the mold.
+- With no forecast left, further orders carry the last rate, which is zero if there never was one.
+  The statement says "needs a forecast".
+- A forecast below what has shipped means that nothing more is expected.
+- A lump sum is due at once, so record a successor part before discontinuing the old one. Raising
+  the cost of a mold that the customer has stopped using also brings a lump sum.
+- A mold that no part has used yet brings no lump sum.
+- What was owed on a worn mold is still owed after it's replaced.
+- A replacement that customers would pay for is refused until some forecast needs it.
+- A customer's part can use a mold only if they have an agreed share of its cost, which may be zero.
+- A discontinued part can't be shipped, scrapped or revised, but its shipments can be rejected.
+- Names are compared exactly, and a part's id is unique across customers.
+- Money stays under ten trillion yen and quantities under 10^15, so that every number in the results
+  has at most 15 digits. An event that would pass that is refused.
