@@ -1,10 +1,13 @@
-// Runs generated histories past an auditor, who keeps separate books from the events and outcomes
-// alone, and checks the rules in NOTES.md after each event.
+// Runs generated histories past an auditor, who keeps separate books from the events alone.
+// After each event, the ledger's outcome and statement have to match what NOTES.md's rules give.
 import random
-import ./events { Event, Outcome }
+import ./account { Amounts }
+import ./events { Event, Outcome, Posting, Refusal }
 import ./helpers
 import ./ledger { Ledger }
-import ./statement
+import ./replacement { Reason }
+import ./statement { AccountLine, MoldLine, PartLine, Statement }
+import ./units { Price }
 
 // The world is small, so that parts often share molds, and molds often wear out or are paid off.
 type MoldName = m | n
@@ -29,6 +32,7 @@ type Percent = Int where 0 <= it <= 110
 
 data Design { name: Text, customer: Text, forecast: Int, molds: List<Text>, is_active: Bool = true }
 data Delivery { part: Text, customer: Text, good: Int, rates: Map<Text, Int> }
+data Tool { rated_life: Int, pressed: Int = 0, maker_paid: Int = 0 }
 
 // Rates are in sen, and the rest is in yen.
 data Tab {
@@ -38,18 +42,48 @@ data Tab {
   replacements: Int = 0,
   paid: Int = 0,
   surcharges: Int = 0,
+  lump_sums: Int = 0,
+  overpaid: Int = 0,  // refunded since anything was last owed, and not yet set against rejects
   rate: Int = 0,
   was_used: Bool = false,
 }
 
 fn Tab.owed(self) -> Int { @agreed + @replacements - @paid }
 
+// Brings the tab up to date, when its good pieces have earned this many sen in all.
+fn Tab.settle(edit self, earned: Int, has_ended: Bool) -> Amounts {
+  var moved = Amounts {}
+  if earned / 100 >= @surcharges {
+    moved.surcharge = earned / 100 - @surcharges
+    @paid += moved.surcharge
+  } else {
+    moved.reject_credit = @surcharges - earned / 100
+    paid_back = (moved.reject_credit - @overpaid).clamp(0, @paid)
+    moved.already_refunded = moved.reject_credit - paid_back
+    @overpaid = max(@overpaid - moved.reject_credit, 0)
+    @paid -= paid_back
+  }
+
+  @surcharges = earned / 100
+  if @owed() > 0 {
+    @overpaid = 0
+    if has_ended { moved.lump_sum = @owed() }
+  } else {
+    moved.refund = -@owed()
+    @overpaid += moved.refund
+  }
+
+  @lump_sums += moved.lump_sum
+  @paid += moved.lump_sum - moved.refund
+  moved
+}
+
 data Auditor {
   books: Ledger = Ledger.new(),
   designs: List<Design> = [],
   deliveries: List<Delivery> = [],
   tabs: List<Tab> = [],
-  wear: Map<Text, Int> = Map(),
+  tools: Map<Text, Tool> = Map(),
   quoted: Map<Text, Int> = Map(),
 }
 
@@ -57,13 +91,19 @@ fn Auditor.active(self, name: Str) -> Int? {
   @designs.find_where(d => d.name == name and d.is_active)
 }
 
+fn Auditor.why_inactive(self, name: Str) -> Refusal {
+  if @designs.any(d => d.name == name) { :discontinued(name) } else { :unknown(:part, name) }
+}
+
 fn Auditor.users(self, tab: Tab) -> List<Design> {
   @designs.filter(d => d.is_active and d.customer == tab.customer and d.molds.has(tab.mold))
 }
 
-fn Auditor.left_to_ship(self, design: Design) -> Int {
-  max(design.forecast - @deliveries.filter(d => d.part == design.name).sum(d => d.good), 0)
+fn Auditor.good(self, design: Design) -> Int {
+  @deliveries.sum(d => if d.part == design.name { d.good } else { 0 })
 }
+
+fn Auditor.left_to_ship(self, design: Design) -> Int { max(design.forecast - @good(design), 0) }
 
 fn Auditor.remaining(self, tab: Tab) -> Int { @users(tab).sum(d => @left_to_ship(d)) }
 
@@ -81,13 +121,19 @@ fn Auditor.earned(self, tab: Tab) -> Int {
 
 fn names(molds: Molds) -> List<Text> { molds.map(mold => "{mold.name}") }
 
-fn Auditor.refuses(edit self, event: Event) { expect @books.record(event) fails events.Refusal(_) }
+fn Auditor.refuses(edit self, event: Event, reason: Refusal) {
+  expect @books.record(event) fails reason
+  expect statement.of(@books) == @statement()
+}
 
 fn Auditor.play(edit self, move: Move) {
   match move {
     :add(part, customer, pieces, molds) => {
       event = helpers.part(part.name, pieces, names(molds), customer.name)
-      if @designs.any(d => d.name == part.name) { return @refuses(event) }
+      if @designs.any(d => d.name == part.name) {
+        return @refuses(event, :duplicate(:part, part.name))
+      }
+
       @designs.push(Design {
         name: part.name,
         customer: customer.name,
@@ -99,18 +145,22 @@ fn Auditor.play(edit self, move: Move) {
     }
     :ship(part, pieces) => @ship(part.name, pieces)
     :reject(number, percent) => {
-      if @deliveries.is_empty() { return @refuses(helpers.reject("0", 1)) }
+      if @deliveries.is_empty() {
+        return @refuses(helpers.reject("0", 1), :unknown(:shipment, "0"))
+      }
+
       index = Int(number) % @deliveries.size
-      pieces = @deliveries[index].good * percent / 100
+      good = @deliveries[index].good
+      pieces = good * percent / 100
       event = helpers.reject("{index}", pieces)
-      if pieces > @deliveries[index].good { return @refuses(event) }
+      if pieces > good { return @refuses(event, :too_many_rejects("{index}", good)) }
       @deliveries[index].good -= pieces
       @audit(event, [], [])
     }
     :scrap(part, pieces) => {
       event = helpers.scrap(part.name, pieces)
-      index = @active(part.name) else return @refuses(event)
-      for mold in @designs[index].molds { @wear[mold] += pieces }
+      index = @active(part.name) else return @refuses(event, @why_inactive(part.name))
+      for mold in @designs[index].molds { @tools[mold].pressed += pieces }
       @audit(event, [], [])
     }
     :forecast(part, pieces) => {
@@ -138,7 +188,7 @@ fn Auditor.play(edit self, move: Move) {
 
 fn Auditor.ship(edit self, part: Str, pieces: Int) {
   event = helpers.ship("{@deliveries.size}", part, pieces)
-  design = @designs[@active(part) else return @refuses(event)]
+  design = @designs[@active(part) else return @refuses(event, @why_inactive(part))]
   @deliveries.push(Delivery {
     part,
     customer: design.customer,
@@ -146,12 +196,12 @@ fn Auditor.ship(edit self, part: Str, pieces: Int) {
     rates: @rates(design),
   })
 
-  for mold in design.molds { @wear[mold] += pieces }
+  for mold in design.molds { @tools[mold].pressed += pieces }
   @audit(event, [], [])
 }
 
 fn Auditor.revise(edit self, part: PartName, event: Event, change: fn(edit Design)) {
-  index = @active(part.name) else return @refuses(event)
+  index = @active(part.name) else return @refuses(event, @why_inactive(part.name))
   before = copy @designs[index]
   change(edit @designs[index])
   @audit(event, [before.customer], before.molds + @designs[index].molds)
@@ -160,12 +210,21 @@ fn Auditor.revise(edit self, part: PartName, event: Event, change: fn(edit Desig
 fn Auditor.replace_mold(edit self, mold: Str, money: Money) {
   event = helpers.worn_out(mold, money)
   remaining = @tabs.filter(tab => tab.mold == mold).sum(tab => @remaining(tab))
-  used = @wear[mold]
-  due = if used < 1000 and used + remaining <= 1000 { 0 } else { money * min(used, 1000) / 1000 }
-  if due > 0 and remaining == 0 { return @refuses(event) }
+  used = @tools[mold].pressed
+  life = @tools[mold].rated_life
+  (reason, due) = if used >= life {
+    (Reason.full_life, Int(money))
+  } else if used + remaining > life {
+    (Reason.early_wear, money * used / life)
+  } else {
+    (Reason.should_have_lasted, 0)
+  }
+
+  if due > 0 and remaining == 0 { return @refuses(event, :no_forecast(mold)) }
 
   outcome = @books.record(event)
   decided = outcome.replacement else panic("a replacement is always reported")
+  expect decided.mold == mold and decided.reason == reason
   expect decided.maker_pays == money - due
   expect decided.customers_pay.values().sum() == due
   for index in 0..@tabs.size {
@@ -175,7 +234,8 @@ fn Auditor.replace_mold(edit self, mold: Str, money: Money) {
     @tabs[index].replacements += share
   }
 
-  @wear[mold] = 0
+  @tools[mold].pressed = 0
+  @tools[mold].maker_paid += money - due
   @check(outcome, decided.customers_pay.keys(), [mold])
 }
 
@@ -187,30 +247,19 @@ fn Auditor.audit(edit self, event: Event, customers: [Text], molds: [Text]) {
 
 // These customers' balances on these molds should have been respread.
 fn Auditor.check(edit self, outcome: Outcome, customers: [Text], molds: [Text]) {
-  lines = statement.of(@books).accounts
+  var postings = List<Posting>()
   for index in 0..@tabs.size {
     var tab = @tabs[index]
     is_in_use = not @users(tab).is_empty()
     tab.was_used = tab.was_used or is_in_use
     has_ended = tab.was_used and not is_in_use
-    for posting in outcome.postings.filter(p => p.mold == tab.mold and p.customer == tab.customer) {
-      moved = posting.amounts
-      tab.surcharges += moved.surcharge - moved.reject_credit
-      tab.paid += moved.surcharge
-        - moved.reject_credit
-        + moved.lump_sum
-        - moved.refund
-        + moved.already_refunded
-      expect moved.lump_sum == 0 or has_ended
-      expect moved.refund == 0 or tab.owed() == 0
+    amounts = tab.settle(@earned(tab), has_ended)
+    if amounts != Amounts {} {
+      postings.push(Posting { mold: tab.mold, customer: tab.customer, amounts })
     }
 
-    expect tab.surcharges == @earned(tab) / 100
     expect tab.paid >= 0 and tab.owed() >= 0
     expect tab.owed() == 0 or not has_ended
-    line = lines.first_where(l => l.mold == tab.mold and l.customer == tab.customer)
-      else panic("it's listed")
-    expect (line.cost, line.owed) == (tab.agreed + tab.replacements, tab.owed())
 
     // A rate is set afresh by a revision, and otherwise rises only if it would fall short.
     if tab.owed() > 0 and @remaining(tab) > 0 {
@@ -222,6 +271,9 @@ fn Auditor.check(edit self, outcome: Outcome, customers: [Text], molds: [Text]) 
     @tabs[index] = tab
   }
 
+  expect outcome.postings.size == postings.size
+  for posting in postings { expect outcome.postings.has(posting) }
+
   // An office that follows only the announced changes always has the right prices.
   for change in outcome.prices {
     expect change.was.map(was => was.units) == @quoted.get(change.part)
@@ -232,14 +284,54 @@ fn Auditor.check(edit self, outcome: Outcome, customers: [Text], molds: [Text]) 
   for design in @designs.filter(d => d.is_active) {
     expect @quoted[design.name] == 10_000 + @rates(design).values().sum()
   }
+
+  expect statement.of(@books) == @statement()
+}
+
+fn Auditor.statement(self) -> Statement {
+  Statement {
+    accounts: @tabs.map(tab => AccountLine {
+      mold: tab.mold,
+      customer: tab.customer,
+      status: match (tab.owed(), @remaining(tab)) {
+        (0, _) => :recovered
+        (_, 0) => :needs_forecast
+        else => :recovering
+      },
+      cost: tab.agreed + tab.replacements,
+      surcharges: tab.surcharges,
+      lump_sums: tab.lump_sums,
+      refunds: tab.surcharges + tab.lump_sums - tab.paid,
+      owed: tab.owed(),
+      surcharge_each: Price.units(if tab.owed() > 0 { tab.rate } else { 0 }),
+    }),
+    molds: @tools.map((mold, tool) => MoldLine {
+      mold,
+      rated_life: tool.rated_life,
+      pressed: tool.pressed,
+      maker_paid: tool.maker_paid,
+    }),
+    parts: @designs.map(design => PartLine {
+      part: design.name,
+      customer: design.customer,
+      forecast: design.forecast,
+      good: @good(design),
+      unit_price: if design.is_active { Price.units(@quoted[design.name]) } else { none },
+    }),
+  }
 }
 
 // Starts with two molds that both customers pay toward, and three parts that share them.
 fn audited(moves: [Move]) -> Auditor {
   var auditor = Auditor {}
   for mold in MoldName.all {
-    _ = auditor.books.record(helpers.mold(mold.name, 0))
-    auditor.wear[mold.name] = 0
+    _ = auditor.books.record(:mold(events.NewMold {
+      id: mold.name,
+      rated_life: 1000,
+      costs: Map(),
+    }))
+
+    auditor.tools[mold.name] = Tool { rated_life: 1000 }
     for customer in Customer.all {
       _ = auditor.books.record(helpers.cost(mold.name, customer.name, 777))
       auditor.tabs.push(Tab { mold: mold.name, customer: customer.name, agreed: 777 })
