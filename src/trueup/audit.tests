@@ -2,7 +2,7 @@
 // After each event, the ledger's outcome and statement have to match what NOTES.md's rules give.
 import random
 import ./account { Amounts }
-import ./events { Event, Outcome, Posting, Refusal }
+import ./events { Event, NewMold, NewPart, Outcome, Posting, Refusal }
 import ./helpers
 import ./ledger { Ledger }
 import ./replacement { Reason }
@@ -10,27 +10,38 @@ import ./statement { AccountLine, MoldLine, PartLine, Statement }
 import ./units { Price }
 
 // The world is small, so that parts often share molds, and molds often wear out or are paid off.
-type MoldName = m | n
-type Customer = aoba | kita
-type PartName = a | b | c | d
+type MoldName = m | n | o
+type Customer = aoba | kita | sora
+type PartName = a | b | c | d | e
 type Pieces = Int where 0 <= it <= 1500
 type Money = Int where 0 <= it <= 5000
+type Life = Int where 1 <= it <= 4000
+type BaseSen = Int where 0 <= it <= 20_000
 type Molds = Set<MoldName>
 
 type Move =
-  | add(PartName, Customer, Pieces, Molds)
+  | mold(MoldName, Life, Map<Customer, Money>)
+  | add(PartName, Customer, BaseSen, Pieces, Molds)
   | ship(PartName, Pieces)
   | reject(shipment: u8, percent: Percent)
   | scrap(PartName, Pieces)
   | forecast(PartName, Pieces)
   | cost(MoldName, Customer, Money)
-  | redesign(PartName, Molds)
+  | redesign(PartName, Molds, BaseSen?)
   | discontinue(PartName)
-  | replace(MoldName, Money)
+  | replace(MoldName, Money, Life?)
 
 type Percent = Int where 0 <= it <= 110
 
-data Design { name: Text, customer: Text, forecast: Int, molds: List<Text>, is_active: Bool = true }
+data Design {
+  name: Text,
+  customer: Text,
+  base_sen: Int,
+  forecast: Int,
+  molds: List<Text>,
+  is_active: Bool = true,
+}
+
 data Delivery { part: Text, customer: Text, good: Int, rates: Map<Text, Int> }
 data Tool { rated_life: Int, pressed: Int = 0, maker_paid: Int = 0 }
 
@@ -38,7 +49,7 @@ data Tool { rated_life: Int, pressed: Int = 0, maker_paid: Int = 0 }
 data Tab {
   mold: Text,
   customer: Text,
-  agreed: Int = 0,
+  agreed: Int,
   replacements: Int = 0,
   paid: Int = 0,
   surcharges: Int = 0,
@@ -95,6 +106,16 @@ fn Auditor.why_inactive(self, name: Str) -> Refusal {
   if @designs.any(d => d.name == name) { :discontinued(name) } else { :unknown(:part, name) }
 }
 
+// Why this design can't be pressed, if it can't.
+fn Auditor.missing_share(self, design: Design) -> Refusal? {
+  mold = try design.molds.first_where(mold => @find_tab(mold, design.customer) is none)
+  if @tools.has(mold) { :no_share(mold, design.customer) } else { :unknown(:mold, mold) }
+}
+
+fn Auditor.find_tab(self, mold: Str, customer: Str) -> Int? {
+  @tabs.find_where(tab => tab.mold == mold and tab.customer == customer)
+}
+
 fn Auditor.users(self, tab: Tab) -> List<Design> {
   @designs.filter(d => d.is_active and d.customer == tab.customer and d.molds.has(tab.mold))
 }
@@ -128,21 +149,14 @@ fn Auditor.refuses(edit self, event: Event, reason: Refusal) {
 
 fn Auditor.play(edit self, move: Move) {
   match move {
-    :add(part, customer, pieces, molds) => {
-      event = helpers.part(part.name, pieces, names(molds), customer.name)
-      if @designs.any(d => d.name == part.name) {
-        return @refuses(event, :duplicate(:part, part.name))
-      }
-
-      @designs.push(Design {
-        name: part.name,
-        customer: customer.name,
-        forecast: pieces,
-        molds: names(molds),
-      })
-
-      @audit(event, [customer.name], names(molds))
-    }
+    :mold(mold, life, costs) => @add_mold(mold.name, life, costs)
+    :add(part, customer, base_sen, forecast, molds) => @add_design(Design {
+      name: part.name,
+      customer: customer.name,
+      base_sen,
+      forecast,
+      molds: names(molds),
+    })
     :ship(part, pieces) => @ship(part.name, pieces)
     :reject(number, percent) => {
       if @deliveries.is_empty() {
@@ -166,24 +180,58 @@ fn Auditor.play(edit self, move: Move) {
     :forecast(part, pieces) => {
       @revise(part, helpers.forecast(part.name, pieces), design => design.forecast = pieces)
     }
-    :cost(mold, customer, money) => {
-      for edit tab in @tabs {
-        if tab.mold == mold.name and tab.customer == customer.name { tab.agreed = money }
-      }
-
-      @audit(helpers.cost(mold.name, customer.name, money), [customer.name], [mold.name])
-    }
-    :redesign(part, molds) => {
-      @revise(
-        part,
-        helpers.redesign(part.name, names(molds)),
-        design => design.molds = names(molds),
-      )
+    :cost(mold, customer, money) => @agree(mold.name, customer.name, money)
+    :redesign(part, molds, base_sen) => {
+      event = helpers.redesign(part.name, names(molds), base_sen.map(sen => Price.units(sen)))
+      @revise(part, event, design => {
+        design.molds = names(molds)
+        if base_sen is some(sen) { design.base_sen = sen }
+      })
     }
     :discontinue(part) =>
       @revise(part, helpers.discontinue(part.name), design => design.is_active = false)
-    :replace(mold, money) => @replace_mold(mold.name, money)
+    :replace(mold, money, life) => @replace_mold(mold.name, money, life)
   }
+}
+
+fn Auditor.add_mold(edit self, mold: Str, rated_life: Life, shares: Map<Customer, Money>) {
+  var new = NewMold { id: mold, rated_life, costs: Map() }
+  for customer, money in shares { new.costs[customer.name] = money }
+  if @tools.has(mold) { return @refuses(:mold(new), :duplicate(:mold, mold)) }
+
+  @tools[mold] = Tool { rated_life }
+  for customer, agreed in new.costs { @tabs.push(Tab { mold, customer, agreed }) }
+  @audit(:mold(new), [], [])
+}
+
+fn Auditor.add_design(edit self, design: Design) {
+  event = Event.part(NewPart {
+    id: design.name,
+    customer: design.customer,
+    base_price: Price.units(design.base_sen),
+    forecast: design.forecast,
+    molds: Set.of(design.molds),
+  })
+
+  if @designs.any(d => d.name == design.name) {
+    return @refuses(event, :duplicate(:part, design.name))
+  }
+
+  if @missing_share(design) is some(reason) { return @refuses(event, reason) }
+  @designs.push(design)
+  @audit(event, [design.customer], design.molds)
+}
+
+fn Auditor.agree(edit self, mold: Str, customer: Str, agreed: Money) {
+  event = helpers.cost(mold, customer, agreed)
+  if not @tools.has(mold) { return @refuses(event, :unknown(:mold, mold)) }
+  if @find_tab(mold, customer) is some(index) {
+    @tabs[index].agreed = agreed
+  } else {
+    @tabs.push(Tab { mold, customer, agreed })
+  }
+
+  @audit(event, [customer], [mold])
 }
 
 fn Auditor.ship(edit self, part: Str, pieces: Int) {
@@ -203,12 +251,17 @@ fn Auditor.ship(edit self, part: Str, pieces: Int) {
 fn Auditor.revise(edit self, part: PartName, event: Event, change: fn(edit Design)) {
   index = @active(part.name) else return @refuses(event, @why_inactive(part.name))
   before = copy @designs[index]
-  change(edit @designs[index])
-  @audit(event, [before.customer], before.molds + @designs[index].molds)
+  var after = copy before
+  change(edit after)
+  if @missing_share(after) is some(reason) { return @refuses(event, reason) }
+  @designs[index] = after
+  @audit(event, [before.customer], before.molds + after.molds)
 }
 
-fn Auditor.replace_mold(edit self, mold: Str, money: Money) {
-  event = helpers.worn_out(mold, money)
+fn Auditor.replace_mold(edit self, mold: Str, money: Money, new_life: Life?) {
+  event = helpers.worn_out(mold, money, new_life)
+  if not @tools.has(mold) { return @refuses(event, :unknown(:mold, mold)) }
+
   remaining = @tabs.filter(tab => tab.mold == mold).sum(tab => @remaining(tab))
   used = @tools[mold].pressed
   life = @tools[mold].rated_life
@@ -234,6 +287,7 @@ fn Auditor.replace_mold(edit self, mold: Str, money: Money) {
     @tabs[index].replacements += share
   }
 
+  @tools[mold].rated_life = new_life else life
   @tools[mold].pressed = 0
   @tools[mold].maker_paid += money - due
   @check(outcome, decided.customers_pay.keys(), [mold])
@@ -282,7 +336,7 @@ fn Auditor.check(edit self, outcome: Outcome, customers: [Text], molds: [Text]) 
   }
 
   for design in @designs.filter(d => d.is_active) {
-    expect @quoted[design.name] == 10_000 + @rates(design).values().sum()
+    expect @quoted[design.name] == design.base_sen + @rates(design).values().sum()
   }
 
   expect statement.of(@books) == @statement()
@@ -321,34 +375,29 @@ fn Auditor.statement(self) -> Statement {
   }
 }
 
-// Starts with two molds that both customers pay toward, and three parts that share them.
-fn audited(moves: [Move]) -> Auditor {
+// Starts with three parts that share two molds, so that even a short history moves money. The third
+// mold, the third customer and Kita's share of the second mold only come if a move brings them.
+fn audited(lives: (Life, Life), moves: [Move]) -> Auditor {
   var auditor = Auditor {}
-  for mold in MoldName.all {
-    _ = auditor.books.record(:mold(events.NewMold {
-      id: mold.name,
-      rated_life: 1000,
-      costs: Map(),
-    }))
-
-    auditor.tools[mold.name] = Tool { rated_life: 1000 }
-    for customer in Customer.all {
-      _ = auditor.books.record(helpers.cost(mold.name, customer.name, 777))
-      auditor.tabs.push(Tab { mold: mold.name, customer: customer.name, agreed: 777 })
-    }
-  }
-
-  auditor.play(:add(:a, :aoba, 1300, Set.of([:m, :n])))
-  auditor.play(:add(:b, :aoba, 700, Set.of([:m])))
-  auditor.play(:add(:c, :kita, 900, Set.of([:m])))
+  auditor.play(:mold(:m, lives.0, Map.of_pairs([(Customer.kita, 777), (Customer.aoba, 777)])))
+  auditor.play(:mold(:n, lives.1, Map.of_pairs([(Customer.aoba, 777)])))
+  auditor.play(:add(:a, :aoba, 10_000, 1300, Set.of([:m, :n])))
+  auditor.play(:add(:b, :aoba, 1250, 700, Set.of([:m])))
+  auditor.play(:add(:c, :kita, 7, 900, Set.of([:m])))
   for move in moves { auditor.play(move) }
   auditor
 }
 
+test "any history from an empty ledger passes the audit" (moves: List<Move>) {
+  var auditor = Auditor {}
+  for move in moves { auditor.play(move) }
+}
+
 test "any history passes the audit, and shipping the forecasts recovers what's left" (
+  lives: (Life, Life),
   moves: List<Move>,
 ) {
-  var auditor = audited(moves)
+  var auditor = audited(lives, moves)
   is_forecast = auditor.tabs.map(tab => auditor.remaining(tab) > 0)
   for design in auditor.designs.filter(d => d.is_active) {
     auditor.ship(design.name, auditor.left_to_ship(design))
@@ -360,20 +409,30 @@ test "any history passes the audit, and shipping the forecasts recovers what's l
 // Generated lists are mostly short, and late rejects need a long history behind them.
 test "long histories pass the audit" (seed: u64) {
   var rng = random.new(seed), moves = List<Move>()
-  for _ in 0..120 {
-    part = PartName.all[rng.below(4)]
-    mold = MoldName.all[rng.below(2)]
-    moves.push(match rng.below(50) {
+  for _ in 0..150 {
+    part = PartName.all[rng.below(5)]
+    mold = MoldName.all[rng.below(3)]
+    molds = Set.of([mold, MoldName.all[rng.below(2)]])
+    customer = Customer.all[rng.below(3)]
+    money: Money = rng.below(5001)
+
+    // Round forecasts make customers tie for a replacement's odd yen.
+    forecast = if rng.below(2) == 0 { rng.below(1501) } else { 500 * rng.below(4) }
+    moves.push(match rng.below(62) {
       0..=19 => :ship(part, rng.below(300))
       20..=33 => :reject(u8(rng.below(256)), rng.below(111))
-      34..=38 => :forecast(part, rng.below(1501))
-      39..=41 => :cost(mold, Customer.all[rng.below(2)], rng.below(5001))
-      42..=44 => :replace(mold, rng.below(5001))
-      45..=47 => :redesign(part, Set.of([mold, MoldName.all[rng.below(2)]]))
-      48 => :add(:d, :kita, rng.below(1501), Set.of([mold]))
+      34..=36 => :scrap(part, rng.below(600))
+      37..=41 => :forecast(part, forecast)
+      42..=48 => :cost(mold, customer, money)
+      49..=50 => :replace(mold, money, none)
+      51..=52 => :replace(mold, money, 1 + rng.below(4000))
+      53..=54 => :redesign(part, molds, none)
+      55 => :redesign(part, molds, rng.below(20_001))
+      56..=59 => :add(part, customer, rng.below(20_001), forecast, molds)
+      60 => :mold(:o, 1 + rng.below(4000), Map.of_pairs([(customer, money)]))
       else => :discontinue(part)
     })
   }
 
-  _ = audited(moves)
+  _ = audited((1 + rng.below(4000), 1 + rng.below(4000)), moves)
 }
