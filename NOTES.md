@@ -12,6 +12,9 @@ SPEC.md leaves these open. Each line says what the program does until the owner 
   settled by itself. One customer's active part doesn't put off another's lump sum.
 - **How do customers split a replacement?** By what each still forecasts from the mold, and not by
   who wore out the old one. So a customer who has left pays nothing.
+- **Who pays the odd yen of that split?** Each share is rounded down, and the yen that are left go one
+  each to the customers with the largest fractions. In a tie, the one whose share of the mold was
+  recorded first pays, so the order of a mold's `costs` can matter by a yen.
 - **Does a fall in volume ever bring a lump sum?** No, not even a forecast of zero. It only raises
   the surcharge, with no cap. A lump sum takes a discontinuation or a design change.
 - **How fine is a price?** Unit prices go to the sen (0.01 yen), and all that's billed or refunded is

@@ -2,12 +2,12 @@
 // After each event, the ledger's outcome and statement have to match what NOTES.md's rules give.
 import random
 import ./account { Amounts }
-import ./events { Event, NewMold, NewPart, Outcome, Posting, Refusal }
+import ./events { Event, NewMold, NewPart, Outcome, Posting, Refusal, Replacement }
 import ./helpers
 import ./ledger { Ledger }
 import ./replacement { Reason }
 import ./statement { AccountLine, MoldLine, PartLine, Statement }
-import ./units { Price }
+import ./units { Price, Yen }
 
 // The world is small, so that parts often share molds, and molds often wear out or are paid off.
 type MoldName = m | n | o
@@ -275,22 +275,26 @@ fn Auditor.replace_mold(edit self, mold: Str, money: Money, new_life: Life?) {
 
   if due > 0 and remaining == 0 { return @refuses(event, :no_forecast(mold)) }
 
+  // Everyone pays their whole yen, and the odd ones go to those with the largest fractions left.
+  var payers = @tabs.filter(tab => tab.mold == mold and @remaining(tab) > 0)
+  payers.sort_by(tab => -(due * @remaining(tab) % remaining))
+  odd_yen = due - payers.sum(tab => due * @remaining(tab) / remaining)
+  var customers_pay = Map<Text, Yen>()
+  for rank, tab in payers {
+    share = due * @remaining(tab) / remaining + (if rank < odd_yen { 1 } else { 0 })
+    if share > 0 { customers_pay[tab.customer] = share }
+  }
+
   outcome = @books.record(event)
-  decided = outcome.replacement else panic("a replacement is always reported")
-  expect decided.mold == mold and decided.reason == reason
-  expect decided.maker_pays == money - due
-  expect decided.customers_pay.values().sum() == due
-  for index in 0..@tabs.size {
-    if @tabs[index].mold != mold { continue }
-    share = decided.customers_pay.get(@tabs[index].customer) else 0
-    expect (share * remaining - due * @remaining(@tabs[index])).abs() < max(remaining, 1)
-    @tabs[index].replacements += share
+  expect outcome.replacement == Replacement { mold, reason, maker_pays: money - due, customers_pay }
+  for edit tab in @tabs {
+    if tab.mold == mold { tab.replacements += customers_pay.get(tab.customer) else 0 }
   }
 
   @tools[mold].rated_life = new_life else life
   @tools[mold].pressed = 0
   @tools[mold].maker_paid += money - due
-  @check(outcome, decided.customers_pay.keys(), [mold])
+  @check(outcome, customers_pay.keys(), [mold])
 }
 
 fn Auditor.audit(edit self, event: Event, customers: [Text], molds: [Text]) {

@@ -3,7 +3,7 @@ import ./helpers {
   cost, discontinue, forecast, ledger_of, mold, part, redesign, reject, scrap, ship, worn_out,
 }
 import ./replacement { Reason }
-import ./units { Yen }
+import ./units { Quantity, Yen }
 
 fn posting(mold_id: Text, amounts: Amounts, customer: Text = "Aoba") -> Posting {
   Posting { mold: mold_id, customer, amounts }
@@ -192,6 +192,34 @@ test "customers split a replacement by what they still forecast" {
   ])
   expect books.record(worn_out("M", 1000)).replacement
     == replaced(:full_life, 0, [("Aoba", 333), ("Kita", 667)])
+}
+
+// What each customer pays when a mold has given its life. Their shares of it were recorded in the
+// order Aoba, Sora, Kita, which is neither the order of their names nor that of their parts.
+fn split(amount: Yen, aoba: Quantity, sora: Quantity, kita: Quantity) -> List<Int> {
+  var books = ledger_of([
+    mold("M", 0),
+    cost("M", "Sora", 0),
+    cost("M", "Kita", 0),
+    cost("M", "Aoba", 5),  // A revision doesn't change the order.
+    part("K", kita, ["M"], "Kita"),
+    part("S", sora, ["M"], "Sora"),
+    part("A", aoba, ["M"]),
+    scrap("A", 1000),
+  ])
+  decided = books.record(worn_out("M", amount)).replacement else panic("it's always reported")
+  ["Aoba", "Sora", "Kita"].map(customer => Int(decided.customers_pay.get(customer) else 0))
+}
+
+test "a replacement's odd yen go to the customers with the largest fractions" {
+  expect split(10, 400, 100, 200) == [6, 1, 3]
+  expect split(10, 300, 300, 100) == [4, 4, 2]
+}
+
+test "in a tie, the odd yen goes to the customer whose share was recorded first" {
+  expect split(100, 50, 50, 50) == [34, 33, 33]
+  expect split(101, 50, 50, 50) == [34, 34, 33]
+  expect split(1, 0, 50, 50) == [0, 1, 0]
 }
 
 test "customers aren't charged for a replacement that no forecast needs" {
