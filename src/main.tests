@@ -42,6 +42,14 @@ test "a bad line is named, and nothing is printed" with scenarios {
       `{"type":"redesign","part":"A","molds":[],"price":1}`,
       "the name at column 42 isn't allowed here. Did you mean base_price?",
     ),
+    (
+      `{"type":"part","id":"B","customer":"北","base_price":1,"forecast":1,"molds":["M"]}`,
+      "北 has no agreed share of the cost of mold M",
+    ),
+    (
+      `{"type":"scrap","part":"A","quantity":999999999999999}`,
+      "an amount, a price or a quantity would be too large",
+    ),
     (`{`, "must be JSON, but ends too soon"),
   )
   with_tool(() => {
@@ -54,5 +62,12 @@ test "a missing file exits with 2" with scenarios {
   with_tool(() => {
     expect run_command("x")
       == CommandResult { exit_code: 2, stderr: "trueup: \"x\": no such file or folder\n" }
+  })
+}
+
+test "a wrong option exits with 2, and prints no results" with scenarios {
+  with_tool(() => {
+    result = run_command("journal --csv")
+    expect (result.exit_code, result.stdout) == (2, "")
   })
 }

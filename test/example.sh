@@ -7,3 +7,11 @@ example=$(dirname "$0")/../example
 diff "$example/report.txt" from_file
 "$PROGRAM" < "$example/journal.jsonl" > from_input
 diff "$example/report.txt" from_input
+
+# A report that can't be written isn't taken for a success.
+if [ -w /dev/full ]; then
+  status=0
+  "$PROGRAM" "$example/journal.jsonl" > /dev/full 2> errors || status=$?
+  [ "$status" -eq 3 ]
+  grep -q "output was lost" errors
+fi

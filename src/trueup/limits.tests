@@ -41,3 +41,29 @@ test "the largest cost is recovered to the yen over the largest forecast" {
   line = statement.of(books).accounts[0]
   expect (line.surcharges, line.refunds, line.owed) == (max_yen, 0, 0)
 }
+
+test "an event is refused if it would make another part's price too large" {
+  var books = ledger_of([
+    mold("M", 1000),
+    part("A", 999, ["M"]),
+    part("Dear", 1, ["M"]),
+    redesign("Dear", ["M"], 9_999_999_999_998.99),
+  ])
+  event = each(forecast("A", 998), cost("M", "Aoba", 1001), redesign("A", []), discontinue("A"))
+  expect books.record(event) fails Refusal.too_large
+  expect books.unit_price("Dear") == 9_999_999_999_999.99
+}
+
+test "an event is refused if a mold's forecasts would add up to too much" {
+  var books = ledger_of([
+    mold("M", 1000),
+    part("A", 1, ["M"]),
+    ship("S", "A", 1),
+    part("Vast", 999_999_999_999_999, ["M"]),
+    part("B", 1, []),
+    cost("M", "Aoba", 2000),
+  ])
+  event = each(reject("S", 1), forecast("A", 2), part("C", 1, ["M"]), redesign("B", ["M"]))
+  expect books.record(event) fails Refusal.too_large
+  expect statement.of(books).accounts[0].status == :recovering
+}
