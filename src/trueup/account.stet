@@ -18,6 +18,14 @@ pub type Action =
   | add_replacement(Yen)
   | respread
 
+pub spec fn Action.new_cost(self) -> Yen? {
+  if self is :set_cost(cost) { cost } else { none }
+}
+
+pub spec fn Action.added_cost(self) -> Int {
+  if self is :add_replacement(cost) { cost } else { 0 }
+}
+
 // The money that one action moves.
 pub data Amounts {
   surcharge: Yen = 0,         // billed with a shipment
@@ -86,11 +94,8 @@ pub fn Account.after(self, action: Action, demand: Demand) -> Step fails TooLarg
 
   // Only a revision or a replacement changes the cost.
   claim if succeeds {
-    result.account.cost() == match action {
-      :set_cost(cost) => cost + @replacement_costs
-      :add_replacement(cost) => @cost() + cost
-      :ship(_) | :reject(_, _) | :respread => @cost()
-    }
+    result.account.agreed_cost == (action.new_cost() else @agreed_cost)
+      and result.account.replacement_costs == @replacement_costs + action.added_cost()
   }
 
   // Nothing is surcharged once the cost is recovered, and only an excess is refunded.

@@ -8,6 +8,7 @@ import ./events {
 import ./ledger { Ledger }
 import ./records { AccountId, Mold, Part, Shipment, Surcharge }
 import ./replacement
+import ./terms { agreed_share, replacement_share }
 import ./units { Quantity, Yen, quantity, yen }
 
 // The records to store, whether they're new or not, and what to do to each account.
@@ -19,7 +20,19 @@ internal data Change {
   replacement: Replacement? = none,
 }
 
+internal spec fn Change.action(self, id: AccountId) -> Action { @actions.get(id) else :respread }
+
 internal fn for_event(books: Ledger, event: Event) -> Change {
+  claim if succeeds {
+    every id: AccountId { result.action(id).new_cost() == agreed_share(event, id) }
+  }
+
+  claim if succeeds {
+    every id: AccountId {
+      result.action(id).added_cost() == replacement_share(result.replacement, id)
+    }
+  }
+
   match event {
     :mold(new) => add_mold(books, new)
     :part(new) => add_part(books, new)
@@ -35,6 +48,16 @@ internal fn for_event(books: Ledger, event: Event) -> Change {
 }
 
 fn add_mold(books: Ledger, new: NewMold) -> Change {
+  claim if succeeds {
+    every id: AccountId {
+      if id.mold == new.id and new.costs.get(id.customer) is some(cost) {
+        result.actions.get(id) == Action.set_cost(cost)
+      } else {
+        not result.actions.has(id)
+      }
+    }
+  }
+
   if books.molds.has(new.id) { fail Refusal.duplicate(:mold, new.id) }
 
   var actions = Map<AccountId, Action>()
@@ -76,6 +99,10 @@ fn ship(books: Ledger, new: NewShipment) -> Change {
 }
 
 fn reject(books: Ledger, rejection: Rejection) -> Change {
+  claim if succeeds {
+    every _, action in result.actions { action is :reject(_, _) }
+  }
+
   pieces = rejection.quantity
   shipment =
     books.shipments.get(rejection.shipment) else fail Refusal.unknown(:shipment, rejection.shipment)
@@ -134,6 +161,13 @@ fn discontinue(books: Ledger, part_id: Str) -> Change {
 }
 
 fn replace_mold(books: Ledger, worn: WornMold) -> Change {
+  claim if succeeds {
+    every id: AccountId {
+      result.action(id).new_cost() is none
+        and result.action(id).added_cost() == replacement_share(result.replacement, id)
+    }
+  }
+
   mold = find_mold(books, worn.mold)
   accounts = mold.accounts()
   forecasts = accounts.map(id => Int(books.demand(id).remaining()))
@@ -147,6 +181,14 @@ fn replace_mold(books: Ledger, worn: WornMold) -> Change {
     shares = decimal.split_by_weights(decision.customers_pay, forecasts)
       else fail Refusal.no_forecast(mold.id)
     for index, id in accounts {
+      invariant every other: AccountId {
+        if other.mold == mold.id and customers_pay.get(other.customer) is some(share) {
+          actions.get(other) == Action.add_replacement(share)
+        } else {
+          not actions.has(other)
+        }
+      }
+
       if shares[index] == 0 { continue }
       actions[id] = :add_replacement(shares[index])
       customers_pay[id.customer] = shares[index]

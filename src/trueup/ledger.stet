@@ -3,6 +3,7 @@ import ./account { Account, Amounts, Demand, Step }
 import ./changes { Change }
 import ./events { Event, Outcome, Posting, PriceChange, Refusal }
 import ./records { AccountId, Mold, Part, Shipment }
+import ./terms { agreed_share, replacement_share }
 import ./units { Price, TooLarge, price, quantity, sen }
 
 pub type Ledger {
@@ -39,7 +40,21 @@ pub fn Ledger.record(edit self, event: Event) -> Outcome fails Refusal {
   // Each account moves by exactly what the outcome says to bill or pay back.
   claim if succeeds {
     every id: AccountId {
-      @recovered(id) == (old self).recovered(id) + posted(result.postings, id)
+      @account(id).recovered() == (old self).account(id).recovered() + posted(result.postings, id)
+    }
+  }
+
+  // An account's cost is the share that was last agreed, plus its shares of replacements.
+  claim if succeeds {
+    every id: AccountId {
+      @account(id).agreed_cost == (agreed_share(event, id) else (old self).account(id).agreed_cost)
+    }
+  }
+
+  claim if succeeds {
+    every id: AccountId {
+      @account(id).replacement_costs
+        == (old self).account(id).replacement_costs + replacement_share(result.replacement, id)
     }
   }
 
@@ -74,9 +89,8 @@ pub fn Ledger.unit_price(self, part_id: Str) -> Price? {
   @price_after(part, Map()) catch _ { panic("a price is checked whenever it changes") }
 }
 
-spec fn Ledger.recovered(self, id: AccountId) -> Int {
-  if @accounts.get(id) is some(balance) { balance.recovered() } else { 0 }
-}
+// An account that hasn't been opened is empty.
+spec fn Ledger.account(self, id: AccountId) -> Account { @accounts.get(id) else Account.new() }
 
 spec fn posted(list: [Posting], id: AccountId) -> Int {
   list.sum(each => if each.mold == id.mold and each.customer == id.customer {
@@ -105,7 +119,19 @@ fn Ledger.settle(self, change: Change) -> Map<AccountId, Step> {
 
   claim if succeeds {
     every id, step in result {
-      step.account.recovered() == @recovered(id) + step.amounts.net()
+      step.account.recovered() == @account(id).recovered() + step.amounts.net()
+    }
+  }
+
+  claim if succeeds {
+    every id: AccountId { result.has(id) == change.actions.has(id) }
+  }
+
+  claim if succeeds {
+    every id, step in result {
+      step.account.agreed_cost == (change.action(id).new_cost() else @account(id).agreed_cost)
+        and step.account.replacement_costs
+          == @account(id).replacement_costs + change.action(id).added_cost()
     }
   }
 
@@ -180,12 +206,7 @@ fn Ledger.price_after(self, part: Part, steps: Map<AccountId, Step>) -> Price {
 
 fn Ledger.commit(edit self, change: Change, steps: Map<AccountId, Step>) {
   claim every id: AccountId {
-    @recovered(id)
-      == if steps.get(id) is some(step) {
-        step.account.recovered()
-      } else {
-        (old self).recovered(id)
-      }
+    @account(id) == if steps.get(id) is some(step) { step.account } else { (old self).account(id) }
   }
 
   for id, step in steps { @accounts[id] = step.account }
