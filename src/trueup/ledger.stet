@@ -3,8 +3,8 @@ import ./account { Account, Amounts, Demand, Step }
 import ./changes { Change }
 import ./events { Event, Outcome, Posting, PriceChange, Refusal }
 import ./records { AccountId, Mold, Part, Shipment }
-import ./terms { agreed_share, replacement_share }
-import ./units { Price, TooLarge, price, quantity, sen }
+import ./terms { agreed_share, forecast_added, forecast_left, replacement_share, wanted }
+import ./units { Price, TooLarge, max_quantity, price, quantity, sen }
 
 pub type Ledger {
   pub readonly molds: Map<Text, Mold> = Map(),
@@ -147,6 +147,14 @@ fn Ledger.settle(self, change: Change) -> Map<AccountId, Step> {
 // The demand on an account, once `changed` has been stored.
 internal fn Ledger.demand(self, id: AccountId, changed: Part? = none) -> Demand {
   claim if succeeds and result is :ended { @is_unused(id, changed) }
+  claim if succeeds and @users.has(id) and @is_unused(id, changed) { result is :ended }
+  claim if succeeds {
+    result.remaining() == forecast_left(@parts, id) + forecast_added(@parts, changed, id)
+  }
+
+  claim if forecast_left(@parts, id) + forecast_added(@parts, changed, id) <= max_quantity {
+    succeeds
+  }
 
   var demand = Demand.not_started
   if @users.get(id) is some(users) {
@@ -158,6 +166,15 @@ internal fn Ledger.demand(self, id: AccountId, changed: Part? = none) -> Demand 
           or (changed is some(new) and new.id == other)
           or not part.uses_account(id)
       }
+
+      invariant demand is :ended or not @is_unused(id, changed)
+      invariant demand.remaining()
+        == @parts.entry_list()
+          .sum(entry => if _rest.has(entry.key) or (changed is some(new) and new.id == entry.key) {
+            0
+          } else {
+            wanted(entry.value, id)
+          })
 
       if changed is some(part) and part.id == part_id { continue }
       demand = with_part(demand, @parts[part_id], id)

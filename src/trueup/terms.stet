@@ -1,6 +1,6 @@
 // The terms that the ledger's claims are written in. None of this runs, so it's slow and plain.
 import ./events { Event, Replacement }
-import ./records { AccountId }
+import ./records { AccountId, Part }
 import ./units { Yen }
 
 // The share of a mold's cost that this event agrees for an account, if it agrees one.
@@ -17,4 +17,34 @@ pub spec fn replacement_share(replacement: Replacement?, id: AccountId) -> Int {
   } else {
     0
   }
+}
+
+// Whether the part is that customer's, and is or last was pressed in that mold.
+pub spec fn belongs_to(part: Part?, id: AccountId) -> Bool {
+  part is some(known) and known.customer == id.customer and known.molds.has(id.mold)
+}
+
+pub spec fn is_in_use(parts: Map<Text, Part>, id: AccountId) -> Bool {
+  any _, part in parts { part.is_active and belongs_to(part, id) }
+}
+
+// The pieces that one part still forecasts from an account's mold.
+pub spec fn wanted(part: Part?, id: AccountId) -> Int {
+  if part is some(known) and known.is_active and belongs_to(known, id) {
+    max(known.forecast - known.good, 0)
+  } else {
+    0
+  }
+}
+
+// The pieces that all of the customer's parts still forecast from the mold.
+pub spec fn forecast_left(parts: Map<Text, Part>, id: AccountId) -> Int {
+  claim result >= 0
+
+  parts.entry_list().sum(entry => wanted(entry.value, id))
+}
+
+// How much storing `changed` would add to that.
+pub spec fn forecast_added(parts: Map<Text, Part>, changed: Part?, id: AccountId) -> Int {
+  if changed is some(new) { wanted(new, id) - wanted(parts.get(new.id), id) } else { 0 }
 }

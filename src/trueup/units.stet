@@ -3,6 +3,7 @@
 
 pub const sen_per_yen = 100
 pub const max_yen = 9_999_999_999_999
+pub const max_quantity = 999_999_999_999_999
 
 // Everything that's billed or refunded is a whole number of yen.
 pub type Yen = Int where 0 <= it <= max_yen
@@ -11,7 +12,7 @@ pub type Yen = Int where 0 <= it <= max_yen
 pub type Sen = Int where 0 <= it <= 999_999_999_999_999
 
 // A number of pieces.
-pub type Quantity = Int where 0 <= it <= 999_999_999_999_999
+pub type Quantity = Int where 0 <= it <= max_quantity
 
 // A total wouldn't fit in its type.
 pub data TooLarge {}
