@@ -8,7 +8,7 @@ import ./events {
 import ./ledger { Ledger }
 import ./records { AccountId, Mold, Part, Shipment, Surcharge }
 import ./replacement
-import ./terms { agreed_share, replacement_share }
+import ./terms { agreed_share, belongs_to, forecast_added, replacement_share }
 import ./units { Quantity, Yen, quantity, yen }
 
 // The records to store, whether they're new or not, and what to do to each account.
@@ -22,7 +22,24 @@ internal data Change {
 
 internal spec fn Change.action(self, id: AccountId) -> Action { @actions.get(id) else :respread }
 
+// Whether a change to a part settles every mold that it had or has, and a shipment bills all the
+// pieces that it takes off the forecast.
+internal spec fn Change.touches_its_molds(self, parts: Map<Text, Part>) -> Bool {
+  now = @part else return true
+  was = parts.get(now.id)
+  every id: AccountId {
+    (@actions.has(id) or not (belongs_to(was, id) or belongs_to(now, id)))
+      and (now.is_active or belongs_to(now, id) == belongs_to(was, id))
+      and if @action(id) is :ship(pieces) { -pieces <= forecast_added(parts, now, id) <= 0 }
+  }
+}
+
 internal fn for_event(books: Ledger, event: Event) -> Change {
+  claim if succeeds { result.touches_its_molds(books.parts) }
+  claim if succeeds and event is :ship(_) {
+    every _, action in result.actions { action is :ship(_) }
+  }
+
   claim if succeeds {
     every id: AccountId { result.action(id).new_cost() == agreed_share(event, id) }
   }
@@ -241,5 +258,9 @@ fn worn_molds(books: Ledger, part: Part, pieces: Quantity) -> List<Mold> {
 }
 
 fn for_each(accounts: [AccountId], action: Action) -> Map<AccountId, Action> {
+  claim every id: AccountId {
+    if accounts.has(id) { result.get(id) == action } else { not result.has(id) }
+  }
+
   Map.of(accounts, id => (id, action))
 }

@@ -3,7 +3,9 @@ import ./account { Account, Amounts, Demand, Step }
 import ./changes { Change }
 import ./events { Event, Outcome, Posting, PriceChange, Refusal }
 import ./records { AccountId, Mold, Part, Shipment }
-import ./terms { agreed_share, forecast_added, forecast_left, replacement_share, wanted }
+import ./terms {
+  agreed_share, forecast_added, belongs_to, forecast_left, is_in_use, replacement_share, wanted,
+}
 import ./units { Price, TooLarge, max_quantity, price, quantity, sen }
 
 pub type Ledger {
@@ -18,9 +20,14 @@ pub type Ledger {
   claim every part_id, part in @parts { part.id == part_id }
   claim every part_id, part in @parts {
     every id: AccountId {
-      if part.uses_account(id) { is_listed(@users, id, part_id) }
+      if belongs_to(part, id) { is_listed(@users, id, part_id) }
     }
   }
+  // Nothing is owed on a mold that a customer has stopped using.
+  claim every id, _ in @users { is_in_use(@parts, id) or @account(id).owed() == 0 }
+  // If any forecast is left, shipping it at today's surcharge recovers the cost.
+  claim every id: AccountId { is_on_course(@account(id), forecast_left(@parts, id)) }
+  claim every id: AccountId { forecast_left(@parts, id) <= max_quantity }
 
 pub fn Ledger.new() -> Ledger { Ledger {} }
 
@@ -35,6 +42,23 @@ pub fn Ledger.record(edit self, event: Event) -> Outcome fails Refusal {
         not (part.is_active and part.customer == posting.customer and part.molds.has(posting.mold))
       }
     }
+  }
+
+  // Nothing is left owed when a mold's last part is dropped, or a shipment ends its forecast.
+  claim every id: AccountId {
+    if is_in_use(old @parts, id) and not is_in_use(@parts, id) { @account(id).owed() == 0 }
+  }
+
+  claim every id: AccountId {
+    if event is :ship(_) and forecast_left(old @parts, id) > 0 and forecast_left(@parts, id) == 0 {
+      @account(id).owed() == 0
+    }
+  }
+
+  // `users` has just the accounts that have ever been in use, so a cost or a reject that comes
+  // after the last part is settled too.
+  claim every id: AccountId {
+    @users.has(id) == ((old @users).has(id) or is_in_use(@parts, id))
   }
 
   // Each account moves by exactly what the outcome says to bill or pay back.
@@ -92,6 +116,21 @@ pub fn Ledger.unit_price(self, part_id: Str) -> Price? {
 // An account that hasn't been opened is empty.
 spec fn Ledger.account(self, id: AccountId) -> Account { @accounts.get(id) else Account.new() }
 
+spec fn is_on_course(balance: Account, pieces: Int) -> Bool {
+  opaque
+  pieces == 0 or balance.is_covered_by(pieces)
+}
+
+// An account, once `steps` have been stored.
+spec fn Ledger.account_after(self, steps: Map<AccountId, Step>, id: AccountId) -> Account {
+  if steps.get(id) is some(step) { step.account } else { @account(id) }
+}
+
+// What's still forecast from an account's mold, once `changed` has been stored.
+spec fn Ledger.forecast_after(self, changed: Part?, id: AccountId) -> Int {
+  forecast_left(@parts, id) + forecast_added(@parts, changed, id)
+}
+
 spec fn posted(list: [Posting], id: AccountId) -> Int {
   list.sum(each => if each.mold == id.mold and each.customer == id.customer {
     each.amounts.net()
@@ -113,6 +152,8 @@ spec fn Ledger.is_unused(self, id: AccountId, changed: Part?) -> Bool {
 
 // Works out what each account that the change touches will be.
 fn Ledger.settle(self, change: Change) -> Map<AccountId, Step> {
+  proved require change.touches_its_molds(@parts)
+
   claim if succeeds {
     every id, step in result { step.amounts.lump_sum == 0 or @is_unused(id, change.part) }
   }
@@ -135,6 +176,29 @@ fn Ledger.settle(self, change: Change) -> Map<AccountId, Step> {
     }
   }
 
+  claim if succeeds {
+    every id, step in result {
+      if @users.has(id) and @is_unused(id, change.part) { step.account.owed() == 0 }
+    }
+  }
+
+  claim if succeeds {
+    every id, step in result {
+      @forecast_after(change.part, id) <= max_quantity
+        and is_on_course(step.account, @forecast_after(change.part, id))
+    }
+  }
+
+  claim if succeeds {
+    every id, step in result {
+      if change.action(id) is :ship(_)
+          and forecast_left(@parts, id) > 0
+          and @forecast_after(change.part, id) == 0 {
+        step.account.owed() == 0
+      }
+    }
+  }
+
   var steps = Map<AccountId, Step>()
   for id, action in change.actions {
     before = @accounts.get(id) else Account.new()
@@ -148,13 +212,9 @@ fn Ledger.settle(self, change: Change) -> Map<AccountId, Step> {
 internal fn Ledger.demand(self, id: AccountId, changed: Part? = none) -> Demand {
   claim if succeeds and result is :ended { @is_unused(id, changed) }
   claim if succeeds and @users.has(id) and @is_unused(id, changed) { result is :ended }
-  claim if succeeds {
-    result.remaining() == forecast_left(@parts, id) + forecast_added(@parts, changed, id)
-  }
+  claim if succeeds { result.remaining() == @forecast_after(changed, id) }
 
-  claim if forecast_left(@parts, id) + forecast_added(@parts, changed, id) <= max_quantity {
-    succeeds
-  }
+  claim if @forecast_after(changed, id) <= max_quantity { succeeds }
 
   var demand = Demand.not_started
   if @users.get(id) is some(users) {
@@ -222,8 +282,27 @@ fn Ledger.price_after(self, part: Part, steps: Map<AccountId, Step>) -> Price {
 }
 
 fn Ledger.commit(edit self, change: Change, steps: Map<AccountId, Step>) {
+  proved require change.touches_its_molds(@parts)
+  proved require every id, _ in @users {
+    not @is_unused(id, change.part) or @account_after(steps, id).owed() == 0
+  }
+
+  proved require every id: AccountId {
+    @forecast_after(change.part, id) <= max_quantity
+      and is_on_course(@account_after(steps, id), @forecast_after(change.part, id))
+  }
+
+  claim every id: AccountId { @account(id) == (old self).account_after(steps, id) }
   claim every id: AccountId {
-    @account(id) == if steps.get(id) is some(step) { step.account } else { (old self).account(id) }
+    forecast_left(@parts, id) == (old self).forecast_after(change.part, id)
+  }
+
+  claim every id: AccountId {
+    is_in_use(@parts, id) != (old self).is_unused(id, change.part)
+  }
+
+  claim every id: AccountId {
+    @users.has(id) == ((old @users).has(id) or is_in_use(@parts, id))
   }
 
   for id, step in steps { @accounts[id] = step.account }
@@ -237,7 +316,11 @@ fn Ledger.commit(edit self, change: Change, steps: Map<AccountId, Step>) {
 
 fn add_user(edit users: Map<AccountId, Set<Text>>, part: Part) {
   claim every id: AccountId {
-    if part.uses_account(id) { is_listed(users, id, part.id) }
+    if belongs_to(part, id) { is_listed(users, id, part.id) }
+  }
+
+  claim every id: AccountId {
+    users.has(id) == ((old users).has(id) or belongs_to(part, id))
   }
 
   claim every id: AccountId, other: Text {
@@ -246,11 +329,15 @@ fn add_user(edit users: Map<AccountId, Set<Text>>, part: Part) {
 
   for mold in part.molds {
     invariant every id: AccountId {
-      if part.uses_account(id) and not _rest.has(id.mold) { is_listed(users, id, part.id) }
+      if belongs_to(part, id) and not _rest.has(id.mold) { is_listed(users, id, part.id) }
     }
 
     invariant every id: AccountId, other: Text {
       if is_listed(old users, id, other) { is_listed(users, id, other) }
+    }
+
+    invariant every id: AccountId {
+      users.has(id) == ((old users).has(id) or (belongs_to(part, id) and not _rest.has(id.mold)))
     }
 
     users.get_or_insert(AccountId { mold, customer: part.customer }, Set()).add(part.id)

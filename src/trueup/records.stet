@@ -31,6 +31,10 @@ pub data Part {
 pub fn Part.remaining(self) -> Quantity { max(@forecast - @good, 0) }
 
 pub fn Part.accounts(self) -> List<AccountId> {
+  claim every id: AccountId {
+    result.has(id) == (id.customer == @customer and @molds.has(id.mold))
+  }
+
   @molds.map(mold => AccountId { mold, customer: @customer })
 }
 
