@@ -26,6 +26,15 @@ pub spec fn Action.added_cost(self) -> Int {
   if self is :add_replacement(cost) { cost } else { 0 }
 }
 
+// What the action adds to the surcharge on good pieces, in sen, if today's rate is `rate`.
+pub spec fn Action.accrues(self, rate: Int) -> Int {
+  match self {
+    :ship(pieces) => pieces * rate
+    :reject(pieces, billed_rate) => -(pieces * billed_rate)
+    :set_cost(_) | :add_replacement(_) | :respread => 0
+  }
+}
+
 // The money that one action moves.
 pub data Amounts {
   surcharge: Yen = 0,         // billed with a shipment
@@ -82,6 +91,17 @@ pub spec fn Account.is_covered_by(self, pieces: Int) -> Bool {
   (@accrued + pieces * @surcharge()) / 100 + @lump_sums - @refunds >= @cost()
 }
 
+// Whether each item is the change in the total of its own kind. So no more is kept back from a
+// credit than was really refunded.
+pub spec fn Amounts.itemizes(self, was: Account, now: Account) -> Bool {
+  billed = now.accrued / 100 - was.accrued / 100
+  @surcharge == max(billed, 0)
+    and @reject_credit == max(-billed, 0)
+    and @lump_sum == now.lump_sums - was.lump_sums
+    and @refund - @already_refunded == now.refunds - was.refunds
+    and @already_refunded <= min(@reject_credit, was.refunds)
+}
+
 // An account after an action, and the money that moved.
 pub data Step { account: Account, amounts: Amounts }
 
@@ -90,6 +110,11 @@ pub fn Account.after(self, action: Action, demand: Demand) -> Step fails TooLarg
   // The books move by exactly what's billed and paid back.
   claim if succeeds {
     result.account.recovered() == @recovered() + result.amounts.net()
+  }
+
+  claim if succeeds { result.amounts.itemizes(self, result.account) }
+  claim if succeeds {
+    result.account.accrued == @accrued + action.accrues(@surcharge())
   }
 
   // Only a revision or a replacement changes the cost.
@@ -104,10 +129,10 @@ pub fn Account.after(self, action: Action, demand: Demand) -> Step fails TooLarg
     result.account.owed() == 0 and result.amounts.lump_sum == 0
   }
 
-  // A reject takes its pieces' surcharge off the books, and bills nothing while parts are active.
+  // A reject takes its pieces' surcharge off the books, and bills nothing that wasn't owed before.
   claim if succeeds and action is :reject(pieces, billed_rate) {
     result.account.accrued == @accrued - pieces * billed_rate
-      and (demand is :ended or result.amounts.net() <= 0)
+      and result.amounts.net() <= if demand is :ended { @owed() } else { 0 }
   }
 
   // A lump sum is charged only when demand has ended, and then it leaves nothing owed.

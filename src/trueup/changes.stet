@@ -8,7 +8,10 @@ import ./events {
 import ./ledger { Ledger }
 import ./records { AccountId, Mold, Part, Shipment, Surcharge }
 import ./replacement
-import ./terms { agreed_share, belongs_to, forecast_added, replacement_share }
+import ./terms {
+  agreed_share, belongs_to, billed_rate, earned_by, forecast_added, rate_for, rejected,
+  replacement_share,
+}
 import ./units { Quantity, Yen, quantity, yen }
 
 // The records to store, whether they're new or not, and what to do to each account.
@@ -34,7 +37,26 @@ internal spec fn Change.touches_its_molds(self, parts: Map<Text, Part>) -> Bool 
   }
 }
 
+// What the change adds to the surcharge on an account's good pieces, in sen.
+internal spec fn Change.earns(self, books: Ledger, id: AccountId) -> Int {
+  now = @shipment else return 0
+  earned_by(books.parts, now, id) - earned_by(books.parts, books.shipments.get(now.id), id)
+}
+
+// Whether every shipment will still be of a known part, for the same customer.
+internal spec fn Change.keeps_customers(self, parts: Map<Text, Part>) -> Bool {
+  (if @shipment is some(shipment) { parts.has(shipment.part) })
+    and if @part is some(now) and parts.get(now.id) is some(was) { now.customer == was.customer }
+}
+
 internal fn for_event(books: Ledger, event: Event) -> Change {
+  claim if succeeds { result.keeps_customers(books.parts) }
+  claim if succeeds {
+    every id: AccountId {
+      result.action(id).accrues(books.account(id).surcharge()) == result.earns(books, id)
+    }
+  }
+
   claim if succeeds { result.touches_its_molds(books.parts) }
   claim if succeeds and event is :ship(_) {
     every _, action in result.actions { action is :ship(_) }
@@ -49,6 +71,41 @@ internal fn for_event(books: Ledger, event: Event) -> Change {
       result.action(id).added_cost() == replacement_share(result.replacement, id)
     }
   }
+
+  claim if succeeds {
+    match event {
+      :ship(new) => result.shipment is some(now)
+        and now.id == new.id
+        and now.part == new.part
+        and now.good == new.quantity
+        and not books.shipments.has(new.id)
+        and every id: AccountId {
+          billed_rate(books.parts, now, id)
+            == if belongs_to(books.parts.get(new.part), id) {
+              books.account(id).surcharge()
+            } else {
+              0
+            }
+        }
+      :reject(rejection) => books.shipments.get(rejection.shipment) is some(was)
+        and result.shipment is some(now)
+        and now == Shipment { ..was, good: now.good }
+        and now.good == was.good - rejection.quantity
+      else => result.shipment is none
+    }
+  }
+
+  claim if succeeds and event is :reject(_) {
+    every _, action in result.actions { action is :reject(_, _) }
+  }
+
+  claim if succeeds and event is :reject(_) {
+    result.part is some(now)
+      and books.parts.get(now.id) is some(was)
+      and identical(now, Part { ..was, good: now.good })
+  }
+
+  claim if succeeds and event is :scrap(_) { result.actions.is_empty() }
 
   match event {
     :mold(new) => add_mold(books, new)
@@ -102,6 +159,19 @@ fn add_part(books: Ledger, new: NewPart) -> Change {
 }
 
 fn ship(books: Ledger, new: NewShipment) -> Change {
+  claim if succeeds {
+    result.shipment is some(shipment) and every id: AccountId {
+      billed_rate(books.parts, shipment, id)
+        == if belongs_to(books.parts.get(new.part), id) { books.account(id).surcharge() } else { 0 }
+    }
+  }
+
+  claim if succeeds {
+    every id: AccountId {
+      result.action(id).accrues(books.account(id).surcharge()) == result.earns(books, id)
+    }
+  }
+
   if books.shipments.has(new.id) { fail Refusal.duplicate(:shipment, new.id) }
 
   part = active_part(books, new.part)
@@ -120,6 +190,12 @@ fn reject(books: Ledger, rejection: Rejection) -> Change {
     every _, action in result.actions { action is :reject(_, _) }
   }
 
+  claim if succeeds {
+    every id: AccountId {
+      result.action(id).accrues(books.account(id).surcharge()) == result.earns(books, id)
+    }
+  }
+
   pieces = rejection.quantity
   shipment =
     books.shipments.get(rejection.shipment) else fail Refusal.unknown(:shipment, rejection.shipment)
@@ -129,7 +205,17 @@ fn reject(books: Ledger, rejection: Rejection) -> Change {
   // from the molds that they were billed for.
   part = books.parts[shipment.part]
   var actions = for_each(part.accounts(), :reject(pieces, 0))
-  for surcharge in shipment.surcharges {
+  for done, surcharge in shipment.surcharges {
+    invariant every _, action in actions { action is :reject(_, _) }
+    invariant every id: AccountId {
+      (actions.get(id) else :respread).accrues(0)
+        == if id.customer == part.customer {
+          -(pieces * rate_for(shipment.surcharges[..done], id.mold))
+        } else {
+          0
+        }
+    }
+
     actions[AccountId { mold: surcharge.mold, customer: part.customer }] =
       :reject(pieces, surcharge.rate)
   }

@@ -4,7 +4,8 @@ import ./changes { Change }
 import ./events { Event, Outcome, Posting, PriceChange, Refusal }
 import ./records { AccountId, Mold, Part, Shipment }
 import ./terms {
-  agreed_share, forecast_added, belongs_to, forecast_left, is_in_use, replacement_share, wanted,
+  agreed_share, amounts_for, belongs_to, billed_rate, earned, earned_goes_by_customer,
+  forecast_added, forecast_left, is_in_use, rejected, replacement_share, wanted,
 }
 import ./units { Price, TooLarge, max_quantity, price, quantity, sen }
 
@@ -23,6 +24,10 @@ pub type Ledger {
       if belongs_to(part, id) { is_listed(@users, id, part_id) }
     }
   }
+  // A shipment is stored under its id, and is of a known part.
+  claim every id, shipment in @shipments { shipment.id == id and @parts.has(shipment.part) }
+  // An account's surcharges are those of its good pieces alone, at the rates that they were billed.
+  claim every id: AccountId { @account(id).accrued == earned(@parts, @shipments, id) }
   // Nothing is owed on a mold that a customer has stopped using.
   claim every id, _ in @users { is_in_use(@parts, id) or @account(id).owed() == 0 }
   // If any forecast is left, shipping it at today's surcharge recovers the cost.
@@ -68,6 +73,13 @@ pub fn Ledger.record(edit self, event: Event) -> Outcome fails Refusal {
     }
   }
 
+  // So does each of its totals, so that a lump sum can't pass for a surcharge.
+  claim if succeeds {
+    every id: AccountId {
+      amounts_for(result.postings, id).itemizes((old self).account(id), @account(id))
+    }
+  }
+
   // An account's cost is the share that was last agreed, plus its shares of replacements.
   claim if succeeds {
     every id: AccountId {
@@ -89,6 +101,53 @@ pub fn Ledger.record(edit self, event: Event) -> Outcome fails Refusal {
 
   claim every id, _ in old @shipments { @shipments.has(id) }
 
+  // A shipment carries today's surcharge for each of its part's molds, and for no other account.
+  claim if succeeds and event is :ship(new) {
+    @shipments.get(new.id) is some(now)
+      and now.part == new.part
+      and now.good == new.quantity
+      and every id: AccountId {
+        billed_rate(@parts, now, id)
+          == if belongs_to((old @parts).get(new.part), id) {
+            (old self).account(id).surcharge()
+          } else {
+            0
+          }
+      }
+  }
+
+  // It keeps those rates for good, and only a reject of its own changes how many pieces count.
+  claim if succeeds {
+    every shipment_id, was in old @shipments {
+      @shipments.get(shipment_id) is some(now)
+        and now.part == was.part
+        and now.good == was.good - rejected(event, shipment_id)
+        and every id: AccountId {
+          billed_rate(@parts, now, id) == billed_rate(old @parts, was, id)
+        }
+    }
+  }
+
+  claim every id, _ in @shipments {
+    (old @shipments).has(id) or (event is :ship(new) and new.id == id)
+  }
+
+  // So a reject comes off the molds that its shipment was billed for, at the rates that it carried.
+  claim if succeeds and event is :reject(rejection) {
+    (old @shipments).get(rejection.shipment) is some(shipment) and every id: AccountId {
+      @account(id).accrued
+        == (old self).account(id).accrued
+          - rejection.quantity * billed_rate(old @parts, shipment, id)
+    }
+  }
+
+  // Bad pieces never bring the customer a bill, even for a mold that they've stopped using.
+  claim if succeeds and event is :reject(_) {
+    every posting in result.postings { posting.amounts.net() <= 0 }
+  }
+
+  claim if succeeds and event is :scrap(_) { result.postings.is_empty() }
+
   // All that can fail comes before the first edit.
   (change, steps, prices) = {
     change = changes.for_event(self, event)
@@ -96,6 +155,16 @@ pub fn Ledger.record(edit self, event: Event) -> Outcome fails Refusal {
     (change, steps, @price_changes(change.part, steps))
   } catch TooLarge(_) {
     fail Refusal.too_large
+  }
+
+  prove if event is :reject(_) {
+    every id: AccountId {
+      if @is_unused(id, change.part) { not is_in_use(@parts, id) }
+    }
+  }
+
+  prove if event is :reject(_) {
+    every _, step in steps { step.amounts.net() <= 0 }
   }
 
   @commit(change, steps)
@@ -114,7 +183,9 @@ pub fn Ledger.unit_price(self, part_id: Str) -> Price? {
 }
 
 // An account that hasn't been opened is empty.
-spec fn Ledger.account(self, id: AccountId) -> Account { @accounts.get(id) else Account.new() }
+internal spec fn Ledger.account(self, id: AccountId) -> Account {
+  @accounts.get(id) else Account.new()
+}
 
 spec fn is_on_course(balance: Account, pieces: Int) -> Bool {
   opaque
@@ -199,6 +270,26 @@ fn Ledger.settle(self, change: Change) -> Map<AccountId, Step> {
     }
   }
 
+  claim if succeeds {
+    every id, step in result {
+      step.account.accrued
+        == @account(id).accrued + change.action(id).accrues(@account(id).surcharge())
+    }
+  }
+
+  claim if succeeds {
+    every id, step in result { step.amounts.itemizes(@account(id), step.account) }
+  }
+
+  claim if succeeds {
+    every id, step in result {
+      if change.action(id) is :reject(_, _)
+          and (@account(id).owed() == 0 or not @is_unused(id, change.part) or not @users.has(id)) {
+        step.amounts.net() <= 0
+      }
+    }
+  }
+
   var steps = Map<AccountId, Step>()
   for id, action in change.actions {
     before = @accounts.get(id) else Account.new()
@@ -210,8 +301,10 @@ fn Ledger.settle(self, change: Change) -> Map<AccountId, Step> {
 
 // The demand on an account, once `changed` has been stored.
 internal fn Ledger.demand(self, id: AccountId, changed: Part? = none) -> Demand {
-  claim if succeeds and result is :ended { @is_unused(id, changed) }
-  claim if succeeds and @users.has(id) and @is_unused(id, changed) { result is :ended }
+  claim if succeeds {
+    (result is :ended) == (@users.has(id) and @is_unused(id, changed))
+  }
+
   claim if succeeds { result.remaining() == @forecast_after(changed, id) }
 
   claim if @forecast_after(changed, id) <= max_quantity { succeeds }
@@ -283,6 +376,11 @@ fn Ledger.price_after(self, part: Part, steps: Map<AccountId, Step>) -> Price {
 
 fn Ledger.commit(edit self, change: Change, steps: Map<AccountId, Step>) {
   proved require change.touches_its_molds(@parts)
+  proved require change.keeps_customers(@parts)
+  proved require every id: AccountId {
+    @account_after(steps, id).accrued == @account(id).accrued + change.earns(self, id)
+  }
+
   proved require every id, _ in @users {
     not @is_unused(id, change.part) or @account_after(steps, id).owed() == 0
   }
@@ -305,13 +403,39 @@ fn Ledger.commit(edit self, change: Change, steps: Map<AccountId, Step>) {
     @users.has(id) == ((old @users).has(id) or is_in_use(@parts, id))
   }
 
-  for id, step in steps { @accounts[id] = step.account }
-  for mold in change.molds { @molds[mold.id] = mold }
+  store_accounts(edit @accounts, steps)
+  store_molds(edit @molds, change.molds)
   if change.shipment is some(shipment) { @shipments[shipment.id] = shipment }
+  prove every id: AccountId {
+    earned(@parts, @shipments, id)
+      == earned(@parts, old @shipments, id) + change.earns(old self, id)
+  }
+
   if change.part is some(part) {
     add_user(edit @users, part)
     @parts[part.id] = part
+    prove every id: AccountId {
+      earned(old @parts, @shipments, id) == earned(@parts, @shipments, id)
+    } by {
+      earned_goes_by_customer(old @parts, @parts, @shipments, id)
+    }
   }
+}
+
+fn store_accounts(edit accounts: Map<AccountId, Account>, steps: Map<AccountId, Step>) {
+  claim every id: AccountId {
+    accounts.get(id) == (steps.get(id)?.account else (old accounts).get(id))
+  }
+
+  for id, step in steps { accounts[id] = step.account }
+}
+
+fn store_molds(edit molds: Map<Text, Mold>, changed: [Mold]) {
+  claim every id: Text {
+    identical(molds.get(id), changed.last_where(mold => mold.id == id) else (old molds).get(id))
+  }
+
+  for mold in changed { molds[mold.id] = mold }
 }
 
 fn add_user(edit users: Map<AccountId, Set<Text>>, part: Part) {
@@ -350,6 +474,10 @@ spec fn is_listed(users: Map<AccountId, Set<Text>>, id: AccountId, part_id: Text
 
 fn postings(steps: Map<AccountId, Step>) -> List<Posting> {
   claim every id: AccountId { posted(result, id) == net_of(steps, id) }
+  claim every id: AccountId {
+    amounts_for(result, id) == (steps.get(id)?.amounts else Amounts {})
+  }
+
   claim every posting in result {
     steps.get(AccountId { mold: posting.mold, customer: posting.customer }) is some(step)
       and step.amounts == posting.amounts

@@ -1,6 +1,7 @@
 // The terms that the ledger's claims are written in. None of this runs, so it's slow and plain.
-import ./events { Event, Replacement }
-import ./records { AccountId, Part }
+import ./account { Amounts }
+import ./events { Event, Posting, Replacement }
+import ./records { AccountId, Part, Shipment, Surcharge }
 import ./units { Yen }
 
 // The share of a mold's cost that this event agrees for an account, if it agrees one.
@@ -47,4 +48,64 @@ pub spec fn forecast_left(parts: Map<Text, Part>, id: AccountId) -> Int {
 // How much storing `changed` would add to that.
 pub spec fn forecast_added(parts: Map<Text, Part>, changed: Part?, id: AccountId) -> Int {
   if changed is some(new) { wanted(new, id) - wanted(parts.get(new.id), id) } else { 0 }
+}
+
+// The surcharge, in sen, that each piece of a shipment carried for an account.
+pub spec fn billed_rate(parts: Map<Text, Part>, shipment: Shipment, id: AccountId) -> Int {
+  if parts.get(shipment.part) is some(part) and part.customer == id.customer {
+    rate_for(shipment.surcharges, id.mold)
+  } else {
+    0
+  }
+}
+
+pub spec fn rate_for(surcharges: [Surcharge], mold: Text) -> Int {
+  opaque
+
+  claim result >= 0
+
+  surcharges.last_where(each => each.mold == mold)?.rate else 0
+}
+
+// The surcharge, in sen, on one shipment's good pieces.
+pub spec fn earned_by(parts: Map<Text, Part>, shipment: Shipment?, id: AccountId) -> Int {
+  claim result >= 0
+
+  if shipment is some(known) { known.good * billed_rate(parts, known, id) } else { 0 }
+}
+
+// The surcharge, in sen, on all good pieces.
+pub spec fn earned(parts: Map<Text, Part>, shipments: Map<Text, Shipment>, id: AccountId) -> Int {
+  opaque
+
+  shipments.entry_list().sum(entry => earned_by(parts, entry.value, id))
+}
+
+// A change to a part moves no surcharge to another account, as long as it keeps its customer.
+pub proof fn earned_goes_by_customer(
+  was: Map<Text, Part>,
+  now: Map<Text, Part>,
+  shipments: Map<Text, Shipment>,
+  id: AccountId,
+) {
+  require every _, shipment in shipments {
+    was.get(shipment.part)?.customer == now.get(shipment.part)?.customer
+  }
+
+  claim earned(was, shipments, id) == earned(now, shipments, id)
+}
+
+// How many of a shipment's pieces this event rejects.
+pub spec fn rejected(event: Event, shipment_id: Text) -> Int {
+  if event is :reject(rejection) and rejection.shipment == shipment_id {
+    rejection.quantity
+  } else {
+    0
+  }
+}
+
+// What an outcome says to bill or pay back for one account.
+pub spec fn amounts_for(postings: [Posting], id: AccountId) -> Amounts {
+  postings.first_where(each => each.mold == id.mold and each.customer == id.customer)?.amounts
+    else Amounts {}
 }
