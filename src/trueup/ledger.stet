@@ -5,9 +5,10 @@ import ./events { Event, Outcome, Posting, PriceChange, Refusal }
 import ./records { AccountId, Mold, Part, Shipment }
 import ./terms {
   agreed_share, amounts_for, belongs_to, billed_rate, earned, earned_goes_by_customer,
-  forecast_added, forecast_left, is_in_use, rejected, replacement_share, wanted,
+  forecast_added, forecast_left, is_in_use, is_quoted, quote, rejected, replacement_share,
+  surcharge_of, wanted,
 }
-import ./units { Price, TooLarge, max_quantity, price, quantity, sen }
+import ./units { Price, TooLarge, max_quantity, max_sen, price, quantity, sen }
 
 pub type Ledger {
   pub readonly molds: Map<Text, Mold> = Map(),
@@ -32,7 +33,9 @@ pub type Ledger {
   claim every id, _ in @users { is_in_use(@parts, id) or @account(id).owed() == 0 }
   // If any forecast is left, shipping it at today's surcharge recovers the cost.
   claim every id: AccountId { is_on_course(@account(id), forecast_left(@parts, id)) }
+  // Every total forecast and unit price can be worked out without overflow.
   claim every id: AccountId { forecast_left(@parts, id) <= max_quantity }
+  claim every _, part in @parts { not part.is_active or quote(@accounts, part) <= max_sen }
 
 pub fn Ledger.new() -> Ledger { Ledger {} }
 
@@ -91,6 +94,25 @@ pub fn Ledger.record(edit self, event: Event) -> Outcome fails Refusal {
     every id: AccountId {
       @account(id).replacement_costs
         == (old self).account(id).replacement_costs + replacement_share(result.replacement, id)
+    }
+  }
+
+  // The outcome announces every change in an active part's price, and nothing else.
+  claim if succeeds {
+    every change in result.prices {
+      is_quoted(old @accounts, (old @parts).get(change.part), change.was)
+        and is_quoted(@accounts, @parts.get(change.part), change.now)
+        and change.was != change.now
+    }
+  }
+
+  claim if succeeds {
+    every part_id, now in @parts {
+      if now.is_active and every change in result.prices { change.part != part_id } {
+        (old @parts).get(part_id) is some(was)
+          and was.is_active
+          and quote(old @accounts, was) == quote(@accounts, now)
+      }
     }
   }
 
@@ -177,6 +199,8 @@ pub fn Ledger.record(edit self, event: Event) -> Outcome fails Refusal {
 
 // What one piece costs if it ships now, or none if there's no such active part.
 pub fn Ledger.unit_price(self, part_id: Str) -> Price? {
+  claim is_quoted(@accounts, @parts.get(part_id), result)
+
   part = try @parts.get(part_id)
   if not part.is_active { return none }
   @price_after(part, Map()) catch _ { panic("a price is checked whenever it changes") }
@@ -200,6 +224,34 @@ spec fn Ledger.account_after(self, steps: Map<AccountId, Step>, id: AccountId) -
 // What's still forecast from an account's mold, once `changed` has been stored.
 spec fn Ledger.forecast_after(self, changed: Part?, id: AccountId) -> Int {
   forecast_left(@parts, id) + forecast_added(@parts, changed, id)
+}
+
+// A part's unit price in sen, once `steps` have been stored.
+spec fn Ledger.quote_after(self, steps: Map<AccountId, Step>, part: Part) -> Int {
+  opaque
+
+  part.base_price.units
+    + part.molds.keys()
+      .sum(mold => surcharge_of(@account_after(steps, AccountId { mold, customer: part.customer })))
+}
+
+// A price depends only on the surcharges of the part's own molds.
+proof fn same_quote(
+  books: Ledger,
+  steps: Map<AccountId, Step>,
+  accounts: Map<AccountId, Account>,
+  part: Part,
+) {
+  claim if every id: AccountId {
+    not belongs_to(part, id)
+      or surcharge_of(books.account_after(steps, id)) == surcharge_of(accounts.get(id))
+  } {
+    books.quote_after(steps, part) == quote(accounts, part)
+  }
+}
+
+spec fn Ledger.part_after(self, changed: Part?, part_id: Text) -> Part? {
+  if changed is some(new) and new.id == part_id { new } else { @parts.get(part_id) }
 }
 
 spec fn posted(list: [Posting], id: AccountId) -> Int {
@@ -342,17 +394,67 @@ fn with_part(demand: Demand, part: Part, id: AccountId) -> Demand {
   :ongoing(quantity(demand.remaining() + part.remaining()))
 }
 
+// Whether the part will be inactive, or else cost what it does today.
+spec fn Ledger.keeps_price(
+  self,
+  changed: Part?,
+  steps: Map<AccountId, Step>,
+  part_id: Text,
+) -> Bool {
+  if @part_after(changed, part_id) is some(now) and now.is_active {
+    @parts.get(part_id) is some(was)
+      and was.is_active
+      and @quote_after(steps, now) == quote(@accounts, was)
+  }
+}
+
 fn Ledger.price_changes(self, changed: Part?, steps: Map<AccountId, Step>) -> List<PriceChange> {
+  claim if succeeds {
+    every change in result {
+      is_quoted(@accounts, @parts.get(change.part), change.was)
+        and change.was != change.now
+        and @part_after(changed, change.part) is some(part)
+        and part.is_active
+        and change.now.units == @quote_after(steps, part)
+    }
+  }
+
+  claim if succeeds {
+    every part_id: Text {
+      @keeps_price(changed, steps, part_id) or any change in result { change.part == part_id }
+    }
+  }
+
   var affected = Set<Text>()
   if changed is some(part) { affected.add(part.id) }
   for id, step in steps {
+    invariant if changed is some(part) { affected.has(part.id) }
+    invariant every other: AccountId, part_id: Text {
+      _rest.has(other)
+        or affected.has(part_id)
+        or not is_listed(@users, other, part_id)
+        or surcharge_of(@account_after(steps, other)) == surcharge_of(@accounts.get(other))
+    }
+
     if @users.get(id) is some(users) and step.account.surcharge() != @accounts[id].surcharge() {
       affected.add_all(users)
     }
   }
 
+  prove every part_id, part in @parts {
+    affected.has(part_id) or @quote_after(steps, part) == quote(@accounts, part)
+  } by {
+    same_quote(self, steps, @accounts, part)
+  }
+
   var prices = List<PriceChange>()
   for part_id in affected {
+    invariant every other: Text {
+      _rest.has(other)
+        or @keeps_price(changed, steps, other)
+        or any change in prices { change.part == other }
+    }
+
     part = if changed is some(new) and new.id == part_id { new } else { @parts[part_id] }
     if not part.is_active { continue }
     was = @unit_price(part_id)
@@ -365,9 +467,19 @@ fn Ledger.price_changes(self, changed: Part?, steps: Map<AccountId, Step>) -> Li
 
 // A part's unit price, once `steps` have been stored.
 fn Ledger.price_after(self, part: Part, steps: Map<AccountId, Step>) -> Price {
+  claim succeeds == (@quote_after(steps, part) <= max_sen)
+  claim if succeeds { result.units == @quote_after(steps, part) }
+
   var total = sen(part.base_price.units)
-  for id in part.accounts() {
+  spec rates = part.molds.keys()
+    .map(mold => surcharge_of(@account_after(steps, AccountId { mold, customer: part.customer })))
+  prove @quote_after(steps, part) == part.base_price.units + rates.sum()
+  for done, id in part.accounts() {
+    invariant total == part.base_price.units + rates[..done].sum()
+
     account = if steps.get(id) is some(step) { step.account } else { @accounts[id] }
+    prove account.surcharge() == rates[done]
+    prove rates[..=done].sum() <= rates.sum()
     total = sen(total + account.surcharge())
   }
 
@@ -379,6 +491,12 @@ fn Ledger.commit(edit self, change: Change, steps: Map<AccountId, Step>) {
   proved require change.keeps_customers(@parts)
   proved require every id: AccountId {
     @account_after(steps, id).accrued == @account(id).accrued + change.earns(self, id)
+  }
+
+  proved require every part_id: Text {
+    if @part_after(change.part, part_id) is some(part) and part.is_active {
+      @quote_after(steps, part) <= max_sen
+    }
   }
 
   proved require every id, _ in @users {
@@ -403,7 +521,21 @@ fn Ledger.commit(edit self, change: Change, steps: Map<AccountId, Step>) {
     @users.has(id) == ((old @users).has(id) or is_in_use(@parts, id))
   }
 
+  claim every part_id: Text {
+    identical(@parts.get(part_id), (old self).part_after(change.part, part_id))
+  }
+
+  claim every part: Part {
+    quote(@accounts, part) == (old self).quote_after(steps, part)
+  }
+
   store_accounts(edit @accounts, steps)
+  prove every part: Part {
+    quote(@accounts, part) == (old self).quote_after(steps, part)
+  } by {
+    same_quote(old self, steps, @accounts, part)
+  }
+
   store_molds(edit @molds, change.molds)
   if change.shipment is some(shipment) { @shipments[shipment.id] = shipment }
   prove every id: AccountId {

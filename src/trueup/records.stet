@@ -35,6 +35,8 @@ pub fn Part.accounts(self) -> List<AccountId> {
     result.has(id) == (id.customer == @customer and @molds.has(id.mold))
   }
 
+  claim result == @molds.keys().map(mold => AccountId { mold, customer: @customer })
+
   @molds.map(mold => AccountId { mold, customer: @customer })
 }
 

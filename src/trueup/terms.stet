@@ -1,8 +1,8 @@
 // The terms that the ledger's claims are written in. None of this runs, so it's slow and plain.
-import ./account { Amounts }
+import ./account { Account, Amounts }
 import ./events { Event, Posting, Replacement }
 import ./records { AccountId, Part, Shipment, Surcharge }
-import ./units { Yen }
+import ./units { Price, Yen }
 
 // The share of a mold's cost that this event agrees for an account, if it agrees one.
 pub spec fn agreed_share(event: Event, id: AccountId) -> Yen? {
@@ -108,4 +108,26 @@ pub spec fn rejected(event: Event, shipment_id: Text) -> Int {
 pub spec fn amounts_for(postings: [Posting], id: AccountId) -> Amounts {
   postings.first_where(each => each.mold == id.mold and each.customer == id.customer)?.amounts
     else Amounts {}
+}
+
+// A part's unit price, in sen: its base price, and its customer's surcharge for each of its molds.
+pub spec fn quote(accounts: Map<AccountId, Account>, part: Part) -> Int {
+  opaque
+
+  part.base_price.units + part.molds.keys()
+    .sum(mold => surcharge_of(accounts.get(AccountId { mold, customer: part.customer })))
+}
+
+// A mold that's paid for adds nothing to a price.
+pub spec fn surcharge_of(balance: Account?) -> Int {
+  if balance is some(known) and known.recovered() < known.cost() { known.rate } else { 0 }
+}
+
+// Whether this is the part's unit price. Only an active part has one.
+pub spec fn is_quoted(accounts: Map<AccountId, Account>, part: Part?, price: Price?) -> Bool {
+  if part is some(known) and known.is_active {
+    price is some(amount) and amount.units == quote(accounts, known)
+  } else {
+    price is none
+  }
 }

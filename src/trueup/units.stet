@@ -3,13 +3,14 @@
 
 pub const sen_per_yen = 100
 pub const max_yen = 9_999_999_999_999
+pub const max_sen = 999_999_999_999_999
 pub const max_quantity = 999_999_999_999_999
 
 // Everything that's billed or refunded is a whole number of yen.
 pub type Yen = Int where 0 <= it <= max_yen
 
 // Hundredths of a yen. A surcharge on a cheap part is often less than one yen.
-pub type Sen = Int where 0 <= it <= 999_999_999_999_999
+pub type Sen = Int where 0 <= it <= max_sen
 
 // A number of pieces.
 pub type Quantity = Int where 0 <= it <= max_quantity
