@@ -9,8 +9,8 @@ import ./ledger { Ledger }
 import ./records { AccountId, Mold, Part, Shipment, Surcharge }
 import ./replacement
 import ./terms {
-  agreed_share, belongs_to, billed_rate, earned_by, forecast_added, rate_for, rejected,
-  replacement_share,
+  agreed_share, belongs_to, billed_rate, design, earned_by, forecast_added, good_in, has_share,
+  next_design, rate_for, rejected, replacement_share, was_billed, wear_follows,
 }
 import ./units { Quantity, Yen, quantity, yen }
 
@@ -49,7 +49,36 @@ internal spec fn Change.keeps_customers(self, parts: Map<Text, Part>) -> Bool {
     and if @part is some(now) and parts.get(now.id) is some(was) { now.customer == was.customer }
 }
 
+// Whether each part's count of good pieces moves with its shipments'.
+internal spec fn Change.counts_good_pieces(self, books: Ledger) -> Bool {
+  every id: Text {
+    (books.part_after(@part, id)?.good else 0) - (books.parts.get(id)?.good else 0)
+      == if @shipment is some(now) {
+        good_in(now, id) - good_in(books.shipments.get(now.id), id)
+      } else {
+        0
+      }
+  }
+}
+
+// A mold, once the change has been stored.
+internal spec fn Change.mold(self, molds: Map<Text, Mold>, id: Text) -> Mold? {
+  @molds.last_where(mold => mold.id == id) else molds.get(id)
+}
+
+// Whether there will be an account for just the agreed shares, and the part uses no others.
+internal spec fn Change.keeps_shares(self, books: Ledger) -> Bool {
+  every id: AccountId {
+    (books.accounts.has(id) or @actions.has(id))
+        == has_share(@mold(books.molds, id.mold), id.customer)
+      and (books.accounts.has(id)
+        or not (belongs_to(@part, id) or was_billed(books.parts, @shipment, id)))
+  }
+}
+
 internal fn for_event(books: Ledger, event: Event) -> Change {
+  claim if succeeds { result.counts_good_pieces(books) }
+  claim if succeeds { result.keeps_shares(books) }
   claim if succeeds { result.keeps_customers(books.parts) }
   claim if succeeds {
     every id: AccountId {
@@ -106,6 +135,23 @@ internal fn for_event(books: Ledger, event: Event) -> Change {
   }
 
   claim if succeeds and event is :scrap(_) { result.actions.is_empty() }
+
+  claim if succeeds {
+    every id: Text {
+      identical(
+        design(books.part_after(result.part, id)),
+        next_design(design(books.parts.get(id)), event, id),
+      )
+    }
+  }
+
+  claim if succeeds {
+    every id: Text {
+      if result.mold(books.molds, id) is some(mold) {
+        wear_follows(books.molds.get(id), mold, event, books.parts)
+      }
+    }
+  }
 
   match event {
     :mold(new) => add_mold(books, new)
@@ -187,6 +233,10 @@ fn ship(books: Ledger, new: NewShipment) -> Change {
 
 fn reject(books: Ledger, rejection: Rejection) -> Change {
   claim if succeeds {
+    every id, _ in result.actions { books.accounts.has(id) }
+  }
+
+  claim if succeeds {
     every _, action in result.actions { action is :reject(_, _) }
   }
 
@@ -265,6 +315,10 @@ fn discontinue(books: Ledger, part_id: Str) -> Change {
 
 fn replace_mold(books: Ledger, worn: WornMold) -> Change {
   claim if succeeds {
+    every id, _ in result.actions { books.accounts.has(id) }
+  }
+
+  claim if succeeds {
     every id: AccountId {
       result.action(id).new_cost() is none
         and result.action(id).added_cost() == replacement_share(result.replacement, id)
@@ -329,6 +383,10 @@ fn active_part(books: Ledger, id: Str) -> read Part {
 
 // Without an agreed share, even one of zero, a misspelled customer would get the mold for free.
 fn check_shares(books: Ledger, part: Part) {
+  claim succeeds == every mold in part.molds {
+    books.accounts.has(AccountId { mold, customer: part.customer })
+  }
+
   for id in part.accounts() {
     if not books.molds.has(id.mold) { fail Refusal.unknown(:mold, id.mold) }
     if not books.accounts.has(id) { fail Refusal.no_share(id.mold, id.customer) }
@@ -337,6 +395,19 @@ fn check_shares(books: Ledger, part: Part) {
 
 // The part's molds, after they've pressed this many more pieces.
 fn worn_molds(books: Ledger, part: Part, pieces: Quantity) -> List<Mold> {
+  claim if succeeds {
+    every id: Text {
+      if result.last_where(mold => mold.id == id) is some(now) {
+        part.molds.has(id)
+          and books.molds.get(id) is some(was)
+          and now.pressed == was.pressed + pieces
+          and identical(now, Mold { ..was, pressed: now.pressed })
+      } else {
+        not part.molds.has(id)
+      }
+    }
+  }
+
   part.molds.map(id => Mold {
     ..books.molds[id],
     pressed: quantity(books.molds[id].pressed + pieces),

@@ -4,9 +4,9 @@ import ./changes { Change }
 import ./events { Event, Outcome, Posting, PriceChange, Refusal }
 import ./records { AccountId, Mold, Part, Shipment }
 import ./terms {
-  agreed_share, amounts_for, belongs_to, billed_rate, earned, earned_goes_by_customer,
-  forecast_added, forecast_left, is_in_use, is_quoted, quote, rejected, replacement_share,
-  surcharge_of, wanted,
+  agreed_share, amounts_for, belongs_to, billed_rate, design, earned, earned_goes_by_customer,
+  forecast_added, forecast_left, good_pieces, has_share, is_in_use, is_quoted, next_design, quote,
+  rejected, replacement_share, surcharge_of, wanted, was_billed, wear_follows,
 }
 import ./units { Price, TooLarge, max_quantity, max_sen, price, quantity, sen }
 
@@ -27,6 +27,22 @@ pub type Ledger {
   }
   // A shipment is stored under its id, and is of a known part.
   claim every id, shipment in @shipments { shipment.id == id and @parts.has(shipment.part) }
+  // A part's count of good pieces is that of its shipments.
+  claim every part_id: Text {
+    (@parts.get(part_id)?.good else 0) == good_pieces(@shipments, part_id)
+  }
+  // A mold is stored under its id, and lists the customers who have an account for it.
+  claim every id, mold in @molds { mold.id == id }
+  claim every id: AccountId {
+    @accounts.has(id) == has_share(@molds.get(id.mold), id.customer)
+  }
+  // Only a customer with an account uses a mold, or is billed for it.
+  claim every id, _ in @users { @accounts.has(id) }
+  claim every _, shipment in @shipments {
+    every id: AccountId {
+      if was_billed(@parts, shipment, id) { @accounts.has(id) }
+    }
+  }
   // An account's surcharges are those of its good pieces alone, at the rates that they were billed.
   claim every id: AccountId { @account(id).accrued == earned(@parts, @shipments, id) }
   // Nothing is owed on a mold that a customer has stopped using.
@@ -114,6 +130,19 @@ pub fn Ledger.record(edit self, event: Event) -> Outcome fails Refusal {
           and quote(old @accounts, was) == quote(@accounts, now)
       }
     }
+  }
+
+  // Each part is as the events have described it, and each mold is worn by just what it has
+  // pressed.
+  claim if succeeds {
+    every id: Text {
+      identical(design(@parts.get(id)), next_design(design((old @parts).get(id)), event, id))
+    }
+  }
+
+  claim every id, _ in old @molds { @molds.has(id) }
+  claim if succeeds {
+    every id, mold in @molds { wear_follows((old @molds).get(id), mold, event, old @parts) }
   }
 
   // A shipment's id is accepted once, and is never forgotten.
@@ -250,7 +279,7 @@ proof fn same_quote(
   }
 }
 
-spec fn Ledger.part_after(self, changed: Part?, part_id: Text) -> Part? {
+internal spec fn Ledger.part_after(self, changed: Part?, part_id: Text) -> Part? {
   if changed is some(new) and new.id == part_id { new } else { @parts.get(part_id) }
 }
 
@@ -499,6 +528,9 @@ fn Ledger.commit(edit self, change: Change, steps: Map<AccountId, Step>) {
     }
   }
 
+  proved require change.counts_good_pieces(self)
+  proved require change.keeps_shares(self)
+  proved require every id: AccountId { steps.has(id) == change.actions.has(id) }
   proved require every id, _ in @users {
     not @is_unused(id, change.part) or @account_after(steps, id).owed() == 0
   }
@@ -525,6 +557,7 @@ fn Ledger.commit(edit self, change: Change, steps: Map<AccountId, Step>) {
     identical(@parts.get(part_id), (old self).part_after(change.part, part_id))
   }
 
+  claim every id: Text { identical(@molds.get(id), change.mold(old @molds, id)) }
   claim every part: Part {
     quote(@accounts, part) == (old self).quote_after(steps, part)
   }

@@ -14,6 +14,12 @@ pub data Mold {
 }
 
 pub fn Mold.accounts(self) -> List<AccountId> {
+  claim every id: AccountId {
+    result.has(id) == (id.mold == @id and @customers.has(id.customer))
+  }
+
+  claim result == @customers.keys().map(customer => AccountId { mold: @id, customer })
+
   @customers.map(customer => AccountId { mold: @id, customer })
 }
 

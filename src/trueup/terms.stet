@@ -1,7 +1,7 @@
 // The terms that the ledger's claims are written in. None of this runs, so it's slow and plain.
 import ./account { Account, Amounts }
 import ./events { Event, Posting, Replacement }
-import ./records { AccountId, Part, Shipment, Surcharge }
+import ./records { AccountId, Mold, Part, Shipment, Surcharge }
 import ./units { Price, Yen }
 
 // The share of a mold's cost that this event agrees for an account, if it agrees one.
@@ -57,6 +57,13 @@ pub spec fn billed_rate(parts: Map<Text, Part>, shipment: Shipment, id: AccountI
   } else {
     0
   }
+}
+
+// Whether a shipment carried a surcharge for an account, even one of zero.
+pub spec fn was_billed(parts: Map<Text, Part>, shipment: Shipment?, id: AccountId) -> Bool {
+  shipment is some(known)
+    and parts.get(known.part)?.customer == id.customer
+    and any each in known.surcharges { each.mold == id.mold }
 }
 
 pub spec fn rate_for(surcharges: [Surcharge], mold: Text) -> Int {
@@ -130,4 +137,68 @@ pub spec fn is_quoted(accounts: Map<AccountId, Account>, part: Part?, price: Pri
   } else {
     price is none
   }
+}
+
+// The pieces of a part that were shipped and not rejected.
+pub spec fn good_pieces(shipments: Map<Text, Shipment>, part_id: Text) -> Int {
+  shipments.entry_list().sum(entry => good_in(entry.value, part_id))
+}
+
+pub spec fn good_in(shipment: Shipment?, part_id: Text) -> Int {
+  if shipment is some(known) and known.part == part_id { known.good } else { 0 }
+}
+
+// What's been agreed for a part, which is all of it but its count of good pieces.
+pub spec fn design(part: Part?) -> Part? {
+  if part is some(known) { Part { ..known, good: 0 } } else { none }
+}
+
+// A part's design after this event, given its design before.
+pub spec fn next_design(was: Part?, event: Event, id: Text) -> Part? {
+  match (event, was) {
+    (:part(new), _) if new.id == id => Part {
+      id,
+      customer: new.customer,
+      base_price: new.base_price,
+      forecast: new.forecast,
+      molds: new.molds,
+    }
+    (:forecast(new), some(part)) if new.part == id => Part { ..part, forecast: new.total }
+    (:redesign(new), some(part)) if new.part == id => Part {
+      ..part,
+      molds: new.molds,
+      base_price: new.base_price else part.base_price,
+    }
+    (:discontinue(notice), some(part)) if notice.part == id => Part { ..part, is_active: false }
+    else => was
+  }
+}
+
+// How many pieces this event presses in a mold, whether they're good or not.
+pub spec fn pressed_by(event: Event, parts: Map<Text, Part>, mold: Text) -> Int {
+  match event {
+    :ship(new) if parts.get(new.part) is some(part) and part.molds.has(mold) => new.quantity
+    :scrap(loss) if parts.get(loss.part) is some(part) and part.molds.has(mold) => loss.quantity
+    else => 0
+  }
+}
+
+// Whether a mold's rated life and wear are what this event makes them.
+pub spec fn wear_follows(was: Mold?, now: Mold, event: Event, parts: Map<Text, Part>) -> Bool {
+  before = was
+    else return event is :mold(new)
+      and new.id == now.id
+      and now.rated_life == new.rated_life
+      and now.pressed == 0
+
+  if event is :replace(worn) and worn.mold == now.id {
+    return now.rated_life == (worn.rated_life else before.rated_life) and now.pressed == 0
+  }
+
+  now.rated_life == before.rated_life
+    and now.pressed == before.pressed + pressed_by(event, parts, now.id)
+}
+
+pub spec fn has_share(mold: Mold?, customer: Text) -> Bool {
+  mold is some(known) and known.customers.has(customer)
 }
