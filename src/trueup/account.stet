@@ -150,6 +150,12 @@ pub fn Account.after(self, action: Action, demand: Demand) -> Step fails TooLarg
     }
   }
 
+  claim if succeeds and action is :ship(pieces) {
+    every fewer in 0..=pieces {
+      if @is_covered_by(fewer) { result.account.owed() == 0 }
+    }
+  }
+
   var agreed_cost = @agreed_cost, replacement_costs = @replacement_costs, accrued = @accrued
   match action {
     :ship(pieces) => accrued = sen(accrued + surcharge_on(pieces, @surcharge()))

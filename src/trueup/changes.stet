@@ -9,8 +9,9 @@ import ./ledger { Ledger }
 import ./records { AccountId, Mold, Part, Shipment, Surcharge }
 import ./replacement
 import ./terms {
-  agreed_share, belongs_to, billed_rate, design, earned_by, forecast_added, good_in, has_share,
-  next_design, rate_for, rejected, replacement_share, was_billed, wear_follows,
+  agreed_share, belongs_to, billed_rate, design, earned_by, forecast_added, forecast_left, good_in,
+  has_share, is_paid_by_wear, is_split_by_forecast, maker_share, next_design, rate_for, rejected,
+  replacement_share, total_forecast, was_billed, wear_follows,
 }
 import ./units { Quantity, Yen, quantity, yen }
 
@@ -149,6 +150,24 @@ internal fn for_event(books: Ledger, event: Event) -> Change {
     every id: Text {
       if result.mold(books.molds, id) is some(mold) {
         wear_follows(books.molds.get(id), mold, event, books.parts)
+      }
+    }
+  }
+
+  claim if succeeds { (result.replacement is not none) == (event is :replace(_)) }
+  claim if succeeds and event is :replace(worn) {
+    result.replacement is some(new)
+      and new.mold == worn.mold
+      and books.molds.get(worn.mold) is some(mold)
+      and is_paid_by_wear(new, worn.cost, mold, total_forecast(books.parts, mold))
+      and is_split_by_forecast(new, mold, books.parts)
+  }
+
+  claim if succeeds {
+    every id: Text {
+      if result.mold(books.molds, id) is some(mold) {
+        mold.maker_paid
+          == (books.molds.get(id)?.maker_paid else 0) + maker_share(result.replacement, id)
       }
     }
   }
@@ -325,11 +344,23 @@ fn replace_mold(books: Ledger, worn: WornMold) -> Change {
     }
   }
 
+  claim if succeeds {
+    result.replacement is some(new)
+      and new.mold == worn.mold
+      and books.molds.get(worn.mold) is some(mold)
+      and is_paid_by_wear(new, worn.cost, mold, total_forecast(books.parts, mold))
+      and is_split_by_forecast(new, mold, books.parts)
+  }
+
   mold = find_mold(books, worn.mold)
   accounts = mold.accounts()
   forecasts = accounts.map(id => Int(books.demand(id).remaining()))
   var remaining: Quantity = 0
   for pieces in forecasts { remaining = quantity(remaining + pieces) }
+  prove forecasts == mold.customers.keys()
+    .map(customer => forecast_left(books.parts, AccountId { mold: mold.id, customer }))
+  prove remaining == forecasts.sum()
+  prove remaining == total_forecast(books.parts, mold)
   decision = replacement.decide(worn.cost, mold.rated_life, mold.pressed, remaining)
 
   // Those who will use the new mold pay for it, so a customer who has left pays nothing.
@@ -345,6 +376,13 @@ fn replace_mold(books: Ledger, worn: WornMold) -> Change {
           not actions.has(other)
         }
       }
+
+      invariant customers_pay.values().sum() == shares[..index].sum()
+      invariant every at, other in accounts {
+        (customers_pay.get(other.customer) else 0) == if at < index { shares[at] } else { 0 }
+      }
+
+      invariant every customer, _ in customers_pay { mold.customers.has(customer) }
 
       if shares[index] == 0 { continue }
       actions[id] = :add_replacement(shares[index])

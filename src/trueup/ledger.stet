@@ -5,8 +5,9 @@ import ./events { Event, Outcome, Posting, PriceChange, Refusal }
 import ./records { AccountId, Mold, Part, Shipment }
 import ./terms {
   agreed_share, amounts_for, belongs_to, billed_rate, design, earned, earned_goes_by_customer,
-  forecast_added, forecast_left, good_pieces, has_share, is_in_use, is_quoted, next_design, quote,
-  rejected, replacement_share, surcharge_of, wanted, was_billed, wear_follows,
+  forecast_added, forecast_left, good_pieces, has_share, is_in_use, is_paid_by_wear, is_quoted,
+  is_split_by_forecast, maker_share, next_design, quote, rejected, replacement_share, surcharge_of,
+  total_forecast, wanted, was_billed, wear_follows,
 }
 import ./units { Price, TooLarge, max_quantity, max_sen, price, quantity, sen }
 
@@ -143,6 +144,23 @@ pub fn Ledger.record(edit self, event: Event) -> Outcome fails Refusal {
   claim every id, _ in old @molds { @molds.has(id) }
   claim if succeeds {
     every id, mold in @molds { wear_follows((old @molds).get(id), mold, event, old @parts) }
+  }
+
+  // A replacement is paid for by the wear and the forecasts on the books.
+  claim if succeeds { (result.replacement is not none) == (event is :replace(_)) }
+  claim if succeeds and event is :replace(worn) {
+    result.replacement is some(new)
+      and new.mold == worn.mold
+      and (old @molds).get(worn.mold) is some(mold)
+      and is_paid_by_wear(new, worn.cost, mold, total_forecast(old @parts, mold))
+      and is_split_by_forecast(new, mold, old @parts)
+  }
+
+  claim if succeeds {
+    every id, mold in @molds {
+      mold.maker_paid
+        == ((old @molds).get(id)?.maker_paid else 0) + maker_share(result.replacement, id)
+    }
   }
 
   // A shipment's id is accepted once, and is never forgotten.

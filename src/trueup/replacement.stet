@@ -28,6 +28,9 @@ pub fn decide(
     (result.customers_pay + 1) * rated_life > cost * pressed
   }
 
+  claim (result.reason is :full_life) == (pressed >= rated_life)
+  claim (result.reason is :early_wear) == (pressed < rated_life < pressed + remaining)
+
   if pressed >= rated_life {
     return Decision { reason: :full_life, maker_pays: 0, customers_pay: cost }
   }

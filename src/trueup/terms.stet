@@ -202,3 +202,43 @@ pub spec fn wear_follows(was: Mold?, now: Mold, event: Event, parts: Map<Text, P
 pub spec fn has_share(mold: Mold?, customer: Text) -> Bool {
   mold is some(known) and known.customers.has(customer)
 }
+
+// The pieces that all customers still forecast from a mold.
+pub spec fn total_forecast(parts: Map<Text, Part>, mold: Mold) -> Int {
+  mold.customers.keys().sum(customer => forecast_left(parts, AccountId { mold: mold.id, customer }))
+}
+
+// Whether the new mold is paid for exactly once, and the maker bears what the old one fell short.
+pub spec fn is_paid_by_wear(new: Replacement, cost: Yen, worn: Mold, forecast: Int) -> Bool {
+  opaque
+
+  customers_pay = new.customers_pay.values().sum()
+  new.maker_pays + customers_pay == cost
+    and if worn.pressed >= worn.rated_life {
+      new.reason is :full_life and new.maker_pays == 0
+    } else if worn.pressed + forecast <= worn.rated_life {
+      new.reason is :should_have_lasted and customers_pay == 0
+    } else {
+      new.reason is :early_wear and customers_pay == cost * worn.pressed / worn.rated_life
+    }
+}
+
+// Whether each customer pays by what they still forecast, to within less than a yen. So one who has
+// left pays nothing.
+pub spec fn is_split_by_forecast(new: Replacement, worn: Mold, parts: Map<Text, Part>) -> Bool {
+  opaque
+
+  total = new.customers_pay.values().sum()
+  whole = total_forecast(parts, worn)
+  (every customer, _ in new.customers_pay { worn.customers.has(customer) })
+    and (new.customers_pay.is_empty() or every customer in worn.customers {
+      share = new.customers_pay.get(customer) else 0
+      pieces = forecast_left(parts, AccountId { mold: worn.id, customer })
+      (share - 1) * whole < total * pieces < (share + 1) * whole
+    })
+}
+
+// What an outcome says that the maker pays toward a new mold.
+pub spec fn maker_share(replacement: Replacement?, mold: Text) -> Int {
+  if replacement is some(new) and new.mold == mold { new.maker_pays } else { 0 }
+}
