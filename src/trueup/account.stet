@@ -107,6 +107,10 @@ pub data Step { account: Account, amounts: Amounts }
 
 // Takes an action, and then settles the account. `demand` is as it stands after the action.
 pub fn Account.after(self, action: Action, demand: Demand) -> Step fails TooLarge {
+  proved require if action is :reject(pieces, billed_rate) { pieces * billed_rate <= @accrued }
+
+  claim never panics
+
   // The books move by exactly what's billed and paid back.
   claim if succeeds {
     result.account.recovered() == @recovered() + result.amounts.net()

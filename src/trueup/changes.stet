@@ -78,6 +78,7 @@ internal spec fn Change.keeps_shares(self, books: Ledger) -> Bool {
 }
 
 internal fn for_event(books: Ledger, event: Event) -> Change {
+  claim never panics
   claim if succeeds { result.counts_good_pieces(books) }
   claim if succeeds { result.keeps_shares(books) }
   claim if succeeds { result.keeps_customers(books.parts) }

@@ -19,12 +19,15 @@ pub type Ledger {
   // The parts that have ever used each account, so that an event needn't search all of them.
   users: Map<AccountId, Set<Text>> = Map(),
 }
-  // A part is stored under its id, and `users` misses none.
+  // A part is stored under its id, and `users` misses none and makes none up.
   claim every part_id, part in @parts { part.id == part_id }
   claim every part_id, part in @parts {
     every id: AccountId {
       if belongs_to(part, id) { is_listed(@users, id, part_id) }
     }
+  }
+  claim every id: AccountId, part_id: Text {
+    if is_listed(@users, id, part_id) { @parts.has(part_id) }
   }
   // A shipment is stored under its id, and is of a known part.
   claim every id, shipment in @shipments { shipment.id == id and @parts.has(shipment.part) }
@@ -58,6 +61,7 @@ pub fn Ledger.new() -> Ledger { Ledger {} }
 
 // Records an event, and returns the money and the prices that follow from it.
 pub fn Ledger.record(edit self, event: Event) -> Outcome fails Refusal {
+  claim never panics
   claim if fails { identical(self, old self) }
 
   // No lump sum is charged for a mold that one of that customer's active parts uses.
@@ -220,6 +224,7 @@ pub fn Ledger.record(edit self, event: Event) -> Outcome fails Refusal {
   // All that can fail comes before the first edit.
   (change, steps, prices) = {
     change = changes.for_event(self, event)
+    prove every id: AccountId { @account(id).accrued + change.earns(self, id) >= 0 }
     steps = @settle(change)
     (change, steps, @price_changes(change.part, steps))
   } catch TooLarge(_) {
@@ -246,10 +251,12 @@ pub fn Ledger.record(edit self, event: Event) -> Outcome fails Refusal {
 
 // What one piece costs if it ships now, or none if there's no such active part.
 pub fn Ledger.unit_price(self, part_id: Str) -> Price? {
+  claim never panics
   claim is_quoted(@accounts, @parts.get(part_id), result)
 
   part = try @parts.get(part_id)
   if not part.is_active { return none }
+  proof same_quote(self, Map(), @accounts, part)
   @price_after(part, Map()) catch _ { panic("a price is checked whenever it changes") }
 }
 
@@ -323,7 +330,11 @@ spec fn Ledger.is_unused(self, id: AccountId, changed: Part?) -> Bool {
 // Works out what each account that the change touches will be.
 fn Ledger.settle(self, change: Change) -> Map<AccountId, Step> {
   proved require change.touches_its_molds(@parts)
+  proved require every id, action in change.actions {
+    @account(id).accrued + action.accrues(@account(id).surcharge()) >= 0
+  }
 
+  claim never panics
   claim if succeeds {
     every id, step in result { step.amounts.lump_sum == 0 or @is_unused(id, change.part) }
   }
@@ -400,6 +411,7 @@ fn Ledger.settle(self, change: Change) -> Map<AccountId, Step> {
 
 // The demand on an account, once `changed` has been stored.
 internal fn Ledger.demand(self, id: AccountId, changed: Part? = none) -> Demand {
+  claim never panics
   claim if succeeds {
     (result is :ended) == (@users.has(id) and @is_unused(id, changed))
   }
@@ -456,6 +468,11 @@ spec fn Ledger.keeps_price(
 }
 
 fn Ledger.price_changes(self, changed: Part?, steps: Map<AccountId, Step>) -> List<PriceChange> {
+  proved require every id: AccountId {
+    if belongs_to(changed, id) { @accounts.has(id) }
+  }
+
+  claim never panics
   claim if succeeds {
     every change in result {
       is_quoted(@accounts, @parts.get(change.part), change.was)
@@ -476,6 +493,7 @@ fn Ledger.price_changes(self, changed: Part?, steps: Map<AccountId, Step>) -> Li
   if changed is some(part) { affected.add(part.id) }
   for id, step in steps {
     invariant if changed is some(part) { affected.has(part.id) }
+    invariant every part_id in affected { @part_after(changed, part_id) is not none }
     invariant every other: AccountId, part_id: Text {
       _rest.has(other)
         or affected.has(part_id)
@@ -514,6 +532,11 @@ fn Ledger.price_changes(self, changed: Part?, steps: Map<AccountId, Step>) -> Li
 
 // A part's unit price, once `steps` have been stored.
 fn Ledger.price_after(self, part: Part, steps: Map<AccountId, Step>) -> Price {
+  proved require every id: AccountId {
+    if belongs_to(part, id) { @accounts.has(id) }
+  }
+
+  claim never panics
   claim succeeds == (@quote_after(steps, part) <= max_sen)
   claim if succeeds { result.units == @quote_after(steps, part) }
 
@@ -623,28 +646,23 @@ fn store_molds(edit molds: Map<Text, Mold>, changed: [Mold]) {
 
 fn add_user(edit users: Map<AccountId, Set<Text>>, part: Part) {
   claim every id: AccountId {
-    if belongs_to(part, id) { is_listed(users, id, part.id) }
-  }
-
-  claim every id: AccountId {
     users.has(id) == ((old users).has(id) or belongs_to(part, id))
   }
 
   claim every id: AccountId, other: Text {
-    if is_listed(old users, id, other) { is_listed(users, id, other) }
+    is_listed(users, id, other)
+      == (is_listed(old users, id, other) or (other == part.id and belongs_to(part, id)))
   }
 
   for mold in part.molds {
     invariant every id: AccountId {
-      if belongs_to(part, id) and not _rest.has(id.mold) { is_listed(users, id, part.id) }
+      users.has(id) == ((old users).has(id) or (belongs_to(part, id) and not _rest.has(id.mold)))
     }
 
     invariant every id: AccountId, other: Text {
-      if is_listed(old users, id, other) { is_listed(users, id, other) }
-    }
-
-    invariant every id: AccountId {
-      users.has(id) == ((old users).has(id) or (belongs_to(part, id) and not _rest.has(id.mold)))
+      is_listed(users, id, other)
+        == (is_listed(old users, id, other)
+          or (other == part.id and belongs_to(part, id) and not _rest.has(id.mold)))
     }
 
     users.get_or_insert(AccountId { mold, customer: part.customer }, Set()).add(part.id)

@@ -42,6 +42,8 @@ pub data PartLine {
 
 // Lists everything in the order in which it was first recorded.
 pub fn of(books: Ledger) -> Statement {
+  claim never panics
+
   Statement {
     accounts: books.accounts.map((id, balance) => account_line(books, id, balance)),
     molds: books.molds.map((id, mold) => MoldLine {

@@ -85,6 +85,8 @@ pub spec fn earned_by(parts: Map<Text, Part>, shipment: Shipment?, id: AccountId
 pub spec fn earned(parts: Map<Text, Part>, shipments: Map<Text, Shipment>, id: AccountId) -> Int {
   opaque
 
+  claim every shipment_id: Text { earned_by(parts, shipments.get(shipment_id), id) <= result }
+
   shipments.entry_list().sum(entry => earned_by(parts, entry.value, id))
 }
 
@@ -141,6 +143,8 @@ pub spec fn is_quoted(accounts: Map<AccountId, Account>, part: Part?, price: Pri
 
 // The pieces of a part that were shipped and not rejected.
 pub spec fn good_pieces(shipments: Map<Text, Shipment>, part_id: Text) -> Int {
+  claim every _, shipment in shipments { good_in(shipment, part_id) <= result }
+
   shipments.entry_list().sum(entry => good_in(entry.value, part_id))
 }
 
