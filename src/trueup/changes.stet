@@ -10,10 +10,10 @@ import ./records { AccountId, Mold, Part, Shipment, Surcharge }
 import ./replacement
 import ./terms {
   agreed_share, belongs_to, billed_rate, design, earned_by, forecast_added, forecast_left, good_in,
-  has_share, is_paid_by_wear, is_split_by_forecast, maker_share, next_design, rate_for, rejected,
-  replacement_share, total_forecast, was_billed, wear_follows,
+  has_share, is_paid_by_wear, is_split_by_forecast, is_valid, maker_share, next_design, rate_for,
+  rejected, replacement_share, total_forecast, was_billed, wear_follows,
 }
-import ./units { Quantity, Yen, quantity, yen }
+import ./units { Quantity, TooLarge, Yen, quantity, yen }
 
 // The records to store, whether they're new or not, and what to do to each account.
 internal data Change {
@@ -79,6 +79,7 @@ internal spec fn Change.keeps_shares(self, books: Ledger) -> Bool {
 
 internal fn for_event(books: Ledger, event: Event) -> Change {
   claim never panics
+  claim if is_valid(event, books) { succeeds or fails TooLarge } else { fails }
   claim if succeeds { result.counts_good_pieces(books) }
   claim if succeeds { result.keeps_shares(books) }
   claim if succeeds { result.keeps_customers(books.parts) }
@@ -334,6 +335,7 @@ fn discontinue(books: Ledger, part_id: Str) -> Change {
 }
 
 fn replace_mold(books: Ledger, worn: WornMold) -> Change {
+  claim if is_valid(:replace(worn), books) { succeeds or fails TooLarge } else { fails }
   claim if succeeds {
     every id, _ in result.actions { books.accounts.has(id) }
   }

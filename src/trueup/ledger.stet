@@ -6,8 +6,8 @@ import ./records { AccountId, Mold, Part, Shipment }
 import ./terms {
   agreed_share, amounts_for, belongs_to, billed_rate, design, earned, earned_goes_by_customer,
   forecast_added, forecast_left, good_pieces, has_share, is_in_use, is_paid_by_wear, is_quoted,
-  is_split_by_forecast, maker_share, next_design, quote, rejected, replacement_share, surcharge_of,
-  total_forecast, wanted, was_billed, wear_follows,
+  is_split_by_forecast, is_valid, maker_share, next_design, quote, rejected, replacement_share,
+  surcharge_of, total_forecast, wanted, was_billed, wear_follows,
 }
 import ./units { Price, TooLarge, max_quantity, max_sen, price, quantity, sen }
 
@@ -63,6 +63,9 @@ pub fn Ledger.new() -> Ledger { Ledger {} }
 pub fn Ledger.record(edit self, event: Event) -> Outcome fails Refusal {
   claim never panics
   claim if fails { identical(self, old self) }
+
+  // A valid event can only be refused for its size, and an invalid one is never accepted.
+  claim if is_valid(event, old self) { succeeds or fails :too_large } else { fails }
 
   // No lump sum is charged for a mold that one of that customer's active parts uses.
   claim if succeeds {

@@ -1,6 +1,7 @@
 // The terms that the ledger's claims are written in. None of this runs, so it's slow and plain.
 import ./account { Account, Amounts }
 import ./events { Event, Posting, Replacement }
+import ./ledger { Ledger }
 import ./records { AccountId, Mold, Part, Shipment, Surcharge }
 import ./units { Price, Yen }
 
@@ -245,4 +246,36 @@ pub spec fn is_split_by_forecast(new: Replacement, worn: Mold, parts: Map<Text, 
 // What an outcome says that the maker pays toward a new mold.
 pub spec fn maker_share(replacement: Replacement?, mold: Text) -> Int {
   if replacement is some(new) and new.mold == mold { new.maker_pays } else { 0 }
+}
+
+// Whether an event makes sense on these books, whatever the size of its numbers.
+pub spec fn is_valid(event: Event, books: Ledger) -> Bool {
+  opaque
+
+  match event {
+    :mold(new) => not books.molds.has(new.id)
+    :part(new) => not books.parts.has(new.id) and may_use(books, new.customer, new.molds)
+    :ship(new) => not books.shipments.has(new.id) and is_active(books, new.part)
+    :reject(new) =>
+      books.shipments.get(new.shipment) is some(shipment) and new.quantity <= shipment.good
+    :scrap(loss) => is_active(books, loss.part)
+    :forecast(new) => is_active(books, new.part)
+    :cost(new) => books.molds.has(new.mold)
+    :redesign(new) =>
+      is_active(books, new.part) and may_use(books, books.parts[new.part].customer, new.molds)
+    :discontinue(notice) => is_active(books, notice.part)
+    // With no forecast left, only a replacement that costs the customers nothing will do.
+    :replace(worn) => books.molds.get(worn.mold) is some(mold)
+      and (total_forecast(books.parts, mold) > 0
+        or worn.cost == 0
+        or mold.pressed < mold.rated_life)
+  }
+}
+
+spec fn is_active(books: Ledger, part_id: Text) -> Bool {
+  books.parts.get(part_id) is some(part) and part.is_active
+}
+
+spec fn may_use(books: Ledger, customer: Text, molds: Set<Text>) -> Bool {
+  every mold in molds { has_share(books.molds.get(mold), customer) }
 }
