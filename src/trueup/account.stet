@@ -91,6 +91,13 @@ pub spec fn Account.is_covered_by(self, pieces: Int) -> Bool {
   (@accrued + pieces * @surcharge()) / 100 + @lump_sums - @refunds >= @cost()
 }
 
+// Whether this many more pieces would fall short at one sen less.
+pub spec fn Account.needs_its_rate(self, pieces: Int) -> Bool {
+  opaque
+
+  pieces > 0 and (@accrued + pieces * (@rate - 1)) / 100 + @lump_sums - @refunds < @cost()
+}
+
 // Whether each item is the change in the total of its own kind. So no more is kept back from a
 // credit than was really refunded.
 pub spec fn Amounts.itemizes(self, was: Account, now: Account) -> Bool {
@@ -100,6 +107,14 @@ pub spec fn Amounts.itemizes(self, was: Account, now: Account) -> Bool {
     and @lump_sum == now.lump_sums - was.lump_sums
     and @refund - @already_refunded == now.refunds - was.refunds
     and @already_refunded <= min(@reject_credit, was.refunds)
+}
+
+// Whether only an excess is refunded. While anything is owed, a credit is also paid in full, up to
+// all that the customer has paid.
+pub spec fn Amounts.pays_back_fairly(self, was: Account, now: Account) -> Bool {
+  (@refund == 0 or (now.owed() == 0 and @lump_sum == 0))
+    and (was.owed() == 0
+      or @reject_credit - @already_refunded == min(@reject_credit, was.recovered()))
 }
 
 // An account after an action, and the money that moved.
@@ -129,9 +144,7 @@ pub fn Account.after(self, action: Action, demand: Demand) -> Step fails TooLarg
 
   // Nothing is surcharged once the cost is recovered, and only an excess is refunded.
   claim if succeeds and @owed() == 0 { result.amounts.surcharge == 0 }
-  claim if succeeds and result.amounts.refund > 0 {
-    result.account.owed() == 0 and result.amounts.lump_sum == 0
-  }
+  claim if succeeds { result.amounts.pays_back_fairly(self, result.account) }
 
   // A reject takes its pieces' surcharge off the books, and bills nothing that wasn't owed before.
   claim if succeeds and action is :reject(pieces, billed_rate) {
@@ -158,6 +171,11 @@ pub fn Account.after(self, action: Action, demand: Demand) -> Step fails TooLarg
     every fewer in 0..=pieces {
       if @is_covered_by(fewer) { result.account.owed() == 0 }
     }
+  }
+
+  // A new rate is no higher than it has to be.
+  claim if succeeds {
+    result.account.rate == @rate or result.account.needs_its_rate(demand.remaining())
   }
 
   var agreed_cost = @agreed_cost, replacement_costs = @replacement_costs, accrued = @accrued

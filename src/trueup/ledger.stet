@@ -76,6 +76,13 @@ pub fn Ledger.record(edit self, event: Event) -> Outcome fails Refusal {
     }
   }
 
+  // Nor is one charged for a mold that they've never used.
+  claim if succeeds {
+    every id: AccountId {
+      amounts_for(result.postings, id).lump_sum == 0 or (old @users).has(id)
+    }
+  }
+
   // Nothing is left owed when a mold's last part is dropped, or a shipment ends its forecast.
   claim every id: AccountId {
     if is_in_use(old @parts, id) and not is_in_use(@parts, id) { @account(id).owed() == 0 }
@@ -107,6 +114,12 @@ pub fn Ledger.record(edit self, event: Event) -> Outcome fails Refusal {
     }
   }
 
+  claim if succeeds {
+    every id: AccountId {
+      amounts_for(result.postings, id).pays_back_fairly((old self).account(id), @account(id))
+    }
+  }
+
   // An account's cost is the share that was last agreed, plus its shares of replacements.
   claim if succeeds {
     every id: AccountId {
@@ -119,6 +132,12 @@ pub fn Ledger.record(edit self, event: Event) -> Outcome fails Refusal {
       @account(id).replacement_costs
         == (old self).account(id).replacement_costs + replacement_share(result.replacement, id)
     }
+  }
+
+  // A shipment leaves the rates, and a new rate is the lowest that recovers the cost.
+  claim every id: AccountId {
+    @account(id).rate == (old self).account(id).rate
+      or (event is not :ship(_) and @account(id).needs_its_rate(forecast_left(@parts, id)))
   }
 
   // The outcome announces every change in an active part's price, and nothing else.
@@ -185,7 +204,7 @@ pub fn Ledger.record(edit self, event: Event) -> Outcome fails Refusal {
       and every id: AccountId {
         billed_rate(@parts, now, id)
           == if belongs_to((old @parts).get(new.part), id) {
-            (old self).account(id).surcharge()
+            surcharge_of((old @accounts).get(id))
           } else {
             0
           }
@@ -339,7 +358,9 @@ fn Ledger.settle(self, change: Change) -> Map<AccountId, Step> {
 
   claim never panics
   claim if succeeds {
-    every id, step in result { step.amounts.lump_sum == 0 or @is_unused(id, change.part) }
+    every id, step in result {
+      step.amounts.lump_sum == 0 or (@users.has(id) and @is_unused(id, change.part))
+    }
   }
 
   claim if succeeds {
@@ -400,6 +421,18 @@ fn Ledger.settle(self, change: Change) -> Map<AccountId, Step> {
           and (@account(id).owed() == 0 or not @is_unused(id, change.part) or not @users.has(id)) {
         step.amounts.net() <= 0
       }
+    }
+  }
+
+  claim if succeeds {
+    every id, step in result { step.amounts.pays_back_fairly(@account(id), step.account) }
+  }
+
+  claim if succeeds {
+    every id, step in result {
+      step.account.rate == @account(id).rate
+        or (change.action(id) is not :ship(_)
+          and step.account.needs_its_rate(@forecast_after(change.part, id)))
     }
   }
 
