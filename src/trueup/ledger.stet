@@ -440,6 +440,15 @@ fn Ledger.settle(self, change: Change) -> Map<AccountId, Step> {
   for id, action in change.actions {
     before = @accounts.get(id) else Account.new()
     steps[id] = before.after(action, @demand(id, change.part))
+
+    // A shipment that ends the forecast has at least as many pieces as were left.
+    prove if action is :ship(pieces)
+        and forecast_left(@parts, id) > 0
+        and @forecast_after(change.part, id) == 0 {
+      forecast_left(@parts, id) <= pieces
+        and before.is_covered_by(forecast_left(@parts, id))
+        and steps[id].account.owed() == 0
+    }
   }
 
   steps

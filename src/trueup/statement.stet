@@ -3,6 +3,7 @@ import json { Json }
 import ./account { Account }
 import ./ledger { Ledger }
 import ./records { AccountId }
+import ./terms { earned, forecast_left, good_pieces, is_quoted, surcharge_of }
 import ./units { Price, Quantity, RatedLife, Yen, price, sen_per_yen }
 
 pub data Statement { accounts: List<AccountLine>, molds: List<MoldLine>, parts: List<PartLine> }
@@ -21,6 +22,17 @@ pub data AccountLine {
   refunds: Yen,
   owed: Yen,
   surcharge_each: Price,
+}
+
+spec fn AccountLine.describes(self, books: Ledger, id: AccountId, balance: Account) -> Bool {
+  (@mold, @customer) == (id.mold, id.customer)
+    and @cost == balance.agreed_cost + balance.replacement_costs
+    and @surcharges == earned(books.parts, books.shipments, id) / 100
+    and (@lump_sums, @refunds) == (balance.lump_sums, balance.refunds)
+    and @cost == @surcharges + @lump_sums - @refunds + @owed
+    and @surcharge_each.units == surcharge_of(balance)
+    and (@status is :recovered) == (@owed == 0)
+    and (@status is :recovering) == (@owed > 0 and forecast_left(books.parts, id) > 0)
 }
 
 pub table Status | label: Str {
@@ -43,6 +55,17 @@ pub data PartLine {
 // Lists everything in the order in which it was first recorded.
 pub fn of(books: Ledger) -> Statement {
   claim never panics
+  claim result.accounts.size == books.accounts.size and result.parts.size == books.parts.size
+  claim every at, entry in books.accounts.entry_list() {
+    result.accounts[at].describes(books, entry.key, entry.value)
+  }
+
+  claim every at, entry in books.parts.entry_list() {
+    line = result.parts[at]
+    line.part == entry.key
+      and line.good == good_pieces(books.shipments, entry.key)
+      and is_quoted(books.accounts, entry.value, line.unit_price)
+  }
 
   Statement {
     accounts: books.accounts.map((id, balance) => account_line(books, id, balance)),
