@@ -11,9 +11,11 @@ import ./replacement
 import ./terms {
   agreed_share, belongs_to, billed_rate, design, earned_by, forecast_added, forecast_left, good_in,
   has_share, is_paid_by_wear, is_split_by_forecast, is_valid, maker_share, next_design, rate_for,
-  rejected, replacement_share, total_forecast, was_billed, wear_follows,
+  replacement_share, total_forecast, was_billed, wear_follows,
 }
 import ./units { Quantity, TooLarge, Yen, quantity, yen }
+
+part changes/proofs
 
 // The records to store, whether they're new or not, and what to do to each account.
 internal data Change {
@@ -24,62 +26,11 @@ internal data Change {
   replacement: Replacement? = none,
 }
 
-internal spec fn Change.action(self, id: AccountId) -> Action { @actions.get(id) else :respread }
-
-// Whether a change to a part settles every mold that it had or has, and a shipment bills all the
-// pieces that it takes off the forecast.
-internal spec fn Change.touches_its_molds(self, parts: Map<Text, Part>) -> Bool {
-  now = @part else return true
-  was = parts.get(now.id)
-  every id: AccountId {
-    (@actions.has(id) or not (belongs_to(was, id) or belongs_to(now, id)))
-      and (now.is_active or belongs_to(now, id) == belongs_to(was, id))
-      and if @action(id) is :ship(pieces) { -pieces <= forecast_added(parts, now, id) <= 0 }
-  }
-}
-
-// What the change adds to the surcharge on an account's good pieces, in sen.
-internal spec fn Change.earns(self, books: Ledger, id: AccountId) -> Int {
-  now = @shipment else return 0
-  earned_by(books.parts, now, id) - earned_by(books.parts, books.shipments.get(now.id), id)
-}
-
-// Whether every shipment will still be of a known part, for the same customer.
-internal spec fn Change.keeps_customers(self, parts: Map<Text, Part>) -> Bool {
-  (if @shipment is some(shipment) { parts.has(shipment.part) })
-    and if @part is some(now) and parts.get(now.id) is some(was) { now.customer == was.customer }
-}
-
-// Whether each part's count of good pieces moves with its shipments'.
-internal spec fn Change.counts_good_pieces(self, books: Ledger) -> Bool {
-  every id: Text {
-    (books.part_after(@part, id)?.good else 0) - (books.parts.get(id)?.good else 0)
-      == if @shipment is some(now) {
-        good_in(now, id) - good_in(books.shipments.get(now.id), id)
-      } else {
-        0
-      }
-  }
-}
-
-// A mold, once the change has been stored.
-internal spec fn Change.mold(self, molds: Map<Text, Mold>, id: Text) -> Mold? {
-  @molds.last_where(mold => mold.id == id) else molds.get(id)
-}
-
-// Whether there will be an account for just the agreed shares, and the part uses no others.
-internal spec fn Change.keeps_shares(self, books: Ledger) -> Bool {
-  every id: AccountId {
-    (books.accounts.has(id) or @actions.has(id))
-        == has_share(@mold(books.molds, id.mold), id.customer)
-      and (books.accounts.has(id)
-        or not (belongs_to(@part, id) or was_billed(books.parts, @shipment, id)))
-  }
-}
-
 internal fn for_event(books: Ledger, event: Event) -> Change {
   claim never panics
   claim if is_valid(event, books) { succeeds or fails TooLarge } else { fails }
+
+  // The change keeps the books consistent.
   claim if succeeds { result.counts_good_pieces(books) }
   claim if succeeds { result.keeps_shares(books) }
   claim if succeeds { result.keeps_customers(books.parts) }
@@ -90,6 +41,8 @@ internal fn for_event(books: Ledger, event: Event) -> Change {
   }
 
   claim if succeeds { result.touches_its_molds(books.parts) }
+
+  // It's what the event asks for, and no more. Ledger.record says what each of these is for.
   claim if succeeds and event is :ship(_) {
     every _, action in result.actions { action is :ship(_) }
   }

@@ -11,6 +11,8 @@ import ./terms {
 }
 import ./units { Price, TooLarge, max_quantity, max_sen, price, quantity, sen }
 
+part ledger/settling, ledger/pricing, ledger/storing, ledger/proofs
+
 pub type Ledger {
   pub readonly molds: Map<Text, Mold> = Map(),
   pub readonly parts: Map<Text, Part> = Map(),
@@ -114,6 +116,8 @@ pub fn Ledger.record(edit self, event: Event) -> Outcome fails Refusal {
     }
   }
 
+  // Only an excess is refunded, and while anything is owed, a credit is paid up to all that was
+  // paid.
   claim if succeeds {
     every id: AccountId {
       amounts_for(result.postings, id).pays_back_fairly((old self).account(id), @account(id))
@@ -292,44 +296,6 @@ spec fn is_on_course(balance: Account, pieces: Int) -> Bool {
   pieces == 0 or balance.is_covered_by(pieces)
 }
 
-// An account, once `steps` have been stored.
-spec fn Ledger.account_after(self, steps: Map<AccountId, Step>, id: AccountId) -> Account {
-  if steps.get(id) is some(step) { step.account } else { @account(id) }
-}
-
-// What's still forecast from an account's mold, once `changed` has been stored.
-spec fn Ledger.forecast_after(self, changed: Part?, id: AccountId) -> Int {
-  forecast_left(@parts, id) + forecast_added(@parts, changed, id)
-}
-
-// A part's unit price in sen, once `steps` have been stored.
-spec fn Ledger.quote_after(self, steps: Map<AccountId, Step>, part: Part) -> Int {
-  opaque
-
-  part.base_price.units
-    + part.molds.keys()
-      .sum(mold => surcharge_of(@account_after(steps, AccountId { mold, customer: part.customer })))
-}
-
-// A price depends only on the surcharges of the part's own molds.
-proof fn same_quote(
-  books: Ledger,
-  steps: Map<AccountId, Step>,
-  accounts: Map<AccountId, Account>,
-  part: Part,
-) {
-  claim if every id: AccountId {
-    not belongs_to(part, id)
-      or surcharge_of(books.account_after(steps, id)) == surcharge_of(accounts.get(id))
-  } {
-    books.quote_after(steps, part) == quote(accounts, part)
-  }
-}
-
-internal spec fn Ledger.part_after(self, changed: Part?, part_id: Text) -> Part? {
-  if changed is some(new) and new.id == part_id { new } else { @parts.get(part_id) }
-}
-
 spec fn posted(list: [Posting], id: AccountId) -> Int {
   list.sum(each => if each.mold == id.mold and each.customer == id.customer {
     each.amounts.net()
@@ -338,399 +304,6 @@ spec fn posted(list: [Posting], id: AccountId) -> Int {
   })
 }
 
-spec fn net_of(steps: Map<AccountId, Step>, id: AccountId) -> Int {
-  if steps.get(id) is some(step) { step.amounts.net() } else { 0 }
-}
-
-// Whether no active part will use this account, once `changed` has been stored.
-spec fn Ledger.is_unused(self, id: AccountId, changed: Part?) -> Bool {
-  not (changed is some(new) and new.uses_account(id)) and every part_id, part in @parts {
-    (changed is some(new) and new.id == part_id) or not part.uses_account(id)
-  }
-}
-
-// Works out what each account that the change touches will be.
-fn Ledger.settle(self, change: Change) -> Map<AccountId, Step> {
-  proved require change.touches_its_molds(@parts)
-  proved require every id, action in change.actions {
-    @account(id).accrued + action.accrues(@account(id).surcharge()) >= 0
-  }
-
-  claim never panics
-  claim if succeeds {
-    every id, step in result {
-      step.amounts.lump_sum == 0 or (@users.has(id) and @is_unused(id, change.part))
-    }
-  }
-
-  claim if succeeds {
-    every id, step in result {
-      step.account.recovered() == @account(id).recovered() + step.amounts.net()
-    }
-  }
-
-  claim if succeeds {
-    every id: AccountId { result.has(id) == change.actions.has(id) }
-  }
-
-  claim if succeeds {
-    every id, step in result {
-      step.account.agreed_cost == (change.action(id).new_cost() else @account(id).agreed_cost)
-        and step.account.replacement_costs
-          == @account(id).replacement_costs + change.action(id).added_cost()
-    }
-  }
-
-  claim if succeeds {
-    every id, step in result {
-      if @users.has(id) and @is_unused(id, change.part) { step.account.owed() == 0 }
-    }
-  }
-
-  claim if succeeds {
-    every id, step in result {
-      @forecast_after(change.part, id) <= max_quantity
-        and is_on_course(step.account, @forecast_after(change.part, id))
-    }
-  }
-
-  claim if succeeds {
-    every id, step in result {
-      if change.action(id) is :ship(_)
-          and forecast_left(@parts, id) > 0
-          and @forecast_after(change.part, id) == 0 {
-        step.account.owed() == 0
-      }
-    }
-  }
-
-  claim if succeeds {
-    every id, step in result {
-      step.account.accrued
-        == @account(id).accrued + change.action(id).accrues(@account(id).surcharge())
-    }
-  }
-
-  claim if succeeds {
-    every id, step in result { step.amounts.itemizes(@account(id), step.account) }
-  }
-
-  claim if succeeds {
-    every id, step in result {
-      if change.action(id) is :reject(_, _)
-          and (@account(id).owed() == 0 or not @is_unused(id, change.part) or not @users.has(id)) {
-        step.amounts.net() <= 0
-      }
-    }
-  }
-
-  claim if succeeds {
-    every id, step in result { step.amounts.pays_back_fairly(@account(id), step.account) }
-  }
-
-  claim if succeeds {
-    every id, step in result {
-      step.account.rate == @account(id).rate
-        or (change.action(id) is not :ship(_)
-          and step.account.needs_its_rate(@forecast_after(change.part, id)))
-    }
-  }
-
-  var steps = Map<AccountId, Step>()
-  for id, action in change.actions {
-    before = @accounts.get(id) else Account.new()
-    steps[id] = before.after(action, @demand(id, change.part))
-
-    // A shipment that ends the forecast has at least as many pieces as were left.
-    prove if action is :ship(pieces)
-        and forecast_left(@parts, id) > 0
-        and @forecast_after(change.part, id) == 0 {
-      forecast_left(@parts, id) <= pieces
-        and before.is_covered_by(forecast_left(@parts, id))
-        and steps[id].account.owed() == 0
-    }
-  }
-
-  steps
-}
-
-// The demand on an account, once `changed` has been stored.
-internal fn Ledger.demand(self, id: AccountId, changed: Part? = none) -> Demand {
-  claim never panics
-  claim if succeeds {
-    (result is :ended) == (@users.has(id) and @is_unused(id, changed))
-  }
-
-  claim if succeeds { result.remaining() == @forecast_after(changed, id) }
-
-  claim if @forecast_after(changed, id) <= max_quantity { succeeds }
-
-  var demand = Demand.not_started
-  if @users.get(id) is some(users) {
-    demand = :ended
-    for part_id in users {
-      invariant demand is :ongoing(_) or every other, part in @parts {
-        not users.has(other)
-          or _rest.has(other)
-          or (changed is some(new) and new.id == other)
-          or not part.uses_account(id)
-      }
-
-      invariant demand is :ended or not @is_unused(id, changed)
-      invariant demand.remaining()
-        == @parts.entry_list()
-          .sum(entry => if _rest.has(entry.key) or (changed is some(new) and new.id == entry.key) {
-            0
-          } else {
-            wanted(entry.value, id)
-          })
-
-      if changed is some(part) and part.id == part_id { continue }
-      demand = with_part(demand, @parts[part_id], id)
-    }
-  }
-
-  if changed is some(part) { with_part(demand, part, id) } else { demand }
-}
-
-fn with_part(demand: Demand, part: Part, id: AccountId) -> Demand {
-  if not part.uses_account(id) { return demand }
-  :ongoing(quantity(demand.remaining() + part.remaining()))
-}
-
-// Whether the part will be inactive, or else cost what it does today.
-spec fn Ledger.keeps_price(
-  self,
-  changed: Part?,
-  steps: Map<AccountId, Step>,
-  part_id: Text,
-) -> Bool {
-  if @part_after(changed, part_id) is some(now) and now.is_active {
-    @parts.get(part_id) is some(was)
-      and was.is_active
-      and @quote_after(steps, now) == quote(@accounts, was)
-  }
-}
-
-fn Ledger.price_changes(self, changed: Part?, steps: Map<AccountId, Step>) -> List<PriceChange> {
-  proved require every id: AccountId {
-    if belongs_to(changed, id) { @accounts.has(id) }
-  }
-
-  claim never panics
-  claim if succeeds {
-    every change in result {
-      is_quoted(@accounts, @parts.get(change.part), change.was)
-        and change.was != change.now
-        and @part_after(changed, change.part) is some(part)
-        and part.is_active
-        and change.now.units == @quote_after(steps, part)
-    }
-  }
-
-  claim if succeeds {
-    every part_id: Text {
-      @keeps_price(changed, steps, part_id) or any change in result { change.part == part_id }
-    }
-  }
-
-  var affected = Set<Text>()
-  if changed is some(part) { affected.add(part.id) }
-  for id, step in steps {
-    invariant if changed is some(part) { affected.has(part.id) }
-    invariant every part_id in affected { @part_after(changed, part_id) is not none }
-    invariant every other: AccountId, part_id: Text {
-      _rest.has(other)
-        or affected.has(part_id)
-        or not is_listed(@users, other, part_id)
-        or surcharge_of(@account_after(steps, other)) == surcharge_of(@accounts.get(other))
-    }
-
-    if @users.get(id) is some(users) and step.account.surcharge() != @accounts[id].surcharge() {
-      affected.add_all(users)
-    }
-  }
-
-  prove every part_id, part in @parts {
-    affected.has(part_id) or @quote_after(steps, part) == quote(@accounts, part)
-  } by {
-    same_quote(self, steps, @accounts, part)
-  }
-
-  var prices = List<PriceChange>()
-  for part_id in affected {
-    invariant every other: Text {
-      _rest.has(other)
-        or @keeps_price(changed, steps, other)
-        or any change in prices { change.part == other }
-    }
-
-    part = if changed is some(new) and new.id == part_id { new } else { @parts[part_id] }
-    if not part.is_active { continue }
-    was = @unit_price(part_id)
-    now = @price_after(part, steps)
-    if was != now { prices.push(PriceChange { part: part_id, was, now }) }
-  }
-
-  prices
-}
-
-// A part's unit price, once `steps` have been stored.
-fn Ledger.price_after(self, part: Part, steps: Map<AccountId, Step>) -> Price {
-  proved require every id: AccountId {
-    if belongs_to(part, id) { @accounts.has(id) }
-  }
-
-  claim never panics
-  claim succeeds == (@quote_after(steps, part) <= max_sen)
-  claim if succeeds { result.units == @quote_after(steps, part) }
-
-  var total = sen(part.base_price.units)
-  spec rates = part.molds.keys()
-    .map(mold => surcharge_of(@account_after(steps, AccountId { mold, customer: part.customer })))
-  prove @quote_after(steps, part) == part.base_price.units + rates.sum()
-  for done, id in part.accounts() {
-    invariant total == part.base_price.units + rates[..done].sum()
-
-    account = if steps.get(id) is some(step) { step.account } else { @accounts[id] }
-    prove account.surcharge() == rates[done]
-    prove rates[..=done].sum() <= rates.sum()
-    total = sen(total + account.surcharge())
-  }
-
-  price(total)
-}
-
-fn Ledger.commit(edit self, change: Change, steps: Map<AccountId, Step>) {
-  proved require change.touches_its_molds(@parts)
-  proved require change.keeps_customers(@parts)
-  proved require every id: AccountId {
-    @account_after(steps, id).accrued == @account(id).accrued + change.earns(self, id)
-  }
-
-  proved require every part_id: Text {
-    if @part_after(change.part, part_id) is some(part) and part.is_active {
-      @quote_after(steps, part) <= max_sen
-    }
-  }
-
-  proved require change.counts_good_pieces(self)
-  proved require change.keeps_shares(self)
-  proved require every id: AccountId { steps.has(id) == change.actions.has(id) }
-  proved require every id, _ in @users {
-    not @is_unused(id, change.part) or @account_after(steps, id).owed() == 0
-  }
-
-  proved require every id: AccountId {
-    @forecast_after(change.part, id) <= max_quantity
-      and is_on_course(@account_after(steps, id), @forecast_after(change.part, id))
-  }
-
-  claim every id: AccountId { @account(id) == (old self).account_after(steps, id) }
-  claim every id: AccountId {
-    forecast_left(@parts, id) == (old self).forecast_after(change.part, id)
-  }
-
-  claim every id: AccountId {
-    is_in_use(@parts, id) != (old self).is_unused(id, change.part)
-  }
-
-  claim every id: AccountId {
-    @users.has(id) == ((old @users).has(id) or is_in_use(@parts, id))
-  }
-
-  claim every part_id: Text {
-    identical(@parts.get(part_id), (old self).part_after(change.part, part_id))
-  }
-
-  claim every id: Text { identical(@molds.get(id), change.mold(old @molds, id)) }
-  claim every part: Part {
-    quote(@accounts, part) == (old self).quote_after(steps, part)
-  }
-
-  store_accounts(edit @accounts, steps)
-  prove every part: Part {
-    quote(@accounts, part) == (old self).quote_after(steps, part)
-  } by {
-    same_quote(old self, steps, @accounts, part)
-  }
-
-  store_molds(edit @molds, change.molds)
-  if change.shipment is some(shipment) { @shipments[shipment.id] = shipment }
-  prove every id: AccountId {
-    earned(@parts, @shipments, id)
-      == earned(@parts, old @shipments, id) + change.earns(old self, id)
-  }
-
-  if change.part is some(part) {
-    add_user(edit @users, part)
-    @parts[part.id] = part
-    prove every id: AccountId {
-      earned(old @parts, @shipments, id) == earned(@parts, @shipments, id)
-    } by {
-      earned_goes_by_customer(old @parts, @parts, @shipments, id)
-    }
-  }
-}
-
-fn store_accounts(edit accounts: Map<AccountId, Account>, steps: Map<AccountId, Step>) {
-  claim every id: AccountId {
-    accounts.get(id) == (steps.get(id)?.account else (old accounts).get(id))
-  }
-
-  for id, step in steps { accounts[id] = step.account }
-}
-
-fn store_molds(edit molds: Map<Text, Mold>, changed: [Mold]) {
-  claim every id: Text {
-    identical(molds.get(id), changed.last_where(mold => mold.id == id) else (old molds).get(id))
-  }
-
-  for mold in changed { molds[mold.id] = mold }
-}
-
-fn add_user(edit users: Map<AccountId, Set<Text>>, part: Part) {
-  claim every id: AccountId {
-    users.has(id) == ((old users).has(id) or belongs_to(part, id))
-  }
-
-  claim every id: AccountId, other: Text {
-    is_listed(users, id, other)
-      == (is_listed(old users, id, other) or (other == part.id and belongs_to(part, id)))
-  }
-
-  for mold in part.molds {
-    invariant every id: AccountId {
-      users.has(id) == ((old users).has(id) or (belongs_to(part, id) and not _rest.has(id.mold)))
-    }
-
-    invariant every id: AccountId, other: Text {
-      is_listed(users, id, other)
-        == (is_listed(old users, id, other)
-          or (other == part.id and belongs_to(part, id) and not _rest.has(id.mold)))
-    }
-
-    users.get_or_insert(AccountId { mold, customer: part.customer }, Set()).add(part.id)
-  }
-}
-
 spec fn is_listed(users: Map<AccountId, Set<Text>>, id: AccountId, part_id: Text) -> Bool {
   users.get(id) is some(parts) and parts.has(part_id)
-}
-
-fn postings(steps: Map<AccountId, Step>) -> List<Posting> {
-  claim every id: AccountId { posted(result, id) == net_of(steps, id) }
-  claim every id: AccountId {
-    amounts_for(result, id) == (steps.get(id)?.amounts else Amounts {})
-  }
-
-  claim every posting in result {
-    steps.get(AccountId { mold: posting.mold, customer: posting.customer }) is some(step)
-      and step.amounts == posting.amounts
-  }
-
-  steps.filter_map((id, step) => {
-    if step.amounts == Amounts {} { return none }
-    Posting { mold: id.mold, customer: id.customer, amounts: step.amounts }
-  })
 }

@@ -1,0 +1,172 @@
+// Works out the money that a change moves.
+part of ledger
+
+// Works out what each account that the change touches will be.
+fn Ledger.settle(self, change: Change) -> Map<AccountId, Step> {
+  proved require change.touches_its_molds(@parts)
+  proved require every id, action in change.actions {
+    @account(id).accrued + action.accrues(@account(id).surcharge()) >= 0
+  }
+
+  claim never panics
+  claim if succeeds {
+    every id, step in result {
+      step.amounts.lump_sum == 0 or (@users.has(id) and @is_unused(id, change.part))
+    }
+  }
+
+  claim if succeeds {
+    every id, step in result {
+      step.account.recovered() == @account(id).recovered() + step.amounts.net()
+    }
+  }
+
+  claim if succeeds {
+    every id: AccountId { result.has(id) == change.actions.has(id) }
+  }
+
+  claim if succeeds {
+    every id, step in result {
+      step.account.agreed_cost == (change.action(id).new_cost() else @account(id).agreed_cost)
+        and step.account.replacement_costs
+          == @account(id).replacement_costs + change.action(id).added_cost()
+    }
+  }
+
+  claim if succeeds {
+    every id, step in result {
+      if @users.has(id) and @is_unused(id, change.part) { step.account.owed() == 0 }
+    }
+  }
+
+  claim if succeeds {
+    every id, step in result {
+      @forecast_after(change.part, id) <= max_quantity
+        and is_on_course(step.account, @forecast_after(change.part, id))
+    }
+  }
+
+  claim if succeeds {
+    every id, step in result {
+      if change.action(id) is :ship(_)
+          and forecast_left(@parts, id) > 0
+          and @forecast_after(change.part, id) == 0 {
+        step.account.owed() == 0
+      }
+    }
+  }
+
+  claim if succeeds {
+    every id, step in result {
+      step.account.accrued
+        == @account(id).accrued + change.action(id).accrues(@account(id).surcharge())
+    }
+  }
+
+  claim if succeeds {
+    every id, step in result { step.amounts.itemizes(@account(id), step.account) }
+  }
+
+  claim if succeeds {
+    every id, step in result {
+      if change.action(id) is :reject(_, _)
+          and (@account(id).owed() == 0 or not @is_unused(id, change.part) or not @users.has(id)) {
+        step.amounts.net() <= 0
+      }
+    }
+  }
+
+  claim if succeeds {
+    every id, step in result { step.amounts.pays_back_fairly(@account(id), step.account) }
+  }
+
+  claim if succeeds {
+    every id, step in result {
+      step.account.rate == @account(id).rate
+        or (change.action(id) is not :ship(_)
+          and step.account.needs_its_rate(@forecast_after(change.part, id)))
+    }
+  }
+
+  var steps = Map<AccountId, Step>()
+  for id, action in change.actions {
+    before = @accounts.get(id) else Account.new()
+    steps[id] = before.after(action, @demand(id, change.part))
+
+    // A shipment that ends the forecast has at least as many pieces as were left.
+    prove if action is :ship(pieces)
+        and forecast_left(@parts, id) > 0
+        and @forecast_after(change.part, id) == 0 {
+      forecast_left(@parts, id) <= pieces
+        and before.is_covered_by(forecast_left(@parts, id))
+        and steps[id].account.owed() == 0
+    }
+  }
+
+  steps
+}
+
+// The demand on an account, once `changed` has been stored.
+internal fn Ledger.demand(self, id: AccountId, changed: Part? = none) -> Demand {
+  claim never panics
+  claim if succeeds {
+    (result is :ended) == (@users.has(id) and @is_unused(id, changed))
+  }
+
+  claim if succeeds { result.remaining() == @forecast_after(changed, id) }
+
+  claim if @forecast_after(changed, id) <= max_quantity { succeeds }
+
+  var demand = Demand.not_started
+  if @users.get(id) is some(users) {
+    demand = :ended
+    for part_id in users {
+      invariant demand is :ongoing(_) or every other, part in @parts {
+        not users.has(other)
+          or _rest.has(other)
+          or (changed is some(new) and new.id == other)
+          or not part.uses_account(id)
+      }
+
+      invariant demand is :ended or not @is_unused(id, changed)
+      invariant demand.remaining()
+        == @parts.entry_list()
+          .sum(entry => if _rest.has(entry.key) or (changed is some(new) and new.id == entry.key) {
+            0
+          } else {
+            wanted(entry.value, id)
+          })
+
+      if changed is some(part) and part.id == part_id { continue }
+      demand = with_part(demand, @parts[part_id], id)
+    }
+  }
+
+  if changed is some(part) { with_part(demand, part, id) } else { demand }
+}
+
+fn with_part(demand: Demand, part: Part, id: AccountId) -> Demand {
+  if not part.uses_account(id) { return demand }
+  :ongoing(quantity(demand.remaining() + part.remaining()))
+}
+
+fn postings(steps: Map<AccountId, Step>) -> List<Posting> {
+  claim every id: AccountId { posted(result, id) == net_of(steps, id) }
+  claim every id: AccountId {
+    amounts_for(result, id) == (steps.get(id)?.amounts else Amounts {})
+  }
+
+  claim every posting in result {
+    steps.get(AccountId { mold: posting.mold, customer: posting.customer }) is some(step)
+      and step.amounts == posting.amounts
+  }
+
+  steps.filter_map((id, step) => {
+    if step.amounts == Amounts {} { return none }
+    Posting { mold: id.mold, customer: id.customer, amounts: step.amounts }
+  })
+}
+
+spec fn net_of(steps: Map<AccountId, Step>, id: AccountId) -> Int {
+  if steps.get(id) is some(step) { step.amounts.net() } else { 0 }
+}
