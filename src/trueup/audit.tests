@@ -420,7 +420,7 @@ test "long histories pass the audit" (seed: u64) {
     customer = Customer.all[rng.below(3)]
     money: Money = rng.below(5001)
 
-    // Round forecasts make customers tie for a replacement's odd yen.
+    // Some forecasts should be zero, or the same as another part's.
     forecast = if rng.below(2) == 0 { rng.below(1501) } else { 500 * rng.below(4) }
     moves.push(match rng.below(62) {
       0..=19 => :ship(part, rng.below(300))
@@ -439,4 +439,17 @@ test "long histories pass the audit" (seed: u64) {
   }
 
   _ = audited((1 + rng.below(4000), 1 + rng.below(4000)), moves)
+}
+
+// Customers seldom tie for an odd yen by chance.
+test "every small split of a replacement passes the audit" {
+  var auditor = Auditor {}
+  auditor.play(:mold(:m, 1, Map.of_pairs([(Customer.kita, 0), (Customer.sora, 0)])))
+  auditor.play(:cost(:m, :aoba, 0))
+  for index, customer in Customer.all {
+    auditor.play(:add(PartName.all[index], customer, 100, each(0..4), Set.of([:m])))
+  }
+
+  auditor.play(:scrap(:a, 1))
+  auditor.play(:replace(:m, each(0..6), none))
 }

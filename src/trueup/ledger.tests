@@ -126,6 +126,19 @@ test "a reject that undoes the payoff starts the surcharge again" {
   }
 }
 
+test "a late reject can leave a balance after the whole forecast has shipped" {
+  var books = ledger_of([
+    mold("M", 1000),
+    part("A", 100, ["M"]),
+    ship("S", "A", 100),
+    ship("T", "A", 50),  // These carry no surcharge, so they don't make up for the rejects.
+    reject("S", 20),
+  ])
+  expect books.unit_price("A") == 110
+  expect books.record(discontinue("A"))
+    == Outcome { postings: [posting("M", Amounts { lump_sum: 200 })] }
+}
+
 test "a reject after a design change is credited to the mold that it was billed for" {
   var books = ledger_of([
     mold("Old", 1000),
