@@ -17,6 +17,9 @@ SPEC.md leaves these open. Each line says what the program does until the owner 
   recorded first pays, so the order of a mold's `costs` can matter by a yen.
 - **Does a fall in volume ever bring a lump sum?** No, not even a forecast of zero. It only raises
   the surcharge, with no cap. A lump sum takes a discontinuation or a design change.
+- **What if money is owed and no forecast is left?** That happens when a forecast is cut to what has
+  shipped, or when a higher cost or a reject comes after it has all shipped. Rule 4's "end of the
+  forecast" has then passed, and the balance waits for more orders or for the last part to be dropped.
 - **How fine is a price?** Unit prices go to the sen (0.01 yen), and all that's billed or refunded is
   whole yen. There's no tax or interest.
 

@@ -64,28 +64,48 @@ fn main() {
 
 ## What's proved
 
-Of the whole ledger, for any history:
-- What a customer has paid for a mold is never more than its cost, or less than nothing. It moves by
-  exactly what each outcome says to bill or pay back, so any excess comes back at once, to the yen.
-- No lump sum is charged for a mold that one of that customer's active parts uses.
-- A refused event changes nothing, and a shipment's id is accepted only once.
+These hold of the whole ledger, for any history. The claims are in src/trueup/ledger.stet, account.stet
+and statement.stet, and terms.stet defines their words.
 
-Of one customer's account for one mold, given the right quantities, rates and demand:
-- The surcharge is zero once the cost is recovered, and only an excess is refunded.
-- Shipping pieces and then rejecting some recovers just what shipping only the good ones would. A
-  later reject takes exactly its pieces' surcharge off the books.
-- If any forecast remains, shipping it recovers the cost. When demand ends, nothing is left owed.
-
-Of the decision on a replacement, given the right wear and forecast:
-- The maker's and the customers' shares add up to its cost, and the customers pay for no more of the
-  rated life than the old mold gave. They pay nothing if it wore out early and was rated to outlast
-  the forecast.
+- **Cost.** A customer's cost for a mold is the share that was last agreed, plus their shares of
+  replacements. What they've paid is never more than that, or less than nothing.
+- **Bills and refunds.** What they've paid moves by exactly what each outcome says to bill or pay back,
+  item by item. So any excess comes back at once, to the yen, and only an excess is refunded.
+- **Prices.** An active part's unit price is its base price plus the surcharge of each of its molds
+  that isn't paid for yet, and a shipment carries just those surcharges. Each outcome announces every
+  change in such a price, and no others. A new rate is the lowest that recovers the cost over the
+  forecast that's left.
+- **Rejects.** A customer's surcharges are those of their good pieces alone. A reject comes off the
+  molds that its shipment was billed for, at the rates that it carried. It never leaves the customer
+  with a net bill, and scrap moves no money. While anything is owed on the mold, the credit is paid in
+  full, up to all that they've paid for it.
+- **Lump sums.** None is charged for a mold that one of that customer's active parts uses, or that
+  they've never used. Once they've stopped using a mold, nothing is ever left owed on it.
+- **Forecasts.** If any forecast is left, shipping it at today's surcharge recovers the cost, and the
+  shipment that ends it leaves nothing owed. This says nothing of a balance with no forecast left (see
+  NOTES.md).
+- **Replacements.** The maker's and the customers' shares add up to the cost. The reason and the
+  maker's share follow the rule in NOTES.md, from all that the mold pressed and all that's still
+  forecast. Each customer pays by their forecast, to within less than a yen.
+- **Refusals.** An invalid event, such as a repeated shipment, is always refused, and a valid one only
+  as too large. A refused event changes nothing.
+- **The statement** has a line for each account, with its true totals and status, and one for each
+  part, with its good pieces and unit price.
+- **No crashes.** Recording an event, asking for a price and making a statement never panic, as long
+  as there's enough memory.
 
 ## What's only tested
 
-Feeding those rules is only tested: passing on costs, adding up forecasts and wear, finding a rejected
-shipment's rates, and noticing that a mold's last part has gone. So are splitting a replacement among
-customers, unit prices, the statement, reading and printing, and that valid events are accepted and
-nothing crashes. Generated histories are checked against an auditor that keeps separate books.
+- Which events respread a mold, and so whether a rate falls as soon as it could.
+- How much of a reject's credit is set against an earlier refund, on a mold that's paid for. It's
+  only proved to be no more than the credit, and no more than was refunded.
+- Which customer pays the odd yen of a replacement.
+- Which reason a refusal gives, and that an event of ordinary size isn't refused as too large.
+- The rest of the statement.
+- The command: reading the journal, printing the results, and its exit codes.
 
-The range of every number is checked at run time.
+An auditor keeps separate books from the events alone. In generated histories, every posting, price
+change, replacement, refusal and statement has to match its own. Their numbers are small, so other
+tests try the ends of each range, and years of trade.
+
+The range of every number is checked at run time, as it's read and as it's added up.
