@@ -73,8 +73,10 @@ and statement.stet, and terms.stet defines their words.
   item by item. So any excess comes back at once, to the yen, and only an excess is refunded.
 - **Prices.** An active part's unit price is its base price plus the surcharge of each of its molds
   that isn't paid for yet, and a shipment carries just those surcharges. Each outcome announces every
-  change in such a price, and no others. A new rate is the lowest that recovers the cost over the
-  forecast that's left.
+  change in such a price, and no others.
+- **Respreading.** A new part, a revision, a discontinuation or a share of a replacement respreads
+  what's owed on the molds that it touches, at the lowest rate that recovers it over any forecast
+  that's left. Nothing else lowers a rate, or raises it by more than is needed.
 - **Rejects.** A customer's surcharges are those of their good pieces alone. A reject comes off the
   molds that its shipment was billed for, at the rates that it carried. It never leaves the customer
   with a net bill, and scrap moves no money. While anything is owed on the mold, the credit is paid in
@@ -96,7 +98,6 @@ and statement.stet, and terms.stet defines their words.
 
 ## What's only tested
 
-- Which events respread a mold, and so whether a rate falls as soon as it could.
 - How much of a reject's credit is set against an earlier refund, on a mold that's paid for. It's
   only proved to be no more than the credit, and no more than was refunded.
 - Which customer pays the odd yen of a replacement.

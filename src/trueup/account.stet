@@ -26,6 +26,10 @@ pub spec fn Action.added_cost(self) -> Int {
   if self is :add_replacement(cost) { cost } else { 0 }
 }
 
+pub spec fn Action.is_revision(self) -> Bool {
+  self is :set_cost(_) | :add_replacement(_) | :respread
+}
+
 // What the action adds to the surcharge on good pieces, in sen, if today's rate is `rate`.
 pub spec fn Action.accrues(self, rate: Int) -> Int {
   match self {
@@ -81,7 +85,7 @@ pub fn Account.owed(self) -> Int { @cost() - @recovered() }
 
 // What this mold adds to the price of each piece that ships now.
 pub fn Account.surcharge(self) -> Sen {
-  claim if @recovered() >= @cost() { result == 0 }
+  claim if @recovered() >= @cost() { result == 0 } else { result == @rate }
 
   if @owed() > 0 { @rate } else { 0 }
 }
@@ -177,6 +181,15 @@ pub fn Account.after(self, action: Action, demand: Demand) -> Step fails TooLarg
   claim if succeeds {
     result.account.rate == @rate or result.account.needs_its_rate(demand.remaining())
   }
+
+  claim if succeeds
+      and action.is_revision()
+      and result.account.owed() > 0
+      and demand.remaining() > 0 {
+    result.account.needs_its_rate(demand.remaining())
+  }
+
+  claim if succeeds and not action.is_revision() { result.account.rate >= @rate }
 
   var agreed_cost = @agreed_cost, replacement_costs = @replacement_costs, accrued = @accrued
   match action {

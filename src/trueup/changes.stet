@@ -11,7 +11,7 @@ import ./replacement
 import ./terms {
   agreed_share, belongs_to, billed_rate, design, earned_by, forecast_added, forecast_left, good_in,
   has_share, is_paid_by_wear, is_split_by_forecast, is_valid, maker_share, next_design, rate_for,
-  replacement_share, total_forecast, was_billed, wear_follows,
+  replacement_share, respreads, total_forecast, was_billed, wear_follows,
 }
 import ./units { Quantity, TooLarge, Yen, quantity, yen }
 
@@ -124,6 +124,13 @@ internal fn for_event(books: Ledger, event: Event) -> Change {
         mold.maker_paid
           == (books.molds.get(id)?.maker_paid else 0) + maker_share(result.replacement, id)
       }
+    }
+  }
+
+  claim if succeeds {
+    every id: AccountId {
+      respreads(event, result.replacement, books.parts, id)
+        == (result.actions.has(id) and result.action(id).is_revision())
     }
   }
 
@@ -296,6 +303,7 @@ fn replace_mold(books: Ledger, worn: WornMold) -> Change {
   claim if succeeds {
     every id: AccountId {
       result.action(id).new_cost() is none
+        and result.actions.has(id) == (result.action(id).added_cost() > 0)
         and result.action(id).added_cost() == replacement_share(result.replacement, id)
     }
   }
@@ -338,7 +346,9 @@ fn replace_mold(books: Ledger, worn: WornMold) -> Change {
         (customers_pay.get(other.customer) else 0) == if at < index { shares[at] } else { 0 }
       }
 
-      invariant every customer, _ in customers_pay { mold.customers.has(customer) }
+      invariant every customer, share in customers_pay {
+        share > 0 and mold.customers.has(customer)
+      }
 
       if shares[index] == 0 { continue }
       actions[id] = :add_replacement(shares[index])

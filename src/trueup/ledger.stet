@@ -7,7 +7,7 @@ import ./terms {
   agreed_share, amounts_for, belongs_to, billed_rate, design, earned, earned_goes_by_customer,
   forecast_added, forecast_left, good_pieces, has_share, is_in_use, is_paid_by_wear, is_quoted,
   is_split_by_forecast, is_valid, maker_share, next_design, quote, rejected, replacement_share,
-  surcharge_of, total_forecast, wanted, was_billed, wear_follows,
+  respreads, surcharge_of, total_forecast, wanted, was_billed, wear_follows,
 }
 import ./units { Price, TooLarge, max_quantity, max_sen, price, quantity, sen }
 
@@ -142,6 +142,17 @@ pub fn Ledger.record(edit self, event: Event) -> Outcome fails Refusal {
   claim every id: AccountId {
     @account(id).rate == (old self).account(id).rate
       or (event is not :ship(_) and @account(id).needs_its_rate(forecast_left(@parts, id)))
+  }
+
+  // A revision respreads all the accounts that it touches, and nothing else lowers a rate.
+  claim if succeeds {
+    every id: AccountId {
+      if respreads(event, result.replacement, old @parts, id) {
+        is_spread_evenly(@account(id), forecast_left(@parts, id))
+      } else {
+        @account(id).rate >= (old self).account(id).rate
+      }
+    }
   }
 
   // The outcome announces every change in an active part's price, and nothing else.
@@ -294,6 +305,10 @@ internal spec fn Ledger.account(self, id: AccountId) -> Account {
 spec fn is_on_course(balance: Account, pieces: Int) -> Bool {
   opaque
   pieces == 0 or balance.is_covered_by(pieces)
+}
+
+spec fn is_spread_evenly(balance: Account, pieces: Int) -> Bool {
+  balance.owed() == 0 or pieces == 0 or balance.needs_its_rate(pieces)
 }
 
 spec fn posted(list: [Posting], id: AccountId) -> Int {

@@ -248,6 +248,28 @@ pub spec fn maker_share(replacement: Replacement?, mold: Text) -> Int {
   if replacement is some(new) and new.mold == mold { new.maker_pays } else { 0 }
 }
 
+// Whether an event, and any replacement that it brought, should set an account's rate afresh.
+pub spec fn respreads(
+  event: Event,
+  replacement: Replacement?,
+  parts: Map<Text, Part>,
+  id: AccountId,
+) -> Bool {
+  opaque
+
+  match event {
+    :mold(_) | :cost(_) => agreed_share(event, id) is not none
+    :part(new) => new.customer == id.customer and new.molds.has(id.mold)
+    :forecast(new) => belongs_to(parts.get(new.part), id)
+    :redesign(new) => parts.get(new.part) is some(part)
+      and part.customer == id.customer
+      and (part.molds.has(id.mold) or new.molds.has(id.mold))
+    :discontinue(notice) => belongs_to(parts.get(notice.part), id)
+    :replace(_) => replacement_share(replacement, id) > 0
+    :ship(_) | :reject(_) | :scrap(_) => false
+  }
+}
+
 // Whether an event makes sense on these books, whatever the size of its numbers.
 pub spec fn is_valid(event: Event, books: Ledger) -> Bool {
   opaque

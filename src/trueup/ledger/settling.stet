@@ -88,6 +88,16 @@ fn Ledger.settle(self, change: Change) -> Map<AccountId, Step> {
     }
   }
 
+  claim if succeeds {
+    every id, step in result {
+      if change.action(id).is_revision() {
+        is_spread_evenly(step.account, @forecast_after(change.part, id))
+      } else {
+        step.account.rate >= @account(id).rate
+      }
+    }
+  }
+
   var steps = Map<AccountId, Step>()
   for id, action in change.actions {
     before = @accounts.get(id) else Account.new()
