@@ -134,6 +134,19 @@ internal fn for_event(books: Ledger, event: Event) -> Change {
     }
   }
 
+  claim if succeeds {
+    every id: Text {
+      (result.mold(books.molds, id) is not none)
+        == (books.molds.has(id) or (event is :mold(new) and new.id == id))
+    }
+  }
+
+  claim if succeeds {
+    every id, _ in result.actions {
+      books.accounts.has(id) or agreed_share(event, id) is not none
+    }
+  }
+
   match event {
     :mold(new) => add_mold(books, new)
     :part(new) => add_part(books, new)

@@ -182,9 +182,21 @@ pub fn Ledger.record(edit self, event: Event) -> Outcome fails Refusal {
     }
   }
 
-  claim every id, _ in old @molds { @molds.has(id) }
   claim if succeeds {
     every id, mold in @molds { wear_follows((old @molds).get(id), mold, event, old @parts) }
+  }
+
+  // Molds and shares come only from the events that name them, and are never lost.
+  claim if succeeds {
+    every id: Text {
+      @molds.has(id) == ((old @molds).has(id) or (event is :mold(new) and new.id == id))
+    }
+  }
+
+  claim if succeeds {
+    every id: AccountId {
+      @accounts.has(id) == ((old @accounts).has(id) or agreed_share(event, id) is not none)
+    }
   }
 
   // A replacement is paid for by the wear and the forecasts on the books.

@@ -43,6 +43,10 @@ fn Ledger.commit(edit self, change: Change, steps: Map<AccountId, Step>) {
     identical(@parts.get(part_id), (old self).part_after(change.part, part_id))
   }
 
+  claim every id: AccountId {
+    @accounts.has(id) == ((old @accounts).has(id) or steps.has(id))
+  }
+
   claim every id: Text { identical(@molds.get(id), change.mold(old @molds, id)) }
   claim every part: Part {
     quote(@accounts, part) == (old self).quote_after(steps, part)
