@@ -126,6 +126,23 @@ test "a reject that undoes the payoff starts the surcharge again" {
   }
 }
 
+test "a surcharge that starts again is spread over today's forecast" {
+  var books =
+    ledger_of([mold("M", 1000), part("A", 100, ["M"]), ship("S", "A", 100), forecast("A", 1099)])
+  expect books.record(reject("S", 1)).prices == [repriced("A", 100, 100.01)]
+}
+
+test "a reject of a discontinued part doesn't put its rate on a later part" {
+  var books = ledger_of([
+    mold("M", 1_000_000),
+    part("Trial", 10, ["M"]),
+    ship("S", "Trial", 5),
+    discontinue("Trial"),
+    part("B", 1_000_000, ["M"]),
+  ])
+  expect books.record(reject("S", 1)).prices == [repriced("B", 100, 100.1)]
+}
+
 test "a late reject can leave a balance after the whole forecast has shipped" {
   var books = ledger_of([
     mold("M", 1000),
