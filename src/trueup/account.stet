@@ -102,6 +102,11 @@ pub spec fn Account.needs_its_rate(self, pieces: Int) -> Bool {
   pieces > 0 and (@accrued + pieces * (@rate - 1)) / 100 + @lump_sums - @refunds < @cost()
 }
 
+// Whether the surcharge is no higher than it was, or than this many more pieces need.
+pub spec fn Account.rose_only_as_needed(self, was: Account, pieces: Int) -> Bool {
+  pieces == 0 or @surcharge() <= was.surcharge() or @needs_its_rate(pieces)
+}
+
 // Whether each item is the change in the total of its own kind. So no more is kept back from a
 // credit than was really refunded.
 pub spec fn Amounts.itemizes(self, was: Account, now: Account) -> Bool {
@@ -181,6 +186,8 @@ pub fn Account.after(self, action: Action, demand: Demand) -> Step fails TooLarg
   claim if succeeds {
     result.account.rate == @rate or result.account.needs_its_rate(demand.remaining())
   }
+
+  claim if succeeds { result.account.rose_only_as_needed(self, demand.remaining()) }
 
   claim if succeeds
       and action.is_revision()

@@ -144,6 +144,12 @@ pub fn Ledger.record(edit self, event: Event) -> Outcome fails Refusal {
       or (event is not :ship(_) and @account(id).needs_its_rate(forecast_left(@parts, id)))
   }
 
+  // While any forecast is left, no event raises the surcharge in a price by more than is needed.
+  // That includes one that had stopped.
+  claim every id: AccountId {
+    @account(id).rose_only_as_needed((old self).account(id), forecast_left(@parts, id))
+  }
+
   // A revision respreads all the accounts that it touches, and nothing else lowers a rate.
   claim if succeeds {
     every id: AccountId {

@@ -90,6 +90,12 @@ fn Ledger.settle(self, change: Change) -> Map<AccountId, Step> {
 
   claim if succeeds {
     every id, step in result {
+      step.account.rose_only_as_needed(@account(id), @forecast_after(change.part, id))
+    }
+  }
+
+  claim if succeeds {
+    every id, step in result {
       if change.action(id).is_revision() {
         is_spread_evenly(step.account, @forecast_after(change.part, id))
       } else {
