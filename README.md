@@ -76,7 +76,8 @@ and statement.stet, and terms.stet defines their words.
   change in such a price, and no others.
 - **Respreading.** A new part, a revision, a discontinuation or a share of a replacement respreads
   what's owed on the molds that it touches, at the lowest rate that recovers it over any forecast
-  that's left. Nothing else lowers a rate, or raises it by more than is needed.
+  that's left. Nothing else lowers a surcharge until the mold is paid for. While any forecast is left,
+  nothing raises one, or starts it again, at more than is needed.
 - **Rejects.** A customer's surcharges are those of their good pieces alone. A reject comes off the
   molds that its shipment was billed for, at the rates that it carried. It never leaves the customer
   with a net bill, and scrap moves no money. While anything is owed on the mold, the credit is paid in

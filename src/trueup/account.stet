@@ -196,7 +196,7 @@ pub fn Account.after(self, action: Action, demand: Demand) -> Step fails TooLarg
     result.account.needs_its_rate(demand.remaining())
   }
 
-  claim if succeeds and not action.is_revision() { result.account.rate >= @rate }
+  claim if succeeds and not action.is_revision() { result.account.rate >= @surcharge() }
 
   var agreed_cost = @agreed_cost, replacement_costs = @replacement_costs, accrued = @accrued
   match action {
@@ -224,7 +224,8 @@ pub fn Account.after(self, action: Action, demand: Demand) -> Step fails TooLarg
   // With no forecast left to spread over, the last rate stays for any further orders.
   var rate = @rate
   if owed > 0 and demand is :ongoing(remaining) and remaining > 0 {
-    rate = action.next_rate(@rate, spread(owed * sen_per_yen - accrued % sen_per_yen, remaining))
+    needed = spread(owed * sen_per_yen - accrued % sen_per_yen, remaining)
+    rate = action.next_rate(@surcharge(), needed)
   }
 
   Step {
@@ -241,7 +242,7 @@ pub fn Account.after(self, action: Action, demand: Demand) -> Step fails TooLarg
   }
 }
 
-// Prices should hold still in everyday trade, so only a revision sets the rate afresh.
+// Prices should hold still in everyday trade, so only a revision lowers a running surcharge.
 fn Action.next_rate(self, current: Sen, needed: Sen) -> Sen {
   match self {
     :ship(_) => current

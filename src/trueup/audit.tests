@@ -311,6 +311,7 @@ fn Auditor.check(edit self, outcome: Outcome, customers: [Text], molds: [Text]) 
     is_in_use = not @users(tab).is_empty()
     tab.was_used = tab.was_used or is_in_use
     has_ended = tab.was_used and not is_in_use
+    in_price = if tab.owed() > 0 { tab.rate } else { 0 }
     amounts = tab.settle(@earned(tab), has_ended)
     if amounts != Amounts {} {
       postings.push(Posting { mold: tab.mold, customer: tab.customer, amounts })
@@ -319,11 +320,11 @@ fn Auditor.check(edit self, outcome: Outcome, customers: [Text], molds: [Text]) 
     expect tab.paid >= 0 and tab.owed() >= 0
     expect tab.owed() == 0 or not has_ended
 
-    // A rate is set afresh by a revision, and otherwise rises only if it would fall short.
+    // A surcharge is set afresh by a revision, and otherwise rises only if it would fall short.
     if tab.owed() > 0 and @remaining(tab) > 0 {
       needed = (tab.owed() * 100 - @earned(tab) % 100).ceil_div(@remaining(tab))
       is_revised = customers.has(tab.customer) and molds.has(tab.mold)
-      tab.rate = if is_revised { needed } else { max(tab.rate, needed) }
+      tab.rate = if is_revised { needed } else { max(in_price, needed) }
     }
 
     @tabs[index] = tab

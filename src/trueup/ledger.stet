@@ -150,13 +150,13 @@ pub fn Ledger.record(edit self, event: Event) -> Outcome fails Refusal {
     @account(id).rose_only_as_needed((old self).account(id), forecast_left(@parts, id))
   }
 
-  // A revision respreads all the accounts that it touches, and nothing else lowers a rate.
+  // A revision respreads all the accounts that it touches. Nothing else lowers a running surcharge.
   claim if succeeds {
     every id: AccountId {
       if respreads(event, result.replacement, old @parts, id) {
         is_spread_evenly(@account(id), forecast_left(@parts, id))
       } else {
-        @account(id).rate >= (old self).account(id).rate
+        @account(id).rate >= (old self).account(id).surcharge()
       }
     }
   }

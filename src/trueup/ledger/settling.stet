@@ -99,7 +99,7 @@ fn Ledger.settle(self, change: Change) -> Map<AccountId, Step> {
       if change.action(id).is_revision() {
         is_spread_evenly(step.account, @forecast_after(change.part, id))
       } else {
-        step.account.rate >= @account(id).rate
+        step.account.rate >= @account(id).surcharge()
       }
     }
   }
