@@ -143,6 +143,31 @@ test "a reject of a discontinued part doesn't put its rate on a later part" {
   expect books.record(reject("S", 1)).prices == [repriced("B", 100, 100.1)]
 }
 
+test "pieces whose surcharge was refunded aren't paid back again after the cost rises" {
+  var books = ledger_of([
+    mold("M", 10_000),
+    part("A", 1000, ["M"]),
+    ship("S", "A", 1020),  // This brings a refund of 200.
+    forecast("A", 2000),
+    each(worn_out("M", 10_000), cost("M", "Aoba", 10_001)),
+  ])
+  expect books.record(reject("S", 30)).postings
+    == [posting("M", Amounts { reject_credit: 300, already_refunded: 200 })]
+}
+
+test "a mold that the good pieces paid for stays paid for, though its cost was corrected" {
+  var books = ledger_of([
+    mold("M", 1000),
+    part("A", 100, ["M"]),
+    ship("S", "A", 120),
+    cost("M", "Aoba", 1001),
+    cost("M", "Aoba", 1000),
+  ])
+  expect books.record(reject("S", 20))
+    == Outcome { postings: [posting("M", Amounts { reject_credit: 200, already_refunded: 200 })] }
+  expect books.record(discontinue("A")) == Outcome {}
+}
+
 test "a late reject can leave a balance after the whole forecast has shipped" {
   var books = ledger_of([
     mold("M", 1000),
