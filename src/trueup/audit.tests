@@ -54,38 +54,60 @@ data Tab {
   paid: Int = 0,
   surcharges: Int = 0,
   lump_sums: Int = 0,
-  overpaid: Int = 0,  // refunded since anything was last owed, and not yet set against rejects
+  history: List<Charge> = [],
   rate: Int = 0,
   was_used: Bool = false,
 }
 
 fn Tab.owed(self) -> Int { @agreed + @replacements - @paid }
 
-// Brings the tab up to date, when its good pieces have earned this many sen in all.
-fn Tab.settle(edit self, earned: Int, has_ended: Bool) -> Amounts {
+// What one event billed, less any credit for its rejects since, and the cost as it stood then.
+data Charge { shipment: Text?, billed: Int, cost: Int }
+
+// What the customer would have paid by now if their rejects had never been billed.
+fn Tab.replay(self) -> Int {
+  var paid = 0
+  for charge in @history { paid = min(paid + charge.billed, charge.cost) }
+  paid
+}
+
+// Takes a credit off the shipment's own bill, and returns how much less that leaves paid today.
+fn Tab.unbill(edit self, shipment: Text?, credit: Int) -> Int {
+  at = @history.find_where(charge => charge.shipment == shipment) else panic("it was billed")
+  @history[at].billed -= credit
+
+  // Fractions carry over, so a credit can include a yen that an earlier shipment was billed.
+  overdrawn = max(-@replay(), 0)
+  @history[at].billed += overdrawn
+  @history[0].billed -= overdrawn
+  @paid - @replay()
+}
+
+// Brings the tab up to date, when its good pieces have earned this many sen in all. `shipment` is
+// the one that was just made or rejected, if any.
+fn Tab.settle(edit self, earned: Int, has_ended: Bool, shipment: Text?) -> Amounts {
   var moved = Amounts {}
   if earned / 100 >= @surcharges {
     moved.surcharge = earned / 100 - @surcharges
     @paid += moved.surcharge
   } else {
     moved.reject_credit = @surcharges - earned / 100
-    paid_back = (moved.reject_credit - @overpaid).clamp(0, @paid)
+    paid_back = @unbill(shipment, moved.reject_credit)
     moved.already_refunded = moved.reject_credit - paid_back
-    @overpaid = max(@overpaid - moved.reject_credit, 0)
     @paid -= paid_back
   }
 
   @surcharges = earned / 100
-  if @owed() > 0 {
-    @overpaid = 0
-    if has_ended { moved.lump_sum = @owed() }
-  } else {
-    moved.refund = -@owed()
-    @overpaid += moved.refund
-  }
-
+  moved.refund = max(-@owed(), 0)
+  if has_ended { moved.lump_sum = max(@owed(), 0) }
   @lump_sums += moved.lump_sum
   @paid += moved.lump_sum - moved.refund
+  @history.push(Charge {
+    shipment,
+    billed: moved.surcharge + moved.lump_sum,
+    cost: @agreed + @replacements,
+  })
+
   moved
 }
 
@@ -294,17 +316,23 @@ fn Auditor.replace_mold(edit self, mold: Str, money: Money, new_life: Life?) {
   @tools[mold].rated_life = new_life else life
   @tools[mold].pressed = 0
   @tools[mold].maker_paid += money - due
-  @check(outcome, customers_pay.keys(), [mold])
+  @check(outcome, customers_pay.keys(), [mold], none)
 }
 
 fn Auditor.audit(edit self, event: Event, customers: [Text], molds: [Text]) {
   outcome = @books.record(event)
   expect outcome.replacement is none
-  @check(outcome, customers, molds)
+  shipment: Text? = match event {
+    :ship(new) => new.id
+    :reject(rejection) => rejection.shipment
+    else => none
+  }
+
+  @check(outcome, customers, molds, shipment)
 }
 
 // These customers' balances on these molds should have been respread.
-fn Auditor.check(edit self, outcome: Outcome, customers: [Text], molds: [Text]) {
+fn Auditor.check(edit self, outcome: Outcome, customers: [Text], molds: [Text], shipment: Text?) {
   var postings = List<Posting>()
   for index in 0..@tabs.size {
     var tab = @tabs[index]
@@ -312,7 +340,7 @@ fn Auditor.check(edit self, outcome: Outcome, customers: [Text], molds: [Text]) 
     tab.was_used = tab.was_used or is_in_use
     has_ended = tab.was_used and not is_in_use
     in_price = if tab.owed() > 0 { tab.rate } else { 0 }
-    amounts = tab.settle(@earned(tab), has_ended)
+    amounts = tab.settle(@earned(tab), has_ended, shipment)
     if amounts != Amounts {} {
       postings.push(Posting { mold: tab.mold, customer: tab.customer, amounts })
     }

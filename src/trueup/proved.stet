@@ -1,6 +1,6 @@
 // Rules that compare several calls. These functions are only here for their claims.
-import ./account { Account }
-import ./units { Quantity, quantity }
+import ./account { Account, Demand }
+import ./units { Quantity, Yen, quantity }
 
 // Shipping pieces and then rejecting some recovers just what shipping only the good ones would.
 pub fn rejects_recover_nothing(
@@ -14,5 +14,23 @@ pub fn rejects_recover_nothing(
   only_good = start.after(:ship(good), :ongoing(remaining)).account
   shipped = start.after(:ship(quantity(good + rejected)), :ongoing(remaining)).account
   inspected = shipped.after(:reject(rejected, start.surcharge()), :ongoing(remaining)).account
+  inspected.recovered() == only_good.recovered()
+}
+
+// So it does if the cost is revised before the reject comes in.
+pub fn late_rejects_recover_nothing(
+  start: Account,
+  good: Quantity,
+  rejected: Quantity,
+  cost: Yen,
+  remaining: Quantity,
+) -> Bool {
+  claim if succeeds { result }
+
+  demand = Demand.ongoing(remaining)
+  only_good = start.after(:ship(good), demand).account.after(:set_cost(cost), demand).account
+  shipped = start.after(:ship(quantity(good + rejected)), demand).account
+  revised = shipped.after(:set_cost(cost), demand).account
+  inspected = revised.after(:reject(rejected, start.surcharge()), demand).account
   inspected.recovered() == only_good.recovered()
 }
