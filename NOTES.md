@@ -40,9 +40,10 @@ SPEC.md leaves these open. Each line says what the program does until the owner 
   molds that it touches. A shipment only ever stops a surcharge.
 - Rejects are credited at the rate that they were billed, and go back into the forecast. They raise
   the rate only if the forecast would otherwise fall short.
-- Rejects on a mold that's paid off come out of the refunded excess first. Beyond that, the surcharge
-  starts again, spread over today's forecast, or a further lump sum is due if no active part uses the
-  mold.
+- A reject's credit comes first out of any refund made with or after its shipment, oldest first, even
+  if the cost has risen since. So the same surcharge isn't paid back twice.
+- If the rest of the credit reopens a mold that was paid off, the surcharge starts again, spread over
+  today's forecast, or a further lump sum is due if no active part uses the mold.
 - With no forecast left, further orders carry the last rate, which is zero if there never was one.
   The statement says "needs a forecast".
 - A forecast below what has shipped means that nothing more is expected.

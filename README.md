@@ -80,8 +80,8 @@ and statement.stet, and terms.stet defines their words.
   nothing raises one, or starts it again, at more than is needed.
 - **Rejects.** A customer's surcharges are those of their good pieces alone. A reject comes off the
   molds that its shipment was billed for, at the rates that it carried. It never leaves the customer
-  with a net bill, and scrap moves no money. While anything is owed on the mold, the credit is paid in
-  full, up to all that they've paid for it.
+  with a net bill, and scrap moves no money. The credit is set against what's left of the refunds
+  made with or after its shipment, and the rest is paid, up to all that they've paid for the mold.
 - **Lump sums.** None is charged for a mold that one of that customer's active parts uses, or that
   they've never used. Once they've stopped using a mold, nothing is ever left owed on it.
 - **Forecasts.** If any forecast is left, shipping it at today's surcharge recovers the cost, and the
@@ -99,8 +99,7 @@ and statement.stet, and terms.stet defines their words.
 
 ## What's only tested
 
-- How much of a reject's credit is set against an earlier refund, on a mold that's paid for. It's
-  only proved to be no more than the credit, and no more than was refunded.
+- Which of several refunds a reject's credit uses up, and so which are left for later rejects.
 - Which customer pays the odd yen of a replacement.
 - Which reason a refusal gives, and that an event of ordinary size isn't refused as too large.
 - The rest of the statement.

@@ -11,9 +11,13 @@ pub fn Demand.remaining(self) -> Quantity {
   if self is :ongoing(pieces) { pieces } else { 0 }
 }
 
+// What it takes to undo a shipment: the surcharge on each piece, and how many refunds the account
+// had had before it.
+pub data Billing { rate: Sen = 0, refunds_before: Size = 0 }
+
 pub type Action =
   | ship(Quantity)
-  | reject(Quantity, Sen)  // These pieces were shipped with this surcharge on each.
+  | reject(Quantity, Billing)
   | set_cost(Yen)
   | add_replacement(Yen)
   | respread
@@ -30,11 +34,15 @@ pub spec fn Action.is_revision(self) -> Bool {
   self is :set_cost(_) | :add_replacement(_) | :respread
 }
 
+pub spec fn Action.refunds_before(self) -> Size {
+  if self is :reject(_, billing) { billing.refunds_before } else { 0 }
+}
+
 // What the action adds to the surcharge on good pieces, in sen, if today's rate is `rate`.
 pub spec fn Action.accrues(self, rate: Int) -> Int {
   match self {
     :ship(pieces) => pieces * rate
-    :reject(pieces, billed_rate) => -(pieces * billed_rate)
+    :reject(pieces, billing) => -(pieces * billing.rate)
     :set_cost(_) | :add_replacement(_) | :respread => 0
   }
 }
@@ -61,18 +69,14 @@ pub type Account {
   pub readonly accrued: Sen = 0,
   pub readonly lump_sums: Yen = 0,
   pub readonly refunds: Yen = 0,
-  // What's been refunded since anything was last owed. Rejects come out of this first, so that the
-  // surcharge doesn't start again while the good pieces alone have covered the cost.
-  excess: Yen = 0,
+  // Each refund in turn, less the credits for rejects that have been set against it.
+  pub readonly refunds_left: List<Yen> = [],
   // The surcharge for each piece, while anything is owed.
   pub readonly rate: Sen = 0,
 }
   // The maker never keeps more than the cost, or pays back more than it got.
   claim 0 <= @accrued / 100 + @lump_sums - @refunds <= @agreed_cost + @replacement_costs <= max_yen
-  claim @excess <= @refunds
-  claim if @excess > 0 {
-    @accrued / 100 + @lump_sums - @refunds == @agreed_cost + @replacement_costs
-  }
+  claim @refunds == @refunds_left.sum()
 
 pub fn Account.new() -> Account { Account {} }
 
@@ -88,6 +92,11 @@ pub fn Account.surcharge(self) -> Sen {
   claim if @recovered() >= @cost() { result == 0 } else { result == @rate }
 
   if @owed() > 0 { @rate } else { 0 }
+}
+
+// How a shipment would be billed now.
+pub fn Account.billing(self) -> Billing {
+  Billing { rate: @surcharge(), refunds_before: @refunds_left.size }
 }
 
 // Whether this many more pieces at today's surcharge would recover the whole cost.
@@ -118,12 +127,27 @@ pub spec fn Amounts.itemizes(self, was: Account, now: Account) -> Bool {
     and @already_refunded <= min(@reject_credit, was.refunds)
 }
 
-// Whether only an excess is refunded. While anything is owed, a credit is also paid in full, up to
-// all that the customer has paid.
-pub spec fn Amounts.pays_back_fairly(self, was: Account, now: Account) -> Bool {
+// Whether only an excess is refunded, and a credit is paid just once. So all of it is paid but what
+// the refunds since its shipment have covered, up to all that the customer has paid. Each new
+// refund is listed, and only a credit uses one up.
+pub spec fn Amounts.pays_back_fairly(
+  self,
+  was: Account,
+  now: Account,
+  refunds_before: Size,
+) -> Bool {
+  unpaid = max(@reject_credit - total_from(was.refunds_left, refunds_before), 0)
   (@refund == 0 or (now.owed() == 0 and @lump_sum == 0))
-    and (was.owed() == 0
-      or @reject_credit - @already_refunded == min(@reject_credit, was.recovered()))
+    and @reject_credit - @already_refunded == min(unpaid, was.recovered())
+    and (@already_refunded > 0
+      or now.refunds_left
+        == if @refund > 0 { was.refunds_left + [@refund] } else { was.refunds_left })
+}
+
+spec fn total_from(refunds: [Yen], first: Size) -> Int {
+  claim result >= 0
+
+  refunds[min(first, refunds.size)..].sum()
 }
 
 // An account after an action, and the money that moved.
@@ -131,7 +155,7 @@ pub data Step { account: Account, amounts: Amounts }
 
 // Takes an action, and then settles the account. `demand` is as it stands after the action.
 pub fn Account.after(self, action: Action, demand: Demand) -> Step fails TooLarge {
-  proved require if action is :reject(pieces, billed_rate) { pieces * billed_rate <= @accrued }
+  proved require if action is :reject(pieces, billing) { pieces * billing.rate <= @accrued }
 
   claim never panics
 
@@ -153,11 +177,13 @@ pub fn Account.after(self, action: Action, demand: Demand) -> Step fails TooLarg
 
   // Nothing is surcharged once the cost is recovered, and only an excess is refunded.
   claim if succeeds and @owed() == 0 { result.amounts.surcharge == 0 }
-  claim if succeeds { result.amounts.pays_back_fairly(self, result.account) }
+  claim if succeeds {
+    result.amounts.pays_back_fairly(self, result.account, action.refunds_before())
+  }
 
   // A reject takes its pieces' surcharge off the books, and bills nothing that wasn't owed before.
-  claim if succeeds and action is :reject(pieces, billed_rate) {
-    result.account.accrued == @accrued - pieces * billed_rate
+  claim if succeeds and action is :reject(pieces, billing) {
+    result.account.accrued == @accrued - pieces * billing.rate
       and result.amounts.net() <= if demand is :ended { @owed() } else { 0 }
   }
 
@@ -201,8 +227,8 @@ pub fn Account.after(self, action: Action, demand: Demand) -> Step fails TooLarg
   var agreed_cost = @agreed_cost, replacement_costs = @replacement_costs, accrued = @accrued
   match action {
     :ship(pieces) => accrued = sen(accrued + surcharge_on(pieces, @surcharge()))
-    :reject(pieces, billed_rate) => {
-      accrued = Sen.of(accrued - surcharge_on(pieces, billed_rate))
+    :reject(pieces, billing) => {
+      accrued = Sen.of(accrued - surcharge_on(pieces, billing.rate))
         else panic("only pieces that were shipped are rejected")
     }
     :set_cost(cost) => agreed_cost = cost
@@ -214,11 +240,19 @@ pub fn Account.after(self, action: Action, demand: Demand) -> Step fails TooLarg
   surcharge = max(billed, 0)
   reject_credit = max(-billed, 0)
 
-  // Any credit beyond what the maker still holds must have been refunded too.
-  already_refunded = max(min(reject_credit, @excess), reject_credit - @recovered())
+  // Had the rejects never shipped, each refund since would have been that much smaller.
+  var refunds_left = copy @refunds_left, already_refunded = 0
+  if action is :reject(_, billing) {
+    already_refunded = set_off(edit refunds_left, billing.refunds_before, reject_credit)
+
+    // Fractions carry over, so a credit can include a yen that was billed and refunded earlier.
+    overdrawn = max(reject_credit - already_refunded - @recovered(), 0)
+    already_refunded += set_off(edit refunds_left, 0, overdrawn)
+  }
 
   owed = yen(agreed_cost + replacement_costs) - (@recovered() + billed + already_refunded)
   refund = max(-owed, 0)
+  if refund > 0 { refunds_left.push(refund) }
   lump_sum = if demand is :ended { max(owed, 0) } else { 0 }
 
   // With no forecast left to spread over, the last rate stays for any further orders.
@@ -235,7 +269,7 @@ pub fn Account.after(self, action: Action, demand: Demand) -> Step fails TooLarg
       accrued,
       lump_sums: yen(@lump_sums + lump_sum),
       refunds: yen(@refunds - already_refunded + refund),
-      excess: if owed > 0 { 0 } else { max(@excess - already_refunded, 0) + refund },
+      refunds_left,
       rate,
     },
     amounts: Amounts { surcharge, lump_sum, refund, reject_credit, already_refunded },
@@ -249,6 +283,29 @@ fn Action.next_rate(self, current: Sen, needed: Sen) -> Sen {
     :reject(_, _) => max(current, needed)
     :set_cost(_) | :add_replacement(_) | :respread => needed
   }
+}
+
+// Takes as much of a credit as it can out of the refunds from `first` on, and returns how much. The
+// oldest go first, since a later shipment's rejects can't use those.
+fn set_off(edit refunds: List<Yen>, first: Size, credit: Yen) -> Yen {
+  claim result == min(credit, total_from(old refunds, first))
+  claim refunds.sum() == (old refunds).sum() - result
+  claim if result == 0 { refunds == old refunds }
+
+  var left = credit
+  for at in 0..refunds.size {
+    invariant refunds[at..] == (old refunds)[at..]
+    invariant credit - left == min(credit, (old refunds)[min(first, at)..at].sum())
+    invariant refunds.sum() == (old refunds).sum() - (credit - left)
+    invariant if left == credit { refunds == old refunds }
+
+    if at < first { continue }
+    taken = min(left, refunds[at])
+    refunds[at] -= taken
+    left -= taken
+  }
+
+  credit - left
 }
 
 fn surcharge_on(pieces: Quantity, rate: Sen) -> Sen {

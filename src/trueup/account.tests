@@ -9,6 +9,9 @@ fn opened(cost: Yen, forecast: Quantity) -> Account {
   Account {}.after(:set_cost(cost), :ongoing(forecast)).account
 }
 
+// How `opened(1000, 100)` bills its first shipment.
+const at_first = Billing { rate: 1000, refunds_before: 0 }
+
 test "the cost is spread over the forecast, rounded up to the sen" {
   expect opened(1000, 100).surcharge() == 1000
   expect opened(1000, 300).surcharge() == 334
@@ -67,7 +70,7 @@ test "rejects are credited at the rate that they were billed" {
   var account = opened(1000, 100)
   account.act(:ship(50), :ongoing(50))
   account.act(:respread, :ongoing(10))
-  expect account.act(:reject(10, 1000), :ongoing(20)) == Amounts { reject_credit: 100 }
+  expect account.act(:reject(10, at_first), :ongoing(20)) == Amounts { reject_credit: 100 }
   expect account.owed() == 600
   expect account.surcharge() == 5000
 }
@@ -76,17 +79,17 @@ test "a reject raises the rate if the forecast would otherwise fall short" {
   var account = opened(1000, 100)
   account.act(:ship(50), :ongoing(50))
   account.act(:respread, :ongoing(500))
-  account.act(:reject(50, 1000), :ongoing(550))
+  account.act(:reject(50, at_first), :ongoing(550))
   expect account.surcharge() == 182
 }
 
 test "rejects come out of a refunded excess before the surcharge starts again" {
   var account = opened(1000, 100)
   account.act(:ship(120), :ongoing(0))
-  expect account.act(:reject(15, 1000), :ongoing(0))
+  expect account.act(:reject(15, at_first), :ongoing(0))
     == Amounts { reject_credit: 150, already_refunded: 150 }
   expect account.surcharge() == 0
-  expect account.act(:reject(15, 1000), :ongoing(10))
+  expect account.act(:reject(15, at_first), :ongoing(10))
     == Amounts { reject_credit: 150, already_refunded: 50 }
   expect account.owed() == 100
   expect account.surcharge() == 1000
@@ -96,20 +99,44 @@ test "an old refund doesn't swallow the credit for a later shipment's rejects" {
   var account = opened(1000, 100)
   account.act(:ship(120), :ongoing(0))
   account.act(:set_cost(2000), :ongoing(100))
+  billing = account.billing()
   account.act(:ship(100), :ongoing(0))
-  expect account.act(:reject(5, 1000), :ongoing(5)) == Amounts { reject_credit: 50 }
+  expect account.act(:reject(5, billing), :ongoing(5)) == Amounts { reject_credit: 50 }
 }
 
 test "a customer never gets back more than they paid" {
   var account = opened(1000, 100)
   account.act(:ship(120), :ongoing(0))
   account.act(:set_cost(2000), :ongoing(100))
-  expect account.act(:reject(120, 1000), :ongoing(220)).net() == -1000
+  expect account.act(:reject(120, at_first), :ongoing(220)).net() == -1000
+}
+
+test "a reject uses the oldest refund that it can, and leaves a later shipment its own" {
+  var account = opened(1000, 100)
+  account.act(:ship(120), :ongoing(0))
+  account.act(:set_cost(2000), :ongoing(100))
+  billing = account.billing()
+  account.act(:ship(120), :ongoing(0))
+  expect account.act(:reject(20, at_first), :ongoing(0)).net() == 0
+  expect account.act(:reject(21, billing), :ongoing(1)).net() == -10
+}
+
+test "a yen that was refunded isn't credited to a later shipment that only added a fraction" {
+  var account = opened(1, 2)
+  first = account.billing()
+  account.act(:ship(2), :ongoing(0))
+  account.act(:set_cost(0), :ongoing(0))
+  account.act(:set_cost(1), :ongoing(2))
+  second = account.billing()
+  expect account.act(:ship(1), :ongoing(1)) == Amounts {}
+  expect account.act(:reject(1, first), :ongoing(2)) == Amounts {}
+  expect account.act(:reject(1, second), :ongoing(3))
+    == Amounts { reject_credit: 1, already_refunded: 1 }
 }
 
 test "a reject after the lump sum moves its credit to another lump sum" {
   var account = opened(1000, 100)
   account.act(:ship(30), :ongoing(70))
   account.act(:respread, :ended)
-  expect account.act(:reject(10, 1000), :ended) == Amounts { reject_credit: 100, lump_sum: 100 }
+  expect account.act(:reject(10, at_first), :ended) == Amounts { reject_credit: 100, lump_sum: 100 }
 }

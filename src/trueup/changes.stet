@@ -1,6 +1,6 @@
 // Checks each kind of event against the ledger, and says what it would change.
 import decimal
-import ./account { Action }
+import ./account { Action, Billing }
 import ./events {
   Cost, Event, Forecast, NewMold, NewPart, NewShipment, Redesign, Refusal, Rejection, Replacement,
   Scrap, WornMold,
@@ -9,9 +9,10 @@ import ./ledger { Ledger }
 import ./records { AccountId, Mold, Part, Shipment, Surcharge }
 import ./replacement
 import ./terms {
-  agreed_share, belongs_to, billed_rate, design, earned_by, forecast_added, forecast_left, good_in,
-  has_share, is_paid_by_wear, is_split_by_forecast, is_valid, maker_share, next_design, rate_for,
-  replacement_share, respreads, total_forecast, was_billed, wear_follows,
+  agreed_share, belongs_to, billed_rate, billing_for, design, earned_by, follows_all_refunds,
+  forecast_added, forecast_left, good_in, has_share, is_paid_by_wear, is_split_by_forecast,
+  is_valid, maker_share, next_design, refunds_before, replacement_share, respreads, total_forecast,
+  was_billed, wear_follows,
 }
 import ./units { Quantity, TooLarge, Yen, quantity, yen }
 
@@ -88,6 +89,16 @@ internal fn for_event(books: Ledger, event: Event) -> Change {
     result.part is some(now)
       and books.parts.get(now.id) is some(was)
       and identical(now, Part { ..was, good: now.good })
+  }
+
+  claim if succeeds {
+    every id, action in result.actions {
+      action.refunds_before() == refunds_before(event, books.shipments, id.mold)
+    }
+  }
+
+  claim if succeeds and event is :ship(_) {
+    result.shipment is some(now) and follows_all_refunds(now, books)
   }
 
   claim if succeeds and event is :scrap(_) { result.actions.is_empty() }
@@ -216,7 +227,8 @@ fn ship(books: Ledger, new: NewShipment) -> Change {
 
   part = active_part(books, new.part)
   accounts = part.accounts()
-  surcharges = accounts.map(id => Surcharge { mold: id.mold, rate: books.accounts[id].surcharge() })
+  surcharges =
+    accounts.map(id => Surcharge { mold: id.mold, billing: books.accounts[id].billing() })
   Change {
     molds: worn_molds(books, part, new.quantity),
     part: Part { ..part, good: quantity(part.good + new.quantity) },
@@ -231,7 +243,10 @@ fn reject(books: Ledger, rejection: Rejection) -> Change {
   }
 
   claim if succeeds {
-    every _, action in result.actions { action is :reject(_, _) }
+    every id, action in result.actions {
+      action is :reject(_, billing)
+        and billing.refunds_before == refunds_before(:reject(rejection), books.shipments, id.mold)
+    }
   }
 
   claim if succeeds {
@@ -248,20 +263,30 @@ fn reject(books: Ledger, rejection: Rejection) -> Change {
   // The pieces go back into the forecast of today's molds. After a design change, those may differ
   // from the molds that they were billed for.
   part = books.parts[shipment.part]
-  var actions = for_each(part.accounts(), :reject(pieces, 0))
+  var actions = for_each(part.accounts(), :reject(pieces, Billing {}))
   for done, surcharge in shipment.surcharges {
-    invariant every _, action in actions { action is :reject(_, _) }
+    invariant every id, action in actions {
+      action is :reject(_, _) and id.customer == part.customer
+    }
+
+    invariant every id: AccountId {
+      if id.customer == part.customer {
+        (actions.get(id) else :respread).refunds_before()
+          == billing_for(shipment.surcharges[..done], id.mold).refunds_before
+      }
+    }
+
     invariant every id: AccountId {
       (actions.get(id) else :respread).accrues(0)
         == if id.customer == part.customer {
-          -(pieces * rate_for(shipment.surcharges[..done], id.mold))
+          -(pieces * billing_for(shipment.surcharges[..done], id.mold).rate)
         } else {
           0
         }
     }
 
     actions[AccountId { mold: surcharge.mold, customer: part.customer }] =
-      :reject(pieces, surcharge.rate)
+      :reject(pieces, surcharge.billing)
   }
 
   Change {

@@ -5,9 +5,10 @@ import ./events { Event, Outcome, Posting, PriceChange, Refusal }
 import ./records { AccountId, Mold, Part, Shipment }
 import ./terms {
   agreed_share, amounts_for, belongs_to, billed_rate, design, earned, earned_goes_by_customer,
-  forecast_added, forecast_left, good_pieces, has_share, is_in_use, is_paid_by_wear, is_quoted,
-  is_split_by_forecast, is_valid, maker_share, next_design, quote, rejected, replacement_share,
-  respreads, surcharge_of, total_forecast, wanted, was_billed, wear_follows,
+  follows_all_refunds, forecast_added, forecast_left, good_pieces, has_share, is_in_use,
+  is_paid_by_wear, is_quoted, is_split_by_forecast, is_valid, maker_share, next_design, quote,
+  refunds_before, rejected, replacement_share, respreads, surcharge_of, total_forecast, wanted,
+  was_billed, wear_follows,
 }
 import ./units { Price, TooLarge, max_quantity, max_sen, price, quantity, sen }
 
@@ -116,11 +117,14 @@ pub fn Ledger.record(edit self, event: Event) -> Outcome fails Refusal {
     }
   }
 
-  // Only an excess is refunded, and while anything is owed, a credit is paid up to all that was
-  // paid.
+  // Only an excess is refunded, and a credit is paid unless a refund since its shipment covers it.
   claim if succeeds {
     every id: AccountId {
-      amounts_for(result.postings, id).pays_back_fairly((old self).account(id), @account(id))
+      amounts_for(result.postings, id).pays_back_fairly(
+        (old self).account(id),
+        @account(id),
+        refunds_before(event, old @shipments, id.mold),
+      )
     }
   }
 
@@ -234,6 +238,7 @@ pub fn Ledger.record(edit self, event: Event) -> Outcome fails Refusal {
     @shipments.get(new.id) is some(now)
       and now.part == new.part
       and now.good == new.quantity
+      and follows_all_refunds(now, old self)
       and every id: AccountId {
         billed_rate(@parts, now, id)
           == if belongs_to((old @parts).get(new.part), id) {
@@ -249,6 +254,7 @@ pub fn Ledger.record(edit self, event: Event) -> Outcome fails Refusal {
     every shipment_id, was in old @shipments {
       @shipments.get(shipment_id) is some(now)
         and now.part == was.part
+        and now.surcharges == was.surcharges
         and now.good == was.good - rejected(event, shipment_id)
         and every id: AccountId {
           billed_rate(@parts, now, id) == billed_rate(old @parts, was, id)

@@ -13,7 +13,7 @@ pub fn rejects_recover_nothing(
 
   only_good = start.after(:ship(good), :ongoing(remaining)).account
   shipped = start.after(:ship(quantity(good + rejected)), :ongoing(remaining)).account
-  inspected = shipped.after(:reject(rejected, start.surcharge()), :ongoing(remaining)).account
+  inspected = shipped.after(:reject(rejected, start.billing()), :ongoing(remaining)).account
   inspected.recovered() == only_good.recovered()
 }
 
@@ -31,6 +31,6 @@ pub fn late_rejects_recover_nothing(
   only_good = start.after(:ship(good), demand).account.after(:set_cost(cost), demand).account
   shipped = start.after(:ship(quantity(good + rejected)), demand).account
   revised = shipped.after(:set_cost(cost), demand).account
-  inspected = revised.after(:reject(rejected, start.surcharge()), demand).account
+  inspected = revised.after(:reject(rejected, start.billing()), demand).account
   inspected.recovered() == only_good.recovered()
 }

@@ -1,5 +1,6 @@
 // What the ledger remembers of molds, parts and shipments.
-import ./units { Price, Quantity, RatedLife, Sen, Yen }
+import ./account { Billing }
+import ./units { Price, Quantity, RatedLife, Yen }
 
 // Each customer has an account for each mold that they pay toward.
 pub data AccountId { mold: Text, customer: Text }
@@ -52,5 +53,5 @@ pub fn Part.uses_account(self, id: AccountId) -> Bool {
 
 pub data Shipment { id: Text, part: Text, good: Quantity, surcharges: List<Surcharge> }
 
-// What each piece in a shipment carried for one mold.
-pub data Surcharge { mold: Text, rate: Sen }
+// How a shipment was billed for one mold.
+pub data Surcharge { mold: Text, billing: Billing }

@@ -1,5 +1,5 @@
 // The terms that the ledger's claims are written in. None of this runs, so it's slow and plain.
-import ./account { Account, Amounts }
+import ./account { Account, Amounts, Billing }
 import ./events { Event, Posting, Replacement }
 import ./ledger { Ledger }
 import ./records { AccountId, Mold, Part, Shipment, Surcharge }
@@ -54,7 +54,7 @@ pub spec fn forecast_added(parts: Map<Text, Part>, changed: Part?, id: AccountId
 // The surcharge, in sen, that each piece of a shipment carried for an account.
 pub spec fn billed_rate(parts: Map<Text, Part>, shipment: Shipment, id: AccountId) -> Int {
   if parts.get(shipment.part) is some(part) and part.customer == id.customer {
-    rate_for(shipment.surcharges, id.mold)
+    billing_for(shipment.surcharges, id.mold).rate
   } else {
     0
   }
@@ -67,12 +67,29 @@ pub spec fn was_billed(parts: Map<Text, Part>, shipment: Shipment?, id: AccountI
     and any each in known.surcharges { each.mold == id.mold }
 }
 
-pub spec fn rate_for(surcharges: [Surcharge], mold: Text) -> Int {
+pub spec fn billing_for(surcharges: [Surcharge], mold: Text) -> Billing {
   opaque
 
-  claim result >= 0
+  surcharges.last_where(each => each.mold == mold)?.billing else Billing {}
+}
 
-  surcharges.last_where(each => each.mold == mold)?.rate else 0
+// How many refunds for a mold came before the shipment that this event rejects.
+pub spec fn refunds_before(event: Event, shipments: Map<Text, Shipment>, mold: Text) -> Size {
+  if event is :reject(rejection) and shipments.get(rejection.shipment) is some(shipment) {
+    billing_for(shipment.surcharges, mold).refunds_before
+  } else {
+    0
+  }
+}
+
+// Whether a new shipment counts every refund on these books as having come before it.
+pub spec fn follows_all_refunds(shipment: Shipment, books: Ledger) -> Bool {
+  every id: AccountId {
+    if belongs_to(books.parts.get(shipment.part), id) {
+      billing_for(shipment.surcharges, id.mold).refunds_before
+        == books.account(id).refunds_left.size
+    }
+  }
 }
 
 // The surcharge, in sen, on one shipment's good pieces.

@@ -77,7 +77,9 @@ fn Ledger.settle(self, change: Change) -> Map<AccountId, Step> {
   }
 
   claim if succeeds {
-    every id, step in result { step.amounts.pays_back_fairly(@account(id), step.account) }
+    every id, step in result {
+      step.amounts.pays_back_fairly(@account(id), step.account, change.action(id).refunds_before())
+    }
   }
 
   claim if succeeds {
