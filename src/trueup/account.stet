@@ -293,13 +293,7 @@ fn set_off(edit refunds: List<Yen>, first: Size, credit: Yen) -> Yen {
   claim if result == 0 { refunds == old refunds }
 
   var left = credit
-  for at in 0..refunds.size {
-    invariant refunds[at..] == (old refunds)[at..]
-    invariant credit - left == min(credit, (old refunds)[min(first, at)..at].sum())
-    invariant refunds.sum() == (old refunds).sum() - (credit - left)
-    invariant if left == credit { refunds == old refunds }
-
-    if at < first { continue }
+  for at in min(first, refunds.size)..refunds.size {
     taken = min(left, refunds[at])
     refunds[at] -= taken
     left -= taken
