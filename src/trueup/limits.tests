@@ -1,7 +1,7 @@
 // Numbers at the ends of their ranges may be refused, but must never crash the ledger.
 import ./events { Refusal }
 import ./helpers {
-  cost, discontinue, forecast, ledger_of, mold, part, redesign, reject, ship, worn_out,
+  cost, discontinue, forecast, ledger_of, mold, part, redesign, reject, scrap, ship, worn_out,
 }
 import ./statement
 import ./units { Price, Quantity, RatedLife, Yen, max_yen }
@@ -33,6 +33,25 @@ test "huge numbers are recorded or refused" (moves: List<Move>) {
     line = statement.of(books).accounts[0]
     expect line.cost == line.surcharges + line.lump_sums - line.refunds + line.owed
   }
+}
+
+// The claims let any event be refused as too large, and the audited histories are small.
+test "every kind of event is accepted at billions of yen and of pieces" {
+  billion = 1_000_000_000
+  books = ledger_of([
+    mold("M", 10 * billion),
+    part("A", 10 * billion, ["M"]),
+    ship("S", "A", 4 * billion),
+    reject("S", billion),
+    scrap("A", billion),
+    forecast("A", 20 * billion),
+    cost("M", "Aoba", 12 * billion),
+    worn_out("M", 8 * billion, billion),
+    redesign("A", ["M"], 1_000_000_000),
+    discontinue("A"),
+  ])
+  line = statement.of(books).accounts[0]
+  expect (line.cost, line.surcharges, line.lump_sums) == (20 * billion, 3 * billion, 17 * billion)
 }
 
 test "the largest cost is recovered to the yen over the largest forecast" {
