@@ -32,6 +32,27 @@ test "a journal's results are written as JSON" with scenarios {
   })
 }
 
+test "a replacement is reported with all its payers, even if it moves no price" with scenarios {
+  journal_lines: List<Text> = [
+    `{"type":"mold","id":"M","rated_life":1000,"costs":{"青葉":0,"北":0}}`,
+    part,
+    `{"type":"part","id":"K","customer":"北","base_price":1,"forecast":200,"molds":["M"]}`,
+    `{"type":"scrap","part":"A","quantity":1000}`,
+    `{"type":"replace","mold":"M","cost":3000}`,
+    `{"type":"replace","mold":"M","cost":4000}`,
+  ]
+  expected = """
+    Replacements
+    line  mold  why                                                       who pays
+       5  M     it gave its rated life                                    青葉 1,000; 北 2,000; the maker 0
+       6  M     it wore out early, and was rated to outlast the forecast  the maker 4,000
+    """
+  with_tool(() => {
+    result = run_command("", input: journal_lines.join("\n"))
+    expect result.stdout.cut_text("\n\n").0 == expected
+  })
+}
+
 test "a bad line is named, and nothing is printed" with scenarios {
   (line, problem) = each(
     (shipment, "shipment S is already recorded"),
