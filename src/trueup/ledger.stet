@@ -117,6 +117,11 @@ pub fn Ledger.record(edit self, event: Event) -> Outcome fails Refusal {
     }
   }
 
+  // No account is posted twice, even if its items cancel out.
+  claim if succeeds {
+    every id: AccountId { times_posted(result.postings, id) <= 1 }
+  }
+
   // Only an excess is refunded, and a credit is paid unless a refund since its shipment covers it.
   claim if succeeds {
     every id: AccountId {
@@ -341,6 +346,10 @@ spec fn posted(list: [Posting], id: AccountId) -> Int {
   } else {
     0
   })
+}
+
+spec fn times_posted(list: [Posting], id: AccountId) -> Int {
+  list.count(each => each.mold == id.mold and each.customer == id.customer)
 }
 
 spec fn is_listed(users: Map<AccountId, Set<Text>>, id: AccountId, part_id: Text) -> Bool {

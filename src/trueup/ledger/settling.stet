@@ -170,6 +170,7 @@ fn with_part(demand: Demand, part: Part, id: AccountId) -> Demand {
 
 fn postings(steps: Map<AccountId, Step>) -> List<Posting> {
   claim every id: AccountId { posted(result, id) == net_of(steps, id) }
+  claim every id: AccountId { times_posted(result, id) <= 1 }
   claim every id: AccountId {
     amounts_for(result, id) == (steps.get(id)?.amounts else Amounts {})
   }
