@@ -6,6 +6,9 @@ SPEC.md leaves these open. Each line says what the program does until the owner 
 - **Who pays for a mold that wears out early?** The maker pays it all if the rated life would have
   covered the whole forecast. Otherwise the customers pay for the fraction of the rated life that
   they got, and the maker for the rest. After a full life, the customers pay it all.
+  One piece of forecast can decide it: if a mold rated for 1,000 fails at 999, the maker pays it all
+  on a forecast of 1,000, and 0.1% on a forecast of 1,001. The fraction is of the new mold's cost, so
+  the maker also shares in the price of a better mold.
 - **Do rejects use up a mold's life?** Yes, since they were pressed too. So a poor yield brings
   forward the day on which the customer pays for a replacement.
 - **Can customers share a mold?** Yes. Each has an agreed share of its cost, which is recovered and
@@ -20,6 +23,12 @@ SPEC.md leaves these open. Each line says what the program does until the owner 
 - **What if money is owed and no forecast is left?** That happens when a forecast is cut to what has
   shipped, or when a higher cost or a reject comes after it has all shipped. Rule 4's "end of the
   forecast" has then passed, and the balance waits for more orders or for the last part to be dropped.
+- **What do orders beyond the forecast carry?** The mold's last rate, however old, and the statement
+  says "needs a forecast". If there never was a rate, they recover nothing. If it was a short trial
+  run's, one piece can carry far more than is owed, though the excess is refunded on the same bill.
+  The alternatives are to cap it at what's owed, or to refuse the shipment until there's a forecast.
+- **Should rejects, scrap and replacements have ids, as shipments do?** They have none, so one that's
+  entered twice counts twice: a second credit, more wear, or another mold at the maker's expense.
 - **How fine is a price?** Unit prices go to the sen (0.01 yen), and all that's billed or refunded is
   whole yen. There's no tax or interest.
 
@@ -44,8 +53,6 @@ SPEC.md leaves these open. Each line says what the program does until the owner 
   if the cost has risen since. So the same surcharge isn't paid back twice.
 - If the rest of the credit reopens a mold that was paid off, the surcharge starts again, spread over
   today's forecast, or a further lump sum is due if no active part uses the mold.
-- With no forecast left, further orders carry the last rate, which is zero if there never was one.
-  The statement says "needs a forecast".
 - A forecast below what has shipped means that nothing more is expected.
 - A lump sum is due at once, so record a successor part before discontinuing the old one. Raising
   the cost of a mold that the customer has stopped using also brings a lump sum.
@@ -56,4 +63,5 @@ SPEC.md leaves these open. Each line says what the program does until the owner 
 - A discontinued part can't be shipped, scrapped or revised, but its shipments can be rejected.
 - Names are compared exactly, and a part's id is unique across customers.
 - Money stays under ten trillion yen and quantities under 10^15, so that every number in the results
-  has at most 15 digits. An event that would pass that is refused.
+  has at most 15 digits. An event that would pass that is refused. That counts a surcharge before its
+  refund, so a huge shipment against a tiny forecast needs the forecast revised first.

@@ -37,13 +37,17 @@ Each line is a JSON object, whose `type` is one of these. A `?` marks an optiona
 The money in the results is for tooling only, and leaves out the parts' base prices. For each
 posting, the customer pays `surcharge + lump_sum - refund - reject_credit + already_refunded`.
 
-A journal of a million shipments of 10,000 parts takes about 8 seconds and 1.2 GB.
+A journal of a million shipments of 10,000 parts takes about 8 seconds and 1.2 GB, with 20 parts to
+a mold. An event takes longer the more parts have ever used its molds, or customers share them.
 
 ## The library
 
-It's in src/trueup/, and does no input or output. `Ledger.record` takes an event, and returns an
-outcome or fails with a refusal (see events.stet). `Ledger.unit_price` and `statement.of` say where
-things stand. This program, saved in src/, prints `110.00` and then `refund 200`.
+It's in src/trueup/, and does no input or output. To use it in another project, copy that folder,
+since it isn't a package for `stet add`.
+
+`Ledger.record` takes an event, and returns an outcome or fails with a refusal (see events.stet).
+`Ledger.unit_price` and `statement.of` say where things stand. This program, saved in src/, prints
+`110.00` and then `refund 200`.
 
 ```stet
 import ./trueup/events { NewMold, NewPart, NewShipment }
@@ -76,8 +80,8 @@ and statement.stet, and terms.stet defines their words.
   change in such a price, and no others.
 - **Respreading.** A new part, a revision, a discontinuation or a share of a replacement respreads
   what's owed on the molds that it touches, at the lowest rate that recovers it over any forecast
-  that's left. Nothing else lowers a surcharge until the mold is paid for. While any forecast is left,
-  nothing raises one, or starts it again, at more than is needed.
+  that's left. Nothing else lowers a surcharge until the mold is paid for. While any forecast is
+  left, nothing raises one, or starts it again, at more than is needed.
 - **Rejects.** A customer's surcharges are those of their good pieces alone. A reject comes off the
   molds that its shipment was billed for, at the rates that it carried. It never leaves the customer
   with a net bill, and scrap moves no money. The credit is set against what's left of the refunds
