@@ -307,6 +307,9 @@ pub fn Ledger.record(edit self, event: Event) -> Outcome fails Refusal {
     every _, step in steps { step.amounts.net() <= 0 }
   }
 
+  // The change gives a shipment's rates in the account's words, and the claim in a price's.
+  prove every id: AccountId { @account(id).surcharge() == surcharge_of(@accounts.get(id)) }
+
   @commit(change, steps)
   prove every id, step in steps {
     step.amounts.lump_sum == 0 or every _, part in @parts { not part.uses_account(id) }
