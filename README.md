@@ -5,8 +5,7 @@ that drives it. Tell it about molds, parts, shipments, rejects and revisions, in
 new unit prices, lump sums for discontinued designs, refunds, and who pays for a replacement.
 
 What a customer still owes for a mold is spread evenly over the remaining forecast of their active
-parts that use it, and rounded up to the sen (0.01 yen). NOTES.md has the finer rules, and the
-choices that the owner should confirm.
+parts that use it, and rounded up to the sen (0.01 yen). NOTES.md has the finer rules.
 
 ## The command
 
