@@ -8,8 +8,8 @@ import ./units { Price, Quantity, RatedLife, Yen }
 
 // Unless a test says otherwise, the customer is Aoba, a mold is rated for 1,000 pieces, and a
 // part's base price is 100 yen.
-pub fn mold(id: Text, cost: Yen) -> Event {
-  :mold(NewMold { id, rated_life: 1000, costs: Map.of_pairs([("Aoba", cost)]) })
+pub fn mold(id: Text, cost: Yen, rated_life: RatedLife = 1000) -> Event {
+  :mold(NewMold { id, rated_life, costs: Map.of_pairs([("Aoba", cost)]) })
 }
 
 pub fn part(id: Text, forecast: Quantity, molds: [Text], customer: Text = "Aoba") -> Event {

@@ -17,6 +17,13 @@ fn repriced(part_id: Text, was: Price?, now: Price) -> PriceChange {
   PriceChange { part: part_id, was, now }
 }
 
+// Mold M is rated for 100,000 pieces and costs 1,000,000 yen, and part A uses it.
+fn million_yen_mold(pieces: Quantity, later: [Event]) -> Ledger {
+  var books = ledger_of([mold("M", 1_000_000, 100_000), part("A", pieces, ["M"])])
+  for event in later { _ = books.record(event) }
+  books
+}
+
 test "a price has a surcharge for each mold, spread over all the parts that share it" {
   var books = ledger_of([mold("M", 1000), mold("N", 50)])
   expect books.record(part("A", 100, ["M", "N"]))
@@ -179,6 +186,26 @@ test "a late reject can leave a balance after the whole forecast has shipped" {
   expect books.unit_price("A") == 110
   expect books.record(discontinue("A"))
     == Outcome { postings: [posting("M", Amounts { lump_sum: 200 })] }
+}
+
+test "a higher cost with no forecast left puts no more on a piece than is owed" {
+  var books = million_yen_mold(10, [ship("S", "A", 10)])
+  expect books.record(cost("M", "Aoba", 1_000_010)) == Outcome { prices: [repriced("A", 100, 110)] }
+  expect books.record(ship("T", "A", 1000)) == Outcome {
+    postings: [posting("M", Amounts { surcharge: 10_000, refund: 9990 })],
+    prices: [repriced("A", 110, 100)],
+  }
+}
+
+test "a reject with no forecast left starts the surcharge again at no more than is owed" {
+  var books = million_yen_mold(10, [ship("S", "A", 10)])
+  expect books.record(cost("M", "Aoba", 900_010))
+    == Outcome { postings: [posting("M", Amounts { refund: 99_990 })] }
+  expect books.record(forecast("A", 5)) == Outcome {}
+  expect books.record(reject("S", 1)) == Outcome {
+    postings: [posting("M", Amounts { reject_credit: 100_000, already_refunded: 99_990 })],
+    prices: [repriced("A", 100, 110)],
+  }
 }
 
 test "a reject after a design change is credited to the mold that it was billed for" {
