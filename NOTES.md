@@ -17,6 +17,8 @@
 8. When a mold wears out early, I pay toward the new one only for the work beyond what the old one
    was rated to do, and the shares add up to its cost.
 9. No record with an id counts twice.
+10. When a surcharge is set or started again, one piece never carries more than I still owe for that
+    mold.
 
 ## Other rules
 - A shipment is billed whole at the price in force, and the same outcome refunds any excess.

@@ -116,6 +116,12 @@ pub spec fn Account.rose_only_as_needed(self, was: Account, pieces: Int) -> Bool
   pieces == 0 or @surcharge() <= was.surcharge() or @needs_its_rate(pieces)
 }
 
+// Whether one piece carries no more than is owed, if the surcharge has just been set, raised or
+// started again.
+pub spec fn Account.is_set_within_debt(self, was: Account, is_respread: Bool) -> Bool {
+  if is_respread or @surcharge() > was.surcharge() { @surcharge() <= @owed() * 100 }
+}
+
 // Whether each item is the change in the total of its own kind. So no more is kept back from a
 // credit than was really refunded.
 pub spec fn Amounts.itemizes(self, was: Account, now: Account) -> Bool {
@@ -214,6 +220,9 @@ pub fn Account.after(self, action: Action, demand: Demand) -> Step fails TooLarg
   }
 
   claim if succeeds { result.account.rose_only_as_needed(self, demand.remaining()) }
+  claim if succeeds {
+    result.account.is_set_within_debt(self, action.is_revision())
+  }
 
   claim if succeeds
       and action.is_revision()

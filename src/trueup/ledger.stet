@@ -170,6 +170,16 @@ pub fn Ledger.record(edit self, event: Event) -> Outcome fails Refusal {
     }
   }
 
+  // Whatever the forecast, a surcharge is never set or started at more for a piece than is owed.
+  claim if succeeds {
+    every id: AccountId {
+      @account(id).is_set_within_debt(
+        (old self).account(id),
+        respreads(event, result.replacement, old @parts, id),
+      )
+    }
+  }
+
   // The outcome announces every change in an active part's price, and nothing else.
   claim if succeeds {
     every change in result.prices {

@@ -106,6 +106,12 @@ fn Ledger.settle(self, change: Change) -> Map<AccountId, Step> {
     }
   }
 
+  claim if succeeds {
+    every id, step in result {
+      step.account.is_set_within_debt(@account(id), change.action(id).is_revision())
+    }
+  }
+
   var steps = Map<AccountId, Step>()
   for id, action in change.actions {
     before = @accounts.get(id) else Account.new()
