@@ -1,10 +1,7 @@
 # Notes
 
 ## Open questions
-- **What do orders beyond the forecast carry?** The mold's last rate, however old, and the statement
-  says "needs a forecast". If there never was a rate, they recover nothing. If it was a short trial
-  run's, one piece can carry far more than is owed, though the excess is refunded on the same bill.
-  The alternatives are to cap it at what's owed, or to refuse the shipment until there's a forecast.
+None.
 
 ## Rules that must always hold
 1. Once I've paid for a mold, its surcharge stops, and anything I paid over comes back to the yen.
@@ -26,12 +23,17 @@
   surcharge by less than a yen for each mold.
 - A new part, a revision, a discontinuation or a customer's share of a replacement respreads the
   molds that it touches. A shipment only ever stops a surcharge.
+- Orders beyond the forecast aren't refused. They carry the mold's last rate while anything is owed,
+  or none if there never was a rate, and the statement says "needs a forecast".
+- When an event respreads a mold, or a reject starts its surcharge again, and no forecast is left,
+  the surcharge is the lower of the last rate and the rate that a forecast of one more piece would
+  give. That becomes the last rate. An event that leaves nothing owed leaves the last rate alone.
 - Rejects are credited at the rate that they were billed, and go back into the forecast. They raise
-  the rate only if the forecast would otherwise fall short.
+  the rate only if the forecast would otherwise fall short, and never lower a running surcharge.
 - A reject's credit comes first out of any refund made with or after its shipment, oldest first, even
   if the cost has risen since. So the same surcharge isn't paid back twice.
 - If the rest of the credit reopens a mold that was paid off, the surcharge starts again, spread over
-  today's forecast, or a further lump sum is due if no active part uses the mold.
+  any forecast that's left today, or a further lump sum is due if no active part uses the mold.
 - A forecast below what has shipped means that nothing more is expected.
 - A fall in volume by itself brings no lump sum, however high it sends the surcharge, and nor does a
   forecast of zero. A lump sum takes a discontinuation or a design change.

@@ -81,6 +81,10 @@ and statement.stet, and terms.stet defines their words.
   what's owed on the molds that it touches, at the lowest rate that recovers it over any forecast
   that's left. Nothing else lowers a surcharge until the mold is paid for. While any forecast is
   left, nothing raises one, or starts it again, at more than is needed.
+- **No forecast left.** A respread or a restart then gives the lower of the last rate and what one more
+  piece would have to carry. With or without a forecast, a surcharge is never set, raised or started
+  again at more for one piece than is owed. A shipment can still leave less owed than one piece
+  carries, and the next bill then refunds the excess.
 - **Rejects.** A customer's surcharges are those of their good pieces alone. A reject comes off the
   molds that its shipment was billed for, at the rates that it carried. It never leaves the customer
   with a net bill, and scrap moves no money. The credit is set against what's left of the refunds

@@ -116,6 +116,16 @@ pub spec fn Account.rose_only_as_needed(self, was: Account, pieces: Int) -> Bool
   pieces == 0 or @surcharge() <= was.surcharge() or @needs_its_rate(pieces)
 }
 
+// Whether the rate is right for an account with no forecast left. A respread or a restart lowers it
+// to what one more piece would have to carry, and nothing else moves it.
+pub spec fn Account.follows_last_rate(self, was: Account, is_respread: Bool) -> Bool {
+  if @owed() > 0 and (is_respread or was.owed() == 0) {
+    @rate == min(was.rate, (@cost() - @lump_sums + @refunds) * 100 - @accrued)
+  } else {
+    @rate == was.rate
+  }
+}
+
 // Whether one piece carries no more than is owed, if the surcharge has just been set, raised or
 // started again.
 pub spec fn Account.is_set_within_debt(self, was: Account, is_respread: Bool) -> Bool {
@@ -216,7 +226,11 @@ pub fn Account.after(self, action: Action, demand: Demand) -> Step fails TooLarg
 
   // A new rate is no higher than it has to be.
   claim if succeeds {
-    result.account.rate == @rate or result.account.needs_its_rate(demand.remaining())
+    if demand.remaining() > 0 {
+      result.account.rate == @rate or result.account.needs_its_rate(demand.remaining())
+    } else {
+      result.account.follows_last_rate(self, action.is_revision())
+    }
   }
 
   claim if succeeds { result.account.rose_only_as_needed(self, demand.remaining()) }
@@ -264,10 +278,12 @@ pub fn Account.after(self, action: Action, demand: Demand) -> Step fails TooLarg
   if refund > 0 { refunds_left.push(refund) }
   lump_sum = if demand is :ended { max(owed, 0) } else { 0 }
 
-  // With no forecast left to spread over, the last rate stays for any further orders.
   var rate = @rate
-  if owed > 0 and demand is :ongoing(remaining) and remaining > 0 {
-    needed = spread(owed * sen_per_yen - accrued % sen_per_yen, remaining)
+  if owed > 0 and demand is not :ended {
+    // With no forecast left, further orders carry the last rate, or less if one piece needs less.
+    owed_sen = owed * sen_per_yen - accrued % sen_per_yen
+    remaining = demand.remaining()
+    needed = if remaining > 0 { spread(owed_sen, remaining) } else { min(@rate, owed_sen) }
     rate = action.next_rate(@surcharge(), needed)
   }
 

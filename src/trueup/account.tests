@@ -48,6 +48,35 @@ test "a lower forecast raises the rate, and an empty one leaves it" {
   expect account.surcharge() == 2500
 }
 
+test "with no forecast left, a rate that was lowered to what's owed becomes the last rate" {
+  var account = opened(1000, 10)
+  account.act(:ship(10), :ongoing(0))
+  account.act(:set_cost(1003), :ongoing(0))
+  expect account.surcharge() == 300
+  account.act(:set_cost(2000), :ongoing(0))
+  expect account.surcharge() == 300
+}
+
+test "with no forecast left, the sen that are waiting count as paid" {
+  var account = opened(1000, 3)
+  account.act(:ship(1), :ongoing(2))
+  account.act(:set_cost(335), :ongoing(0))
+  expect account.surcharge() == 33_500 - 33_334
+}
+
+test "with no forecast left, only a respread lowers a running surcharge" {
+  var account = opened(1000, 100)
+  account.act(:ship(50), :ongoing(50))
+  account.act(:respread, :ongoing(1))
+  account.act(:set_cost(1001), :ongoing(0))
+  account.act(:ship(1), :ongoing(0))
+  expect (account.owed(), account.surcharge()) == (1, 50_000)
+  account.act(:reject(1, at_first), :ongoing(0))
+  expect (account.owed(), account.surcharge()) == (11, 50_000)
+  account.act(:respread, :ongoing(0))
+  expect account.surcharge() == 1100
+}
+
 test "the rest is billed once when demand ends" {
   var account = opened(1000, 100)
   account.act(:ship(30), :ongoing(70))

@@ -162,6 +162,11 @@ fn Auditor.earned(self, tab: Tab) -> Int {
     .sum(d => d.good * (d.rates.get(tab.mold) else 0))
 }
 
+// The rate that a forecast of this many more pieces would give.
+fn Auditor.rate_over(self, tab: Tab, pieces: Int) -> Int {
+  (tab.owed() * 100 - @earned(tab) % 100).ceil_div(pieces)
+}
+
 fn names(molds: Molds) -> List<Text> { molds.map(mold => "{mold.name}") }
 
 fn Auditor.refuses(edit self, event: Event, reason: Refusal) {
@@ -339,7 +344,8 @@ fn Auditor.check(edit self, outcome: Outcome, customers: [Text], molds: [Text], 
     is_in_use = not @users(tab).is_empty()
     tab.was_used = tab.was_used or is_in_use
     has_ended = tab.was_used and not is_in_use
-    in_price = if tab.owed() > 0 { tab.rate } else { 0 }
+    was_paid_off = tab.owed() == 0
+    in_price = if was_paid_off { 0 } else { tab.rate }
     amounts = tab.settle(@earned(tab), has_ended, shipment)
     if amounts != Amounts {} {
       postings.push(Posting { mold: tab.mold, customer: tab.customer, amounts })
@@ -349,10 +355,12 @@ fn Auditor.check(edit self, outcome: Outcome, customers: [Text], molds: [Text], 
     expect tab.owed() == 0 or not has_ended
 
     // A surcharge is set afresh by a revision, and otherwise rises only if it would fall short.
+    is_revised = customers.has(tab.customer) and molds.has(tab.mold)
     if tab.owed() > 0 and @remaining(tab) > 0 {
-      needed = (tab.owed() * 100 - @earned(tab) % 100).ceil_div(@remaining(tab))
-      is_revised = customers.has(tab.customer) and molds.has(tab.mold)
+      needed = @rate_over(tab, @remaining(tab))
       tab.rate = if is_revised { needed } else { max(in_price, needed) }
+    } else if tab.owed() > 0 and (is_revised or was_paid_off) {
+      tab.rate = min(tab.rate, @rate_over(tab, 1))
     }
 
     @tabs[index] = tab

@@ -147,10 +147,20 @@ pub fn Ledger.record(edit self, event: Event) -> Outcome fails Refusal {
     }
   }
 
-  // A shipment leaves the rates, and a new rate is the lowest that recovers the cost.
-  claim every id: AccountId {
-    @account(id).rate == (old self).account(id).rate
-      or (event is not :ship(_) and @account(id).needs_its_rate(forecast_left(@parts, id)))
+  // A shipment leaves the rates, and a new rate is the lowest that recovers the cost over the
+  // forecast. With none left, it's the last rate, or what one piece needs if that's less.
+  claim if succeeds {
+    every id: AccountId {
+      if forecast_left(@parts, id) > 0 {
+        @account(id).rate == (old self).account(id).rate
+          or (event is not :ship(_) and @account(id).needs_its_rate(forecast_left(@parts, id)))
+      } else {
+        @account(id).follows_last_rate(
+          (old self).account(id),
+          respreads(event, result.replacement, old @parts, id),
+        )
+      }
+    }
   }
 
   // While any forecast is left, no event raises the surcharge in a price by more than is needed.

@@ -3,6 +3,7 @@ import ./helpers {
   cost, discontinue, forecast, ledger_of, mold, part, redesign, reject, scrap, ship, worn_out,
 }
 import ./replacement { Reason }
+import ./statement
 import ./units { Quantity, Yen }
 
 fn posting(mold_id: Text, amounts: Amounts, customer: Text = "Aoba") -> Posting {
@@ -206,6 +207,20 @@ test "a reject with no forecast left starts the surcharge again at no more than 
     postings: [posting("M", Amounts { reject_credit: 100_000, already_refunded: 99_990 })],
     prices: [repriced("A", 100, 110)],
   }
+}
+
+test "a forecast that's cut to what has shipped moves no money and no price" {
+  var books = million_yen_mold(100_000, [ship("S", "A", 20_000)])
+  expect books.record(forecast("A", 20_000)) == Outcome {}
+  expect books.unit_price("A") == 110
+  line = statement.of(books).accounts[0]
+  expect line.status is :needs_forecast and line.owed == 800_000
+}
+
+test "orders carry no surcharge if there never was a rate" {
+  var books = million_yen_mold(0, [cost("M", "Aoba", 1_000_010)])
+  expect books.record(ship("S", "A", 10)) == Outcome {}
+  expect statement.of(books).accounts[0].status == :needs_forecast
 }
 
 test "a reject after a design change is credited to the mold that it was billed for" {

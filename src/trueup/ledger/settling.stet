@@ -84,9 +84,13 @@ fn Ledger.settle(self, change: Change) -> Map<AccountId, Step> {
 
   claim if succeeds {
     every id, step in result {
-      step.account.rate == @account(id).rate
-        or (change.action(id) is not :ship(_)
-          and step.account.needs_its_rate(@forecast_after(change.part, id)))
+      if @forecast_after(change.part, id) > 0 {
+        step.account.rate == @account(id).rate
+          or (change.action(id) is not :ship(_)
+            and step.account.needs_its_rate(@forecast_after(change.part, id)))
+      } else {
+        step.account.follows_last_rate(@account(id), change.action(id).is_revision())
+      }
     }
   }
 
