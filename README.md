@@ -96,7 +96,8 @@ and statement.stet, and terms.stet defines their words.
   NOTES.md).
 - **Replacements.** The maker's and the customers' shares add up to the cost. The reason and the
   maker's share follow the rule in NOTES.md, from all that the mold pressed and all that's still
-  forecast. Each customer pays by their forecast, to within less than a yen.
+  forecast. The customers' part of the cost is never more than the part of that forecast which the old
+  mold wasn't rated to make. Each customer pays by their forecast, to within less than a yen.
 - **Refusals.** An invalid event, such as a repeated shipment, is always refused, and a valid one only
   as too large. A refused event changes nothing.
 - **The statement** has a line for each account, with its true totals and status, and one for each

@@ -295,7 +295,8 @@ fn Auditor.replace_mold(edit self, mold: Str, money: Money, new_life: Life?) {
   (reason, due) = if used >= life {
     (Reason.full_life, Int(money))
   } else if used + remaining > life {
-    (Reason.early_wear, money * used / life)
+    work_left = min(remaining, life)
+    (Reason.early_wear, money * (work_left - (life - used)) / work_left)
   } else {
     (Reason.should_have_lasted, 0)
   }

@@ -9,10 +9,10 @@ import ./ledger { Ledger }
 import ./records { AccountId, Mold, Part, Shipment, Surcharge }
 import ./replacement
 import ./terms {
-  agreed_share, belongs_to, billed_rate, billing_for, design, earned_by, follows_all_refunds,
-  forecast_added, forecast_left, good_in, has_share, is_paid_by_wear, is_split_by_forecast,
-  is_valid, maker_share, next_design, refunds_before, replacement_share, respreads, total_forecast,
-  was_billed, wear_follows,
+  agreed_share, belongs_to, billed_rate, billing_for, charges_only_extra_work, design, earned_by,
+  follows_all_refunds, forecast_added, forecast_left, good_in, has_share, is_paid_by_wear,
+  is_split_by_forecast, is_valid, maker_share, next_design, refunds_before, replacement_share,
+  respreads, total_forecast, was_billed, wear_follows,
 }
 import ./units { Quantity, TooLarge, Yen, quantity, yen }
 
@@ -126,6 +126,7 @@ internal fn for_event(books: Ledger, event: Event) -> Change {
       and new.mold == worn.mold
       and books.molds.get(worn.mold) is some(mold)
       and is_paid_by_wear(new, worn.cost, mold, total_forecast(books.parts, mold))
+      and charges_only_extra_work(new, worn.cost, mold, total_forecast(books.parts, mold))
       and is_split_by_forecast(new, mold, books.parts)
   }
 
@@ -351,6 +352,7 @@ fn replace_mold(books: Ledger, worn: WornMold) -> Change {
       and new.mold == worn.mold
       and books.molds.get(worn.mold) is some(mold)
       and is_paid_by_wear(new, worn.cost, mold, total_forecast(books.parts, mold))
+      and charges_only_extra_work(new, worn.cost, mold, total_forecast(books.parts, mold))
       and is_split_by_forecast(new, mold, books.parts)
   }
 

@@ -4,11 +4,11 @@ import ./changes { Change }
 import ./events { Event, Outcome, Posting, PriceChange, Refusal }
 import ./records { AccountId, Mold, Part, Shipment }
 import ./terms {
-  agreed_share, amounts_for, belongs_to, billed_rate, design, earned, earned_goes_by_customer,
-  follows_all_refunds, forecast_added, forecast_left, good_pieces, has_share, is_in_use,
-  is_paid_by_wear, is_quoted, is_split_by_forecast, is_valid, maker_share, next_design, quote,
-  refunds_before, rejected, replacement_share, respreads, surcharge_of, total_forecast, wanted,
-  was_billed, wear_follows,
+  agreed_share, amounts_for, belongs_to, billed_rate, charges_only_extra_work, design, earned,
+  earned_goes_by_customer, follows_all_refunds, forecast_added, forecast_left, good_pieces,
+  has_share, is_in_use, is_paid_by_wear, is_quoted, is_split_by_forecast, is_valid, maker_share,
+  next_design, quote, refunds_before, rejected, replacement_share, respreads, surcharge_of,
+  total_forecast, wanted, was_billed, wear_follows,
 }
 import ./units { Price, TooLarge, max_quantity, max_sen, price, quantity, sen }
 
@@ -241,6 +241,7 @@ pub fn Ledger.record(edit self, event: Event) -> Outcome fails Refusal {
       and new.mold == worn.mold
       and (old @molds).get(worn.mold) is some(mold)
       and is_paid_by_wear(new, worn.cost, mold, total_forecast(old @parts, mold))
+      and charges_only_extra_work(new, worn.cost, mold, total_forecast(old @parts, mold))
       and is_split_by_forecast(new, mold, old @parts)
   }
 

@@ -258,6 +258,42 @@ test "after early wear, the customer's share is respread with what was still owe
   }
 }
 
+test "a customer who needs one piece beyond the rated life pays for just that piece" {
+  var books = million_yen_mold(100_000, [ship("S", "A", 90_000), scrap("A", 1)])
+  expect books.record(worn_out("M", 1_000_000)) == Outcome {
+    replacement: replaced(:early_wear, 999_900, [("Aoba", 100)]),
+    prices: [repriced("A", 110, 110.01)],
+  }
+}
+
+test "with no piece beyond the rated life the maker pays it all, whatever is forecast later" {
+  var books = million_yen_mold(100_000, [ship("S", "A", 90_000)])
+  expect books.record(worn_out("M", 1_000_000))
+    == Outcome { replacement: replaced(:should_have_lasted, 1_000_000, []) }
+  expect books.record(forecast("A", 190_000)) == Outcome { prices: [repriced("A", 110, 101)] }
+  expect books.molds["M"].maker_paid == 1_000_000
+}
+
+test "the work left after early wear counts every customer's forecast" {
+  var books = million_yen_mold(100_000, [
+    cost("M", "Kita", 0),
+    part("B", 20_000, ["M"], "Kita"),
+    ship("S", "A", 60_000),
+  ])
+  expect books.record(worn_out("M", 1_000_000)) == Outcome {
+    replacement: replaced(:early_wear, 666_667, [("Aoba", 222_222), ("Kita", 111_111)]),
+    prices: [repriced("A", 110, 115.56), repriced("B", 100, 105.56)],
+  }
+}
+
+test "the work left is at most the old mold's rated life, whatever the new one's is" {
+  var books = million_yen_mold(300_000, [ship("S", "A", 60_000)])
+  expect books.record(worn_out("M", 1_500_000, 200_000)) == Outcome {
+    replacement: replaced(:early_wear, 600_000, [("Aoba", 900_000)]),
+    prices: [repriced("A", 103.34, 107.09)],
+  }
+}
+
 test "the maker replaces a mold that should have outlasted the forecast" {
   var books = ledger_of([mold("M", 2000), part("A", each(900, 1000), ["M"]), ship("S", "A", 900)])
   expect books.record(worn_out("M", 2000))

@@ -22,10 +22,11 @@ pub fn decide(
   claim result.customers_pay * rated_life <= cost * pressed
   claim if pressed < rated_life and pressed + remaining <= rated_life { result.customers_pay == 0 }
 
-  // Otherwise they pay for all the life that they got, to within a yen.
+  // Otherwise the maker pays for the shortfall's part of the work left, rounded up to the yen.
   claim if pressed >= rated_life { result.maker_pays == 0 }
   claim if pressed < rated_life < pressed + remaining {
-    (result.customers_pay + 1) * rated_life > cost * pressed
+    work = min(remaining, rated_life)
+    (result.maker_pays - 1) * work < cost * (rated_life - pressed) <= result.maker_pays * work
   }
 
   claim (result.reason is :full_life) == (pressed >= rated_life)
@@ -39,7 +40,9 @@ pub fn decide(
     return Decision { reason: :should_have_lasted, maker_pays: cost, customers_pay: 0 }
   }
 
-  customers_pay = cost.mul_div(pressed, rated_life, :floor) else never
+  shortfall = rated_life - pressed
+  work_left = min(remaining, rated_life)
+  customers_pay = cost.mul_div(work_left - shortfall, work_left, :floor) else never
   Decision { reason: :early_wear, maker_pays: cost - customers_pay, customers_pay }
 }
 
@@ -50,6 +53,12 @@ expect decide(900, 100, 60, 40)
   == Decision { reason: :should_have_lasted, maker_pays: 900, customers_pay: 0 }
 
 expect decide(900, 100, 60, 41)
+  == Decision { reason: :early_wear, maker_pays: 879, customers_pay: 21 }
+
+expect decide(900, 100, 0, 101)
+  == Decision { reason: :early_wear, maker_pays: 900, customers_pay: 0 }
+
+expect decide(900, 100, 60, each(100, 101, 5000))
   == Decision { reason: :early_wear, maker_pays: 360, customers_pay: 540 }
 
 expect decide(1000, 3, 2, 9)

@@ -241,8 +241,24 @@ pub spec fn is_paid_by_wear(new: Replacement, cost: Yen, worn: Mold, forecast: I
     } else if worn.pressed + forecast <= worn.rated_life {
       new.reason is :should_have_lasted and customers_pay == 0
     } else {
-      new.reason is :early_wear and customers_pay == cost * worn.pressed / worn.rated_life
+      shortfall = worn.rated_life - worn.pressed
+      work_left = min(forecast, worn.rated_life)
+      new.reason is :early_wear and customers_pay == cost * (work_left - shortfall) / work_left
     }
+}
+
+// Whether the customers' part of the cost is at most the part of the forecast that the old mold
+// wasn't rated to make.
+pub spec fn charges_only_extra_work(
+  new: Replacement,
+  cost: Yen,
+  worn: Mold,
+  forecast: Int,
+) -> Bool {
+  opaque
+
+  extra_work = max(worn.pressed + forecast - worn.rated_life, 0)
+  new.customers_pay.values().sum() * forecast <= cost * extra_work
 }
 
 // Whether each customer pays by what they still forecast, to within less than a yen. So one who has
