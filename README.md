@@ -25,13 +25,16 @@ Each line is a JSON object, whose `type` is one of these. A `?` marks an optiona
 | `mold` | `id`, `rated_life`, `costs` | A new mold. Its life is in pieces, and `costs` maps each customer to their share in yen. |
 | `part` | `id`, `customer`, `base_price`, `forecast`, `molds` | A new part. Each piece is pressed once in each of its molds. |
 | `ship` | `id`, `part`, `quantity` | A shipment, at today's unit price. |
-| `reject` | `shipment`, `quantity` | Pieces of that shipment were rejected. |
-| `scrap` | `part`, `quantity` | Pieces were rejected at the factory. |
+| `reject` | `id?`, `shipment`, `quantity` | Pieces of that shipment were rejected. |
+| `scrap` | `id?`, `part`, `quantity` | Pieces were rejected at the factory. |
 | `forecast` | `part`, `total` | A new forecast for the part's whole life, including good pieces already shipped. |
 | `cost` | `mold`, `customer`, `cost` | A new or revised share of the mold's cost, not counting replacements. |
 | `redesign` | `part`, `molds`, `base_price?` | The part now uses these molds. |
 | `discontinue` | `part` | The part is no longer made. |
-| `replace` | `mold`, `cost`, `rated_life?` | The mold wore out, and this is the new one. |
+| `replace` | `id?`, `mold`, `cost`, `rated_life?` | The mold wore out, and this is the new one. |
+
+A line is refused if its `id` was already recorded for the same type. So give each `reject`, `scrap`
+and `replace` an id, since one that has none counts each time that it's entered.
 
 The money in the results is for tooling only, and leaves out the parts' base prices. For each
 posting, the customer pays `surcharge + lump_sum - refund - reject_credit + already_refunded`.
@@ -100,6 +103,9 @@ and statement.stet, and terms.stet defines their words.
   mold wasn't rated to make. Each customer pays by their forecast, to within less than a yen.
 - **Refusals.** An invalid event, such as a repeated shipment, is always refused, and a valid one only
   as too large. A refused event changes nothing.
+- **Ids.** A reject, scrap or replacement whose id was already recorded for its type is refused as a
+  duplicate of that type and id, whatever else it says. Only an accepted record uses up an id, and
+  none is ever forgotten.
 - **The statement** has a line for each account, with its true totals and status, and one for each
   part, with its good pieces and unit price.
 - **No crashes.** Recording an event, asking for a price and making a statement never panic, as long
@@ -109,7 +115,8 @@ and statement.stet, and terms.stet defines their words.
 
 - Which of several refunds a reject's credit uses up, and so which are left for later rejects.
 - Which customer pays the odd yen of a replacement.
-- Which reason a refusal gives, and that an event of ordinary size isn't refused as too large.
+- Which reason a refusal gives, apart from those duplicates, and that an event of ordinary size isn't
+  refused as too large.
 - The rest of the statement.
 - The command: reading the journal, printing the results, and its exit codes.
 

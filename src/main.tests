@@ -79,6 +79,18 @@ test "a bad line is named, and nothing is printed" with scenarios {
   })
 }
 
+test "a repeated line with an id is named, with its type and its id" with scenarios {
+  (line, record) = each(
+    (`{"type":"reject","id":"X","shipment":"S","quantity":120}`, "reject X"),
+    (`{"type":"scrap","id":"X","part":"A","quantity":5}`, "scrap X"),
+    (`{"type":"replace","id":"X","mold":"M","cost":1000000}`, "replace X"),
+  )
+  with_tool(() => {
+    expect run_command("", input: [mold, part, shipment, line, line].join("\n"))
+      == CommandResult { exit_code: 1, stderr: "trueup: line 5: {record} is already recorded\n" }
+  })
+}
+
 test "a missing file exits with 2" with scenarios {
   with_tool(() => {
     expect run_command("x")

@@ -2,7 +2,7 @@
 // After each event, the ledger's outcome and statement have to match what NOTES.md's rules give.
 import random
 import ./account { Amounts }
-import ./events { Event, NewMold, NewPart, Outcome, Posting, Refusal, Replacement }
+import ./events { Event, Kind, NewMold, NewPart, Outcome, Posting, Refusal, Replacement }
 import ./helpers
 import ./ledger { Ledger }
 import ./replacement { Reason }
@@ -13,6 +13,7 @@ import ./units { Price, Yen }
 type MoldName = m | n | o
 type Customer = aoba | kita | sora
 type PartName = a | b | c | d | e
+type Slip = x | y | z  // the id of a reject, a scrap or a replacement
 type Pieces = Int where 0 <= it <= 1500
 type Money = Int where 0 <= it <= 5000
 type Life = Int where 1 <= it <= 4000
@@ -23,13 +24,13 @@ type Move =
   | mold(MoldName, Life, Map<Customer, Money>)
   | add(PartName, Customer, BaseSen, Pieces, Molds)
   | ship(PartName, Pieces)
-  | reject(shipment: u8, percent: Percent)
-  | scrap(PartName, Pieces)
+  | reject(shipment: u8, percent: Percent, slip: Slip?)
+  | scrap(PartName, Pieces, Slip?)
   | forecast(PartName, Pieces)
   | cost(MoldName, Customer, Money)
   | redesign(PartName, Molds, BaseSen?)
   | discontinue(PartName)
-  | replace(MoldName, Money, Life?)
+  | replace(MoldName, Money, Life?, Slip?)
 
 type Percent = Int where 0 <= it <= 110
 
@@ -118,6 +119,7 @@ data Auditor {
   tabs: List<Tab> = [],
   tools: Map<Text, Tool> = Map(),
   quoted: Map<Text, Int> = Map(),
+  slips: List<(Kind, Slip?)> = [],
 }
 
 fn Auditor.active(self, name: Str) -> Int? {
@@ -169,6 +171,14 @@ fn Auditor.rate_over(self, tab: Tab, pieces: Int) -> Int {
 
 fn names(molds: Molds) -> List<Text> { molds.map(mold => "{mold.name}") }
 
+fn id_on(slip: Slip?) -> Text? { slip.map(known => "{known.name}") }
+
+// Why this slip can't be entered, if it has been already.
+fn Auditor.repeated(self, kind: Kind, slip: Slip?) -> Refusal? {
+  id = try id_on(slip)
+  if @slips.has((kind, slip)) { Refusal.duplicate(kind, id) } else { none }
+}
+
 fn Auditor.refuses(edit self, event: Event, reason: Refusal) {
   expect @books.record(event) fails reason
   expect statement.of(@books) == @statement()
@@ -185,25 +195,8 @@ fn Auditor.play(edit self, move: Move) {
       molds: names(molds),
     })
     :ship(part, pieces) => @ship(part.name, pieces)
-    :reject(number, percent) => {
-      if @deliveries.is_empty() {
-        return @refuses(helpers.reject("0", 1), :unknown(:shipment, "0"))
-      }
-
-      index = Int(number) % @deliveries.size
-      good = @deliveries[index].good
-      pieces = good * percent / 100
-      event = helpers.reject("{index}", pieces)
-      if pieces > good { return @refuses(event, :too_many_rejects("{index}", good)) }
-      @deliveries[index].good -= pieces
-      @audit(event, [], [])
-    }
-    :scrap(part, pieces) => {
-      event = helpers.scrap(part.name, pieces)
-      index = @active(part.name) else return @refuses(event, @why_inactive(part.name))
-      for mold in @designs[index].molds { @tools[mold].pressed += pieces }
-      @audit(event, [], [])
-    }
+    :reject(number, percent, slip) => @reject(number, percent, slip)
+    :scrap(part, pieces, slip) => @scrap(part.name, pieces, slip)
     :forecast(part, pieces) => {
       @revise(part, helpers.forecast(part.name, pieces), design => design.forecast = pieces)
     }
@@ -217,7 +210,7 @@ fn Auditor.play(edit self, move: Move) {
     }
     :discontinue(part) =>
       @revise(part, helpers.discontinue(part.name), design => design.is_active = false)
-    :replace(mold, money, life) => @replace_mold(mold.name, money, life)
+    :replace(mold, money, life, slip) => @replace_mold(mold.name, money, life, slip)
   }
 }
 
@@ -275,6 +268,31 @@ fn Auditor.ship(edit self, part: Str, pieces: Int) {
   @audit(event, [], [])
 }
 
+fn Auditor.reject(edit self, number: u8, percent: Percent, slip: Slip?) {
+  if @deliveries.is_empty() {
+    return @refuses(helpers.reject("0", 1, id_on(slip)), :unknown(:shipment, "0"))
+  }
+
+  index = Int(number) % @deliveries.size
+  good = @deliveries[index].good
+  pieces = good * percent / 100
+  event = helpers.reject("{index}", pieces, id_on(slip))
+  if @repeated(:reject, slip) is some(reason) { return @refuses(event, reason) }
+  if pieces > good { return @refuses(event, :too_many_rejects("{index}", good)) }
+  @slips.push((:reject, slip))
+  @deliveries[index].good -= pieces
+  @audit(event, [], [])
+}
+
+fn Auditor.scrap(edit self, part: Str, pieces: Pieces, slip: Slip?) {
+  event = helpers.scrap(part, pieces, id_on(slip))
+  if @repeated(:scrap, slip) is some(reason) { return @refuses(event, reason) }
+  index = @active(part) else return @refuses(event, @why_inactive(part))
+  @slips.push((:scrap, slip))
+  for mold in @designs[index].molds { @tools[mold].pressed += pieces }
+  @audit(event, [], [])
+}
+
 fn Auditor.revise(edit self, part: PartName, event: Event, change: fn(edit Design)) {
   index = @active(part.name) else return @refuses(event, @why_inactive(part.name))
   before = copy @designs[index]
@@ -285,8 +303,9 @@ fn Auditor.revise(edit self, part: PartName, event: Event, change: fn(edit Desig
   @audit(event, [before.customer], before.molds + after.molds)
 }
 
-fn Auditor.replace_mold(edit self, mold: Str, money: Money, new_life: Life?) {
-  event = helpers.worn_out(mold, money, new_life)
+fn Auditor.replace_mold(edit self, mold: Str, money: Money, new_life: Life?, slip: Slip?) {
+  event = helpers.worn_out(mold, money, new_life, id_on(slip))
+  if @repeated(:replace, slip) is some(reason) { return @refuses(event, reason) }
   if not @tools.has(mold) { return @refuses(event, :unknown(:mold, mold)) }
 
   remaining = @tabs.filter(tab => tab.mold == mold).sum(tab => @remaining(tab))
@@ -319,6 +338,7 @@ fn Auditor.replace_mold(edit self, mold: Str, money: Money, new_life: Life?) {
     if tab.mold == mold { tab.replacements += customers_pay.get(tab.customer) else 0 }
   }
 
+  @slips.push((:replace, slip))
   @tools[mold].rated_life = new_life else life
   @tools[mold].pressed = 0
   @tools[mold].maker_paid += money - due
@@ -457,17 +477,18 @@ test "long histories pass the audit" (seed: u64) {
     molds = Set.of([mold, MoldName.all[rng.below(2)]])
     customer = Customer.all[rng.below(3)]
     money: Money = rng.below(5001)
+    slip: Slip? = if rng.below(4) == 0 { Slip.all[rng.below(3)] } else { none }
 
     // Some forecasts should be zero, or the same as another part's.
     forecast = if rng.below(2) == 0 { rng.below(1501) } else { 500 * rng.below(4) }
     moves.push(match rng.below(62) {
       0..=19 => :ship(part, rng.below(300))
-      20..=33 => :reject(u8(rng.below(256)), rng.below(111))
-      34..=36 => :scrap(part, rng.below(600))
+      20..=33 => :reject(u8(rng.below(256)), rng.below(111), slip)
+      34..=36 => :scrap(part, rng.below(600), slip)
       37..=41 => :forecast(part, forecast)
       42..=48 => :cost(mold, customer, money)
-      49..=50 => :replace(mold, money, none)
-      51..=52 => :replace(mold, money, 1 + rng.below(4000))
+      49..=50 => :replace(mold, money, none, slip)
+      51..=52 => :replace(mold, money, 1 + rng.below(4000), slip)
       53..=54 => :redesign(part, molds, none)
       55 => :redesign(part, molds, rng.below(20_001))
       56..=59 => :add(part, customer, rng.below(20_001), forecast, molds)
@@ -488,6 +509,6 @@ test "every small split of a replacement passes the audit" {
     auditor.play(:add(PartName.all[index], customer, 100, each(0..4), Set.of([:m])))
   }
 
-  auditor.play(:scrap(:a, 1))
-  auditor.play(:replace(:m, each(0..6), none))
+  auditor.play(:scrap(:a, 1, none))
+  auditor.play(:replace(:m, each(0..6), none, none))
 }

@@ -2,17 +2,17 @@
 import decimal
 import ./account { Action, Billing }
 import ./events {
-  Cost, Event, Forecast, NewMold, NewPart, NewShipment, Redesign, Refusal, Rejection, Replacement,
-  Scrap, WornMold,
+  Cost, Event, Forecast, Kind, NewMold, NewPart, NewShipment, Redesign, Refusal, Rejection,
+  Replacement, Scrap, WornMold,
 }
 import ./ledger { Ledger }
-import ./records { AccountId, Mold, Part, Shipment, Surcharge }
+import ./records { AccountId, EventId, Mold, Part, Shipment, Surcharge }
 import ./replacement
 import ./terms {
   agreed_share, belongs_to, billed_rate, billing_for, charges_only_extra_work, design, earned_by,
-  follows_all_refunds, forecast_added, forecast_left, good_in, has_share, is_paid_by_wear,
-  is_split_by_forecast, is_valid, maker_share, next_design, refunds_before, replacement_share,
-  respreads, total_forecast, was_billed, wear_follows,
+  event_id_of, follows_all_refunds, forecast_added, forecast_left, good_in, has_share,
+  is_paid_by_wear, is_split_by_forecast, is_valid, maker_share, next_design, refunds_before,
+  replacement_share, respreads, total_forecast, was_billed, wear_follows,
 }
 import ./units { Quantity, TooLarge, Yen, quantity, yen }
 
@@ -25,11 +25,15 @@ internal data Change {
   shipment: Shipment? = none,
   actions: Map<AccountId, Action> = Map(),
   replacement: Replacement? = none,
+  event_id: EventId? = none,
 }
 
 internal fn for_event(books: Ledger, event: Event) -> Change {
   claim never panics
   claim if is_valid(event, books) { succeeds or fails TooLarge } else { fails }
+  claim if event_id_of(event) is some(given) and books.event_ids.has(given) {
+    fails Refusal.duplicate(given.kind, given.id)
+  }
 
   // The change keeps the books consistent.
   claim if succeeds { result.counts_good_pieces(books) }
@@ -102,6 +106,7 @@ internal fn for_event(books: Ledger, event: Event) -> Change {
   }
 
   claim if succeeds and event is :scrap(_) { result.actions.is_empty() }
+  claim if succeeds { result.event_id == event_id_of(event) }
 
   claim if succeeds {
     every id: Text {
@@ -256,6 +261,7 @@ fn reject(books: Ledger, rejection: Rejection) -> Change {
     }
   }
 
+  event_id = unused_id(books, :reject, rejection.id)
   pieces = rejection.quantity
   shipment =
     books.shipments.get(rejection.shipment) else fail Refusal.unknown(:shipment, rejection.shipment)
@@ -294,11 +300,13 @@ fn reject(books: Ledger, rejection: Rejection) -> Change {
     part: Part { ..part, good: part.good - pieces },
     shipment: Shipment { ..shipment, good: shipment.good - pieces },
     actions,
+    event_id,
   }
 }
 
 fn scrap(books: Ledger, loss: Scrap) -> Change {
-  Change { molds: worn_molds(books, active_part(books, loss.part), loss.quantity) }
+  event_id = unused_id(books, :scrap, loss.id)
+  Change { molds: worn_molds(books, active_part(books, loss.part), loss.quantity), event_id }
 }
 
 fn revise_forecast(books: Ledger, revision: Forecast) -> Change {
@@ -356,6 +364,7 @@ fn replace_mold(books: Ledger, worn: WornMold) -> Change {
       and is_split_by_forecast(new, mold, books.parts)
   }
 
+  event_id = unused_id(books, :replace, worn.id)
   mold = find_mold(books, worn.mold)
   accounts = mold.accounts()
   forecasts = accounts.map(id => Int(books.demand(id).remaining()))
@@ -412,7 +421,16 @@ fn replace_mold(books: Ledger, worn: WornMold) -> Change {
       maker_pays: decision.maker_pays,
       customers_pay,
     },
+    event_id,
   }
+}
+
+// Call this before any other check, since the first entry of a record can make its repeat wrong in
+// other ways too.
+fn unused_id(books: Ledger, kind: Kind, id: Text?) -> EventId? {
+  given = EventId { kind, id: try id }
+  if books.event_ids.has(given) { fail Refusal.duplicate(kind, given.id) }
+  given
 }
 
 fn find_mold(books: Ledger, id: Str) -> read Mold {

@@ -34,10 +34,10 @@ pub data NewPart {
 pub data NewShipment { id: Text, part: Text, quantity: Quantity }
 
 // Pieces of a shipment that were rejected, however long afterward.
-pub data Rejection { shipment: Text, quantity: Quantity }
+pub data Rejection { id: Text? = none, shipment: Text, quantity: Quantity }
 
 // Pieces that were rejected at the factory. They wear their molds, and are never billed.
-pub data Scrap { part: Text, quantity: Quantity }
+pub data Scrap { id: Text? = none, part: Text, quantity: Quantity }
 
 // `total` takes the place of the part's forecast, so it includes the good pieces already shipped.
 pub data Forecast { part: Text, total: Quantity }
@@ -51,7 +51,7 @@ pub data Redesign { part: Text, molds: Set<Text>, base_price: Price? = none }
 pub data Discontinuation { part: Text }
 
 // `cost` and `rated_life` are the new mold's. It has the old one's rated life if none is given.
-pub data WornMold { mold: Text, cost: Yen, rated_life: RatedLife? = none }
+pub data WornMold { id: Text? = none, mold: Text, cost: Yen, rated_life: RatedLife? = none }
 
 pub data Outcome {
   replacement: Replacement? = none,
@@ -81,7 +81,8 @@ pub type Refusal =
   | no_forecast(mold: Text)
   | too_large
 
-pub type Kind = mold | part | shipment
+// Each kind of record has its own ids. One that's given no id counts each time that it's entered.
+pub type Kind = mold | part | shipment | reject | scrap | replace
 
 pub Refusal is Shown {
   fn text(self) -> Text {

@@ -20,12 +20,12 @@ pub fn ship(id: Text, part_id: Text, pieces: Quantity) -> Event {
   :ship(NewShipment { id, part: part_id, quantity: pieces })
 }
 
-pub fn reject(shipment: Text, pieces: Quantity) -> Event {
-  :reject(Rejection { shipment, quantity: pieces })
+pub fn reject(shipment: Text, pieces: Quantity, id: Text? = none) -> Event {
+  :reject(Rejection { id, shipment, quantity: pieces })
 }
 
-pub fn scrap(part_id: Text, pieces: Quantity) -> Event {
-  :scrap(Scrap { part: part_id, quantity: pieces })
+pub fn scrap(part_id: Text, pieces: Quantity, id: Text? = none) -> Event {
+  :scrap(Scrap { id, part: part_id, quantity: pieces })
 }
 
 pub fn forecast(part_id: Text, total: Quantity) -> Event {
@@ -42,8 +42,13 @@ pub fn redesign(part_id: Text, molds: [Text], base_price: Price? = none) -> Even
 
 pub fn discontinue(part_id: Text) -> Event { :discontinue(Discontinuation { part: part_id }) }
 
-pub fn worn_out(mold_id: Text, amount: Yen, rated_life: RatedLife? = none) -> Event {
-  :replace(WornMold { mold: mold_id, cost: amount, rated_life })
+pub fn worn_out(
+  mold_id: Text,
+  amount: Yen,
+  rated_life: RatedLife? = none,
+  id: Text? = none,
+) -> Event {
+  :replace(WornMold { id, mold: mold_id, cost: amount, rated_life })
 }
 
 pub fn ledger_of(history: [Event]) -> Ledger {

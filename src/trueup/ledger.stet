@@ -2,13 +2,13 @@
 import ./account { Account, Amounts, Demand, Step }
 import ./changes { Change }
 import ./events { Event, Outcome, Posting, PriceChange, Refusal }
-import ./records { AccountId, Mold, Part, Shipment }
+import ./records { AccountId, EventId, Mold, Part, Shipment }
 import ./terms {
   agreed_share, amounts_for, belongs_to, billed_rate, charges_only_extra_work, design, earned,
-  earned_goes_by_customer, follows_all_refunds, forecast_added, forecast_left, good_pieces,
-  has_share, is_in_use, is_paid_by_wear, is_quoted, is_split_by_forecast, is_valid, maker_share,
-  next_design, quote, refunds_before, rejected, replacement_share, respreads, surcharge_of,
-  total_forecast, wanted, was_billed, wear_follows,
+  earned_goes_by_customer, event_id_of, follows_all_refunds, forecast_added, forecast_left,
+  good_pieces, has_share, is_in_use, is_paid_by_wear, is_quoted, is_split_by_forecast, is_valid,
+  maker_share, next_design, quote, refunds_before, rejected, replacement_share, respreads,
+  surcharge_of, total_forecast, wanted, was_billed, wear_follows,
 }
 import ./units { Price, TooLarge, max_quantity, max_sen, price, quantity, sen }
 
@@ -19,6 +19,7 @@ pub type Ledger {
   pub readonly parts: Map<Text, Part> = Map(),
   pub readonly shipments: Map<Text, Shipment> = Map(),
   pub readonly accounts: Map<AccountId, Account> = Map(),
+  pub readonly event_ids: Set<EventId> = Set(),
   // The parts that have ever used each account, so that an event needn't search all of them.
   users: Map<AccountId, Set<Text>> = Map(),
 }
@@ -258,6 +259,15 @@ pub fn Ledger.record(edit self, event: Event) -> Outcome fails Refusal {
   }
 
   claim every id, _ in old @shipments { @shipments.has(id) }
+
+  // So is the id of a reject, a scrap or a replacement. Only a record that's accepted uses one up.
+  claim if event_id_of(event) is some(given) and (old @event_ids).has(given) {
+    fails Refusal.duplicate(given.kind, given.id)
+  }
+
+  claim every id: EventId {
+    @event_ids.has(id) == ((old @event_ids).has(id) or (succeeds and event_id_of(event) == id))
+  }
 
   // A shipment carries today's surcharge for each of its part's molds, and for no other account.
   claim if succeeds and event is :ship(new) {

@@ -360,3 +360,42 @@ test "customers aren't charged for a replacement that no forecast needs" {
   expect books.record(worn_out("M", 2000)) fails Refusal.no_forecast("M")
   expect books.record(worn_out("X", 2000)) fails Refusal.unknown(:mold, "X")
 }
+
+test "a refused reject keeps its id free, and a repeated one is a duplicate and not too many" {
+  var books = million_yen_mold(100_000, [ship("S1", "A", 1000)])
+  expect books.record(reject("S1", 1001, id: "S1")) fails Refusal.too_many_rejects("S1", 1000)
+  expect books.record(reject("S1", 1000, id: "S1"))
+    == Outcome { postings: [posting("M", Amounts { reject_credit: 10_000 })] }
+  expect books.record(reject("S1", 1000, id: "S1")) fails Refusal.duplicate(:reject, "S1")
+}
+
+test "scrap and replacements count once for each id, and every time with none" {
+  var books = million_yen_mold(100_000, [scrap("A", 5, id: "X")])
+  expect books.record(scrap("A", 6, id: "X")) fails Refusal.duplicate(:scrap, "X")
+  for _ in 0..2 { _ = books.record(scrap("A", 5)) }
+  expect books.molds["M"].pressed == 15
+  expect books.record(worn_out("M", 1_000_000, id: "X")).replacement
+    == replaced(:early_wear, 999_850, [("Aoba", 150)])
+  expect books.record(worn_out("M", 1_000_000, id: "X")) fails Refusal.duplicate(:replace, "X")
+}
+
+test "each type has its own ids, and a duplicate comes ahead of any other reason" {
+  id: Text = each("X", "")
+  var books = ledger_of([
+    mold("M", 1000),
+    part("A", 100, ["M"]),
+    ship("S", "A", 10),
+    reject("S", 1, id: id),
+    scrap("A", 1, id: id),
+    worn_out("M", 1000, id: id),
+    mold(id, 1000),
+    part(id, 1000, [id]),
+    ship(id, id, 1000),
+    discontinue("A"),
+  ])
+  expect books.record(reject("Unknown", 1, id: id)) fails Refusal.duplicate(:reject, id)
+  for name in ["Unknown", "A", id] {
+    expect books.record(scrap(name, max_quantity, id: id)) fails Refusal.duplicate(:scrap, id)
+    expect books.record(worn_out(name, 1000, id: id)) fails Refusal.duplicate(:replace, id)
+  }
+}

@@ -86,3 +86,10 @@ test "an event is refused if a mold's forecasts would add up to too much" {
   expect books.record(event) fails Refusal.too_large
   expect statement.of(books).accounts[0].status == :recovering
 }
+
+test "a record that's refused for the price it would bring doesn't use up its id" {
+  var books = ledger_of([mold("M", 0), part("A", 1, ["M"]), scrap("A", 1000)])
+  expect books.record(worn_out("M", max_yen, id: "X")) fails Refusal.too_large
+  _ = books.record(worn_out("M", 1000, id: "X"))
+  expect books.unit_price("A") == 1100
+}

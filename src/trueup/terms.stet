@@ -2,7 +2,7 @@
 import ./account { Account, Amounts, Billing }
 import ./events { Event, Posting, Replacement }
 import ./ledger { Ledger }
-import ./records { AccountId, Mold, Part, Shipment, Surcharge }
+import ./records { AccountId, EventId, Mold, Part, Shipment, Surcharge }
 import ./units { Price, Yen }
 
 // The share of a mold's cost that this event agrees for an account, if it agrees one.
@@ -303,9 +303,21 @@ pub spec fn respreads(
   }
 }
 
+// The id of a reject, a scrap or a replacement, if it has one.
+pub spec fn event_id_of(event: Event) -> EventId? {
+  match event {
+    :reject(rejection) if rejection.id is some(id) => EventId { kind: :reject, id }
+    :scrap(loss) if loss.id is some(id) => EventId { kind: :scrap, id }
+    :replace(worn) if worn.id is some(id) => EventId { kind: :replace, id }
+    else => none
+  }
+}
+
 // Whether an event makes sense on these books, whatever the size of its numbers.
 pub spec fn is_valid(event: Event, books: Ledger) -> Bool {
   opaque
+
+  if event_id_of(event) is some(id) and books.event_ids.has(id) { return false }
 
   match event {
     :mold(new) => not books.molds.has(new.id)

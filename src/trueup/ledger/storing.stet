@@ -47,6 +47,10 @@ fn Ledger.commit(edit self, change: Change, steps: Map<AccountId, Step>) {
     @accounts.has(id) == ((old @accounts).has(id) or steps.has(id))
   }
 
+  claim every id: EventId {
+    @event_ids.has(id) == ((old @event_ids).has(id) or change.event_id == id)
+  }
+
   claim every id: Text { identical(@molds.get(id), change.mold(old @molds, id)) }
   claim every part: Part {
     quote(@accounts, part) == (old self).quote_after(steps, part)
@@ -60,6 +64,7 @@ fn Ledger.commit(edit self, change: Change, steps: Map<AccountId, Step>) {
   }
 
   store_molds(edit @molds, change.molds)
+  if change.event_id is some(id) { @event_ids.add(id) }
   if change.shipment is some(shipment) { @shipments[shipment.id] = shipment }
   prove every id: AccountId {
     earned(@parts, @shipments, id)
