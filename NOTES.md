@@ -16,18 +16,42 @@ None.
 9. No record with an id counts twice.
 10. When a surcharge is set or started again, one piece never carries more than I still owe for that
     mold.
+11. A mold never adds more to one piece's price than the cap that I've agreed for it.
+12. With a cap or without, the shipment that ends the forecast leaves nothing owed.
+13. However I pay for a mold, the maker never keeps more than its cost.
 
 ## Other rules
 - A shipment is billed whole at the price in force, and the same outcome refunds any excess.
 - Fractions of a yen carry over to the next shipment, so a bill can differ from quantity times
-  surcharge by less than a yen for each mold.
-- A new part, a revision, a discontinuation or a customer's share of a replacement respreads the
-  molds that it touches. A shipment only ever stops a surcharge.
+  surcharge by less than a yen for each mold. That's so at the cap too, which limits the price.
+- A new part, a revision, a discontinuation, a cap, a payment or a customer's share of a replacement
+  respreads the accounts that it touches. A shipment only ever stops a surcharge.
 - Orders beyond the forecast aren't refused. They carry the mold's last rate while anything is owed,
-  or none if there never was a rate, and the statement says "needs a forecast".
+  or none if there never was a rate, and the statement says "needs a forecast". Under a cap, the
+  first of them brings a true-up.
 - When an event respreads a mold, or a reject starts its surcharge again, and no forecast is left,
   the surcharge is the lower of the last rate and the rate that a forecast of one more piece would
-  give. That becomes the last rate. An event that leaves nothing owed leaves the last rate alone.
+  give. That becomes the last rate. An event that leaves nothing owed leaves the last rate alone,
+  as a true-up does, or a payment in full, or a cap on a mold that's paid off.
+- A cap is for one customer's account for one mold, and may be 0. It lasts, through revisions,
+  replacements and being paid off, until another `cap` record replaces or lifts it. That record moves
+  no money, and a cap plays no part in who pays for a replacement.
+- Whenever a surcharge is set, raised or started again, it's the lower of the cap and what the other
+  rules give, and that becomes the last rate. So lifting a cap with no forecast left raises no price.
+- When a shipment or a `forecast` record leaves one of its part's capped accounts with money owed and
+  no forecast left from any of that customer's active parts on the mold, the same outcome bills the
+  whole balance as a true-up. A shipment's surcharge is billed first, on all of its pieces. A shipment
+  of no pieces counts, and so does a `forecast` record that repeats the total.
+- No other record brings a true-up, an account with no cap never has one, and neither a later rise in
+  the forecast nor a reject undoes one.
+- A payment is billed whole, and the same outcome refunds any excess. With no amount it's all that's
+  owed. It needs no cap, and no part that uses the mold. One of 0 still respreads and uses up its id.
+- A cap or a payment is refused for an unknown mold, or a customer with no agreed share of it.
+- Payments and true-ups count as paid toward the mold in every rule.
+- The expected true-up of a capped account that an active part uses is what would still be owed after
+  the remaining forecast shipped at today's surcharge, and never below 0. For any other it's 0.
+- The text report has columns for payments, true-ups, the cap and the expected true-up only if some
+  account has a cap, or has paid something by a payment or a true-up.
 - Rejects are credited at the rate that they were billed, and go back into the forecast. They raise
   the rate only if the forecast would otherwise fall short, and never lower a running surcharge.
 - A reject's credit comes first out of any refund made with or after its shipment, oldest first, even
@@ -37,9 +61,10 @@ None.
 - A forecast below what has shipped means that nothing more is expected.
 - A fall in volume by itself brings no lump sum, however high it sends the surcharge, and nor does a
   forecast of zero. A lump sum takes a discontinuation or a design change.
-- Money can be owed with no forecast left: a forecast is cut to what has shipped, or a higher cost
-  or a reject comes after it has all shipped. Rule 4's "end of the forecast" has then passed, and the
-  balance waits for more orders or for the last part to be dropped.
+- Money can be owed with no forecast left: with no cap a forecast is cut to what has shipped, or the
+  only part with a forecast left is dropped, or a higher cost or a reject comes after it has all
+  shipped. Rule 4's "end of the forecast" has then passed, and the balance waits for more orders, a
+  true-up, a payment or the last part to be dropped.
 - A lump sum is due at once, so record a successor part before discontinuing the old one. Raising
   the cost of a mold that the customer has stopped using also brings a lump sum.
 - A mold that no part has used yet brings no lump sum.
@@ -63,10 +88,11 @@ None.
   by itself. One customer's active part doesn't put off another's lump sum.
 - A customer's part can use a mold only if they have an agreed share of its cost, which may be zero.
 - A discontinued part can't be shipped, scrapped or revised, but its shipments can be rejected.
-- A `reject`, a `scrap` or a `replace` may have an id. One whose id was already recorded for its type
-  is refused as a duplicate, naming the type and the id, whatever its other fields say and ahead of
-  any other reason. A journal line that can't be read as a record is refused as unreadable.
-- Each of those three types has its own ids, apart from those of shipments, parts and molds. A
+- A `reject`, a `scrap` or a `replace` may have an id, and a `payment` must. One whose id was already
+  recorded for its type is refused as a duplicate, naming the type and the id, whatever its other
+  fields say and ahead of any other reason. A journal line that can't be read as a record is refused
+  as unreadable.
+- Each of those four types has its own ids, apart from those of shipments, parts and molds. A
   refused record doesn't use up its id, and one with no id counts each time that it's entered.
 - Names are compared exactly, and a part's id is unique across customers.
 - Unit prices go to the sen (0.01 yen), and all that's billed or refunded is whole yen. There's no
