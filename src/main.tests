@@ -21,10 +21,12 @@ test "a journal's results are written as JSON" with scenarios {
   expected = `{"entries":[`
     + `{"line":3,"outcome":{"postings":[],"prices":[{"part":"A","now":22.50}]}},`
     + `{"line":4,"outcome":{"postings":[{"mold":"M","customer":"青葉","amounts":`
-    + `{"surcharge":1200,"lump_sum":0,"refund":200,"reject_credit":0,"already_refunded":0}}],`
+    + `{"surcharge":1200,"lump_sum":0,"payment":0,`
+    + `"refund":200,"reject_credit":0,"already_refunded":0}}],`
     + `"prices":[{"part":"A","was":22.50,"now":12.50}]}}],`
     + `"statement":{"accounts":[{"mold":"M","customer":"青葉","status":"recovered","cost":1000,`
-    + `"surcharges":1200,"lump_sums":0,"refunds":200,"owed":0,"surcharge_each":0.00}],`
+    + `"surcharges":1200,"lump_sums":0,"payments":0,`
+    + `"refunds":200,"owed":0,"surcharge_each":0.00}],`
     + `"molds":[{"mold":"M","rated_life":1000,"pressed":120,"maker_paid":0}],`
     + `"parts":[{"part":"A","customer":"青葉","forecast":100,"good":120,"unit_price":12.50}]}}`
   with_tool(() => {
@@ -71,6 +73,10 @@ test "a bad line is named, and nothing is printed" with scenarios {
       `{"type":"scrap","part":"A","quantity":999999999999999}`,
       "an amount, a price or a quantity would be too large",
     ),
+    (
+      `{"type":"payment","id":"P","mold":"M","customer":"青葉","amount":-1}`,
+      `"amount": must be 0 to 9999999999999`,
+    ),
     (`{`, "must be JSON, but ends too soon"),
   )
   with_tool(() => {
@@ -84,6 +90,7 @@ test "a repeated line with an id is named, with its type and its id" with scenar
     (`{"type":"reject","id":"X","shipment":"S","quantity":120}`, "reject X"),
     (`{"type":"scrap","id":"X","part":"A","quantity":5}`, "scrap X"),
     (`{"type":"replace","id":"X","mold":"M","cost":1000000}`, "replace X"),
+    (`{"type":"payment","id":"X","mold":"M","customer":"青葉"}`, "payment X"),
   )
   with_tool(() => {
     expect run_command("", input: [mold, part, shipment, line, line].join("\n"))

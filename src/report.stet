@@ -40,11 +40,12 @@ fn money(entries: [Entry]) -> Text {
 }
 
 // The signed items that add up to what the customer pays.
-fn items(amounts: Amounts) -> [(Str, Int); 5] {
+fn items(amounts: Amounts) -> [(Str, Int); 6] {
   [
     ("surcharge", amounts.surcharge),
     ("credit for rejects", -amounts.reject_credit),
     ("of which already refunded", amounts.already_refunded),
+    ("payment", amounts.payment),
     ("refund", -amounts.refund),
     ("lump sum", amounts.lump_sum),
   ]

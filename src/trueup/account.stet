@@ -20,6 +20,7 @@ pub type Action =
   | reject(Quantity, Billing)
   | set_cost(Yen)
   | add_replacement(Yen)
+  | pay(Yen?)  // With no amount, it's all that's owed.
   | respread
 
 pub spec fn Action.new_cost(self) -> Yen? {
@@ -31,7 +32,7 @@ pub spec fn Action.added_cost(self) -> Int {
 }
 
 pub spec fn Action.is_revision(self) -> Bool {
-  self is :set_cost(_) | :add_replacement(_) | :respread
+  self is :set_cost(_) | :add_replacement(_) | :pay(_) | :respread
 }
 
 pub spec fn Action.refunds_before(self) -> Size {
@@ -43,7 +44,7 @@ pub spec fn Action.accrues(self, rate: Int) -> Int {
   match self {
     :ship(pieces) => pieces * rate
     :reject(pieces, billing) => -(pieces * billing.rate)
-    :set_cost(_) | :add_replacement(_) | :respread => 0
+    :set_cost(_) | :add_replacement(_) | :pay(_) | :respread => 0
   }
 }
 
@@ -51,6 +52,7 @@ pub spec fn Action.accrues(self, rate: Int) -> Int {
 pub data Amounts {
   surcharge: Yen = 0,         // billed with a shipment
   lump_sum: Yen = 0,          // billed because no active part is left to carry a surcharge
+  payment: Yen = 0,           // billed by agreement, outside any price
   refund: Yen = 0,            // collected beyond the cost, and paid back
   reject_credit: Yen = 0,     // the surcharge on rejected pieces, paid back
   already_refunded: Yen = 0,  // the part of that credit that an earlier refund has covered
@@ -58,7 +60,7 @@ pub data Amounts {
 
 // What the customer pays in all, which is negative if they get money back.
 pub fn Amounts.net(self) -> Int {
-  @surcharge + @lump_sum - @refund - (@reject_credit - @already_refunded)
+  @surcharge + @lump_sum + @payment - @refund - (@reject_credit - @already_refunded)
 }
 
 pub type Account {
@@ -68,6 +70,7 @@ pub type Account {
   // for the next shipment, so that many small shipments cost the same as one large one.
   pub readonly accrued: Sen = 0,
   pub readonly lump_sums: Yen = 0,
+  pub readonly payments: Yen = 0,
   pub readonly refunds: Yen = 0,
   // Each refund in turn, less the credits for rejects that have been set against it.
   pub readonly refunds_left: List<Yen> = [],
@@ -75,15 +78,21 @@ pub type Account {
   pub readonly rate: Sen = 0,
 }
   // The maker never keeps more than the cost, or pays back more than it got.
-  claim 0 <= @accrued / 100 + @lump_sums - @refunds <= @agreed_cost + @replacement_costs <= max_yen
+  claim 0
+    <= @accrued / 100 + @lump_sums + @payments - @refunds
+    <= @agreed_cost + @replacement_costs
+    <= max_yen
   claim @refunds == @refunds_left.sum()
 
 pub fn Account.new() -> Account { Account {} }
 
 pub fn Account.cost(self) -> Int { @agreed_cost + @replacement_costs }
 
+// All that the customer has been billed apart from surcharges.
+fn Account.billed_outright(self) -> Int { @lump_sums + @payments }
+
 // All that the customer has been billed, less all that they got back.
-pub fn Account.recovered(self) -> Int { @accrued / sen_per_yen + @lump_sums - @refunds }
+pub fn Account.recovered(self) -> Int { @accrued / sen_per_yen + @billed_outright() - @refunds }
 
 pub fn Account.owed(self) -> Int { @cost() - @recovered() }
 
@@ -101,14 +110,14 @@ pub fn Account.billing(self) -> Billing {
 
 // Whether this many more pieces at today's surcharge would recover the whole cost.
 pub spec fn Account.is_covered_by(self, pieces: Int) -> Bool {
-  (@accrued + pieces * @surcharge()) / 100 + @lump_sums - @refunds >= @cost()
+  (@accrued + pieces * @surcharge()) / 100 + @billed_outright() - @refunds >= @cost()
 }
 
 // Whether this many more pieces would fall short at one sen less.
 pub spec fn Account.needs_its_rate(self, pieces: Int) -> Bool {
   opaque
 
-  pieces > 0 and (@accrued + pieces * (@rate - 1)) / 100 + @lump_sums - @refunds < @cost()
+  pieces > 0 and (@accrued + pieces * (@rate - 1)) / 100 + @billed_outright() - @refunds < @cost()
 }
 
 // Whether the surcharge is no higher than it was, or than this many more pieces need.
@@ -120,7 +129,7 @@ pub spec fn Account.rose_only_as_needed(self, was: Account, pieces: Int) -> Bool
 // to what one more piece would have to carry, and nothing else moves it.
 pub spec fn Account.follows_last_rate(self, was: Account, is_respread: Bool) -> Bool {
   if @owed() > 0 and (is_respread or was.owed() == 0) {
-    @rate == min(was.rate, (@cost() - @lump_sums + @refunds) * 100 - @accrued)
+    @rate == min(was.rate, (@cost() - @billed_outright() + @refunds) * 100 - @accrued)
   } else {
     @rate == was.rate
   }
@@ -139,6 +148,7 @@ pub spec fn Amounts.itemizes(self, was: Account, now: Account) -> Bool {
   @surcharge == max(billed, 0)
     and @reject_credit == max(-billed, 0)
     and @lump_sum == now.lump_sums - was.lump_sums
+    and @payment == now.payments - was.payments
     and @refund - @already_refunded == now.refunds - was.refunds
     and @already_refunded <= min(@reject_credit, was.refunds)
 }
@@ -248,6 +258,7 @@ pub fn Account.after(self, action: Action, demand: Demand) -> Step fails TooLarg
   claim if succeeds and not action.is_revision() { result.account.rate >= @surcharge() }
 
   var agreed_cost = @agreed_cost, replacement_costs = @replacement_costs, accrued = @accrued
+  var payment: Yen = 0
   match action {
     :ship(pieces) => accrued = sen(accrued + surcharge_on(pieces, @surcharge()))
     :reject(pieces, billing) => {
@@ -256,6 +267,7 @@ pub fn Account.after(self, action: Action, demand: Demand) -> Step fails TooLarg
     }
     :set_cost(cost) => agreed_cost = cost
     :add_replacement(cost) => replacement_costs = yen(replacement_costs + cost)
+    :pay(amount) => payment = amount else @owed()
     :respread => {}
   }
 
@@ -273,7 +285,7 @@ pub fn Account.after(self, action: Action, demand: Demand) -> Step fails TooLarg
     already_refunded += set_off(edit refunds_left, 0, overdrawn)
   }
 
-  owed = yen(agreed_cost + replacement_costs) - (@recovered() + billed + already_refunded)
+  owed = yen(agreed_cost + replacement_costs) - (@recovered() + billed + payment + already_refunded)
   refund = max(-owed, 0)
   if refund > 0 { refunds_left.push(refund) }
   lump_sum = if demand is :ended { max(owed, 0) } else { 0 }
@@ -293,11 +305,12 @@ pub fn Account.after(self, action: Action, demand: Demand) -> Step fails TooLarg
       replacement_costs,
       accrued,
       lump_sums: yen(@lump_sums + lump_sum),
+      payments: yen(@payments + payment),
       refunds: yen(@refunds - already_refunded + refund),
       refunds_left,
       rate,
     },
-    amounts: Amounts { surcharge, lump_sum, refund, reject_credit, already_refunded },
+    amounts: Amounts { surcharge, lump_sum, payment, refund, reject_credit, already_refunded },
   }
 }
 
@@ -306,7 +319,7 @@ fn Action.next_rate(self, current: Sen, needed: Sen) -> Sen {
   match self {
     :ship(_) => current
     :reject(_, _) => max(current, needed)
-    :set_cost(_) | :add_replacement(_) | :respread => needed
+    :set_cost(_) | :add_replacement(_) | :pay(_) | :respread => needed
   }
 }
 

@@ -13,7 +13,7 @@ import ./units { Price, Yen }
 type MoldName = m | n | o
 type Customer = aoba | kita | sora
 type PartName = a | b | c | d | e
-type Slip = x | y | z  // the id of a reject, a scrap or a replacement
+type Slip = x | y | z  // the id of a reject, a scrap, a replacement or a payment
 type Pieces = Int where 0 <= it <= 1500
 type Money = Int where 0 <= it <= 5000
 type Life = Int where 1 <= it <= 4000
@@ -31,6 +31,7 @@ type Move =
   | redesign(PartName, Molds, BaseSen?)
   | discontinue(PartName)
   | replace(MoldName, Money, Life?, Slip?)
+  | pay(MoldName, Customer, Money?, Slip)
 
 type Percent = Int where 0 <= it <= 110
 
@@ -55,6 +56,7 @@ data Tab {
   paid: Int = 0,
   surcharges: Int = 0,
   lump_sums: Int = 0,
+  payments: Int = 0,
   history: List<Charge> = [],
   rate: Int = 0,
   was_used: Bool = false,
@@ -86,8 +88,10 @@ fn Tab.unbill(edit self, shipment: Text?, credit: Int) -> Int {
 
 // Brings the tab up to date, when its good pieces have earned this many sen in all. `shipment` is
 // the one that was just made or rejected, if any.
-fn Tab.settle(edit self, earned: Int, has_ended: Bool, shipment: Text?) -> Amounts {
-  var moved = Amounts {}
+fn Tab.settle(edit self, earned: Int, payment: Yen, has_ended: Bool, shipment: Text?) -> Amounts {
+  var moved = Amounts { payment }
+  @payments += payment
+  @paid += payment
   if earned / 100 >= @surcharges {
     moved.surcharge = earned / 100 - @surcharges
     @paid += moved.surcharge
@@ -105,7 +109,7 @@ fn Tab.settle(edit self, earned: Int, has_ended: Bool, shipment: Text?) -> Amoun
   @paid += moved.lump_sum - moved.refund
   @history.push(Charge {
     shipment,
-    billed: moved.surcharge + moved.lump_sum,
+    billed: moved.surcharge + moved.lump_sum + payment,
     cost: @agreed + @replacements,
   })
 
@@ -133,7 +137,11 @@ fn Auditor.why_inactive(self, name: Str) -> Refusal {
 // Why this design can't be pressed, if it can't.
 fn Auditor.missing_share(self, design: Design) -> Refusal? {
   mold = try design.molds.first_where(mold => @find_tab(mold, design.customer) is none)
-  if @tools.has(mold) { :no_share(mold, design.customer) } else { :unknown(:mold, mold) }
+  @why_no_tab(mold, design.customer)
+}
+
+fn Auditor.why_no_tab(self, mold: Str, customer: Str) -> Refusal {
+  if @tools.has(mold) { :no_share(mold, customer) } else { :unknown(:mold, mold) }
 }
 
 fn Auditor.find_tab(self, mold: Str, customer: Str) -> Int? {
@@ -211,6 +219,7 @@ fn Auditor.play(edit self, move: Move) {
     :discontinue(part) =>
       @revise(part, helpers.discontinue(part.name), design => design.is_active = false)
     :replace(mold, money, life, slip) => @replace_mold(mold.name, money, life, slip)
+    :pay(mold, customer, money, slip) => @pay(mold.name, customer.name, money, slip)
   }
 }
 
@@ -342,23 +351,31 @@ fn Auditor.replace_mold(edit self, mold: Str, money: Money, new_life: Life?, sli
   @tools[mold].rated_life = new_life else life
   @tools[mold].pressed = 0
   @tools[mold].maker_paid += money - due
-  @check(outcome, customers_pay.keys(), [mold], none)
+  @check(event, outcome, customers_pay.keys(), [mold])
+}
+
+fn Auditor.pay(edit self, mold: Str, customer: Str, money: Money?, slip: Slip) {
+  event = helpers.payment(slip.name, mold, money, customer)
+  if @repeated(:payment, slip) is some(reason) { return @refuses(event, reason) }
+  if @find_tab(mold, customer) is none { return @refuses(event, @why_no_tab(mold, customer)) }
+  @slips.push((:payment, slip))
+  @audit(event, [customer], [mold])
 }
 
 fn Auditor.audit(edit self, event: Event, customers: [Text], molds: [Text]) {
   outcome = @books.record(event)
   expect outcome.replacement is none
+  @check(event, outcome, customers, molds)
+}
+
+// These customers' balances on these molds should have been respread.
+fn Auditor.check(edit self, event: Event, outcome: Outcome, customers: [Text], molds: [Text]) {
   shipment: Text? = match event {
     :ship(new) => new.id
     :reject(rejection) => rejection.shipment
     else => none
   }
 
-  @check(outcome, customers, molds, shipment)
-}
-
-// These customers' balances on these molds should have been respread.
-fn Auditor.check(edit self, outcome: Outcome, customers: [Text], molds: [Text], shipment: Text?) {
   var postings = List<Posting>()
   for index in 0..@tabs.size {
     var tab = @tabs[index]
@@ -367,7 +384,9 @@ fn Auditor.check(edit self, outcome: Outcome, customers: [Text], molds: [Text], 
     has_ended = tab.was_used and not is_in_use
     was_paid_off = tab.owed() == 0
     in_price = if was_paid_off { 0 } else { tab.rate }
-    amounts = tab.settle(@earned(tab), has_ended, shipment)
+    is_revised = customers.has(tab.customer) and molds.has(tab.mold)
+    payment = if is_revised and event is :payment(new) { new.amount else tab.owed() } else { 0 }
+    amounts = tab.settle(@earned(tab), payment, has_ended, shipment)
     if amounts != Amounts {} {
       postings.push(Posting { mold: tab.mold, customer: tab.customer, amounts })
     }
@@ -376,7 +395,6 @@ fn Auditor.check(edit self, outcome: Outcome, customers: [Text], molds: [Text], 
     expect tab.owed() == 0 or not has_ended
 
     // A surcharge is set afresh by a revision, and otherwise rises only if it would fall short.
-    is_revised = customers.has(tab.customer) and molds.has(tab.mold)
     if tab.owed() > 0 and @remaining(tab) > 0 {
       needed = @rate_over(tab, @remaining(tab))
       tab.rate = if is_revised { needed } else { max(in_price, needed) }
@@ -417,7 +435,8 @@ fn Auditor.statement(self) -> Statement {
       cost: tab.agreed + tab.replacements,
       surcharges: tab.surcharges,
       lump_sums: tab.lump_sums,
-      refunds: tab.surcharges + tab.lump_sums - tab.paid,
+      payments: tab.payments,
+      refunds: tab.surcharges + tab.lump_sums + tab.payments - tab.paid,
       owed: tab.owed(),
       surcharge_each: Price.units(if tab.owed() > 0 { tab.rate } else { 0 }),
     }),
@@ -481,7 +500,7 @@ test "long histories pass the audit" (seed: u64) {
 
     // Some forecasts should be zero, or the same as another part's.
     forecast = if rng.below(2) == 0 { rng.below(1501) } else { 500 * rng.below(4) }
-    moves.push(match rng.below(62) {
+    moves.push(match rng.below(65) {
       0..=19 => :ship(part, rng.below(300))
       20..=33 => :reject(u8(rng.below(256)), rng.below(111), slip)
       34..=36 => :scrap(part, rng.below(600), slip)
@@ -493,6 +512,8 @@ test "long histories pass the audit" (seed: u64) {
       55 => :redesign(part, molds, rng.below(20_001))
       56..=59 => :add(part, customer, rng.below(20_001), forecast, molds)
       60 => :mold(:o, 1 + rng.below(4000), Map.of_pairs([(customer, money)]))
+      61..=62 => :pay(mold, customer, rng.below(1500), Slip.all[rng.below(3)])
+      63 => :pay(mold, customer, none, Slip.all[rng.below(3)])
       else => :discontinue(part)
     })
   }

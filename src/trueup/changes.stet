@@ -2,7 +2,7 @@
 import decimal
 import ./account { Action, Billing }
 import ./events {
-  Cost, Event, Forecast, Kind, NewMold, NewPart, NewShipment, Redesign, Refusal, Rejection,
+  Cost, Event, Forecast, Kind, NewMold, NewPart, NewShipment, Payment, Redesign, Refusal, Rejection,
   Replacement, Scrap, WornMold,
 }
 import ./ledger { Ledger }
@@ -175,6 +175,7 @@ internal fn for_event(books: Ledger, event: Event) -> Change {
     :redesign(revision) => redesign(books, revision)
     :discontinue(notice) => discontinue(books, notice.part)
     :replace(worn) => replace_mold(books, worn)
+    :payment(payment) => pay(books, payment)
   }
 }
 
@@ -425,6 +426,13 @@ fn replace_mold(books: Ledger, worn: WornMold) -> Change {
   }
 }
 
+fn pay(books: Ledger, payment: Payment) -> Change {
+  event_id = unused_id(books, :payment, payment.id)
+  id = AccountId { mold: payment.mold, customer: payment.customer }
+  check_share(books, id)
+  Change { actions: for_each([id], :pay(payment.amount)), event_id }
+}
+
 // Call this before any other check, since the first entry of a record can make its repeat wrong in
 // other ways too.
 fn unused_id(books: Ledger, kind: Kind, id: Text?) -> EventId? {
@@ -449,10 +457,12 @@ fn check_shares(books: Ledger, part: Part) {
     books.accounts.has(AccountId { mold, customer: part.customer })
   }
 
-  for id in part.accounts() {
-    if not books.molds.has(id.mold) { fail Refusal.unknown(:mold, id.mold) }
-    if not books.accounts.has(id) { fail Refusal.no_share(id.mold, id.customer) }
-  }
+  for id in part.accounts() { check_share(books, id) }
+}
+
+fn check_share(books: Ledger, id: AccountId) {
+  if not books.molds.has(id.mold) { fail Refusal.unknown(:mold, id.mold) }
+  if not books.accounts.has(id) { fail Refusal.no_share(id.mold, id.customer) }
 }
 
 // The part's molds, after they've pressed this many more pieces.

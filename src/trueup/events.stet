@@ -15,6 +15,7 @@ pub type Event =
   | redesign(Redesign)
   | discontinue(Discontinuation)
   | replace(WornMold)
+  | payment(Payment)
 
 pub Event is Json { tag = :member("type") }
 
@@ -53,6 +54,9 @@ pub data Discontinuation { part: Text }
 // `cost` and `rated_life` are the new mold's. It has the old one's rated life if none is given.
 pub data WornMold { id: Text? = none, mold: Text, cost: Yen, rated_life: RatedLife? = none }
 
+// Money toward a mold, outside any price. It's all that's owed if no amount is given.
+pub data Payment { id: Text, mold: Text, customer: Text, amount: Yen? = none }
+
 pub data Outcome {
   replacement: Replacement? = none,
   postings: List<Posting> = [],
@@ -82,7 +86,7 @@ pub type Refusal =
   | too_large
 
 // Each kind of record has its own ids. One that's given no id counts each time that it's entered.
-pub type Kind = mold | part | shipment | reject | scrap | replace
+pub type Kind = mold | part | shipment | reject | scrap | replace | payment
 
 pub Refusal is Shown {
   fn text(self) -> Text {

@@ -1,7 +1,7 @@
 // Short ways to write events, for tests.
 import ./events {
-  Cost, Discontinuation, Event, Forecast, NewMold, NewPart, NewShipment, Redesign, Rejection, Scrap,
-  WornMold,
+  Cost, Discontinuation, Event, Forecast, NewMold, NewPart, NewShipment, Payment, Redesign,
+  Rejection, Scrap, WornMold,
 }
 import ./ledger { Ledger }
 import ./units { Price, Quantity, RatedLife, Yen }
@@ -49,6 +49,10 @@ pub fn worn_out(
   id: Text? = none,
 ) -> Event {
   :replace(WornMold { id, mold: mold_id, cost: amount, rated_life })
+}
+
+pub fn payment(id: Text, mold_id: Text, amount: Yen?, customer: Text = "Aoba") -> Event {
+  :payment(Payment { id, mold: mold_id, customer, amount })
 }
 
 pub fn ledger_of(history: [Event]) -> Ledger {

@@ -260,7 +260,8 @@ pub fn Ledger.record(edit self, event: Event) -> Outcome fails Refusal {
 
   claim every id, _ in old @shipments { @shipments.has(id) }
 
-  // So is the id of a reject, a scrap or a replacement. Only a record that's accepted uses one up.
+  // So is the id of a reject, a scrap, a replacement or a payment. Only a record that's accepted
+  // uses one up.
   claim if event_id_of(event) is some(given) and (old @event_ids).has(given) {
     fails Refusal.duplicate(given.kind, given.id)
   }

@@ -1,6 +1,7 @@
 import ./events { Replacement }
 import ./helpers {
-  cost, discontinue, forecast, ledger_of, mold, part, redesign, reject, scrap, ship, worn_out,
+  cost, discontinue, forecast, ledger_of, mold, part, payment, redesign, reject, scrap, ship,
+  worn_out,
 }
 import ./replacement { Reason }
 import ./statement
@@ -388,6 +389,7 @@ test "each type has its own ids, and a duplicate comes ahead of any other reason
     reject("S", 1, id: id),
     scrap("A", 1, id: id),
     worn_out("M", 1000, id: id),
+    payment(id, "M", 0),
     mold(id, 1000),
     part(id, 1000, [id]),
     ship(id, id, 1000),
@@ -397,5 +399,49 @@ test "each type has its own ids, and a duplicate comes ahead of any other reason
   for name in ["Unknown", "A", id] {
     expect books.record(scrap(name, max_quantity, id: id)) fails Refusal.duplicate(:scrap, id)
     expect books.record(worn_out(name, 1000, id: id)) fails Refusal.duplicate(:replace, id)
+    expect books.record(payment(id, name, 1, "Kita")) fails Refusal.duplicate(:payment, id)
+  }
+}
+
+test "a down payment lowers the first price, and the lump sum is only for what's left" {
+  var books = ledger_of([mold("M", 1_000_000, 100_000)])
+  expect books.record(payment("P1", "M", 300_000))
+    == Outcome { postings: [posting("M", Amounts { payment: 300_000 })] }
+  expect books.record(part("A", 100_000, ["M"])) == Outcome { prices: [repriced("A", none, 107)] }
+  expect books.record(payment("P1", each("M", "X"), 300_000)) fails Refusal.duplicate(
+    :payment,
+    "P1",
+  )
+  expect books.record(discontinue("A"))
+    == Outcome { postings: [posting("M", Amounts { lump_sum: 700_000 })] }
+}
+
+test "a payment needs a share of a known mold, and a refused one keeps its id free" {
+  var books = million_yen_mold(100_000, [])
+  expect books.record(payment("P", "X", 1)) fails Refusal.unknown(:mold, "X")
+  expect books.record(payment("P", "M", 1, "Kita")) fails Refusal.no_share("M", "Kita")
+  expect books.record(payment("P", "M", 500_000)).prices == [repriced("A", 110, 105)]
+}
+
+test "a payment with no amount is for all that's owed, which may be nothing" {
+  var books = million_yen_mold(100_000, [ship("S", "A", 20_000), forecast("A", 20_000)])
+  expect books.record(payment("P1", "M", none)) == Outcome {
+    postings: [posting("M", Amounts { payment: 800_000 })],
+    prices: [repriced("A", 110, 100)],
+  }
+
+  expect books.record(payment("P2", "M", none)) == Outcome {}
+  expect books.record(payment("P2", "M", none)) fails Refusal.duplicate(:payment, "P2")
+}
+
+test "a payment's excess is refunded, and a reject's credit is set against that refund" {
+  var books = million_yen_mold(100_000, [ship("S1", "A", 20_000)])
+  expect books.record(payment("P", "M", 900_000)) == Outcome {
+    postings: [posting("M", Amounts { payment: 900_000, refund: 100_000 })],
+    prices: [repriced("A", 110, 100)],
+  }
+
+  expect books.record(reject("S1", 1000)) == Outcome {
+    postings: [posting("M", Amounts { reject_credit: 10_000, already_refunded: 10_000 })],
   }
 }

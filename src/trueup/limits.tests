@@ -1,7 +1,8 @@
 // Numbers at the ends of their ranges may be refused, but must never crash the ledger.
 import ./events { Refusal }
 import ./helpers {
-  cost, discontinue, forecast, ledger_of, mold, part, redesign, reject, scrap, ship, worn_out,
+  cost, discontinue, forecast, ledger_of, mold, part, payment, redesign, reject, scrap, ship,
+  worn_out,
 }
 import ./statement
 import ./units { Price, Quantity, RatedLife, Yen, max_yen }
@@ -13,6 +14,7 @@ type Move =
   | cost(Yen)
   | reprice(Price)
   | replace(Yen, RatedLife)
+  | pay(Yen?)
   | drop_other
 
 test "huge numbers are recorded or refused" (moves: List<Move>) {
@@ -25,13 +27,15 @@ test "huge numbers are recorded or refused" (moves: List<Move>) {
       :cost(amount) => cost("M", "Aoba", amount)
       :reprice(amount) => redesign("A", ["M"], amount)
       :replace(amount, life) => worn_out("M", amount, life)
+      :pay(amount) => payment("{books.event_ids.size}", "M", amount)
       :drop_other => discontinue("B")
     }
 
     before = statement.of(books)
     _ = books.record(event) catch Refusal(_) { expect statement.of(books) == before }
     line = statement.of(books).accounts[0]
-    expect line.cost == line.surcharges + line.lump_sums - line.refunds + line.owed
+    billed = line.surcharges + line.lump_sums + line.payments
+    expect line.cost == billed - line.refunds + line.owed
   }
 }
 

@@ -6,7 +6,7 @@ import ./units { Price, Quantity, RatedLife, Yen }
 // Each customer has an account for each mold that they pay toward.
 pub data AccountId { mold: Text, customer: Text }
 
-// The id that a reject, a scrap or a replacement was given.
+// The id that a reject, a scrap, a replacement or a payment was given.
 pub data EventId { kind: Kind, id: Text }
 
 // A replacement keeps the id and the accounts of the mold that it replaces.

@@ -11,7 +11,7 @@ pub data Statement { accounts: List<AccountLine>, molds: List<MoldLine>, parts: 
 pub Statement is Json
 
 // `cost` includes the customer's share of replacements. It equals
-// `surcharges + lump_sums - refunds + owed`.
+// `surcharges + lump_sums + payments - refunds + owed`.
 pub data AccountLine {
   mold: Text,
   customer: Text,
@@ -19,6 +19,7 @@ pub data AccountLine {
   cost: Yen,
   surcharges: Yen,  // on good pieces only
   lump_sums: Yen,
+  payments: Yen,
   refunds: Yen,
   owed: Yen,
   surcharge_each: Price,
@@ -29,7 +30,8 @@ spec fn AccountLine.describes(self, books: Ledger, id: AccountId, balance: Accou
     and @cost == balance.agreed_cost + balance.replacement_costs
     and @surcharges == earned(books.parts, books.shipments, id) / 100
     and (@lump_sums, @refunds) == (balance.lump_sums, balance.refunds)
-    and @cost == @surcharges + @lump_sums - @refunds + @owed
+    and @payments == balance.payments
+    and @cost == @surcharges + @lump_sums + @payments - @refunds + @owed
     and @surcharge_each.units == surcharge_of(balance)
     and (@status is :recovered) == (@owed == 0)
     and (@status is :recovering) == (@owed > 0 and forecast_left(books.parts, id) > 0)
@@ -93,6 +95,7 @@ fn account_line(books: Ledger, id: AccountId, balance: Account) -> AccountLine {
     cost: balance.cost(),
     surcharges: balance.accrued / sen_per_yen,
     lump_sums: balance.lump_sums,
+    payments: balance.payments,
     refunds: balance.refunds,
     owed: balance.owed(),
     surcharge_each: price(balance.surcharge()),

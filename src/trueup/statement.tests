@@ -11,6 +11,7 @@ test "an account's line adds up to its cost" {
         cost: 1000,
         surcharges: 1150,
         lump_sums: 0,
+        payments: 0,
         refunds: 150,
         owed: 0,
         surcharge_each: 0,

@@ -299,16 +299,18 @@ pub spec fn respreads(
       and (part.molds.has(id.mold) or new.molds.has(id.mold))
     :discontinue(notice) => belongs_to(parts.get(notice.part), id)
     :replace(_) => replacement_share(replacement, id) > 0
+    :payment(new) => new.mold == id.mold and new.customer == id.customer
     :ship(_) | :reject(_) | :scrap(_) => false
   }
 }
 
-// The id of a reject, a scrap or a replacement, if it has one.
+// The id of a reject, a scrap, a replacement or a payment, if it has one.
 pub spec fn event_id_of(event: Event) -> EventId? {
   match event {
     :reject(rejection) if rejection.id is some(id) => EventId { kind: :reject, id }
     :scrap(loss) if loss.id is some(id) => EventId { kind: :scrap, id }
     :replace(worn) if worn.id is some(id) => EventId { kind: :replace, id }
+    :payment(new) => EventId { kind: :payment, id: new.id }
     else => none
   }
 }
@@ -336,6 +338,7 @@ pub spec fn is_valid(event: Event, books: Ledger) -> Bool {
       and (total_forecast(books.parts, mold) > 0
         or worn.cost == 0
         or mold.pressed < mold.rated_life)
+    :payment(new) => has_share(books.molds.get(new.mold), new.customer)
   }
 }
 
