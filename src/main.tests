@@ -21,11 +21,11 @@ test "a journal's results are written as JSON" with scenarios {
   expected = `{"entries":[`
     + `{"line":3,"outcome":{"postings":[],"prices":[{"part":"A","now":22.50}]}},`
     + `{"line":4,"outcome":{"postings":[{"mold":"M","customer":"青葉","amounts":`
-    + `{"surcharge":1200,"lump_sum":0,"payment":0,`
+    + `{"surcharge":1200,"lump_sum":0,"payment":0,"true_up":0,`
     + `"refund":200,"reject_credit":0,"already_refunded":0}}],`
     + `"prices":[{"part":"A","was":22.50,"now":12.50}]}}],`
     + `"statement":{"accounts":[{"mold":"M","customer":"青葉","status":"recovered","cost":1000,`
-    + `"surcharges":1200,"lump_sums":0,"payments":0,`
+    + `"surcharges":1200,"lump_sums":0,"payments":0,"true_ups":0,`
     + `"refunds":200,"owed":0,"surcharge_each":0.00}],`
     + `"molds":[{"mold":"M","rated_life":1000,"pressed":120,"maker_paid":0}],`
     + `"parts":[{"part":"A","customer":"青葉","forecast":100,"good":120,"unit_price":12.50}]}}`
@@ -76,6 +76,10 @@ test "a bad line is named, and nothing is printed" with scenarios {
     (
       `{"type":"payment","id":"P","mold":"M","customer":"青葉","amount":-1}`,
       `"amount": must be 0 to 9999999999999`,
+    ),
+    (
+      `{"type":"cap","mold":"M","customer":"青葉","per_piece":1.005}`,
+      `"per_piece": must have at most 2 digits after the point`,
     ),
     (`{`, "must be JSON, but ends too soon"),
   )

@@ -40,13 +40,14 @@ fn money(entries: [Entry]) -> Text {
 }
 
 // The signed items that add up to what the customer pays.
-fn items(amounts: Amounts) -> [(Str, Int); 6] {
+fn items(amounts: Amounts) -> [(Str, Int); 7] {
   [
     ("surcharge", amounts.surcharge),
     ("credit for rejects", -amounts.reject_credit),
     ("of which already refunded", amounts.already_refunded),
     ("payment", amounts.payment),
     ("refund", -amounts.refund),
+    ("true-up", amounts.true_up),
     ("lump sum", amounts.lump_sum),
   ]
 }

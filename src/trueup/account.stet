@@ -20,7 +20,9 @@ pub type Action =
   | reject(Quantity, Billing)
   | set_cost(Yen)
   | add_replacement(Yen)
-  | pay(Yen?)  // With no amount, it's all that's owed.
+  | set_cap(Sen?)
+  | pay(Yen?)   // With no amount, it's all that's owed.
+  | reforecast  // This respreads too, and can bring a true-up.
   | respread
 
 pub spec fn Action.new_cost(self) -> Yen? {
@@ -32,7 +34,7 @@ pub spec fn Action.added_cost(self) -> Int {
 }
 
 pub spec fn Action.is_revision(self) -> Bool {
-  self is :set_cost(_) | :add_replacement(_) | :pay(_) | :respread
+  self is :set_cost(_) | :add_replacement(_) | :set_cap(_) | :pay(_) | :reforecast | :respread
 }
 
 pub spec fn Action.refunds_before(self) -> Size {
@@ -44,7 +46,7 @@ pub spec fn Action.accrues(self, rate: Int) -> Int {
   match self {
     :ship(pieces) => pieces * rate
     :reject(pieces, billing) => -(pieces * billing.rate)
-    :set_cost(_) | :add_replacement(_) | :pay(_) | :respread => 0
+    :set_cost(_) | :add_replacement(_) | :set_cap(_) | :pay(_) | :reforecast | :respread => 0
   }
 }
 
@@ -53,6 +55,7 @@ pub data Amounts {
   surcharge: Yen = 0,         // billed with a shipment
   lump_sum: Yen = 0,          // billed because no active part is left to carry a surcharge
   payment: Yen = 0,           // billed by agreement, outside any price
+  true_up: Yen = 0,           // billed because the forecast ran out under a cap
   refund: Yen = 0,            // collected beyond the cost, and paid back
   reject_credit: Yen = 0,     // the surcharge on rejected pieces, paid back
   already_refunded: Yen = 0,  // the part of that credit that an earlier refund has covered
@@ -60,7 +63,7 @@ pub data Amounts {
 
 // What the customer pays in all, which is negative if they get money back.
 pub fn Amounts.net(self) -> Int {
-  @surcharge + @lump_sum + @payment - @refund - (@reject_credit - @already_refunded)
+  @surcharge + @lump_sum + @payment + @true_up - @refund - (@reject_credit - @already_refunded)
 }
 
 pub type Account {
@@ -71,15 +74,18 @@ pub type Account {
   pub readonly accrued: Sen = 0,
   pub readonly lump_sums: Yen = 0,
   pub readonly payments: Yen = 0,
+  pub readonly true_ups: Yen = 0,
   pub readonly refunds: Yen = 0,
   // Each refund in turn, less the credits for rejects that have been set against it.
   pub readonly refunds_left: List<Yen> = [],
   // The surcharge for each piece, while anything is owed.
   pub readonly rate: Sen = 0,
+  // The most that the surcharge may be, if that's been agreed.
+  pub readonly cap: Sen? = none,
 }
   // The maker never keeps more than the cost, or pays back more than it got.
   claim 0
-    <= @accrued / 100 + @lump_sums + @payments - @refunds
+    <= @accrued / 100 + @lump_sums + @payments + @true_ups - @refunds
     <= @agreed_cost + @replacement_costs
     <= max_yen
   claim @refunds == @refunds_left.sum()
@@ -89,7 +95,7 @@ pub fn Account.new() -> Account { Account {} }
 pub fn Account.cost(self) -> Int { @agreed_cost + @replacement_costs }
 
 // All that the customer has been billed apart from surcharges.
-fn Account.billed_outright(self) -> Int { @lump_sums + @payments }
+fn Account.billed_outright(self) -> Int { @lump_sums + @payments + @true_ups }
 
 // All that the customer has been billed, less all that they got back.
 pub fn Account.recovered(self) -> Int { @accrued / sen_per_yen + @billed_outright() - @refunds }
@@ -149,6 +155,7 @@ pub spec fn Amounts.itemizes(self, was: Account, now: Account) -> Bool {
     and @reject_credit == max(-billed, 0)
     and @lump_sum == now.lump_sums - was.lump_sums
     and @payment == now.payments - was.payments
+    and @true_up == now.true_ups - was.true_ups
     and @refund - @already_refunded == now.refunds - was.refunds
     and @already_refunded <= min(@reject_credit, was.refunds)
 }
@@ -258,7 +265,7 @@ pub fn Account.after(self, action: Action, demand: Demand) -> Step fails TooLarg
   claim if succeeds and not action.is_revision() { result.account.rate >= @surcharge() }
 
   var agreed_cost = @agreed_cost, replacement_costs = @replacement_costs, accrued = @accrued
-  var payment: Yen = 0
+  var cap = @cap, payment: Yen = 0
   match action {
     :ship(pieces) => accrued = sen(accrued + surcharge_on(pieces, @surcharge()))
     :reject(pieces, billing) => {
@@ -267,8 +274,9 @@ pub fn Account.after(self, action: Action, demand: Demand) -> Step fails TooLarg
     }
     :set_cost(cost) => agreed_cost = cost
     :add_replacement(cost) => replacement_costs = yen(replacement_costs + cost)
+    :set_cap(agreed) => cap = agreed
     :pay(amount) => payment = amount else @owed()
-    :respread => {}
+    :reforecast | :respread => {}
   }
 
   billed = accrued / sen_per_yen - @accrued / sen_per_yen
@@ -289,14 +297,16 @@ pub fn Account.after(self, action: Action, demand: Demand) -> Step fails TooLarg
   refund = max(-owed, 0)
   if refund > 0 { refunds_left.push(refund) }
   lump_sum = if demand is :ended { max(owed, 0) } else { 0 }
+  true_up = if cap is not none and action.ends_forecast(demand) { max(owed, 0) } else { 0 }
 
   var rate = @rate
-  if owed > 0 and demand is not :ended {
+  if owed > lump_sum + true_up {
     // With no forecast left, further orders carry the last rate, or less if one piece needs less.
     owed_sen = owed * sen_per_yen - accrued % sen_per_yen
     remaining = demand.remaining()
     needed = if remaining > 0 { spread(owed_sen, remaining) } else { min(@rate, owed_sen) }
     rate = action.next_rate(@surcharge(), needed)
+    if cap is some(most) { rate = min(rate, most) }
   }
 
   Step {
@@ -306,12 +316,27 @@ pub fn Account.after(self, action: Action, demand: Demand) -> Step fails TooLarg
       accrued,
       lump_sums: yen(@lump_sums + lump_sum),
       payments: yen(@payments + payment),
+      true_ups: yen(@true_ups + true_up),
       refunds: yen(@refunds - already_refunded + refund),
       refunds_left,
       rate,
+      cap,
     },
-    amounts: Amounts { surcharge, lump_sum, payment, refund, reject_credit, already_refunded },
+    amounts: Amounts {
+      surcharge,
+      lump_sum,
+      payment,
+      true_up,
+      refund,
+      reject_credit,
+      already_refunded,
+    },
   }
+}
+
+// A reject or a dropped part can leave no forecast too, but the balance then waits.
+fn Action.ends_forecast(self, demand: Demand) -> Bool {
+  self is :ship(_) | :reforecast and demand is :ongoing(0)
 }
 
 // Prices should hold still in everyday trade, so only a revision lowers a running surcharge.
@@ -319,7 +344,7 @@ fn Action.next_rate(self, current: Sen, needed: Sen) -> Sen {
   match self {
     :ship(_) => current
     :reject(_, _) => max(current, needed)
-    :set_cost(_) | :add_replacement(_) | :pay(_) | :respread => needed
+    :set_cost(_) | :add_replacement(_) | :set_cap(_) | :pay(_) | :reforecast | :respread => needed
   }
 }
 

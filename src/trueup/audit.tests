@@ -18,6 +18,7 @@ type Pieces = Int where 0 <= it <= 1500
 type Money = Int where 0 <= it <= 5000
 type Life = Int where 1 <= it <= 4000
 type BaseSen = Int where 0 <= it <= 20_000
+type CapSen = Int where 0 <= it <= 300
 type Molds = Set<MoldName>
 
 type Move =
@@ -31,6 +32,7 @@ type Move =
   | redesign(PartName, Molds, BaseSen?)
   | discontinue(PartName)
   | replace(MoldName, Money, Life?, Slip?)
+  | cap(MoldName, Customer, CapSen?)
   | pay(MoldName, Customer, Money?, Slip)
 
 type Percent = Int where 0 <= it <= 110
@@ -57,8 +59,10 @@ data Tab {
   surcharges: Int = 0,
   lump_sums: Int = 0,
   payments: Int = 0,
+  true_ups: Int = 0,
   history: List<Charge> = [],
   rate: Int = 0,
+  cap: CapSen? = none,
   was_used: Bool = false,
 }
 
@@ -86,9 +90,12 @@ fn Tab.unbill(edit self, shipment: Text?, credit: Int) -> Int {
   @paid - @replay()
 }
 
+// What becomes of the balance that an event leaves.
+type Rest = waits | lump_sum | true_up
+
 // Brings the tab up to date, when its good pieces have earned this many sen in all. `shipment` is
 // the one that was just made or rejected, if any.
-fn Tab.settle(edit self, earned: Int, payment: Yen, has_ended: Bool, shipment: Text?) -> Amounts {
+fn Tab.settle(edit self, earned: Int, payment: Yen, rest: Rest, shipment: Text?) -> Amounts {
   var moved = Amounts { payment }
   @payments += payment
   @paid += payment
@@ -104,12 +111,14 @@ fn Tab.settle(edit self, earned: Int, payment: Yen, has_ended: Bool, shipment: T
 
   @surcharges = earned / 100
   moved.refund = max(-@owed(), 0)
-  if has_ended { moved.lump_sum = max(@owed(), 0) }
+  if rest is :lump_sum { moved.lump_sum = max(@owed(), 0) }
+  if rest is :true_up { moved.true_up = max(@owed(), 0) }
   @lump_sums += moved.lump_sum
-  @paid += moved.lump_sum - moved.refund
+  @true_ups += moved.true_up
+  @paid += moved.lump_sum + moved.true_up - moved.refund
   @history.push(Charge {
     shipment,
-    billed: moved.surcharge + moved.lump_sum + payment,
+    billed: moved.surcharge + moved.lump_sum + moved.true_up + payment,
     cost: @agreed + @replacements,
   })
 
@@ -219,6 +228,7 @@ fn Auditor.play(edit self, move: Move) {
     :discontinue(part) =>
       @revise(part, helpers.discontinue(part.name), design => design.is_active = false)
     :replace(mold, money, life, slip) => @replace_mold(mold.name, money, life, slip)
+    :cap(mold, customer, most) => @set_cap(mold.name, customer.name, most)
     :pay(mold, customer, money, slip) => @pay(mold.name, customer.name, money, slip)
   }
 }
@@ -354,6 +364,13 @@ fn Auditor.replace_mold(edit self, mold: Str, money: Money, new_life: Life?, sli
   @check(event, outcome, customers_pay.keys(), [mold])
 }
 
+fn Auditor.set_cap(edit self, mold: Str, customer: Str, most: CapSen?) {
+  event = helpers.cap(mold, most.map(sen => Price.units(sen)), customer)
+  index = @find_tab(mold, customer) else return @refuses(event, @why_no_tab(mold, customer))
+  @tabs[index].cap = most
+  @audit(event, [customer], [mold])
+}
+
 fn Auditor.pay(edit self, mold: Str, customer: Str, money: Money?, slip: Slip) {
   event = helpers.payment(slip.name, mold, money, customer)
   if @repeated(:payment, slip) is some(reason) { return @refuses(event, reason) }
@@ -376,6 +393,12 @@ fn Auditor.check(edit self, event: Event, outcome: Outcome, customers: [Text], m
     else => none
   }
 
+  traded: Text? = match event {
+    :ship(new) => new.part
+    :forecast(new) => new.part
+    else => none
+  }
+
   var postings = List<Posting>()
   for index in 0..@tabs.size {
     var tab = @tabs[index]
@@ -386,7 +409,10 @@ fn Auditor.check(edit self, event: Event, outcome: Outcome, customers: [Text], m
     in_price = if was_paid_off { 0 } else { tab.rate }
     is_revised = customers.has(tab.customer) and molds.has(tab.mold)
     payment = if is_revised and event is :payment(new) { new.amount else tab.owed() } else { 0 }
-    amounts = tab.settle(@earned(tab), payment, has_ended, shipment)
+    is_trued_up =
+      tab.cap is not none and @remaining(tab) == 0 and @users(tab).any(d => d.name == traded)
+    rest: Rest = if has_ended { :lump_sum } else if is_trued_up { :true_up } else { :waits }
+    amounts = tab.settle(@earned(tab), payment, rest, shipment)
     if amounts != Amounts {} {
       postings.push(Posting { mold: tab.mold, customer: tab.customer, amounts })
     }
@@ -402,6 +428,7 @@ fn Auditor.check(edit self, event: Event, outcome: Outcome, customers: [Text], m
       tab.rate = min(tab.rate, @rate_over(tab, 1))
     }
 
+    if tab.owed() > 0 and tab.cap is some(most) and tab.rate > most { tab.rate = most }
     @tabs[index] = tab
   }
 
@@ -436,9 +463,11 @@ fn Auditor.statement(self) -> Statement {
       surcharges: tab.surcharges,
       lump_sums: tab.lump_sums,
       payments: tab.payments,
-      refunds: tab.surcharges + tab.lump_sums + tab.payments - tab.paid,
+      true_ups: tab.true_ups,
+      refunds: tab.surcharges + tab.lump_sums + tab.payments + tab.true_ups - tab.paid,
       owed: tab.owed(),
       surcharge_each: Price.units(if tab.owed() > 0 { tab.rate } else { 0 }),
+      cap: tab.cap.map(sen => Price.units(sen)),
     }),
     molds: @tools.map((mold, tool) => MoldLine {
       mold,
@@ -500,7 +529,7 @@ test "long histories pass the audit" (seed: u64) {
 
     // Some forecasts should be zero, or the same as another part's.
     forecast = if rng.below(2) == 0 { rng.below(1501) } else { 500 * rng.below(4) }
-    moves.push(match rng.below(65) {
+    moves.push(match rng.below(69) {
       0..=19 => :ship(part, rng.below(300))
       20..=33 => :reject(u8(rng.below(256)), rng.below(111), slip)
       34..=36 => :scrap(part, rng.below(600), slip)
@@ -514,6 +543,9 @@ test "long histories pass the audit" (seed: u64) {
       60 => :mold(:o, 1 + rng.below(4000), Map.of_pairs([(customer, money)]))
       61..=62 => :pay(mold, customer, rng.below(1500), Slip.all[rng.below(3)])
       63 => :pay(mold, customer, none, Slip.all[rng.below(3)])
+      64 => :cap(mold, customer, rng.below(301))
+      65 => :cap(mold, customer, 10 * rng.below(4))
+      66..=67 => :cap(mold, customer, none)
       else => :discontinue(part)
     })
   }

@@ -2,8 +2,8 @@
 import decimal
 import ./account { Action, Billing }
 import ./events {
-  Cost, Event, Forecast, Kind, NewMold, NewPart, NewShipment, Payment, Redesign, Refusal, Rejection,
-  Replacement, Scrap, WornMold,
+  Cap, Cost, Event, Forecast, Kind, NewMold, NewPart, NewShipment, Payment, Redesign, Refusal,
+  Rejection, Replacement, Scrap, WornMold,
 }
 import ./ledger { Ledger }
 import ./records { AccountId, EventId, Mold, Part, Shipment, Surcharge }
@@ -14,7 +14,7 @@ import ./terms {
   is_paid_by_wear, is_split_by_forecast, is_valid, maker_share, next_design, refunds_before,
   replacement_share, respreads, total_forecast, was_billed, wear_follows,
 }
-import ./units { Quantity, TooLarge, Yen, quantity, yen }
+import ./units { Quantity, Sen, TooLarge, Yen, quantity, yen }
 
 part changes/proofs
 
@@ -175,6 +175,7 @@ internal fn for_event(books: Ledger, event: Event) -> Change {
     :redesign(revision) => redesign(books, revision)
     :discontinue(notice) => discontinue(books, notice.part)
     :replace(worn) => replace_mold(books, worn)
+    :cap(cap) => set_cap(books, cap)
     :payment(payment) => pay(books, payment)
   }
 }
@@ -314,7 +315,7 @@ fn revise_forecast(books: Ledger, revision: Forecast) -> Change {
   part = active_part(books, revision.part)
   Change {
     part: Part { ..part, forecast: revision.total },
-    actions: for_each(part.accounts(), :respread),
+    actions: for_each(part.accounts(), :reforecast),
   }
 }
 
@@ -424,6 +425,12 @@ fn replace_mold(books: Ledger, worn: WornMold) -> Change {
     },
     event_id,
   }
+}
+
+fn set_cap(books: Ledger, cap: Cap) -> Change {
+  id = AccountId { mold: cap.mold, customer: cap.customer }
+  check_share(books, id)
+  Change { actions: for_each([id], :set_cap(cap.per_piece.map(most => Sen(most.units)))) }
 }
 
 fn pay(books: Ledger, payment: Payment) -> Change {

@@ -15,6 +15,7 @@ pub type Event =
   | redesign(Redesign)
   | discontinue(Discontinuation)
   | replace(WornMold)
+  | cap(Cap)
   | payment(Payment)
 
 pub Event is Json { tag = :member("type") }
@@ -53,6 +54,10 @@ pub data Discontinuation { part: Text }
 
 // `cost` and `rated_life` are the new mold's. It has the old one's rated life if none is given.
 pub data WornMold { id: Text? = none, mold: Text, cost: Yen, rated_life: RatedLife? = none }
+
+// The most that the mold may add to the price of one of the customer's pieces. It takes the place
+// of any earlier cap, and with no `per_piece` it lifts that.
+pub data Cap { mold: Text, customer: Text, per_piece: Price? = none }
 
 // Money toward a mold, outside any price. It's all that's owed if no amount is given.
 pub data Payment { id: Text, mold: Text, customer: Text, amount: Yen? = none }

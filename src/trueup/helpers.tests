@@ -1,6 +1,6 @@
 // Short ways to write events, for tests.
 import ./events {
-  Cost, Discontinuation, Event, Forecast, NewMold, NewPart, NewShipment, Payment, Redesign,
+  Cap, Cost, Discontinuation, Event, Forecast, NewMold, NewPart, NewShipment, Payment, Redesign,
   Rejection, Scrap, WornMold,
 }
 import ./ledger { Ledger }
@@ -49,6 +49,10 @@ pub fn worn_out(
   id: Text? = none,
 ) -> Event {
   :replace(WornMold { id, mold: mold_id, cost: amount, rated_life })
+}
+
+pub fn cap(mold_id: Text, per_piece: Price?, customer: Text = "Aoba") -> Event {
+  :cap(Cap { mold: mold_id, customer, per_piece })
 }
 
 pub fn payment(id: Text, mold_id: Text, amount: Yen?, customer: Text = "Aoba") -> Event {

@@ -1,7 +1,7 @@
 // Numbers at the ends of their ranges may be refused, but must never crash the ledger.
 import ./events { Refusal }
 import ./helpers {
-  cost, discontinue, forecast, ledger_of, mold, part, payment, redesign, reject, scrap, ship,
+  cap, cost, discontinue, forecast, ledger_of, mold, part, payment, redesign, reject, scrap, ship,
   worn_out,
 }
 import ./statement
@@ -14,6 +14,7 @@ type Move =
   | cost(Yen)
   | reprice(Price)
   | replace(Yen, RatedLife)
+  | cap(Price?)
   | pay(Yen?)
   | drop_other
 
@@ -27,6 +28,7 @@ test "huge numbers are recorded or refused" (moves: List<Move>) {
       :cost(amount) => cost("M", "Aoba", amount)
       :reprice(amount) => redesign("A", ["M"], amount)
       :replace(amount, life) => worn_out("M", amount, life)
+      :cap(per_piece) => cap("M", per_piece)
       :pay(amount) => payment("{books.event_ids.size}", "M", amount)
       :drop_other => discontinue("B")
     }
@@ -34,7 +36,7 @@ test "huge numbers are recorded or refused" (moves: List<Move>) {
     before = statement.of(books)
     _ = books.record(event) catch Refusal(_) { expect statement.of(books) == before }
     line = statement.of(books).accounts[0]
-    billed = line.surcharges + line.lump_sums + line.payments
+    billed = line.surcharges + line.lump_sums + line.payments + line.true_ups
     expect line.cost == billed - line.refunds + line.owed
   }
 }
@@ -56,6 +58,19 @@ test "every kind of event is accepted at billions of yen and of pieces" {
   ])
   line = statement.of(books).accounts[0]
   expect (line.cost, line.surcharges, line.lump_sums) == (20 * billion, 3 * billion, 17 * billion)
+}
+
+test "caps, payments and true-ups are accepted at billions of yen" {
+  billion = 1_000_000_000
+  books = ledger_of([
+    mold("M", 10 * billion),
+    payment("P", "M", 3 * billion),
+    cap("M", 1_000_000_000),
+    part("A", 2, ["M"]),
+    ship("S", "A", 2),
+  ])
+  line = statement.of(books).accounts[0]
+  expect (line.surcharges, line.payments, line.true_ups) == (2 * billion, 3 * billion, 5 * billion)
 }
 
 test "the largest cost is recovered to the yen over the largest forecast" {

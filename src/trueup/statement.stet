@@ -11,7 +11,7 @@ pub data Statement { accounts: List<AccountLine>, molds: List<MoldLine>, parts: 
 pub Statement is Json
 
 // `cost` includes the customer's share of replacements. It equals
-// `surcharges + lump_sums + payments - refunds + owed`.
+// `surcharges + lump_sums + payments + true_ups - refunds + owed`.
 pub data AccountLine {
   mold: Text,
   customer: Text,
@@ -20,9 +20,11 @@ pub data AccountLine {
   surcharges: Yen,  // on good pieces only
   lump_sums: Yen,
   payments: Yen,
+  true_ups: Yen,
   refunds: Yen,
   owed: Yen,
   surcharge_each: Price,
+  cap: Price?,
 }
 
 spec fn AccountLine.describes(self, books: Ledger, id: AccountId, balance: Account) -> Bool {
@@ -30,9 +32,10 @@ spec fn AccountLine.describes(self, books: Ledger, id: AccountId, balance: Accou
     and @cost == balance.agreed_cost + balance.replacement_costs
     and @surcharges == earned(books.parts, books.shipments, id) / 100
     and (@lump_sums, @refunds) == (balance.lump_sums, balance.refunds)
-    and @payments == balance.payments
-    and @cost == @surcharges + @lump_sums + @payments - @refunds + @owed
+    and (@payments, @true_ups) == (balance.payments, balance.true_ups)
+    and @cost == @surcharges + @lump_sums + @payments + @true_ups - @refunds + @owed
     and @surcharge_each.units == surcharge_of(balance)
+    and @cap?.units == balance.cap
     and (@status is :recovered) == (@owed == 0)
     and (@status is :recovering) == (@owed > 0 and forecast_left(books.parts, id) > 0)
 }
@@ -96,9 +99,11 @@ fn account_line(books: Ledger, id: AccountId, balance: Account) -> AccountLine {
     surcharges: balance.accrued / sen_per_yen,
     lump_sums: balance.lump_sums,
     payments: balance.payments,
+    true_ups: balance.true_ups,
     refunds: balance.refunds,
     owed: balance.owed(),
     surcharge_each: price(balance.surcharge()),
+    cap: balance.cap.map(most => price(most)),
   }
 }
 

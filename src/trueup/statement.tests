@@ -12,9 +12,11 @@ test "an account's line adds up to its cost" {
         surcharges: 1150,
         lump_sums: 0,
         payments: 0,
+        true_ups: 0,
         refunds: 150,
         owed: 0,
         surcharge_each: 0,
+        cap: none,
       },
     ],
     molds: [MoldLine { mold: "M", rated_life: 1000, pressed: 120, maker_paid: 0 }],

@@ -299,6 +299,7 @@ pub spec fn respreads(
       and (part.molds.has(id.mold) or new.molds.has(id.mold))
     :discontinue(notice) => belongs_to(parts.get(notice.part), id)
     :replace(_) => replacement_share(replacement, id) > 0
+    :cap(new) => new.mold == id.mold and new.customer == id.customer
     :payment(new) => new.mold == id.mold and new.customer == id.customer
     :ship(_) | :reject(_) | :scrap(_) => false
   }
@@ -338,6 +339,7 @@ pub spec fn is_valid(event: Event, books: Ledger) -> Bool {
       and (total_forecast(books.parts, mold) > 0
         or worn.cost == 0
         or mold.pressed < mold.rated_life)
+    :cap(new) => has_share(books.molds.get(new.mold), new.customer)
     :payment(new) => has_share(books.molds.get(new.mold), new.customer)
   }
 }
