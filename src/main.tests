@@ -26,7 +26,7 @@ test "a journal's results are written as JSON" with scenarios {
     + `"prices":[{"part":"A","was":22.50,"now":12.50}]}}],`
     + `"statement":{"accounts":[{"mold":"M","customer":"青葉","status":"recovered","cost":1000,`
     + `"surcharges":1200,"lump_sums":0,"payments":0,"true_ups":0,`
-    + `"refunds":200,"owed":0,"surcharge_each":0.00}],`
+    + `"refunds":200,"owed":0,"surcharge_each":0.00,"expected_true_up":0}],`
     + `"molds":[{"mold":"M","rated_life":1000,"pressed":120,"maker_paid":0}],`
     + `"parts":[{"part":"A","customer":"青葉","forecast":100,"good":120,"unit_price":12.50}]}}`
   with_tool(() => {

@@ -114,6 +114,15 @@ pub fn Account.billing(self) -> Billing {
   Billing { rate: @surcharge(), refunds_before: @refunds_left.size }
 }
 
+// What would still be owed after this many more pieces at today's surcharge.
+pub fn Account.owed_after(self, pieces: Quantity) -> Yen {
+  claim result == max(@owed() - ((@accrued + pieces * @surcharge()) / 100 - @accrued / 100), 0)
+
+  // A reject can put many pieces back into the forecast, without lowering a high rate.
+  to_bill = (i128(pieces) * @surcharge() + @accrued % sen_per_yen) / sen_per_yen
+  Yen(max(@owed() - to_bill, 0))
+}
+
 // Whether this many more pieces at today's surcharge would recover the whole cost.
 pub spec fn Account.is_covered_by(self, pieces: Int) -> Bool {
   (@accrued + pieces * @surcharge()) / 100 + @billed_outright() - @refunds >= @cost()

@@ -449,6 +449,12 @@ fn Auditor.check(edit self, event: Event, outcome: Outcome, customers: [Text], m
   expect statement.of(@books) == @statement()
 }
 
+fn Auditor.expected_true_up(self, tab: Tab) -> Int {
+  if tab.cap is none or @users(tab).is_empty() { return 0 }
+  var later = copy tab
+  later.settle(@earned(tab) + @remaining(tab) * tab.rate, 0, :true_up, none).true_up
+}
+
 fn Auditor.statement(self) -> Statement {
   Statement {
     accounts: @tabs.map(tab => AccountLine {
@@ -468,6 +474,7 @@ fn Auditor.statement(self) -> Statement {
       owed: tab.owed(),
       surcharge_each: Price.units(if tab.owed() > 0 { tab.rate } else { 0 }),
       cap: tab.cap.map(sen => Price.units(sen)),
+      expected_true_up: @expected_true_up(tab),
     }),
     molds: @tools.map((mold, tool) => MoldLine {
       mold,

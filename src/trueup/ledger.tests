@@ -459,10 +459,13 @@ test "a cap needs a share of a known mold, and leaves other molds and customers 
   expect books.record(cap("M", 2.5)) == Outcome { prices: [repriced("A", 115, 107.5)] }
 }
 
+fn expected_true_up(books: Ledger) -> Yen { statement.of(books).accounts[0].expected_true_up }
+
 test "a cap holds the price down when the forecast is cut" {
+  (total, true_up) = each((50_000, 350_000), (20_010, 799_850))
   var books = million_yen_mold(100_000, [cap("M", 15), ship("S", "A", 20_000)])
-  expect books.record(forecast("A", each(50_000, 20_010)))
-    == Outcome { prices: [repriced("A", 110, 115)] }
+  expect books.record(forecast("A", total)) == Outcome { prices: [repriced("A", 110, 115)] }
+  expect expected_true_up(books) == true_up
 }
 
 // Under a cap of 15 yen, 800,000 yen is owed on the 30,000 pieces that are still forecast.
@@ -474,13 +477,14 @@ fn cut_under_cap(later: [Event]) -> Ledger {
 }
 
 test "lifting or changing a cap respreads the account, and moves no money" {
-  (event, now) = each(
-    (cap("M", none), Price.units(12_667)),
-    (cap("M", 0), Price.units(10_000)),
-    (forecast("A", 120_000), Price.units(10_800)),
+  (event, now, true_up) = each(
+    (cap("M", none), Price.units(12_667), 0),
+    (cap("M", 0), Price.units(10_000), 800_000),
+    (forecast("A", 120_000), Price.units(10_800), 0),
   )
   var books = cut_under_cap([])
   expect books.record(event) == Outcome { prices: [repriced("A", 115, now)] }
+  expect expected_true_up(books) == true_up
 }
 
 test "a capped rate becomes the last rate, so lifting the cap with no forecast left keeps it" {
@@ -569,6 +573,7 @@ test "a cap lasts through a replacement, and doesn't change who pays for it" {
     prices: [repriced("A", 106.67, 112.35)],
   }
 
+  expect expected_true_up(books) == 715_506
   expect books.record(ship("T", "A", 49_999)).postings
     == [posting("M", Amounts { surcharge: 617_488, true_up: 715_506 })]
 }

@@ -80,6 +80,20 @@ test "the largest cost is recovered to the yen over the largest forecast" {
   expect (line.surcharges, line.refunds, line.owed) == (max_yen, 0, 0)
 }
 
+test "no true-up is expected of a forecast whose surcharge would be too large to hold" {
+  many = 100_000_000_000_000
+  books = ledger_of([
+    mold("M", 0),
+    cap("M", 1_000_000),
+    part("A", many + 1, ["M"]),
+    ship("S", "A", many),
+    cost("M", "Aoba", max_yen),
+    reject("S", many),
+  ])
+  line = statement.of(books).accounts[0]
+  expect line.surcharge_each == 1_000_000 and line.expected_true_up == 0
+}
+
 test "an event is refused if it would make another part's price too large" {
   var books = ledger_of([
     mold("M", 1000),

@@ -1,6 +1,6 @@
 // Where every account, mold and price stands.
 import json { Json }
-import ./account { Account }
+import ./account { Account, Demand }
 import ./ledger { Ledger }
 import ./records { AccountId }
 import ./terms { earned, forecast_left, good_pieces, is_quoted, surcharge_of }
@@ -25,6 +25,7 @@ pub data AccountLine {
   owed: Yen,
   surcharge_each: Price,
   cap: Price?,
+  expected_true_up: Yen,  // if the rest of the forecast ships at today's surcharge
 }
 
 spec fn AccountLine.describes(self, books: Ledger, id: AccountId, balance: Account) -> Bool {
@@ -104,12 +105,22 @@ fn account_line(books: Ledger, id: AccountId, balance: Account) -> AccountLine {
     owed: balance.owed(),
     surcharge_each: price(balance.surcharge()),
     cap: balance.cap.map(most => price(most)),
+    expected_true_up: expected_true_up(books, id, balance),
   }
 }
 
 fn status(books: Ledger, id: AccountId, balance: Account) -> Status {
   if balance.owed() == 0 { return :recovered }
 
-  demand = books.demand(id) catch _ { panic("a demand is checked whenever it changes") }
-  if demand.remaining() > 0 { :recovering } else { :needs_forecast }
+  if demand(books, id).remaining() > 0 { :recovering } else { :needs_forecast }
+}
+
+fn expected_true_up(books: Ledger, id: AccountId, balance: Account) -> Yen {
+  if balance.cap is none { return 0 }
+
+  if demand(books, id) is :ongoing(pieces) { balance.owed_after(pieces) } else { 0 }
+}
+
+fn demand(books: Ledger, id: AccountId) -> Demand {
+  books.demand(id) catch _ { panic("a demand is checked whenever it changes") }
 }
