@@ -55,6 +55,40 @@ test "a replacement is reported with all its payers, even if it moves no price" 
   })
 }
 
+test "caps, payments and true-ups are written as JSON" with scenarios {
+  journal_lines: List<Text> = [
+    mold,
+    part,
+    `{"type":"cap","mold":"M","customer":"青葉","per_piece":0}`,
+    `{"type":"payment","id":"P","mold":"M","customer":"青葉","amount":300}`,
+    shipment,
+    `{"type":"cost","mold":"M","customer":"青葉","cost":1050}`,
+  ]
+  with_tool(() => {
+    output = run_command("--json", input: journal_lines.join("\n")).stdout
+    expect output.contains(`"lump_sum":0,"payment":300,"true_up":0,`)
+    expect output.contains(`"lump_sum":0,"payment":0,"true_up":700,`)
+    expect output.contains(`"lump_sums":0,"payments":300,"true_ups":700,"refunds":0,"owed":50,`)
+    expect output.contains(`"cap":0.00,"expected_true_up":50}`)
+  })
+}
+
+test "a cap, a payment or a true-up alone brings their columns into the report" with scenarios {
+  cap = `{"type":"cap","mold":"M","customer":"青葉","per_piece":2.5}`
+  lift = `{"type":"cap","mold":"M","customer":"青葉"}`
+  payment = `{"type":"payment","id":"P","mold":"M","customer":"青葉"}`
+  (later, figures) = each(
+    ("{cap}", "recovering 1,000 0 0 0 0 0 1,000 2.50 2.50 750"),
+    ("{payment}", "recovered 1,000 0 0 1,000 0 0 0 0.00 none 0"),
+    ("{cap}\n{shipment}\n{lift}", "recovered 1,000 300 0 0 700 0 0 0.00 none 0"),
+  )
+  with_tool(() => {
+    output = run_command("", input: "{mold}\n{part}\n{later}").stdout
+    headings = "lump sums payments true-ups refunds owed per piece cap expected true-up"
+    expect output.words().list().join(" ").contains("{headings} 青葉 M {figures} Molds")
+  })
+}
+
 test "a bad line is named, and nothing is printed" with scenarios {
   (line, problem) = each(
     (shipment, "shipment S is already recorded"),

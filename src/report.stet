@@ -76,22 +76,31 @@ fn price_changes(entries: [Entry]) -> Text {
 }
 
 fn accounts(closing: Statement) -> Text {
+  // An office that agrees no caps or payments is spared their columns.
+  is_wide = closing.accounts.any(line => line.cap is not none or line.payments + line.true_ups > 0)
+
+  var headings: Row = ["customer", "mold", "status", "cost", "surcharges", "lump sums"]
+  if is_wide { headings += ["payments", "true-ups"] }
+  headings += ["refunds", "owed", "per piece"]
+  if is_wide { headings += ["cap", "expected true-up"] }
+
   var rows = List<Row>()
   for line in closing.accounts {
-    amounts = [line.cost, line.surcharges, line.lump_sums, line.refunds, line.owed]
-    names: Row = [line.customer, line.mold, line.status.label]
-    rows.push(names + amounts.map(yen => yen.with_commas()) + [shown(line.surcharge_each)])
+    var amounts: List<Int> = [line.cost, line.surcharges, line.lump_sums]
+    if is_wide { amounts += [line.payments, line.true_ups] }
+    amounts += [line.refunds, line.owed]
+
+    var row: Row = [line.customer, line.mold, line.status.label]
+    row += amounts.map(yen => yen.with_commas()) + [shown(line.surcharge_each)]
+    if is_wide {
+      row += [shown(line.cap, "none"), line.expected_true_up.with_commas()]
+    }
+
+    rows.push(row)
   }
 
-  section(
-    "Accounts",
-    [
-      "customer", "mold", "status", "cost", "surcharges", "lump sums", "refunds", "owed",
-      "per piece",
-    ],
-    [:left, :left, :left, :right, :right, :right, :right, :right, :right],
-    rows,
-  )
+  alignments = List.filled_by(headings.size, at => if at < 3 { Align.left } else { Align.right })
+  section("Accounts", headings, alignments, rows)
 }
 
 fn molds(closing: Statement) -> Text {

@@ -1,5 +1,5 @@
 #!/bin/sh
-# The example journal gives the report that's kept beside it, from a file or from standard input.
+# Each example journal gives the report that's kept beside it, from a file or from standard input.
 set -e
 
 example=$(dirname "$0")/../example
@@ -7,6 +7,8 @@ example=$(dirname "$0")/../example
 diff "$example/report.txt" from_file
 "$PROGRAM" < "$example/journal.jsonl" > from_input
 diff "$example/report.txt" from_input
+"$PROGRAM" "$example/capped.jsonl" > capped
+diff "$example/capped.txt" capped
 
 # A report that can't be written isn't taken for a success.
 if [ -w /dev/full ]; then

@@ -28,6 +28,11 @@ for shipment in range(SHIPMENTS):
         events.append(dict(type="reject", shipment=f"S{shipment - rng.randrange(10)}", quantity=50))
     if shipment % 100 == 0:
         events.append(dict(type="forecast", part=part, total=rng.randrange(SHIPMENTS // 10)))
+    if shipment % 200 == 0:
+        mold = rng.randrange(MOLDS // 2)  # The other molds have neither caps nor payments.
+        account = dict(mold=f"M{mold}", customer=f"C{mold % 50}")
+        events.append(dict(type="cap", per_piece=rng.randrange(2000) / 100, **account))
+        events.append(dict(type="payment", id=f"S{shipment}", amount=rng.randrange(100_000), **account))
 events += [dict(type="discontinue", part=f"P{part}") for part in range(PARTS)]
 
 with open("journal.jsonl", "w") as journal:
@@ -41,6 +46,6 @@ paid = collections.Counter()
 for entry in results["entries"]:
     for posting in entry["outcome"]["postings"]:
         yen = posting["amounts"]
-        paid[posting["mold"]] += (yen["surcharge"] + yen["lump_sum"] - yen["refund"]
-                                  - yen["reject_credit"] + yen["already_refunded"])
+        paid[posting["mold"]] += (yen["surcharge"] + yen["lump_sum"] + yen["payment"] + yen["true_up"]
+                                  - yen["refund"] - yen["reject_credit"] + yen["already_refunded"])
 assert paid == costs, "what was billed differs from the cost"
