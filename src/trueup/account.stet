@@ -33,6 +33,16 @@ pub spec fn Action.added_cost(self) -> Int {
   if self is :add_replacement(cost) { cost } else { 0 }
 }
 
+pub spec fn Action.next_cap(self, was: Sen?) -> Sen? {
+  if self is :set_cap(cap) { cap } else { was }
+}
+
+pub spec fn Action.payment(self, owed: Int) -> Int {
+  if self is :pay(amount) { amount else owed } else { 0 }
+}
+
+pub spec fn Action.can_true_up(self) -> Bool { self is :ship(_) | :reforecast }
+
 pub spec fn Action.is_revision(self) -> Bool {
   self is :set_cost(_) | :add_replacement(_) | :set_cap(_) | :pay(_) | :reforecast | :respread
 }
@@ -89,6 +99,11 @@ pub type Account {
     <= @agreed_cost + @replacement_costs
     <= max_yen
   claim @refunds == @refunds_left.sum()
+  // While anything is owed, no piece carries more than the cap.
+  claim if @cap is some(most) and @rate > most {
+    @accrued / 100 + @lump_sums + @payments + @true_ups - @refunds
+      == @agreed_cost + @replacement_costs
+  }
 
 pub fn Account.new() -> Account { Account {} }
 
@@ -128,6 +143,8 @@ pub spec fn Account.is_covered_by(self, pieces: Int) -> Bool {
   (@accrued + pieces * @surcharge()) / 100 + @billed_outright() - @refunds >= @cost()
 }
 
+pub spec fn Account.is_at_cap(self) -> Bool { @cap == @rate }
+
 // Whether this many more pieces would fall short at one sen less.
 pub spec fn Account.needs_its_rate(self, pieces: Int) -> Bool {
   opaque
@@ -141,10 +158,11 @@ pub spec fn Account.rose_only_as_needed(self, was: Account, pieces: Int) -> Bool
 }
 
 // Whether the rate is right for an account with no forecast left. A respread or a restart lowers it
-// to what one more piece would have to carry, and nothing else moves it.
+// to what one more piece would have to carry, or to the cap, and nothing else moves it.
 pub spec fn Account.follows_last_rate(self, was: Account, is_respread: Bool) -> Bool {
   if @owed() > 0 and (is_respread or was.owed() == 0) {
-    @rate == min(was.rate, (@cost() - @billed_outright() + @refunds) * 100 - @accrued)
+    uncapped = min(was.rate, (@cost() - @billed_outright() + @refunds) * 100 - @accrued)
+    @rate == if @cap is some(most) and most < uncapped { most } else { uncapped }
   } else {
     @rate == was.rate
   }
@@ -179,7 +197,7 @@ pub spec fn Amounts.pays_back_fairly(
   refunds_before: Size,
 ) -> Bool {
   unpaid = max(@reject_credit - total_from(was.refunds_left, refunds_before), 0)
-  (@refund == 0 or (now.owed() == 0 and @lump_sum == 0))
+  (@refund == 0 or (now.owed() == 0 and @lump_sum == 0 and @true_up == 0))
     and @reject_credit - @already_refunded == min(unpaid, was.recovered())
     and (@already_refunded > 0
       or now.refunds_left
@@ -217,6 +235,10 @@ pub fn Account.after(self, action: Action, demand: Demand) -> Step fails TooLarg
       and result.account.replacement_costs == @replacement_costs + action.added_cost()
   }
 
+  // The cap and the payments are as agreed.
+  claim if succeeds { result.account.cap == action.next_cap(@cap) }
+  claim if succeeds { result.amounts.payment == action.payment(@owed()) }
+
   // Nothing is surcharged once the cost is recovered, and only an excess is refunded.
   claim if succeeds and @owed() == 0 { result.amounts.surcharge == 0 }
   claim if succeeds {
@@ -233,9 +255,19 @@ pub fn Account.after(self, action: Action, demand: Demand) -> Step fails TooLarg
   claim if succeeds and demand is not :ended { result.amounts.lump_sum == 0 }
   claim if succeeds and demand is :ended { result.account.owed() == 0 }
 
-  // The forecast recovers the cost. A shipment leaves the rate, and keeps that so.
+  // A true-up is charged only when a capped forecast runs out, and leaves nothing owed either.
+  claim if succeeds {
+    if @cap is not none and action.can_true_up() and demand is :ongoing(0) {
+      result.account.owed() == 0
+    } else {
+      result.amounts.true_up == 0
+    }
+  }
+
+  // The forecast recovers the cost, if the cap allows. A shipment leaves the rate, and keeps that
+  // so.
   claim if succeeds and action is not :ship(_) and demand is :ongoing(remaining) and remaining > 0 {
-    result.account.is_covered_by(remaining)
+    result.account.is_covered_by(remaining) or result.account.is_at_cap()
   }
 
   claim if succeeds and action is :ship(pieces) {

@@ -9,10 +9,11 @@ import ./ledger { Ledger }
 import ./records { AccountId, EventId, Mold, Part, Shipment, Surcharge }
 import ./replacement
 import ./terms {
-  agreed_share, belongs_to, billed_rate, billing_for, charges_only_extra_work, design, earned_by,
-  event_id_of, follows_all_refunds, forecast_added, forecast_left, good_in, has_share,
-  is_paid_by_wear, is_split_by_forecast, is_valid, maker_share, next_design, refunds_before,
-  replacement_share, respreads, total_forecast, was_billed, wear_follows,
+  agreed_cap, agreed_payment, agreed_share, belongs_to, billed_rate, billing_for,
+  charges_only_extra_work, design, earned_by, event_id_of, follows_all_refunds, forecast_added,
+  forecast_left, good_in, has_share, is_paid_by_wear, is_split_by_forecast, is_valid, maker_share,
+  next_design, refunds_before, replacement_share, respreads, ships_or_forecasts, total_forecast,
+  was_billed, wear_follows,
 }
 import ./units { Quantity, Sen, TooLarge, Yen, quantity, yen }
 
@@ -163,6 +164,28 @@ internal fn for_event(books: Ledger, event: Event) -> Change {
       books.accounts.has(id) or agreed_share(event, id) is not none
     }
   }
+
+  claim if succeeds {
+    every id: AccountId {
+      result.action(id).next_cap(books.account(id).cap)
+        == agreed_cap(event, id, books.account(id).cap)
+    }
+  }
+
+  claim if succeeds {
+    every id: AccountId {
+      result.action(id).payment(books.account(id).owed())
+        == agreed_payment(event, id, books.account(id).owed())
+    }
+  }
+
+  claim if succeeds {
+    every id: AccountId {
+      result.action(id).can_true_up() == ships_or_forecasts(event, books.parts, id)
+    }
+  }
+
+  claim if succeeds and event is :cap(_) { result.part is none }
 
   match event {
     :mold(new) => add_mold(books, new)

@@ -4,11 +4,12 @@ import ./changes { Change }
 import ./events { Event, Outcome, Posting, PriceChange, Refusal }
 import ./records { AccountId, EventId, Mold, Part, Shipment }
 import ./terms {
-  agreed_share, amounts_for, belongs_to, billed_rate, charges_only_extra_work, design, earned,
-  earned_goes_by_customer, event_id_of, follows_all_refunds, forecast_added, forecast_left,
-  good_pieces, has_share, is_in_use, is_paid_by_wear, is_quoted, is_split_by_forecast, is_valid,
-  maker_share, next_design, quote, refunds_before, rejected, replacement_share, respreads,
-  surcharge_of, total_forecast, wanted, was_billed, wear_follows,
+  agreed_cap, agreed_payment, agreed_share, amounts_for, belongs_to, billed_rate,
+  charges_only_extra_work, design, earned, earned_goes_by_customer, event_id_of,
+  follows_all_refunds, forecast_added, forecast_left, good_pieces, has_share, is_in_use,
+  is_paid_by_wear, is_quoted, is_split_by_forecast, is_valid, maker_share, next_design, quote,
+  refunds_before, rejected, replacement_share, respreads, ships_or_forecasts, surcharge_of,
+  total_forecast, wanted, was_billed, wear_follows,
 }
 import ./units { Price, TooLarge, max_quantity, max_sen, price, quantity, sen }
 
@@ -55,7 +56,8 @@ pub type Ledger {
   claim every id: AccountId { @account(id).accrued == earned(@parts, @shipments, id) }
   // Nothing is owed on a mold that a customer has stopped using.
   claim every id, _ in @users { is_in_use(@parts, id) or @account(id).owed() == 0 }
-  // If any forecast is left, shipping it at today's surcharge recovers the cost.
+  // If any forecast is left, shipping it at today's surcharge recovers the cost, unless that's the
+  // cap.
   claim every id: AccountId { is_on_course(@account(id), forecast_left(@parts, id)) }
   // Every total forecast and unit price can be worked out without overflow.
   claim every id: AccountId { forecast_left(@parts, id) <= max_quantity }
@@ -148,8 +150,47 @@ pub fn Ledger.record(edit self, event: Event) -> Outcome fails Refusal {
     }
   }
 
+  // An account's cap is the one that was last agreed, and its mold never adds more to a price.
+  claim if succeeds {
+    every id: AccountId {
+      @account(id).cap == agreed_cap(event, id, (old self).account(id).cap)
+    }
+  }
+
+  claim every id: AccountId {
+    if @account(id).cap is some(most) { surcharge_of(@accounts.get(id)) <= most }
+  }
+
+  // Agreeing or lifting one moves no money.
+  claim if succeeds and event is :cap(_) {
+    every id: AccountId { amounts_for(result.postings, id) == Amounts {} }
+  }
+
+  // A payment is billed whole, and to its own account alone.
+  claim if succeeds {
+    every id: AccountId {
+      amounts_for(result.postings, id).payment
+        == agreed_payment(event, id, (old self).account(id).owed())
+    }
+  }
+
+  // A shipment or a forecast settles each of its part's capped accounts that has no forecast left.
+  // There's no other true-up.
+  claim if succeeds {
+    every id: AccountId {
+      if @account(id).cap is not none
+          and ships_or_forecasts(event, old @parts, id)
+          and forecast_left(@parts, id) == 0 {
+        @account(id).owed() == 0
+      } else {
+        amounts_for(result.postings, id).true_up == 0
+      }
+    }
+  }
+
   // A shipment leaves the rates, and a new rate is the lowest that recovers the cost over the
-  // forecast. With none left, it's the last rate, or what one piece needs if that's less.
+  // forecast. With none left, it's the last rate, or what one piece needs if that's less. A cap
+  // can lower either.
   claim if succeeds {
     every id: AccountId {
       if forecast_left(@parts, id) > 0 {
@@ -368,7 +409,7 @@ internal spec fn Ledger.account(self, id: AccountId) -> Account {
 
 spec fn is_on_course(balance: Account, pieces: Int) -> Bool {
   opaque
-  pieces == 0 or balance.is_covered_by(pieces)
+  pieces == 0 or balance.is_covered_by(pieces) or balance.is_at_cap()
 }
 
 spec fn is_spread_evenly(balance: Account, pieces: Int) -> Bool {

@@ -14,7 +14,7 @@ pub fn rejects_recover_nothing(
   only_good = start.after(:ship(good), :ongoing(remaining)).account
   shipped = start.after(:ship(quantity(good + rejected)), :ongoing(remaining)).account
   inspected = shipped.after(:reject(rejected, start.billing()), :ongoing(remaining)).account
-  inspected.recovered() == only_good.recovered()
+  is_as_if_never_shipped(inspected, only_good)
 }
 
 // So it does if the cost is revised before the reject comes in.
@@ -32,5 +32,11 @@ pub fn late_rejects_recover_nothing(
   shipped = start.after(:ship(quantity(good + rejected)), demand).account
   revised = shipped.after(:set_cost(cost), demand).account
   inspected = revised.after(:reject(rejected, start.billing()), demand).account
-  inspected.recovered() == only_good.recovered()
+  is_as_if_never_shipped(inspected, only_good)
+}
+
+// The rejects' surcharge makes a true-up smaller, and is still credited. That leaves the customer
+// having paid less until the next true-up.
+fn is_as_if_never_shipped(inspected: Account, only_good: Account) -> Bool {
+  0 <= only_good.recovered() - inspected.recovered() <= only_good.true_ups - inspected.true_ups
 }

@@ -3,7 +3,7 @@ import json { Json }
 import ./account { Account, Demand }
 import ./ledger { Ledger }
 import ./records { AccountId }
-import ./terms { earned, forecast_left, good_pieces, is_quoted, surcharge_of }
+import ./terms { earned, forecast_left, good_pieces, is_in_use, is_quoted, surcharge_of }
 import ./units { Price, Quantity, RatedLife, Yen, price, sen_per_yen }
 
 pub data Statement { accounts: List<AccountLine>, molds: List<MoldLine>, parts: List<PartLine> }
@@ -41,6 +41,13 @@ spec fn AccountLine.describes(self, books: Ledger, id: AccountId, balance: Accou
     and (@status is :recovering) == (@owed > 0 and forecast_left(books.parts, id) > 0)
 }
 
+spec fn AccountLine.foresees_true_up(self, books: Ledger, id: AccountId, balance: Account) -> Bool {
+  if balance.cap is none or not is_in_use(books.parts, id) { return @expected_true_up == 0 }
+
+  at_end = (balance.accrued + forecast_left(books.parts, id) * surcharge_of(balance)) / 100
+  @expected_true_up == max(@owed - (at_end - @surcharges), 0)
+}
+
 pub table Status | label: Str {
   recovering     | "recovering"
   recovered      | "recovered"
@@ -64,6 +71,10 @@ pub fn of(books: Ledger) -> Statement {
   claim result.accounts.size == books.accounts.size and result.parts.size == books.parts.size
   claim every at, entry in books.accounts.entry_list() {
     result.accounts[at].describes(books, entry.key, entry.value)
+  }
+
+  claim every at, entry in books.accounts.entry_list() {
+    result.accounts[at].foresees_true_up(books, entry.key, entry.value)
   }
 
   claim every at, entry in books.parts.entry_list() {

@@ -3,13 +3,42 @@ import ./account { Account, Amounts, Billing }
 import ./events { Event, Posting, Replacement }
 import ./ledger { Ledger }
 import ./records { AccountId, EventId, Mold, Part, Shipment, Surcharge }
-import ./units { Price, Yen }
+import ./units { Price, Sen, Yen }
 
 // The share of a mold's cost that this event agrees for an account, if it agrees one.
 pub spec fn agreed_share(event: Event, id: AccountId) -> Yen? {
   if event is :mold(new) and new.id == id.mold { return new.costs.get(id.customer) }
   if event is :cost(new) and new.mold == id.mold and new.customer == id.customer { return new.cost }
   none
+}
+
+// An account's cap after this event, in sen, given its cap before.
+pub spec fn agreed_cap(event: Event, id: AccountId, was: Sen?) -> Sen? {
+  if event is :cap(new) and new.mold == id.mold and new.customer == id.customer {
+    if new.per_piece is some(most) { Sen(most.units) } else { none }
+  } else {
+    was
+  }
+}
+
+// What this event pays toward an account on which `owed` is owed.
+pub spec fn agreed_payment(event: Event, id: AccountId, owed: Int) -> Int {
+  if event is :payment(new) and new.mold == id.mold and new.customer == id.customer {
+    new.amount else owed
+  } else {
+    0
+  }
+}
+
+// Whether this is a shipment or a forecast of a part that uses the account.
+pub spec fn ships_or_forecasts(event: Event, parts: Map<Text, Part>, id: AccountId) -> Bool {
+  opaque
+
+  match event {
+    :ship(new) => belongs_to(parts.get(new.part), id)
+    :forecast(new) => belongs_to(parts.get(new.part), id)
+    else => false
+  }
 }
 
 // What an outcome says that an account pays toward a new mold.

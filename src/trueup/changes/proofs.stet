@@ -15,13 +15,14 @@ internal spec fn Change.earns(self, books: Ledger, id: AccountId) -> Int {
 }
 
 // Whether a change to a part settles every mold that it had or has, and a shipment bills all the
-// pieces that it takes off the forecast.
+// pieces that it takes off the forecast. Only an active part's molds can be trued up.
 internal spec fn Change.touches_its_molds(self, parts: Map<Text, Part>) -> Bool {
-  now = @part else return true
+  now = @part else return every id: AccountId { not @action(id).can_true_up() }
   was = parts.get(now.id)
   every id: AccountId {
     (@actions.has(id) or not (belongs_to(was, id) or belongs_to(now, id)))
       and (now.is_active or belongs_to(now, id) == belongs_to(was, id))
+      and (now.uses_account(id) or not @action(id).can_true_up())
       and if @action(id) is :ship(pieces) { -pieces <= forecast_added(parts, now, id) <= 0 }
   }
 }

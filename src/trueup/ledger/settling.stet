@@ -116,6 +116,25 @@ fn Ledger.settle(self, change: Change) -> Map<AccountId, Step> {
     }
   }
 
+  claim if succeeds {
+    every id, step in result {
+      step.account.cap == change.action(id).next_cap(@account(id).cap)
+        and step.amounts.payment == change.action(id).payment(@account(id).owed())
+    }
+  }
+
+  claim if succeeds {
+    every id, step in result {
+      if @account(id).cap is not none
+          and change.action(id).can_true_up()
+          and @forecast_after(change.part, id) == 0 {
+        step.account.owed() == 0
+      } else {
+        step.amounts.true_up == 0
+      }
+    }
+  }
+
   var steps = Map<AccountId, Step>()
   for id, action in change.actions {
     before = @accounts.get(id) else Account.new()
@@ -126,7 +145,7 @@ fn Ledger.settle(self, change: Change) -> Map<AccountId, Step> {
         and forecast_left(@parts, id) > 0
         and @forecast_after(change.part, id) == 0 {
       forecast_left(@parts, id) <= pieces
-        and before.is_covered_by(forecast_left(@parts, id))
+        and (before.is_covered_by(forecast_left(@parts, id)) or before.is_at_cap())
         and steps[id].account.owed() == 0
     }
   }
@@ -141,6 +160,7 @@ internal fn Ledger.demand(self, id: AccountId, changed: Part? = none) -> Demand 
     (result is :ended) == (@users.has(id) and @is_unused(id, changed))
   }
 
+  claim if succeeds { (result is :ongoing(_)) != @is_unused(id, changed) }
   claim if succeeds { result.remaining() == @forecast_after(changed, id) }
 
   claim if @forecast_after(changed, id) <= max_quantity { succeeds }
