@@ -59,8 +59,8 @@ None.
 - If the rest of the credit reopens a mold that was paid off, the surcharge starts again, spread over
   any forecast that's left today, or a further lump sum is due if no active part uses the mold.
 - A forecast below what has shipped means that nothing more is expected.
-- A fall in volume by itself brings no lump sum, however high it sends the surcharge, and nor does a
-  forecast of zero. A lump sum takes a discontinuation or a design change.
+- A fall in volume by itself brings no lump sum, however high it sends an uncapped surcharge, and nor
+  does a forecast of zero. A lump sum takes a discontinuation or a design change.
 - Money can be owed with no forecast left: with no cap a forecast is cut to what has shipped, or the
   only part with a forecast left is dropped, or a higher cost or a reject comes after it has all
   shipped. Rule 4's "end of the forecast" has then passed, and the balance waits for more orders, a
@@ -98,5 +98,5 @@ None.
 - Unit prices go to the sen (0.01 yen), and all that's billed or refunded is whole yen. There's no
   tax or interest.
 - Money stays under ten trillion yen and quantities under 10^15, so that every number in the results
-  has at most 15 digits. An event that would pass that is refused. That counts a surcharge before its
-  refund, so a huge shipment against a tiny forecast needs the forecast revised first.
+  has at most 15 digits. An event that would pass that is refused. That counts a surcharge or a payment
+  before its refund, so a huge shipment against a tiny forecast needs the forecast revised first.

@@ -2,7 +2,8 @@
 
 A library that settles the mold costs built into a ceramic part's unit price, with a small command
 that drives it. Tell it about molds, parts, shipments, rejects and revisions, in order. It returns
-new unit prices, lump sums for discontinued designs, refunds, and who pays for a replacement.
+new unit prices, lump sums for discontinued designs, refunds, and who pays for a replacement. A
+customer can also agree a cap on a surcharge, and pay for a mold outside the price.
 
 What a customer still owes for a mold is spread evenly over the remaining forecast of their active
 parts that use it, and rounded up to the sen (0.01 yen). NOTES.md has the finer rules.
@@ -32,15 +33,48 @@ Each line is a JSON object, whose `type` is one of these. A `?` marks an optiona
 | `redesign` | `part`, `molds`, `base_price?` | The part now uses these molds. |
 | `discontinue` | `part` | The part is no longer made. |
 | `replace` | `id?`, `mold`, `cost`, `rated_life?` | The mold wore out, and this is the new one. |
+| `cap` | `mold`, `customer`, `per_piece?` | The most that the mold may add to the price of one of that customer's pieces. With no `per_piece`, it lifts the cap. |
+| `payment` | `id`, `mold`, `customer`, `amount?` | A payment toward the mold, in whole yen. With no `amount`, it's all that's owed. |
 
 A line is refused if its `id` was already recorded for the same type. So give each `reject`, `scrap`
 and `replace` an id, since one that has none counts each time that it's entered.
 
 The money in the results is for tooling only, and leaves out the parts' base prices. For each
-posting, the customer pays `surcharge + lump_sum - refund - reject_credit + already_refunded`.
+posting, the customer pays
+`surcharge + lump_sum + payment + true_up - refund - reject_credit + already_refunded`.
 
-A journal of a million shipments of 10,000 parts takes about 8 seconds and 1.2 GB, with 20 parts to
+A journal of a million shipments of 10,000 parts takes 8 to 25 seconds and 1.3 GB, with 20 parts to
 a mold. An event takes longer the more parts have ever used its molds, or customers share them.
+
+## Caps and payments
+
+In example/capped.jsonl, Aoba pays 300,000 yen down on a million-yen mold, and agrees a cap of 15 yen.
+
+```json
+{"type":"mold","id":"M","rated_life":100000,"costs":{"Aoba":1000000}}
+{"type":"payment","id":"P1","mold":"M","customer":"Aoba","amount":300000}
+{"type":"cap","mold":"M","customer":"Aoba","per_piece":15}
+{"type":"part","id":"A","customer":"Aoba","base_price":100,"forecast":100000,"molds":["M"]}
+{"type":"ship","id":"S1","part":"A","quantity":20000}
+{"type":"forecast","part":"A","total":50000}
+{"type":"ship","id":"S2","part":"A","quantity":30000}
+```
+
+The part starts at 107.00. When its forecast is cut, it goes to 115.00, where it would have been 118.67
+with no cap. That will leave 110,000 yen, which the statement shows as the expected true-up, so that
+sales can warn the buyer. The shipment that ends the forecast then bills it.
+
+    head -n 6 example/capped.jsonl | tmp/main    # stops at the cut
+    tmp/main example/capped.jsonl                # prints example/capped.txt, which begins:
+
+    To bill (+) or pay back (-)
+    line  customer  mold  item           yen
+       2  Aoba      M     payment    300,000
+       5  Aoba      M     surcharge  140,000
+       7  Aoba      M     surcharge  450,000
+       7  Aoba      M     true-up    110,000
+
+With `--json`, each account has `payments`, `true_ups`, `expected_true_up` and, if it has one, `cap`.
 
 ## The library
 
@@ -74,40 +108,47 @@ These hold of the whole ledger, for any history. The claims are in src/trueup/le
 and statement.stet, and terms.stet defines their words.
 
 - **Cost.** A customer's cost for a mold is the share that was last agreed, plus their shares of
-  replacements. What they've paid is never more than that, or less than nothing.
+  replacements. What they've paid, by surcharges, lump sums, payments and true-ups together, is never
+  more than that, or less than nothing.
 - **Bills and refunds.** What they've paid moves by exactly what each outcome says to bill or pay back,
   item by item. So any excess comes back at once, to the yen, and only an excess is refunded.
 - **Prices.** An active part's unit price is its base price plus the surcharge of each of its molds
   that isn't paid for yet, and a shipment carries just those surcharges. Each outcome announces every
   change in such a price, and no others.
-- **Respreading.** A new part, a revision, a discontinuation or a share of a replacement respreads
-  what's owed on the molds that it touches, at the lowest rate that recovers it over any forecast
-  that's left. Nothing else lowers a surcharge until the mold is paid for. While any forecast is
-  left, nothing raises one, or starts it again, at more than is needed.
-- **No forecast left.** A respread or a restart then gives the lower of the last rate and what one more
-  piece would have to carry. With or without a forecast, a surcharge is never set, raised or started
-  again at more for one piece than is owed. A shipment can still leave less owed than one piece
+- **Respreading.** A new part, a revision, a discontinuation, a cap, a payment or a share of a
+  replacement respreads what's owed on the molds that it touches, at the lowest rate that recovers it
+  over any forecast that's left, or at the cap if that's lower. Nothing else lowers a surcharge until
+  the mold is paid for. While any forecast is left, nothing raises one, or starts it again, at more
+  than is needed.
+- **No forecast left.** A respread or a restart then gives the lowest of the last rate, any cap and what
+  one more piece would have to carry. With or without a forecast, a surcharge is never set, raised or
+  started again at more for one piece than is owed. A shipment can still leave less owed than one piece
   carries, and the next bill then refunds the excess.
+- **Caps.** A mold never adds more to a piece's price than the cap that was last agreed for it. Only a
+  `cap` record changes a cap, and it moves no money.
+- **True-ups.** A shipment or a `forecast` record leaves nothing owed on any of its part's capped
+  accounts that has no forecast left. There's no true-up in any other case, or together with a refund.
+- **Payments.** A payment is billed whole, to its own account alone. With no amount, it's all that's owed.
 - **Rejects.** A customer's surcharges are those of their good pieces alone. A reject comes off the
   molds that its shipment was billed for, at the rates that it carried. It never leaves the customer
   with a net bill, and scrap moves no money. The credit is set against what's left of the refunds
   made with or after its shipment, and the rest is paid, up to all that they've paid for the mold.
 - **Lump sums.** None is charged for a mold that one of that customer's active parts uses, or that
   they've never used. Once they've stopped using a mold, nothing is ever left owed on it.
-- **Forecasts.** If any forecast is left, shipping it at today's surcharge recovers the cost, and the
-  shipment that ends it leaves nothing owed. This says nothing of a balance with no forecast left (see
-  NOTES.md).
+- **Forecasts.** If any forecast is left, shipping it at today's surcharge recovers the cost, unless
+  the surcharge is at its cap. With a cap or without, the shipment that ends it leaves nothing owed. A
+  balance can still arise with no forecast left (see NOTES.md).
 - **Replacements.** The maker's and the customers' shares add up to the cost. The reason and the
   maker's share follow the rule in NOTES.md, from all that the mold pressed and all that's still
   forecast. The customers' part of the cost is never more than the part of that forecast which the old
   mold wasn't rated to make. Each customer pays by their forecast, to within less than a yen.
 - **Refusals.** An invalid event, such as a repeated shipment, is always refused, and a valid one only
   as too large. A refused event changes nothing.
-- **Ids.** A reject, scrap or replacement whose id was already recorded for its type is refused as a
-  duplicate of that type and id, whatever else it says. Only an accepted record uses up an id, and
+- **Ids.** A reject, scrap, replacement or payment whose id was already recorded for its type is refused
+  as a duplicate of that type and id, whatever else it says. Only an accepted record uses up an id, and
   none is ever forgotten.
-- **The statement** has a line for each account, with its true totals and status, and one for each
-  part, with its good pieces and unit price.
+- **The statement** has a line for each account, with its true totals, status, cap and expected
+  true-up, and one for each part, with its good pieces and unit price.
 - **No crashes.** Recording an event, asking for a price and making a statement never panic, as long
   as there's enough memory.
 
