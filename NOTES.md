@@ -1,7 +1,10 @@
 # Notes
 
 ## Open questions
-None.
+- What should a customer in whole yen pay under a cap that isn't a whole yen? Rounding up can pass the
+  cap, which rule 11 forbids, and stopping at the cap breaks rule 14. So in just that case the surcharge
+  is the cap rounded down, and the true-up collects the rest. A cap of 6.80 turns 6.67 into 6, and a cap
+  under one yen gives 0. Sales can avoid that by agreeing a cap in whole yen.
 
 ## Rules that must always hold
 1. Once I've paid for a mold, its surcharge stops, and anything I paid over comes back to the yen.
@@ -19,6 +22,8 @@ None.
 11. A mold never adds more to one piece's price than the cap that I've agreed for it.
 12. With a cap or without, the shipment that ends the forecast leaves nothing owed.
 13. However I pay for a mold, the maker never keeps more than its cost.
+14. While I'm quoted in whole yen, each mold adds a whole number of yen to my price.
+15. Rounding never makes me pay more for a mold than its cost.
 
 ## Other rules
 - A shipment is billed whole at the price in force, and the same outcome refunds any excess.
@@ -52,6 +57,11 @@ None.
   the remaining forecast shipped at today's surcharge, and never below 0. For any other it's 0.
 - The text report has columns for payments, true-ups, the cap and the expected true-up only if some
   account has a cap, or has paid something by a payment or a true-up.
+- A `rounding` record respreads each of that customer's accounts, even if it repeats their choice. It
+  moves no money, and is refused for a customer with no agreed share of any mold. A share of 0 counts.
+- For a customer in whole yen, whenever a surcharge is set, raised or started again, it's what the
+  other rules give, rounded up to a whole yen, or down if that would pass the cap. That becomes the last
+  rate. So going back to sen with no forecast left doesn't undo the rounding.
 - Rejects are credited at the rate that they were billed, and go back into the forecast. They raise
   the rate only if the forecast would otherwise fall short, and never lower a running surcharge.
 - A reject's credit comes first out of any refund made with or after its shipment, oldest first, even
