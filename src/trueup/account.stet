@@ -1,5 +1,5 @@
 // What one customer owes for one mold. All the money moves here.
-import ./units { Quantity, Sen, TooLarge, Yen, max_yen, sen, sen_per_yen, yen }
+import ./units { Quantity, Sen, TooLarge, Unit, Yen, max_yen, sen, sen_per_yen, yen }
 
 // What the customer still wants from the mold.
 pub type Demand =
@@ -213,8 +213,8 @@ spec fn total_from(refunds: [Yen], first: Size) -> Int {
 // An account after an action, and the money that moved.
 pub data Step { account: Account, amounts: Amounts }
 
-// Takes an action, and then settles the account. `demand` is as it stands after the action.
-pub fn Account.after(self, action: Action, demand: Demand) -> Step fails TooLarge {
+// Takes an action, and then settles the account. `demand` and `unit` are as they stand after it.
+pub fn Account.after(self, action: Action, demand: Demand, unit: Unit) -> Step fails TooLarge {
   proved require if action is :reject(pieces, billing) { pieces * billing.rate <= @accrued }
 
   claim never panics
@@ -346,8 +346,10 @@ pub fn Account.after(self, action: Action, demand: Demand) -> Step fails TooLarg
     owed_sen = owed * sen_per_yen - accrued % sen_per_yen
     remaining = demand.remaining()
     needed = if remaining > 0 { spread(owed_sen, remaining) } else { min(@rate, owed_sen) }
-    rate = action.next_rate(@surcharge(), needed)
-    if cap is some(most) { rate = min(rate, most) }
+    rate = action.next_rate(@surcharge(), unit.round_up(needed))
+
+    // Rounding up mustn't pass the cap, so a customer in whole yen stops at the yen below it.
+    if cap is some(most) { rate = min(rate, unit.round_down(most)) }
   }
 
   Step {

@@ -1,12 +1,12 @@
 // Takes the action in place, and returns the money that moved.
-fn Account.act(edit self, action: Action, demand: Demand) -> ignorable Amounts {
-  step = @after(action, demand)
+fn Account.act(edit self, action: Action, demand: Demand, unit: Unit = :sen) -> ignorable Amounts {
+  step = @after(action, demand, unit)
   self = step.account
   step.amounts
 }
 
-fn opened(cost: Yen, forecast: Quantity) -> Account {
-  Account {}.after(:set_cost(cost), :ongoing(forecast)).account
+fn opened(cost: Yen, forecast: Quantity, unit: Unit = :sen) -> Account {
+  Account {}.after(:set_cost(cost), :ongoing(forecast), unit).account
 }
 
 // How `opened(1000, 100)` bills its first shipment.
@@ -92,7 +92,7 @@ test "a cost that's lowered below what was collected brings a refund" {
 
 test "a surcharge that's too large to hold is refused" {
   expect opened(9_999_999_999_999, 1)
-    .after(:ship(each(2, 999_999_999_999_999)), :ongoing(0)) fails TooLarge {}
+    .after(:ship(each(2, 999_999_999_999_999)), :ongoing(0), :sen) fails TooLarge {}
 }
 
 test "rejects are credited at the rate that they were billed" {
@@ -168,4 +168,34 @@ test "a reject after the lump sum moves its credit to another lump sum" {
   account.act(:ship(30), :ongoing(70))
   account.act(:respread, :ended)
   expect account.act(:reject(10, at_first), :ended) == Amounts { reject_credit: 100, lump_sum: 100 }
+}
+
+test "in whole yen, a rate is rounded up, unless it's whole already" {
+  expect opened(1000, 300, :yen).surcharge() == 400
+  expect opened(1000, 100, :yen).surcharge() == 1000
+  expect opened(1, 1_000_000, :yen).surcharge() == 100
+  expect opened(1000, 0, :yen).surcharge() == 0
+  expect opened(max_yen, 1, :yen).surcharge() == max_yen * 100
+}
+
+test "in whole yen, a reject raises the rate to a whole yen" {
+  var account = opened(1000, 100, :yen)
+  account.act(:ship(50), :ongoing(50), :yen)
+  account.act(:respread, :ongoing(500), :yen)
+  account.act(:reject(50, at_first), :ongoing(550), :yen)
+  expect account.surcharge() == 200
+}
+
+test "in whole yen, one piece carries no more than is owed, even with sen waiting" {
+  var account = opened(1000, 3)
+  account.act(:ship(1), :ongoing(2))
+  account.act(:set_cost(335), :ongoing(each(0, 1)), :yen)
+  expect (account.owed(), account.surcharge()) == (2, 200)
+}
+
+test "in whole yen, a rate is rounded down if rounding up would pass the cap" {
+  (most, rate) = each((450, 400), (400, 400), (399, 300), (334, 300), (250, 200), (99, 0))
+  var account = opened(1000, 300, :yen)
+  account.act(:set_cap(most), :ongoing(300), :yen)
+  expect account.surcharge() == rate
 }

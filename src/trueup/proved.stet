@@ -1,6 +1,6 @@
 // Rules that compare several calls. These functions are only here for their claims.
 import ./account { Account, Demand }
-import ./units { Quantity, Yen, quantity }
+import ./units { Quantity, Unit, Yen, quantity }
 
 // Shipping pieces and then rejecting some recovers just what shipping only the good ones would.
 pub fn rejects_recover_nothing(
@@ -8,12 +8,13 @@ pub fn rejects_recover_nothing(
   good: Quantity,
   rejected: Quantity,
   remaining: Quantity,
+  unit: Unit,
 ) -> Bool {
   claim if succeeds { result }
 
-  only_good = start.after(:ship(good), :ongoing(remaining)).account
-  shipped = start.after(:ship(quantity(good + rejected)), :ongoing(remaining)).account
-  inspected = shipped.after(:reject(rejected, start.billing()), :ongoing(remaining)).account
+  only_good = start.after(:ship(good), :ongoing(remaining), unit).account
+  shipped = start.after(:ship(quantity(good + rejected)), :ongoing(remaining), unit).account
+  inspected = shipped.after(:reject(rejected, start.billing()), :ongoing(remaining), unit).account
   is_as_if_never_shipped(inspected, only_good)
 }
 
@@ -24,14 +25,16 @@ pub fn late_rejects_recover_nothing(
   rejected: Quantity,
   cost: Yen,
   remaining: Quantity,
+  unit: Unit,
 ) -> Bool {
   claim if succeeds { result }
 
   demand = Demand.ongoing(remaining)
-  only_good = start.after(:ship(good), demand).account.after(:set_cost(cost), demand).account
-  shipped = start.after(:ship(quantity(good + rejected)), demand).account
-  revised = shipped.after(:set_cost(cost), demand).account
-  inspected = revised.after(:reject(rejected, start.billing()), demand).account
+  only_good =
+    start.after(:ship(good), demand, unit).account.after(:set_cost(cost), demand, unit).account
+  shipped = start.after(:ship(quantity(good + rejected)), demand, unit).account
+  revised = shipped.after(:set_cost(cost), demand, unit).account
+  inspected = revised.after(:reject(rejected, start.billing()), demand, unit).account
   is_as_if_never_shipped(inspected, only_good)
 }
 

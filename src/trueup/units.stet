@@ -31,3 +31,14 @@ pub type RatedLife = Quantity where it >= 1
 pub type Price = Decimal(2) where 0 <= it <= 9_999_999_999_999.99
 
 pub fn price(amount: Sen) -> Price { Price.units(amount) }
+
+// What a customer's surcharges are rounded to.
+pub type Unit = sen | yen
+
+pub fn Unit.round_down(self, amount: Sen) -> Sen {
+  if self is :yen { amount - amount % sen_per_yen } else { amount }
+}
+
+pub fn Unit.round_up(self, amount: Sen) -> Sen {
+  if self is :yen { sen(amount.round_up(sen_per_yen)) } else { amount }
+}

@@ -138,7 +138,7 @@ fn Ledger.settle(self, change: Change) -> Map<AccountId, Step> {
   var steps = Map<AccountId, Step>()
   for id, action in change.actions {
     before = @accounts.get(id) else Account.new()
-    steps[id] = before.after(action, @demand(id, change.part))
+    steps[id] = before.after(action, @demand(id, change.part), :sen)
 
     // A shipment that ends the forecast has at least as many pieces as were left.
     prove if action is :ship(pieces)
