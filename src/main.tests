@@ -89,6 +89,21 @@ test "a cap, a payment or a true-up alone brings their columns into the report" 
   })
 }
 
+test "a rounding line moves prices to whole yen, and back" with scenarios {
+  journal_lines: List<Text> = [
+    mold,
+    part,
+    `{"type":"forecast","part":"A","total":300}`,
+    `{"type":"rounding","customer":"青葉","to":"yen"}`,
+    `{"type":"rounding","customer":"青葉","to":"sen"}`,
+  ]
+  expected = `{"line":4,"outcome":{"postings":[],"prices":[{"part":"A","was":15.84,"now":16.50}]}},`
+    + `{"line":5,"outcome":{"postings":[],"prices":[{"part":"A","was":16.50,"now":15.84}]}}`
+  with_tool(() => {
+    expect run_command("--json", input: journal_lines.join("\n")).stdout.contains(expected)
+  })
+}
+
 test "a bad line is named, and nothing is printed" with scenarios {
   (line, problem) = each(
     (shipment, "shipment S is already recorded"),
@@ -115,6 +130,12 @@ test "a bad line is named, and nothing is printed" with scenarios {
       `{"type":"cap","mold":"M","customer":"青葉","per_piece":1.005}`,
       `"per_piece": must have at most 2 digits after the point`,
     ),
+    (
+      `{"type":"rounding","customer":"梅","to":"yen"}`,
+      "梅 has no agreed share of the cost of any mold",
+    ),
+    (`{"type":"rounding","customer":"青葉"}`, `"to": is needed`),
+    (`{"type":"rounding","customer":"青葉","to":"ten"}`, `"to": must be sen or yen`),
     (`{`, "must be JSON, but ends too soon"),
   )
   with_tool(() => {

@@ -7,7 +7,7 @@ import ./helpers
 import ./ledger { Ledger }
 import ./replacement { Reason }
 import ./statement { AccountLine, MoldLine, PartLine, Statement }
-import ./units { Price, Yen }
+import ./units { Price, Unit, Yen }
 
 // The world is small, so that parts often share molds, and molds often wear out or are paid off.
 type MoldName = m | n | o
@@ -34,6 +34,7 @@ type Move =
   | replace(MoldName, Money, Life?, Slip?)
   | cap(MoldName, Customer, CapSen?)
   | pay(MoldName, Customer, Money?, Slip)
+  | round(Customer, Unit)
 
 type Percent = Int where 0 <= it <= 110
 
@@ -133,6 +134,7 @@ data Auditor {
   tools: Map<Text, Tool> = Map(),
   quoted: Map<Text, Int> = Map(),
   slips: List<(Kind, Slip?)> = [],
+  in_whole_yen: Set<Text> = Set(),
 }
 
 fn Auditor.active(self, name: Str) -> Int? {
@@ -230,6 +232,7 @@ fn Auditor.play(edit self, move: Move) {
     :replace(mold, money, life, slip) => @replace_mold(mold.name, money, life, slip)
     :cap(mold, customer, most) => @set_cap(mold.name, customer.name, most)
     :pay(mold, customer, money, slip) => @pay(mold.name, customer.name, money, slip)
+    :round(customer, to) => @set_rounding(customer.name, to)
   }
 }
 
@@ -379,6 +382,15 @@ fn Auditor.pay(edit self, mold: Str, customer: Str, money: Money?, slip: Slip) {
   @audit(event, [customer], [mold])
 }
 
+fn Auditor.set_rounding(edit self, customer: Str, to: Unit) {
+  event = helpers.rounding(to, customer)
+  molds = @tabs.filter(tab => tab.customer == customer).map(tab => tab.mold)
+  if molds.is_empty() { return @refuses(event, :no_shares(customer)) }
+  @in_whole_yen.retain(name => name != customer)
+  if to is :yen { @in_whole_yen.add(customer) }
+  @audit(event, [customer], molds)
+}
+
 fn Auditor.audit(edit self, event: Event, customers: [Text], molds: [Text]) {
   outcome = @books.record(event)
   expect outcome.replacement is none
@@ -429,6 +441,11 @@ fn Auditor.check(edit self, event: Event, outcome: Outcome, customers: [Text], m
     }
 
     if tab.owed() > 0 and tab.cap is some(most) and tab.rate > most { tab.rate = most }
+    if tab.owed() > 0 and @in_whole_yen.has(tab.customer) {
+      while tab.rate % 100 != 0 { tab.rate += 1 }
+      if tab.cap is some(most) and tab.rate > most { tab.rate -= 100 }
+    }
+
     @tabs[index] = tab
   }
 
@@ -536,7 +553,7 @@ test "long histories pass the audit" (seed: u64) {
 
     // Some forecasts should be zero, or the same as another part's.
     forecast = if rng.below(2) == 0 { rng.below(1501) } else { 500 * rng.below(4) }
-    moves.push(match rng.below(69) {
+    moves.push(match rng.below(72) {
       0..=19 => :ship(part, rng.below(300))
       20..=33 => :reject(u8(rng.below(256)), rng.below(111), slip)
       34..=36 => :scrap(part, rng.below(600), slip)
@@ -553,6 +570,7 @@ test "long histories pass the audit" (seed: u64) {
       64 => :cap(mold, customer, rng.below(301))
       65 => :cap(mold, customer, 10 * rng.below(4))
       66..=67 => :cap(mold, customer, none)
+      68..=70 => :round(customer, Unit.all[rng.below(2)])
       else => :discontinue(part)
     })
   }

@@ -3,7 +3,7 @@ import decimal
 import ./account { Action, Billing }
 import ./events {
   Cap, Cost, Event, Forecast, Kind, NewMold, NewPart, NewShipment, Payment, Redesign, Refusal,
-  Rejection, Replacement, Scrap, WornMold,
+  Rejection, Replacement, Rounding, Scrap, WornMold,
 }
 import ./ledger { Ledger }
 import ./records { AccountId, EventId, Mold, Part, Shipment, Surcharge }
@@ -27,6 +27,7 @@ internal data Change {
   actions: Map<AccountId, Action> = Map(),
   replacement: Replacement? = none,
   event_id: EventId? = none,
+  rounding: Rounding? = none,
 }
 
 internal fn for_event(books: Ledger, event: Event) -> Change {
@@ -200,6 +201,7 @@ internal fn for_event(books: Ledger, event: Event) -> Change {
     :replace(worn) => replace_mold(books, worn)
     :cap(cap) => set_cap(books, cap)
     :payment(payment) => pay(books, payment)
+    :rounding(rounding) => set_rounding(books, rounding)
   }
 }
 
@@ -461,6 +463,16 @@ fn pay(books: Ledger, payment: Payment) -> Change {
   id = AccountId { mold: payment.mold, customer: payment.customer }
   check_share(books, id)
   Change { actions: for_each([id], :pay(payment.amount)), event_id }
+}
+
+fn set_rounding(books: Ledger, rounding: Rounding) -> Change {
+  var actions = Map<AccountId, Action>()
+  for id, _ in books.accounts {
+    if id.customer == rounding.customer { actions[id] = :respread }
+  }
+
+  if actions.is_empty() { fail Refusal.no_shares(rounding.customer) }
+  Change { actions, rounding }
 }
 
 // Call this before any other check, since the first entry of a record can make its repeat wrong in

@@ -2,7 +2,7 @@
 import json { Json }
 import ./account { Amounts }
 import ./replacement { Reason }
-import ./units { Price, Quantity, RatedLife, Yen }
+import ./units { Price, Quantity, RatedLife, Unit, Yen }
 
 pub type Event =
   | mold(NewMold)
@@ -17,6 +17,7 @@ pub type Event =
   | replace(WornMold)
   | cap(Cap)
   | payment(Payment)
+  | rounding(Rounding)
 
 pub Event is Json { tag = :member("type") }
 
@@ -62,6 +63,10 @@ pub data Cap { mold: Text, customer: Text, per_piece: Price? = none }
 // Money toward a mold, outside any price. It's all that's owed if no amount is given.
 pub data Payment { id: Text, mold: Text, customer: Text, amount: Yen? = none }
 
+// What the customer's surcharges are rounded to from now on, for all of their molds and any that
+// they get a share of later. Every customer starts at sen.
+pub data Rounding { customer: Text, to: Unit }
+
 pub data Outcome {
   replacement: Replacement? = none,
   postings: List<Posting> = [],
@@ -85,6 +90,7 @@ pub type Refusal =
   | duplicate(Kind, Text)
   | unknown(Kind, Text)
   | no_share(mold: Text, customer: Text)
+  | no_shares(customer: Text)
   | discontinued(part: Text)
   | too_many_rejects(shipment: Text, good: Quantity)
   | no_forecast(mold: Text)
@@ -99,6 +105,7 @@ pub Refusal is Shown {
       :duplicate(kind, id) => "{kind.name} {id} is already recorded"
       :unknown(kind, id) => "there's no {kind.name} {id}"
       :no_share(mold, customer) => "{customer} has no agreed share of the cost of mold {mold}"
+      :no_shares(customer) => "{customer} has no agreed share of the cost of any mold"
       :discontinued(part) => "part {part} is discontinued"
       :too_many_rejects(shipment, good) => "shipment {shipment} has only {good} left to reject"
       :no_forecast(mold) => "mold {mold} has no forecast left to spread a replacement over"

@@ -1,10 +1,10 @@
 // Short ways to write events, for tests.
 import ./events {
   Cap, Cost, Discontinuation, Event, Forecast, NewMold, NewPart, NewShipment, Payment, Redesign,
-  Rejection, Scrap, WornMold,
+  Rejection, Rounding, Scrap, WornMold,
 }
 import ./ledger { Ledger }
-import ./units { Price, Quantity, RatedLife, Yen }
+import ./units { Price, Quantity, RatedLife, Unit, Yen }
 
 // Unless a test says otherwise, the customer is Aoba, a mold is rated for 1,000 pieces, and a
 // part's base price is 100 yen.
@@ -58,6 +58,8 @@ pub fn cap(mold_id: Text, per_piece: Price?, customer: Text = "Aoba") -> Event {
 pub fn payment(id: Text, mold_id: Text, amount: Yen?, customer: Text = "Aoba") -> Event {
   :payment(Payment { id, mold: mold_id, customer, amount })
 }
+
+pub fn rounding(to: Unit, customer: Text = "Aoba") -> Event { :rounding(Rounding { customer, to }) }
 
 pub fn ledger_of(history: [Event]) -> Ledger {
   var books = Ledger.new()

@@ -11,7 +11,7 @@ import ./terms {
   refunds_before, rejected, replacement_share, respreads, ships_or_forecasts, surcharge_of,
   total_forecast, wanted, was_billed, wear_follows,
 }
-import ./units { Price, TooLarge, max_quantity, max_sen, price, quantity, sen }
+import ./units { Price, TooLarge, Unit, max_quantity, max_sen, price, quantity, sen }
 
 part ledger/settling, ledger/pricing, ledger/storing, ledger/proofs
 
@@ -21,6 +21,8 @@ pub type Ledger {
   pub readonly shipments: Map<Text, Shipment> = Map(),
   pub readonly accounts: Map<AccountId, Account> = Map(),
   pub readonly event_ids: Set<EventId> = Set(),
+  // What each customer's last `rounding` record chose.
+  roundings: Map<Text, Unit> = Map(),
   // The parts that have ever used each account, so that an event needn't search all of them.
   users: Map<AccountId, Set<Text>> = Map(),
 }
@@ -401,6 +403,8 @@ pub fn Ledger.unit_price(self, part_id: Str) -> Price? {
   proof same_quote(self, Map(), @accounts, part)
   @price_after(part, Map()) catch _ { panic("a price is checked whenever it changes") }
 }
+
+fn Ledger.unit(self, customer: Str) -> Unit { @roundings.get(customer) else :sen }
 
 // An account that hasn't been opened is empty.
 internal spec fn Ledger.account(self, id: AccountId) -> Account {

@@ -1,7 +1,7 @@
 import ./events { Replacement }
 import ./helpers {
-  cap, cost, discontinue, forecast, ledger_of, mold, part, payment, redesign, reject, scrap, ship,
-  worn_out,
+  cap, cost, discontinue, forecast, ledger_of, mold, part, payment, redesign, reject, rounding,
+  scrap, ship, worn_out,
 }
 import ./replacement { Reason }
 import ./statement
@@ -576,4 +576,99 @@ test "a cap lasts through a replacement, and doesn't change who pays for it" {
   expect expected_true_up(books) == 715_506
   expect books.record(ship("T", "A", 49_999)).postings
     == [posting("M", Amounts { surcharge: 617_488, true_up: 715_506 })]
+}
+
+// Like `million_yen_mold`, but M is rated for 200,000 pieces.
+fn long_lived_mold(pieces: Quantity, later: [Event]) -> Ledger {
+  var books = ledger_of([mold("M", 1_000_000, 200_000), part("A", pieces, ["M"])])
+  for event in later { _ = books.record(event) }
+  books
+}
+
+test "a surcharge in whole yen is rounded up, and the excess is refunded" {
+  var books = ledger_of([mold("M", 1_000_000, 200_000)])
+  expect books.record(rounding(:yen)) == Outcome {}
+  expect books.record(part("A", 150_000, ["M"])) == Outcome { prices: [repriced("A", none, 107)] }
+  expect books.record(ship("S", "A", 150_000)) == Outcome {
+    postings: [posting("M", Amounts { surcharge: 1_050_000, refund: 50_000 })],
+    prices: [repriced("A", 107, 100)],
+  }
+
+  expect books.record(cost("M", "Aoba", 1_000_003)) == Outcome { prices: [repriced("A", 100, 103)] }
+}
+
+test "pieces that shipped before a rounding are credited at the rate that they carried" {
+  var books = long_lived_mold(150_000, [])
+  expect books.record(ship("S1", "A", 1001)).postings == [posting("M", Amounts { surcharge: 6676 })]
+  expect books.record(rounding(:yen)) == Outcome { prices: [repriced("A", 106.67, 107)] }
+  expect books.record(reject("S1", 100))
+    == Outcome { postings: [posting("M", Amounts { reject_credit: 667 })] }
+  expect books.record(rounding(:sen)) == Outcome { prices: [repriced("A", 107, 106.67)] }
+}
+
+test "rounding covers a later mold, rounds each by itself, and leaves other customers alone" {
+  var books =
+    long_lived_mold(150_000, [cost("M", "Kita", 1_000_000), part("K", 150_000, ["M"], "Kita")])
+  expect books.record(rounding(:yen)) == Outcome { prices: [repriced("A", 106.67, 107)] }
+  expect books.record(forecast("K", 150_000)) == Outcome {}
+  expect books.unit_price("K") == 106.67
+  _ = books.record(mold("N", 30_000))
+  expect books.record(redesign("A", ["M", "N"])) == Outcome { prices: [repriced("A", 107, 108)] }
+}
+
+test "a rate that's whole already stays, and later respreads are rounded" {
+  var books = long_lived_mold(100_000, [])
+  expect books.record(rounding(:yen)) == Outcome {}
+  _ = books.record(ship("S", "A", 20_000))
+  expect books.record(forecast("A", 50_000)) == Outcome { prices: [repriced("A", 110, 127)] }
+  expect books.record(payment("P", "M", 300_000)).prices == [repriced("A", 127, 117)]
+}
+
+test "a rounded rate becomes the last rate, so going back to sen with no forecast left keeps it" {
+  var books = long_lived_mold(150_000, [ship("S", "A", 30_000), forecast("A", 30_000)])
+  expect statement.of(books).accounts[0].owed == 799_900
+  expect books.record(rounding(:yen)) == Outcome { prices: [repriced("A", 106.67, 107)] }
+  expect books.record(rounding(:sen)) == Outcome {}
+  expect books.unit_price("A") == 107
+}
+
+test "rounding leaves a base price as it was entered" {
+  var books = long_lived_mold(150_000, [redesign("A", ["M"], 100.5)])
+  expect books.record(rounding(:yen)) == Outcome { prices: [repriced("A", 107.17, 107.5)] }
+}
+
+test "rounding needs a share of some mold, which may be 0" {
+  var books = long_lived_mold(150_000, [])
+  event = rounding(each(Unit.all), "Ume")
+  expect books.record(event) fails Refusal.no_shares("Ume")
+  _ = books.record(cost("M", "Ume", 0))
+  expect books.record(event) == Outcome {}
+}
+
+test "a rounding that repeats the choice still respreads" {
+  var books = long_lived_mold(150_000, [rounding(:yen), ship("S", "A", 100_000)])
+  expect books.record(rounding(:yen)) == Outcome { prices: [repriced("A", 107, 106)] }
+}
+
+test "a rounding that's chosen while the mold is paid off covers a surcharge that starts again" {
+  var books = long_lived_mold(150_000, [ship("S", "A", 150_000), forecast("A", 0)])
+  expect books.record(rounding(:yen)) == Outcome {}
+  expect books.record(each(reject("S", 1000), cost("M", "Aoba", 2_000_000))).prices
+    == [repriced("A", 100, 107)]
+}
+
+test "rounding stops at the whole yen below a cap, and the true-up collects the rest" {
+  (first, second) = each((cap("M", 6.8), rounding(:yen)), (rounding(:yen), cap("M", 6.8)))
+  var books = long_lived_mold(150_000, [first, second])
+  expect statement.of(books).accounts[0].cap == 6.8
+  expect expected_true_up(books) == 100_000
+  expect books.record(ship("S", "A", 150_000)) == Outcome {
+    postings: [posting("M", Amounts { surcharge: 900_000, true_up: 100_000 })],
+    prices: [repriced("A", 106, 100)],
+  }
+}
+
+test "rounding brings no true-up of a balance that's waiting" {
+  var books = long_lived_mold(150_000, [ship("S", "A", 30_000), forecast("A", 0), cap("M", 15)])
+  expect books.record(rounding(:yen)) == Outcome { prices: [repriced("A", 106.67, 107)] }
 }

@@ -1,11 +1,11 @@
 // Numbers at the ends of their ranges may be refused, but must never crash the ledger.
 import ./events { Refusal }
 import ./helpers {
-  cap, cost, discontinue, forecast, ledger_of, mold, part, payment, redesign, reject, scrap, ship,
-  worn_out,
+  cap, cost, discontinue, forecast, ledger_of, mold, part, payment, redesign, reject, rounding,
+  scrap, ship, worn_out,
 }
 import ./statement
-import ./units { Price, Quantity, RatedLife, Yen, max_yen }
+import ./units { Price, Quantity, RatedLife, Unit, Yen, max_yen }
 
 type Move =
   | ship(Quantity)
@@ -16,6 +16,7 @@ type Move =
   | replace(Yen, RatedLife)
   | cap(Price?)
   | pay(Yen?)
+  | round(Unit)
   | drop_other
 
 test "huge numbers are recorded or refused" (moves: List<Move>) {
@@ -30,6 +31,7 @@ test "huge numbers are recorded or refused" (moves: List<Move>) {
       :replace(amount, life) => worn_out("M", amount, life)
       :cap(per_piece) => cap("M", per_piece)
       :pay(amount) => payment("{books.event_ids.size}", "M", amount)
+      :round(to) => rounding(to)
       :drop_other => discontinue("B")
     }
 
@@ -125,4 +127,12 @@ test "a record that's refused for the price it would bring doesn't use up its id
   expect books.record(worn_out("M", max_yen, id: "X")) fails Refusal.too_large
   _ = books.record(worn_out("M", 1000, id: "X"))
   expect books.unit_price("A") == 1100
+}
+
+test "a rounding that's refused for the price it would bring leaves the customer in sen" {
+  var books =
+    ledger_of([mold("M", 1), part("A", 100, ["M"]), redesign("A", ["M"], 9_999_999_999_999)])
+  expect books.record(rounding(:yen)) fails Refusal.too_large
+  _ = books.record(redesign("A", ["M"], 100))
+  expect books.unit_price("A") == 100.01
 }

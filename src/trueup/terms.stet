@@ -330,6 +330,7 @@ pub spec fn respreads(
     :replace(_) => replacement_share(replacement, id) > 0
     :cap(new) => new.mold == id.mold and new.customer == id.customer
     :payment(new) => new.mold == id.mold and new.customer == id.customer
+    :rounding(new) => new.customer == id.customer
     :ship(_) | :reject(_) | :scrap(_) => false
   }
 }
@@ -370,6 +371,7 @@ pub spec fn is_valid(event: Event, books: Ledger) -> Bool {
         or mold.pressed < mold.rated_life)
     :cap(new) => has_share(books.molds.get(new.mold), new.customer)
     :payment(new) => has_share(books.molds.get(new.mold), new.customer)
+    :rounding(new) => any _, mold in books.molds { has_share(mold, new.customer) }
   }
 }
 

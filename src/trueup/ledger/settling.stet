@@ -138,7 +138,7 @@ fn Ledger.settle(self, change: Change) -> Map<AccountId, Step> {
   var steps = Map<AccountId, Step>()
   for id, action in change.actions {
     before = @accounts.get(id) else Account.new()
-    steps[id] = before.after(action, @demand(id, change.part), :sen)
+    steps[id] = before.after(action, @demand(id, change.part), @unit_after(change, id.customer))
 
     // A shipment that ends the forecast has at least as many pieces as were left.
     prove if action is :ship(pieces)
@@ -151,6 +151,11 @@ fn Ledger.settle(self, change: Change) -> Map<AccountId, Step> {
   }
 
   steps
+}
+
+// What a customer's surcharges are rounded to, once the change has been stored.
+fn Ledger.unit_after(self, change: Change, customer: Str) -> Unit {
+  if change.rounding is some(new) and new.customer == customer { new.to } else { @unit(customer) }
 }
 
 // The demand on an account, once `changed` has been stored.

@@ -65,6 +65,7 @@ fn Ledger.commit(edit self, change: Change, steps: Map<AccountId, Step>) {
 
   store_molds(edit @molds, change.molds)
   if change.event_id is some(id) { @event_ids.add(id) }
+  if change.rounding is some(new) { @roundings[new.customer] = new.to }
   if change.shipment is some(shipment) { @shipments[shipment.id] = shipment }
   prove every id: AccountId {
     earned(@parts, @shipments, id)
