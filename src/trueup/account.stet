@@ -143,26 +143,35 @@ pub spec fn Account.is_covered_by(self, pieces: Int) -> Bool {
   (@accrued + pieces * @surcharge()) / 100 + @billed_outright() - @refunds >= @cost()
 }
 
-pub spec fn Account.is_at_cap(self) -> Bool { @cap == @rate }
+pub spec fn Account.is_rounded_to(self, unit: Unit) -> Bool {
+  unit is :sen or @surcharge() % 100 == 0
+}
 
-// Whether this many more pieces would fall short at one sen less.
-pub spec fn Account.needs_its_rate(self, pieces: Int) -> Bool {
+// Whether one unit more would pass the cap.
+pub spec fn Account.is_at_cap(self, unit: Unit) -> Bool {
+  @cap is some(most) and @rate <= most < @rate + unit.in_sen()
+}
+
+// Whether this many more pieces would fall short at one unit less.
+pub spec fn Account.needs_its_rate(self, pieces: Int, unit: Unit) -> Bool {
   opaque
 
-  pieces > 0 and (@accrued + pieces * (@rate - 1)) / 100 + @billed_outright() - @refunds < @cost()
+  lower = @rate - unit.in_sen()
+  pieces > 0 and (@accrued + pieces * lower) / 100 + @billed_outright() - @refunds < @cost()
 }
 
 // Whether the surcharge is no higher than it was, or than this many more pieces need.
-pub spec fn Account.rose_only_as_needed(self, was: Account, pieces: Int) -> Bool {
-  pieces == 0 or @surcharge() <= was.surcharge() or @needs_its_rate(pieces)
+pub spec fn Account.rose_only_as_needed(self, was: Account, pieces: Int, unit: Unit) -> Bool {
+  pieces == 0 or @surcharge() <= was.surcharge() or @needs_its_rate(pieces, unit)
 }
 
 // Whether the rate is right for an account with no forecast left. A respread or a restart lowers it
-// to what one more piece would have to carry, or to the cap, and nothing else moves it.
-pub spec fn Account.follows_last_rate(self, was: Account, is_respread: Bool) -> Bool {
+// to what one more piece would have to carry, rounds it up and caps it. Nothing else moves it.
+pub spec fn Account.follows_last_rate(self, was: Account, is_respread: Bool, unit: Unit) -> Bool {
   if @owed() > 0 and (is_respread or was.owed() == 0) {
-    uncapped = min(was.rate, (@cost() - @billed_outright() + @refunds) * 100 - @accrued)
-    @rate == if @cap is some(most) and most < uncapped { most } else { uncapped }
+    exact = min(was.rate, (@cost() - @billed_outright() + @refunds) * 100 - @accrued)
+    uncapped = if unit is :yen { (exact + 99) / 100 * 100 } else { exact }
+    if @cap is some(most) and most < uncapped { @is_at_cap(unit) } else { @rate == uncapped }
   } else {
     @rate == was.rate
   }
@@ -216,6 +225,7 @@ pub data Step { account: Account, amounts: Amounts }
 // Takes an action, and then settles the account. `demand` and `unit` are as they stand after it.
 pub fn Account.after(self, action: Action, demand: Demand, unit: Unit) -> Step fails TooLarge {
   proved require if action is :reject(pieces, billing) { pieces * billing.rate <= @accrued }
+  proved require action.is_revision() or @is_rounded_to(unit)
 
   claim never panics
 
@@ -235,9 +245,10 @@ pub fn Account.after(self, action: Action, demand: Demand, unit: Unit) -> Step f
       and result.account.replacement_costs == @replacement_costs + action.added_cost()
   }
 
-  // The cap and the payments are as agreed.
+  // The cap, the payments and the rounding are as agreed.
   claim if succeeds { result.account.cap == action.next_cap(@cap) }
   claim if succeeds { result.amounts.payment == action.payment(@owed()) }
+  claim if succeeds { result.account.is_rounded_to(unit) }
 
   // Nothing is surcharged once the cost is recovered, and only an excess is refunded.
   claim if succeeds and @owed() == 0 { result.amounts.surcharge == 0 }
@@ -267,7 +278,7 @@ pub fn Account.after(self, action: Action, demand: Demand, unit: Unit) -> Step f
   // The forecast recovers the cost, if the cap allows. A shipment leaves the rate, and keeps that
   // so.
   claim if succeeds and action is not :ship(_) and demand is :ongoing(remaining) and remaining > 0 {
-    result.account.is_covered_by(remaining) or result.account.is_at_cap()
+    result.account.is_covered_by(remaining) or result.account.is_at_cap(unit)
   }
 
   claim if succeeds and action is :ship(pieces) {
@@ -285,13 +296,16 @@ pub fn Account.after(self, action: Action, demand: Demand, unit: Unit) -> Step f
   // A new rate is no higher than it has to be.
   claim if succeeds {
     if demand.remaining() > 0 {
-      result.account.rate == @rate or result.account.needs_its_rate(demand.remaining())
+      result.account.rate == @rate or result.account.needs_its_rate(demand.remaining(), unit)
     } else {
-      result.account.follows_last_rate(self, action.is_revision())
+      result.account.follows_last_rate(self, action.is_revision(), unit)
     }
   }
 
-  claim if succeeds { result.account.rose_only_as_needed(self, demand.remaining()) }
+  claim if succeeds {
+    result.account.rose_only_as_needed(self, demand.remaining(), unit)
+  }
+
   claim if succeeds {
     result.account.is_set_within_debt(self, action.is_revision())
   }
@@ -300,7 +314,7 @@ pub fn Account.after(self, action: Action, demand: Demand, unit: Unit) -> Step f
       and action.is_revision()
       and result.account.owed() > 0
       and demand.remaining() > 0 {
-    result.account.needs_its_rate(demand.remaining())
+    result.account.needs_its_rate(demand.remaining(), unit)
   }
 
   claim if succeeds and not action.is_revision() { result.account.rate >= @surcharge() }

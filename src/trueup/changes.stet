@@ -48,6 +48,7 @@ internal fn for_event(books: Ledger, event: Event) -> Change {
   }
 
   claim if succeeds { result.touches_its_molds(books.parts) }
+  claim if succeeds { result.respreads_for_rounding(books) }
 
   // It's what the event asks for, and no more. Ledger.record says what each of these is for.
   claim if succeeds and event is :ship(_) {
@@ -148,7 +149,7 @@ internal fn for_event(books: Ledger, event: Event) -> Change {
 
   claim if succeeds {
     every id: AccountId {
-      respreads(event, result.replacement, books.parts, id)
+      respreads(event, result.replacement, books, id)
         == (result.actions.has(id) and result.action(id).is_revision())
     }
   }
@@ -187,6 +188,9 @@ internal fn for_event(books: Ledger, event: Event) -> Change {
   }
 
   claim if succeeds and event is :cap(_) { result.part is none }
+  claim if succeeds {
+    if event is :rounding(new) { result.rounding == new } else { result.rounding is none }
+  }
 
   match event {
     :mold(new) => add_mold(books, new)
@@ -206,6 +210,7 @@ internal fn for_event(books: Ledger, event: Event) -> Change {
 }
 
 fn add_mold(books: Ledger, new: NewMold) -> Change {
+  claim succeeds == is_valid(:mold(new), books)
   claim if succeeds {
     every id: AccountId {
       if id.mold == new.id and new.costs.get(id.customer) is some(cost) {
@@ -271,6 +276,7 @@ fn ship(books: Ledger, new: NewShipment) -> Change {
 }
 
 fn reject(books: Ledger, rejection: Rejection) -> Change {
+  claim succeeds == is_valid(:reject(rejection), books)
   claim if succeeds {
     every id, _ in result.actions { books.accounts.has(id) }
   }
@@ -466,6 +472,17 @@ fn pay(books: Ledger, payment: Payment) -> Change {
 }
 
 fn set_rounding(books: Ledger, rounding: Rounding) -> Change {
+  claim succeeds == is_valid(:rounding(rounding), books)
+  claim if succeeds {
+    every id: AccountId {
+      if id.customer == rounding.customer and books.accounts.has(id) {
+        result.actions.get(id) == Action.respread
+      } else {
+        not result.actions.has(id)
+      }
+    }
+  }
+
   var actions = Map<AccountId, Action>()
   for id, _ in books.accounts {
     if id.customer == rounding.customer { actions[id] = :respread }

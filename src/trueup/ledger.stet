@@ -4,7 +4,7 @@ import ./changes { Change }
 import ./events { Event, Outcome, Posting, PriceChange, Refusal }
 import ./records { AccountId, EventId, Mold, Part, Shipment }
 import ./terms {
-  agreed_cap, agreed_payment, agreed_share, amounts_for, belongs_to, billed_rate,
+  agreed_cap, agreed_payment, agreed_share, agreed_unit, amounts_for, belongs_to, billed_rate,
   charges_only_extra_work, design, earned, earned_goes_by_customer, event_id_of,
   follows_all_refunds, forecast_added, forecast_left, good_pieces, has_share, is_in_use,
   is_paid_by_wear, is_quoted, is_split_by_forecast, is_valid, maker_share, next_design, quote,
@@ -58,14 +58,22 @@ pub type Ledger {
   claim every id: AccountId { @account(id).accrued == earned(@parts, @shipments, id) }
   // Nothing is owed on a mold that a customer has stopped using.
   claim every id, _ in @users { is_in_use(@parts, id) or @account(id).owed() == 0 }
-  // If any forecast is left, shipping it at today's surcharge recovers the cost, unless that's the
-  // cap.
-  claim every id: AccountId { is_on_course(@account(id), forecast_left(@parts, id)) }
+  // If any forecast is left, shipping it at today's surcharge recovers the cost, unless that's all
+  // that the cap allows.
+  claim every id: AccountId {
+    is_on_course(@account(id), forecast_left(@parts, id), @unit(id.customer))
+  }
+  // While a customer is quoted in whole yen, each mold adds a whole number of yen to their prices.
+  claim every id: AccountId { @account(id).is_rounded_to(@unit(id.customer)) }
   // Every total forecast and unit price can be worked out without overflow.
   claim every id: AccountId { forecast_left(@parts, id) <= max_quantity }
   claim every _, part in @parts { not part.is_active or quote(@accounts, part) <= max_sen }
 
-pub fn Ledger.new() -> Ledger { Ledger {} }
+pub fn Ledger.new() -> Ledger {
+  claim every customer: Text { result.unit(customer) is :sen }
+
+  Ledger {}
+}
 
 // Records an event, and returns the money and the prices that follow from it.
 pub fn Ledger.record(edit self, event: Event) -> Outcome fails Refusal {
@@ -163,8 +171,15 @@ pub fn Ledger.record(edit self, event: Event) -> Outcome fails Refusal {
     if @account(id).cap is some(most) { surcharge_of(@accounts.get(id)) <= most }
   }
 
-  // Agreeing or lifting one moves no money.
-  claim if succeeds and event is :cap(_) {
+  // A customer's rounding is the one that they last chose.
+  claim if succeeds {
+    every customer: Text {
+      @unit(customer) == agreed_unit(event, customer, (old self).unit(customer))
+    }
+  }
+
+  // Choosing one moves no money, and nor does agreeing or lifting a cap.
+  claim if succeeds and event is :cap(_) | :rounding(_) {
     every id: AccountId { amounts_for(result.postings, id) == Amounts {} }
   }
 
@@ -191,17 +206,19 @@ pub fn Ledger.record(edit self, event: Event) -> Outcome fails Refusal {
   }
 
   // A shipment leaves the rates, and a new rate is the lowest that recovers the cost over the
-  // forecast. With none left, it's the last rate, or what one piece needs if that's less. A cap
-  // can lower either.
+  // forecast. With none left, it's the last rate, or what one piece needs if that's less. Both
+  // are in the customer's unit, and a cap can lower either.
   claim if succeeds {
     every id: AccountId {
       if forecast_left(@parts, id) > 0 {
         @account(id).rate == (old self).account(id).rate
-          or (event is not :ship(_) and @account(id).needs_its_rate(forecast_left(@parts, id)))
+          or (event is not :ship(_)
+            and @account(id).needs_its_rate(forecast_left(@parts, id), @unit(id.customer)))
       } else {
         @account(id).follows_last_rate(
           (old self).account(id),
-          respreads(event, result.replacement, old @parts, id),
+          respreads(event, result.replacement, old self, id),
+          @unit(id.customer),
         )
       }
     }
@@ -210,14 +227,15 @@ pub fn Ledger.record(edit self, event: Event) -> Outcome fails Refusal {
   // While any forecast is left, no event raises the surcharge in a price by more than is needed.
   // That includes one that had stopped.
   claim every id: AccountId {
-    @account(id).rose_only_as_needed((old self).account(id), forecast_left(@parts, id))
+    @account(id)
+      .rose_only_as_needed((old self).account(id), forecast_left(@parts, id), @unit(id.customer))
   }
 
   // A revision respreads all the accounts that it touches. Nothing else lowers a running surcharge.
   claim if succeeds {
     every id: AccountId {
-      if respreads(event, result.replacement, old @parts, id) {
-        is_spread_evenly(@account(id), forecast_left(@parts, id))
+      if respreads(event, result.replacement, old self, id) {
+        is_spread_evenly(@account(id), forecast_left(@parts, id), @unit(id.customer))
       } else {
         @account(id).rate >= (old self).account(id).surcharge()
       }
@@ -229,7 +247,7 @@ pub fn Ledger.record(edit self, event: Event) -> Outcome fails Refusal {
     every id: AccountId {
       @account(id).is_set_within_debt(
         (old self).account(id),
-        respreads(event, result.replacement, old @parts, id),
+        respreads(event, result.replacement, old self, id),
       )
     }
   }
@@ -411,13 +429,13 @@ internal spec fn Ledger.account(self, id: AccountId) -> Account {
   @accounts.get(id) else Account.new()
 }
 
-spec fn is_on_course(balance: Account, pieces: Int) -> Bool {
+spec fn is_on_course(balance: Account, pieces: Int, unit: Unit) -> Bool {
   opaque
-  pieces == 0 or balance.is_covered_by(pieces) or balance.is_at_cap()
+  pieces == 0 or balance.is_covered_by(pieces) or balance.is_at_cap(unit)
 }
 
-spec fn is_spread_evenly(balance: Account, pieces: Int) -> Bool {
-  balance.owed() == 0 or pieces == 0 or balance.needs_its_rate(pieces)
+spec fn is_spread_evenly(balance: Account, pieces: Int, unit: Unit) -> Bool {
+  balance.owed() == 0 or pieces == 0 or balance.needs_its_rate(pieces, unit)
 }
 
 spec fn posted(list: [Posting], id: AccountId) -> Int {

@@ -10,6 +10,8 @@ pub fn rejects_recover_nothing(
   remaining: Quantity,
   unit: Unit,
 ) -> Bool {
+  proved require start.is_rounded_to(unit)
+
   claim if succeeds { result }
 
   only_good = start.after(:ship(good), :ongoing(remaining), unit).account
@@ -27,6 +29,8 @@ pub fn late_rejects_recover_nothing(
   remaining: Quantity,
   unit: Unit,
 ) -> Bool {
+  proved require start.is_rounded_to(unit)
+
   claim if succeeds { result }
 
   demand = Demand.ongoing(remaining)

@@ -3,7 +3,7 @@ import ./account { Account, Amounts, Billing }
 import ./events { Event, Posting, Replacement }
 import ./ledger { Ledger }
 import ./records { AccountId, EventId, Mold, Part, Shipment, Surcharge }
-import ./units { Price, Sen, Yen }
+import ./units { Price, Sen, Unit, Yen }
 
 // The share of a mold's cost that this event agrees for an account, if it agrees one.
 pub spec fn agreed_share(event: Event, id: AccountId) -> Yen? {
@@ -19,6 +19,11 @@ pub spec fn agreed_cap(event: Event, id: AccountId, was: Sen?) -> Sen? {
   } else {
     was
   }
+}
+
+// What a customer's surcharges are rounded to after this event, given what they were before.
+pub spec fn agreed_unit(event: Event, customer: Text, was: Unit) -> Unit {
+  if event is :rounding(new) and new.customer == customer { new.to } else { was }
 }
 
 // What this event pays toward an account on which `owed` is owed.
@@ -314,7 +319,7 @@ pub spec fn maker_share(replacement: Replacement?, mold: Text) -> Int {
 pub spec fn respreads(
   event: Event,
   replacement: Replacement?,
-  parts: Map<Text, Part>,
+  books: Ledger,
   id: AccountId,
 ) -> Bool {
   opaque
@@ -322,15 +327,15 @@ pub spec fn respreads(
   match event {
     :mold(_) | :cost(_) => agreed_share(event, id) is not none
     :part(new) => new.customer == id.customer and new.molds.has(id.mold)
-    :forecast(new) => belongs_to(parts.get(new.part), id)
-    :redesign(new) => parts.get(new.part) is some(part)
+    :forecast(new) => belongs_to(books.parts.get(new.part), id)
+    :redesign(new) => books.parts.get(new.part) is some(part)
       and part.customer == id.customer
       and (part.molds.has(id.mold) or new.molds.has(id.mold))
-    :discontinue(notice) => belongs_to(parts.get(notice.part), id)
+    :discontinue(notice) => belongs_to(books.parts.get(notice.part), id)
     :replace(_) => replacement_share(replacement, id) > 0
     :cap(new) => new.mold == id.mold and new.customer == id.customer
     :payment(new) => new.mold == id.mold and new.customer == id.customer
-    :rounding(new) => new.customer == id.customer
+    :rounding(new) => new.customer == id.customer and books.accounts.has(id)
     :ship(_) | :reject(_) | :scrap(_) => false
   }
 }
@@ -371,7 +376,7 @@ pub spec fn is_valid(event: Event, books: Ledger) -> Bool {
         or mold.pressed < mold.rated_life)
     :cap(new) => has_share(books.molds.get(new.mold), new.customer)
     :payment(new) => has_share(books.molds.get(new.mold), new.customer)
-    :rounding(new) => any _, mold in books.molds { has_share(mold, new.customer) }
+    :rounding(new) => any id, _ in books.accounts { id.customer == new.customer }
   }
 }
 

@@ -54,3 +54,11 @@ internal spec fn Change.keeps_shares(self, books: Ledger) -> Bool {
         or not (belongs_to(@part, id) or was_billed(books.parts, @shipment, id)))
   }
 }
+
+// Whether a choice of rounding respreads all of that customer's accounts, and changes no part.
+internal spec fn Change.respreads_for_rounding(self, books: Ledger) -> Bool {
+  new = @rounding else return true
+  @part is none and every id, _ in books.accounts {
+    if id.customer == new.customer { @actions.get(id) == Action.respread }
+  }
+}

@@ -4,6 +4,7 @@ part of ledger
 // Works out what each account that the change touches will be.
 fn Ledger.settle(self, change: Change) -> Map<AccountId, Step> {
   proved require change.touches_its_molds(@parts)
+  proved require change.respreads_for_rounding(self)
   proved require every id, action in change.actions {
     @account(id).accrued + action.accrues(@account(id).surcharge()) >= 0
   }
@@ -42,7 +43,11 @@ fn Ledger.settle(self, change: Change) -> Map<AccountId, Step> {
   claim if succeeds {
     every id, step in result {
       @forecast_after(change.part, id) <= max_quantity
-        and is_on_course(step.account, @forecast_after(change.part, id))
+        and is_on_course(
+          step.account,
+          @forecast_after(change.part, id),
+          @unit_after(change, id.customer),
+        )
     }
   }
 
@@ -87,23 +92,38 @@ fn Ledger.settle(self, change: Change) -> Map<AccountId, Step> {
       if @forecast_after(change.part, id) > 0 {
         step.account.rate == @account(id).rate
           or (change.action(id) is not :ship(_)
-            and step.account.needs_its_rate(@forecast_after(change.part, id)))
+            and step.account.needs_its_rate(
+              @forecast_after(change.part, id),
+              @unit_after(change, id.customer),
+            ))
       } else {
-        step.account.follows_last_rate(@account(id), change.action(id).is_revision())
+        step.account.follows_last_rate(
+          @account(id),
+          change.action(id).is_revision(),
+          @unit_after(change, id.customer),
+        )
       }
     }
   }
 
   claim if succeeds {
     every id, step in result {
-      step.account.rose_only_as_needed(@account(id), @forecast_after(change.part, id))
+      step.account.rose_only_as_needed(
+        @account(id),
+        @forecast_after(change.part, id),
+        @unit_after(change, id.customer),
+      )
     }
   }
 
   claim if succeeds {
     every id, step in result {
       if change.action(id).is_revision() {
-        is_spread_evenly(step.account, @forecast_after(change.part, id))
+        is_spread_evenly(
+          step.account,
+          @forecast_after(change.part, id),
+          @unit_after(change, id.customer),
+        )
       } else {
         step.account.rate >= @account(id).surcharge()
       }
@@ -135,17 +155,22 @@ fn Ledger.settle(self, change: Change) -> Map<AccountId, Step> {
     }
   }
 
+  claim if succeeds {
+    every id, step in result { step.account.is_rounded_to(@unit_after(change, id.customer)) }
+  }
+
   var steps = Map<AccountId, Step>()
   for id, action in change.actions {
     before = @accounts.get(id) else Account.new()
-    steps[id] = before.after(action, @demand(id, change.part), @unit_after(change, id.customer))
+    unit = @unit_after(change, id.customer)
+    steps[id] = before.after(action, @demand(id, change.part), unit)
 
     // A shipment that ends the forecast has at least as many pieces as were left.
     prove if action is :ship(pieces)
         and forecast_left(@parts, id) > 0
         and @forecast_after(change.part, id) == 0 {
       forecast_left(@parts, id) <= pieces
-        and (before.is_covered_by(forecast_left(@parts, id)) or before.is_at_cap())
+        and (before.is_covered_by(forecast_left(@parts, id)) or before.is_at_cap(unit))
         and steps[id].account.owed() == 0
     }
   }

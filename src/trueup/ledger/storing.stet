@@ -23,7 +23,15 @@ fn Ledger.commit(edit self, change: Change, steps: Map<AccountId, Step>) {
 
   proved require every id: AccountId {
     @forecast_after(change.part, id) <= max_quantity
-      and is_on_course(@account_after(steps, id), @forecast_after(change.part, id))
+      and is_on_course(
+        @account_after(steps, id),
+        @forecast_after(change.part, id),
+        @unit_after(change, id.customer),
+      )
+  }
+
+  proved require every id: AccountId {
+    @account_after(steps, id).is_rounded_to(@unit_after(change, id.customer))
   }
 
   claim every id: AccountId { @account(id) == (old self).account_after(steps, id) }
@@ -51,6 +59,7 @@ fn Ledger.commit(edit self, change: Change, steps: Map<AccountId, Step>) {
     @event_ids.has(id) == ((old @event_ids).has(id) or change.event_id == id)
   }
 
+  claim every customer: Text { @unit(customer) == (old self).unit_after(change, customer) }
   claim every id: Text { identical(@molds.get(id), change.mold(old @molds, id)) }
   claim every part: Part {
     quote(@accounts, part) == (old self).quote_after(steps, part)
