@@ -33,6 +33,9 @@ for shipment in range(SHIPMENTS):
         account = dict(mold=f"M{mold}", customer=f"C{mold % 50}")
         events.append(dict(type="cap", per_piece=rng.randrange(2000) / 100, **account))
         events.append(dict(type="payment", id=f"S{shipment}", amount=rng.randrange(100_000), **account))
+    if shipment % 500 == 0:
+        customer = f"C{rng.randrange(25)}"  # The other customers stay in sen.
+        events.append(dict(type="rounding", customer=customer, to=rng.choice(["yen", "sen"])))
 # Half of the molds run out of forecast first, which trues up those that have a cap.
 events += [dict(type="forecast", part=f"P{part}", total=0) for part in range(0, PARTS, 2)]
 events += [dict(type="discontinue", part=f"P{part}") for part in range(PARTS)]
