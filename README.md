@@ -6,7 +6,8 @@ new unit prices, lump sums for discontinued designs, refunds, and who pays for a
 customer can also agree a cap on a surcharge, and pay for a mold outside the price.
 
 What a customer still owes for a mold is spread evenly over the remaining forecast of their active
-parts that use it, and rounded up to the sen (0.01 yen). NOTES.md has the finer rules.
+parts that use it, and rounded up to the sen (0.01 yen), or to a whole yen if they've chosen that.
+NOTES.md has the finer rules.
 
 ## The command
 
@@ -35,6 +36,7 @@ Each line is a JSON object, whose `type` is one of these. A `?` marks an optiona
 | `replace` | `id?`, `mold`, `cost`, `rated_life?` | The mold wore out, and this is the new one. |
 | `cap` | `mold`, `customer`, `per_piece?` | The most that the mold may add to the price of one of that customer's pieces. With no `per_piece`, it lifts the cap. |
 | `payment` | `id`, `mold`, `customer`, `amount?` | A payment toward the mold, in whole yen. With no `amount`, it's all that's owed. |
+| `rounding` | `customer`, `to` | Whether that customer's surcharges go to the `"yen"` or the `"sen"` from now on. They need a share of some mold. |
 
 A line is refused if its `id` was already recorded for the same type. So give each `reject`, `scrap`
 and `replace` an id, since one that has none counts each time that it's entered.
@@ -44,7 +46,8 @@ posting, the customer pays
 `surcharge + lump_sum + payment + true_up - refund - reject_credit + already_refunded`.
 
 A journal of a million shipments of 10,000 parts takes 8 to 25 seconds and 1.3 GB, with 20 parts to
-a mold. An event takes longer the more parts have ever used its molds, or customers share them.
+a mold. An event takes longer the more parts have ever used its molds, or customers share them. A
+`rounding` looks through every account, so 10,000 of them over 10,000 accounts take about a second.
 
 ## Caps and payments
 
@@ -75,6 +78,23 @@ sales can warn the buyer. The shipment that ends the forecast then bills it.
        7  Aoba      M     true-up    110,000
 
 With `--json`, each account has `payments`, `true_ups`, `expected_true_up` and, if it has one, `cap`.
+
+## Whole yen
+
+Every customer starts at `"sen"`. For a buyer whose system takes only whole yen, add a `rounding`.
+
+```json
+{"type":"mold","id":"M","rated_life":200000,"costs":{"Aoba":1000000}}
+{"type":"part","id":"A","customer":"Aoba","base_price":100,"forecast":150000,"molds":["M"]}
+{"type":"rounding","customer":"Aoba","to":"yen"}
+```
+
+The part goes from 106.67 to 107.00. The choice covers all of Aoba's molds, including later ones, until
+their next `rounding`. Each mold's surcharge is rounded up by itself, and any excess is refunded as usual.
+Base prices stay as entered, and pieces that have shipped keep the rate that they carried.
+
+Rounding never passes a cap. Under a cap of 6.80, this part would go down to 106.00, and the true-up
+would collect the 100,000 yen that's left.
 
 ## The library
 
@@ -115,9 +135,9 @@ and statement.stet, and terms.stet defines their words.
 - **Prices.** An active part's unit price is its base price plus the surcharge of each of its molds
   that isn't paid for yet, and a shipment carries just those surcharges. Each outcome announces every
   change in such a price, and no others.
-- **Respreading.** A new part, a revision, a discontinuation, a cap, a payment or a share of a
-  replacement respreads what's owed on the molds that it touches, at the lowest rate that recovers it
-  over any forecast that's left, or at the cap if that's lower. Nothing else lowers a surcharge until
+- **Respreading.** A new part, a revision, a discontinuation, a cap, a payment, a rounding or a share
+  of a replacement respreads what's owed on the molds that it touches, at the lowest rate that recovers
+  it over any forecast that's left, or at the cap if that's lower. Nothing else lowers a surcharge until
   the mold is paid for. While any forecast is left, nothing raises one, or starts it again, at more
   than is needed.
 - **No forecast left.** A respread or a restart then gives the lowest of the last rate, any cap and what
@@ -126,6 +146,10 @@ and statement.stet, and terms.stet defines their words.
   carries, and the next bill then refunds the excess.
 - **Caps.** A mold never adds more to a piece's price than the cap that was last agreed for it. Only a
   `cap` record changes a cap, and it moves no money.
+- **Whole yen.** While a customer is quoted in whole yen, each mold adds a whole number of yen to their
+  prices. Only their own `rounding` record changes that choice, and it moves no money. The rest of this
+  list holds for them too, so they never pay more than the cost. But each rate that it gives is rounded
+  up to a whole yen, and a cap counts as the whole yen at or below it.
 - **True-ups.** A shipment or a `forecast` record leaves nothing owed on any of its part's capped
   accounts that has no forecast left. There's no true-up in any other case, or together with a refund.
 - **Payments.** A payment is billed whole, to its own account alone. With no amount, it's all that's owed.
