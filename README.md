@@ -135,28 +135,31 @@ and statement.stet, and terms.stet defines their words.
 - **Prices.** An active part's unit price is its base price plus the surcharge of each of its molds
   that isn't paid for yet, and a shipment carries just those surcharges. Each outcome announces every
   change in such a price, and no others.
-- **Respreading.** A new part, a revision, a discontinuation, a cap, a payment, a rounding or a share
-  of a replacement respreads what's owed on the molds that it touches, at the lowest rate that recovers
-  it over any forecast that's left, or at the cap if that's lower. Nothing else lowers a surcharge until
-  the mold is paid for. While any forecast is left, nothing raises one, or starts it again, at more
-  than is needed.
-- **No forecast left.** A respread or a restart then gives the lowest of the last rate, any cap and what
-  one more piece would have to carry. With or without a forecast, a surcharge is never set, raised or
-  started again at more for one piece than is owed. A shipment can still leave less owed than one piece
-  carries, and the next bill then refunds the excess.
+- **Respreading.** A new part, a revised forecast, cost or design, a discontinuation, a cap, a payment, a
+  rounding or a share of a replacement respreads the customer's molds that it touches. That sets each
+  surcharge to the lowest that recovers what's owed over the forecast that's left, or to the cap if
+  that's lower. Nothing else lowers a surcharge until the mold is paid for. While any forecast is left,
+  no surcharge is raised or started again at more than that forecast needs.
+- **No forecast left.** A surcharge that's respread or started again then keeps its last rate, but no
+  more than the cap, or than one piece needs to pay off the mold. Remembering that rate after a mold is
+  paid off is only tested.
+- **One piece.** A surcharge is never set, raised or started again at more for one piece than is owed.
+  A shipment can still leave less owed than one piece carries, and the next bill then refunds the excess.
 - **Caps.** A mold never adds more to a piece's price than the cap that was last agreed for it. Only a
   `cap` record changes a cap, and it moves no money.
 - **Whole yen.** While a customer is quoted in whole yen, each mold adds a whole number of yen to their
-  prices. Only their own `rounding` record changes that choice, and it moves no money. The rest of this
-  list holds for them too, so they never pay more than the cost. But each rate that it gives is rounded
-  up to a whole yen, and a cap counts as the whole yen at or below it.
-- **True-ups.** A shipment or a `forecast` record leaves nothing owed on any of its part's capped
-  accounts that has no forecast left. There's no true-up in any other case, or together with a refund.
+  prices, and they still never pay more than its cost. Their surcharges are those given above, rounded
+  up to a whole yen, or down if that would pass the cap, which counts as being at the cap. Only their
+  own `rounding` record changes their choice, and it moves no money.
+- **True-ups.** If a shipment or a `forecast` record leaves the customer with no forecast for one of that
+  part's molds, and they have a cap on it, all that they still owe for it is billed. There's no true-up
+  in any other case, or together with a refund for the same mold.
 - **Payments.** A payment is billed whole, to its own account alone. With no amount, it's all that's owed.
-- **Rejects.** A customer's surcharges are those of their good pieces alone. A reject comes off the
-  molds that its shipment was billed for, at the rates that it carried. It never leaves the customer
-  with a net bill, and scrap moves no money. The credit is set against what's left of the refunds
-  made with or after its shipment, and the rest is paid, up to all that they've paid for the mold.
+- **Rejects.** A customer pays surcharges on good pieces alone. A reject is credited to the molds that
+  its shipment was billed for, at the rates that it carried. Refunds made with or after that shipment
+  count toward the credit, unless another reject has used them up. The rest is paid back, up to all that
+  they've paid for the mold. But if they've stopped using the mold, a lump sum cancels that out, since
+  its cost is still due. A reject never leaves them with a net bill, and scrap moves no money.
 - **Lump sums.** None is charged for a mold that one of that customer's active parts uses, or that
   they've never used. Once they've stopped using a mold, nothing is ever left owed on it.
 - **Forecasts.** If any forecast is left, shipping it at today's surcharge recovers the cost, unless
