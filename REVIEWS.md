@@ -51,3 +51,56 @@ I read each item in README.md against its claims, and found one gap. The claims 
 rate if it's paid off with forecast left. In a scratch copy where a payment in full set the rate to 0, all
 the claims of `Account.after` still proved, though the auditor's test failed. The committed program keeps
 the rate: pay in full, ship 150,000 and raise the cost to 1,100,000, and A goes back to 106.67.
+
+## 2027-01-08, second review, at 9764321
+
+**No bug found.**
+
+### What I tried
+- 3,000 random journals, with 184,563 records and numbers of up to 13 digits, judged by the spec's rules
+  and not by a model. Nobody paid more than a cost, or a lump sum for a mold in use. Shipping out every
+  forecast left nothing owed, and billed just the expected true-up. Splitting a reject in two didn't change
+  what was paid, adding lines changed no earlier result, and a journal pasted in twice was refused.
+- Every cell of the text report against `--json`, for 2,000 journals. All matched.
+- Prices with extra decimals or in quotes, a customer twice in `costs`, a mold twice in `molds`, escaped
+  keys, `type` last, a customer named "type", half a surrogate pair, and a list nested a million deep.
+  Each was read rightly, or refused by its line number.
+- Odd file names and options, closed input and output, and a pipe that stalls in the middle of a line.
+- src/trueup/ copied into a new project, as README.md says. Its example ran, and its tests and proofs passed.
+- Other shapes of journal. 100,000 replacements and payments, 100,000 rejects of one shipment, 100 molds
+  to a part, and a `rounding` over 20,000 accounts each took under a second. 10,000 successive parts on
+  one mold took 6 s. Adding 3,000 active parts to one mold took 2 s but 1.5 GB, and printed 162 MB, since
+  a new part reprices all the others.
+
+### For the owner to decide
+These are new, and are numbered on from the first review's, with the same M and A. Each follows NOTES.md
+or README.md, but could hurt a user. Every replacement costs 900,000.
+
+9. **The maker's own bad pieces can make the customer pay for a replacement.** Ship 140,000, scrap 60,000
+   at the factory, and replace M. Aoba pays all 900,000, and A goes to 196.62, though M was rated well
+   beyond their 150,000. 60,000 rejects do the same. That sits badly with rule 2, "I pay nothing toward a
+   mold for a rejected part". Should only good pieces count toward the life that the customer got?
+10. **Early wear can cost the customer more than a full life would.** With a forecast of 400,000, two
+    molds that last cost Aoba one replacement, 900,000. If the first fails at 190,000, a third is needed
+    for the last 10,000 pieces. Aoba then pays 855,000 and 900,000, and the maker 45,000.
+11. **A short-lived replacement hands the maker's bill back to the customer.** Ship 100,000 and replace M,
+    at the maker's cost, with a mold rated for 20,000. Ship 20,000, and replace that. Aoba pays all
+    900,000, though the first mold was rated to outlast their whole forecast.
+12. **A small customer can pay for a mold that a large one wore out, and then share it with them.** Kita
+    has a share of 100,000 and a forecast of 2,000, and A's forecast is 199,000. Ship all of A and 1,000 of
+    Kita's part, and replace M. Kita pays all 900,000, and their price goes from 150.00 to 1,050.00. Raise
+    A's forecast to 400,000, and Aoba uses the new mold for nothing.
+13. **A small reject can leave the last rate at one sen.** Ship 150,000 as S1, reject 75 of it, ship 2,000,
+    and reject 1,000 more of S1. A is at 100.01, and 50,000 more pieces still leave 6,151 owed. With all
+    1,075 rejected after the second shipment, A goes back to 106.67 and the mold is paid off.
+14. **A design change bills a mold that has made nothing.** Record A on M, redesign it to a mold N of the
+    same cost, and then back to M. That bills two lump sums of 1,000,000 with nothing shipped, and going
+    back undoes neither. So a wrong mold has to be corrected in its own line, and not by a `redesign`.
+15. **A part with `"molds":[]` is accepted, and its mold is never billed.** Ship all 150,000 of such an A,
+    and drop it. It sold at 100.00, there's no lump sum, and M's 1,000,000 just "needs a forecast".
+16. **The cost of a replacement can't be revised by itself.** If its final invoice is 950,000 and sales
+    enters that as a `cost`, it takes the place of the first mold's 1,000,000. With a forecast of 400,000
+    and a full life, Aoba's cost falls to 1,850,000, where it should rise to 1,950,000.
+17. **A line put in among earlier ones changes bills that have been sent, with no warning.** Ship 30,000
+    twice, and the second bill is 200,100. Insert a forecast of 100,000 between them, and it's 342,900,
+    on a later line number, so that it looks like a new bill.
