@@ -672,3 +672,26 @@ test "rounding brings no true-up of a balance that's waiting" {
   var books = long_lived_mold(150_000, [ship("S", "A", 30_000), forecast("A", 0), cap("M", 15)])
   expect books.record(rounding(:yen)) == Outcome { prices: [repriced("A", 106.67, 107)] }
 }
+
+test "a replacement waits for a forecast, though the old mold fell short" {
+  var books = long_lived_mold(150_000, [ship("S", "A", 199_999)])
+  replacement = worn_out("M", 900_000, id: "R1")
+  expect books.record(replacement) fails Refusal.no_forecast("M")
+  _ = books.record(forecast("A", 400_000))
+  expect books.record(replacement) == Outcome {
+    replacement: replaced(:early_wear, 5, [("Aoba", 899_995)]),
+    prices: [repriced("A", 100, 104.5)],
+  }
+}
+
+test "a replacement that costs nothing needs no forecast" {
+  (pieces, reason) = each((199_999, Reason.should_have_lasted), (200_000, Reason.full_life))
+  var books = long_lived_mold(150_000, [ship("S", "A", pieces)])
+  expect books.record(worn_out("M", 0)) == Outcome { replacement: replaced(reason, 0, []) }
+}
+
+test "the maker replaces a mold that pressed nothing, with no forecast" {
+  var books = ledger_of([mold("M", 1_000_000, 200_000)])
+  expect books.record(worn_out("M", 900_000))
+    == Outcome { replacement: replaced(:should_have_lasted, 900_000, []) }
+}
