@@ -333,6 +333,8 @@ fn Auditor.replace_mold(edit self, mold: Str, money: Money, new_life: Life?, sli
   remaining = @tabs.filter(tab => tab.mold == mold).sum(tab => @remaining(tab))
   used = @tools[mold].pressed
   life = @tools[mold].rated_life
+  if remaining == 0 and money != 0 and used != 0 { return @refuses(event, :no_forecast(mold)) }
+
   (reason, due) = if used >= life {
     (Reason.full_life, Int(money))
   } else if used + remaining > life {
@@ -341,8 +343,6 @@ fn Auditor.replace_mold(edit self, mold: Str, money: Money, new_life: Life?, sli
   } else {
     (Reason.should_have_lasted, 0)
   }
-
-  if due > 0 and remaining == 0 { return @refuses(event, :no_forecast(mold)) }
 
   // Everyone pays their whole yen, and the odd ones go to those with the largest fractions left.
   var payers = @tabs.filter(tab => tab.mold == mold and @remaining(tab) > 0)

@@ -307,6 +307,15 @@ pub fn Ledger.record(edit self, event: Event) -> Outcome fails Refusal {
       and is_split_by_forecast(new, mold, old @parts)
   }
 
+  // Nobody pays for replacing a mold that has pressed pieces until some forecast needs it.
+  claim if succeeds
+      and result.replacement is some(new)
+      and (old @molds).get(new.mold) is some(worn) {
+    if new.maker_pays + new.customers_pay.values().sum() > 0 and worn.pressed > 0 {
+      total_forecast(old @parts, worn) > 0
+    }
+  }
+
   claim if succeeds {
     every id, mold in @molds {
       mold.maker_paid
