@@ -24,6 +24,7 @@
 13. However I pay for a mold, the maker never keeps more than its cost.
 14. While I'm quoted in whole yen, each mold adds a whole number of yen to my price.
 15. Rounding never makes me pay more for a mold than its cost.
+16. Nobody pays for replacing a mold that has pressed pieces until some forecast needs it.
 
 ## Other rules
 - A shipment is billed whole at the price in force, and the same outcome refunds any excess.
@@ -93,7 +94,8 @@
   with the largest fractions. In a tie, the one whose share of the mold was recorded first pays, so
   the order of a mold's `costs` can matter by a yen.
 - What was owed on a worn mold is still owed after it's replaced.
-- A replacement that customers would pay for is refused until some forecast needs it.
+- With no forecast left for a mold from any customer, its replacement is refused, unless it costs
+  nothing or the old mold pressed nothing.
 - Customers may share a mold. Each has an agreed share of its cost, which is recovered and settled
   by itself. One customer's active part doesn't put off another's lump sum.
 - A customer's part can use a mold only if they have an agreed share of its cost, which may be zero.

@@ -148,7 +148,7 @@ test "a repeated line with an id is named, with its type and its id" with scenar
   (line, record) = each(
     (`{"type":"reject","id":"X","shipment":"S","quantity":120}`, "reject X"),
     (`{"type":"scrap","id":"X","part":"A","quantity":5}`, "scrap X"),
-    (`{"type":"replace","id":"X","mold":"M","cost":1000000}`, "replace X"),
+    (`{"type":"replace","id":"X","mold":"M","cost":0}`, "replace X"),
     (`{"type":"payment","id":"X","mold":"M","customer":"青葉"}`, "payment X"),
   )
   with_tool(() => {

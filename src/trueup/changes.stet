@@ -407,13 +407,16 @@ fn replace_mold(books: Ledger, worn: WornMold) -> Change {
     .map(customer => forecast_left(books.parts, AccountId { mold: mold.id, customer }))
   prove remaining == forecasts.sum()
   prove remaining == total_forecast(books.parts, mold)
+
+  // Who pays depends on the forecast, and a later one doesn't reopen the decision.
+  if remaining == 0 and worn.cost > 0 and mold.pressed > 0 { fail Refusal.no_forecast(mold.id) }
   decision = replacement.decide(worn.cost, mold.rated_life, mold.pressed, remaining)
 
   // Those who will use the new mold pay for it, so a customer who has left pays nothing.
   var actions = Map<AccountId, Action>(), customers_pay = Map<Text, Yen>()
   if decision.customers_pay > 0 {
     shares = decimal.split_by_weights(decision.customers_pay, forecasts)
-      else fail Refusal.no_forecast(mold.id)
+      else panic("customers only pay if some forecast is left")
     for index, id in accounts {
       invariant every other: AccountId {
         if other.mold == mold.id and customers_pay.get(other.customer) is some(share) {

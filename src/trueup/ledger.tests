@@ -296,7 +296,7 @@ test "the work left is at most the old mold's rated life, whatever the new one's
 }
 
 test "the maker replaces a mold that should have outlasted the forecast" {
-  var books = ledger_of([mold("M", 2000), part("A", each(900, 1000), ["M"]), ship("S", "A", 900)])
+  var books = ledger_of([mold("M", 2000), part("A", each(901, 1000), ["M"]), ship("S", "A", 900)])
   expect books.record(worn_out("M", 2000))
     == Outcome { replacement: replaced(:should_have_lasted, 2000, []) }
   expect books.molds["M"].maker_paid == 2000
@@ -550,7 +550,7 @@ test "a waiting balance is trued up by any shipment or forecast, and by nothing 
     payment("P", "M", 10),
     scrap("A", 1),
     cost("M", "Aoba", 1_000_000),
-    worn_out("M", 1000),
+    worn_out("M", 0),
     part("B", 0, ["M"]),
     redesign("B", []),
     ship("T", "B", 1),
