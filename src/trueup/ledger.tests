@@ -695,3 +695,50 @@ test "the maker replaces a mold that pressed nothing, with no forecast" {
   expect books.record(worn_out("M", 900_000))
     == Outcome { replacement: replaced(:should_have_lasted, 900_000, []) }
 }
+
+fn forecast_and_status(books: Ledger) -> (Quantity, statement.Status) {
+  (books.parts["A"].forecast, statement.of(books).accounts[0].status)
+}
+
+test "rejects don't bring back a forecast that was cut while money is owed" {
+  var books = long_lived_mold(150_000, [ship("S1", "A", 30_000), forecast("A", 30_000)])
+  for total in [29_999, 29_998] {
+    expect books.record(reject("S1", 1))
+      == Outcome { postings: [posting("M", Amounts { reject_credit: 7 })] }
+    expect books.unit_price("A") == 106.67
+    expect books.parts["A"].forecast == total
+  }
+
+  expect books.record(ship("S2", "A", 1000))
+    == Outcome { postings: [posting("M", Amounts { surcharge: 6670 })] }
+  line = statement.of(books).accounts[0]
+  expect line.status is :needs_forecast and line.owed == 793_244
+}
+
+test "rejects don't bring back a forecast that the orders have passed" {
+  var books = long_lived_mold(150_000, [ship("S1", "A", 150_000), ship("S2", "A", 2000)])
+  expect books.record(reject("S1", 2001)) == Outcome {
+    postings: [posting("M", Amounts { reject_credit: 13_347, already_refunded: 500 })],
+    prices: [repriced("A", 100, 106.67)],
+  }
+
+  expect forecast_and_status(books) == (149_999, :needs_forecast)
+  expect books.record(ship("S3", "A", 2001)) == Outcome {
+    postings: [posting("M", Amounts { surcharge: 13_347, refund: 500 })],
+    prices: [repriced("A", 106.67, 100)],
+  }
+}
+
+test "rejects go back into a forecast that was just met, with nothing owed" {
+  var books = long_lived_mold(150_000, [ship("S1", "A", 150_000)])
+  expect books.record(reject("S1", 1000)).prices == [repriced("A", 100, 106.17)]
+  expect forecast_and_status(books) == (150_000, :recovering)
+}
+
+test "rejects go back into the forecast while another part has some left for the mold" {
+  var books = long_lived_mold(150_000, [part("B", 50_000, ["M"]), ship("S1", "A", 160_000)])
+  expect books.record(reject("S1", 20_000))
+    == Outcome { postings: [posting("M", Amounts { reject_credit: 100_000 })] }
+  expect forecast_and_status(books) == (150_000, :recovering)
+  expect books.unit_price(each("A", "B")) == 105
+}
