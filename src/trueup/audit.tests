@@ -302,8 +302,19 @@ fn Auditor.reject(edit self, number: u8, percent: Percent, slip: Slip?) {
   if @repeated(:reject, slip) is some(reason) { return @refuses(event, reason) }
   if pieces > good { return @refuses(event, :too_many_rejects("{index}", good)) }
   @slips.push((:reject, slip))
+  if @active(@deliveries[index].part) is some(at) and @has_run_out(@designs[at]) {
+    @designs[at].forecast = min(@designs[at].forecast, @good(@designs[at]) - pieces)
+  }
+
   @deliveries[index].good -= pieces
   @audit(event, [], [])
+}
+
+// Whether rejected pieces would stay out of this design's forecast.
+fn Auditor.has_run_out(self, design: Design) -> Bool {
+  @tabs
+    .filter(tab => tab.customer == design.customer and design.molds.has(tab.mold))
+    .any(tab => @remaining(tab) == 0 and (tab.owed() > 0 or @good(design) > design.forecast))
 }
 
 fn Auditor.scrap(edit self, part: Str, pieces: Pieces, slip: Slip?) {
@@ -589,4 +600,27 @@ test "every small split of a replacement passes the audit" {
 
   auditor.play(:scrap(:a, 1, none))
   auditor.play(:replace(:m, each(0..6), none, none))
+}
+
+// By chance, a forecast is seldom met exactly or only just passed.
+test "rejects around the end of a forecast pass the audit" {
+  var auditor = Auditor {}
+  auditor.play(:mold(:m, 4000, Map.of_pairs([(Customer.aoba, 777)])))
+  auditor.play(:mold(:n, 4000, Map.of_pairs([(Customer.aoba, 1000)])))
+  auditor.play(:add(:a, :aoba, 100, 100, Set.of([:m, :n])))
+  auditor.play(:add(:b, :aoba, 100, each(0, 50), Set.of([:m])))
+  auditor.play(:ship(:a, each(99, 100, 101, 150)))
+  auditor.play(:forecast(:a, each(99, 100, 150)))
+  auditor.play(:reject(0, each(0, 1, 40), none))
+  auditor.play(:ship(:a, each(0, 60)))
+  auditor.play(
+    each(
+      Move.round(:aoba, :sen),
+      Move.round(:aoba, :yen),
+      Move.cap(:m, :aoba, 250),
+      Move.redesign(:a, Set.of([:n]), none),
+      Move.discontinue(:a),
+    )
+  )
+  auditor.play(:reject(0, each(3, 50), none))
 }

@@ -8,8 +8,8 @@ import ./terms {
   charges_only_extra_work, design, earned, earned_goes_by_customer, event_id_of,
   follows_all_refunds, forecast_added, forecast_left, good_pieces, has_share, is_in_use,
   is_paid_by_wear, is_quoted, is_split_by_forecast, is_valid, maker_share, next_design, quote,
-  refunds_before, rejected, replacement_share, respreads, ships_or_forecasts, surcharge_of,
-  total_forecast, wanted, was_billed, wear_follows,
+  refunds_before, rejected, rejected_rate, replacement_share, respreads, ships_or_forecasts,
+  surcharge_of, total_forecast, wanted, was_billed, wear_follows,
 }
 import ./units { Price, TooLarge, Unit, max_quantity, max_sen, price, quantity, sen }
 
@@ -385,6 +385,18 @@ pub fn Ledger.record(edit self, event: Event) -> Outcome fails Refusal {
   // Bad pieces never bring the customer a bill, even for a mold that they've stopped using.
   claim if succeeds and event is :reject(_) {
     every posting in result.postings { posting.amounts.net() <= 0 }
+  }
+
+  // If no forecast was left for a mold, they never take its surcharge above both its last rate and
+  // what they carried, apart from rounding to whole yen.
+  claim if succeeds and event is :reject(_) {
+    every id: AccountId {
+      if forecast_left(old @parts, id) == 0 {
+        @account(id).surcharge()
+          < max((old self).account(id).rate, rejected_rate(event, old self, id))
+            + @unit(id.customer).in_sen()
+      }
+    }
   }
 
   claim if succeeds and event is :scrap(_) { result.postings.is_empty() }

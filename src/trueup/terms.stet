@@ -165,6 +165,15 @@ pub spec fn rejected(event: Event, shipment_id: Text) -> Int {
   }
 }
 
+// The surcharge, in sen, that each piece that this event rejects had carried for an account.
+pub spec fn rejected_rate(event: Event, books: Ledger, id: AccountId) -> Int {
+  if event is :reject(rejection) and books.shipments.get(rejection.shipment) is some(shipment) {
+    billed_rate(books.parts, shipment, id)
+  } else {
+    0
+  }
+}
+
 // What an outcome says to bill or pay back for one account.
 pub spec fn amounts_for(postings: [Posting], id: AccountId) -> Amounts {
   postings.first_where(each => each.mold == id.mold and each.customer == id.customer)?.amounts
