@@ -25,6 +25,8 @@
 14. While I'm quoted in whole yen, each mold adds a whole number of yen to my price.
 15. Rounding never makes me pay more for a mold than its cost.
 16. Nobody pays for replacing a mold that has pressed pieces until some forecast needs it.
+17. If I had no forecast left for a mold, a reject never takes its surcharge above both its last rate
+    and what the rejected pieces carried, apart from rounding to whole yen.
 
 ## Other rules
 - A shipment is billed whole at the price in force, and the same outcome refunds any excess.
@@ -63,8 +65,12 @@
 - For a customer in whole yen, whenever a surcharge is set, raised or started again, it's what the
   other rules give, rounded up to a whole yen, or down if that would pass the cap. That becomes the last
   rate. So going back to sen with no forecast left doesn't undo the rounding.
-- Rejects are credited at the rate that they were billed, and go back into the forecast. They raise
-  the rate only if the forecast would otherwise fall short, and never lower a running surcharge.
+- Rejects are credited at the rate that they were billed. They raise the rate only if the forecast
+  would otherwise fall short, and never lower a running surcharge.
+- Rejected pieces stay out of an active part's forecast if, just before the reject, one of its molds
+  had no forecast left from that customer, and either they owed money on that mold or the part's good
+  pieces exceeded its forecast. The forecast then drops to the good pieces, if those are now fewer, so
+  none is left. Otherwise they go back into the forecast.
 - A reject's credit comes first out of any refund made with or after its shipment, oldest first, even
   if the cost has risen since. So the same surcharge isn't paid back twice.
 - If the rest of the credit reopens a mold that was paid off, the surcharge starts again, spread over

@@ -51,6 +51,10 @@ pub spec fn Action.refunds_before(self) -> Size {
   if self is :reject(_, billing) { billing.refunds_before } else { 0 }
 }
 
+pub spec fn Action.rejected_rate(self) -> Sen {
+  if self is :reject(_, billing) { billing.rate } else { 0 }
+}
+
 // What the action adds to the surcharge on good pieces, in sen, if today's rate is `rate`.
 pub spec fn Action.accrues(self, rate: Int) -> Int {
   match self {
@@ -260,6 +264,14 @@ pub fn Account.after(self, action: Action, demand: Demand, unit: Unit) -> Step f
   claim if succeeds and action is :reject(pieces, billing) {
     result.account.accrued == @accrued - pieces * billing.rate
       and result.amounts.net() <= if demand is :ended { @owed() } else { 0 }
+  }
+
+  // With no forecast, or with just a paid-off mold's rejects to make again, the surcharge passes
+  // neither the last rate nor theirs.
+  claim if succeeds and action is :reject(pieces, billing) {
+    if demand.remaining() == 0 or (demand.remaining() == pieces and @owed() == 0) {
+      result.account.surcharge() < max(@rate, billing.rate) + unit.in_sen()
+    }
   }
 
   // A lump sum is charged only when demand has ended, and then it leaves nothing owed.

@@ -12,8 +12,8 @@ import ./terms {
   agreed_cap, agreed_payment, agreed_share, belongs_to, billed_rate, billing_for,
   charges_only_extra_work, design, earned_by, event_id_of, follows_all_refunds, forecast_added,
   forecast_left, good_in, has_share, is_paid_by_wear, is_split_by_forecast, is_valid, maker_share,
-  next_design, refunds_before, replacement_share, respreads, ships_or_forecasts, total_forecast,
-  was_billed, wear_follows,
+  keeps_rejects_out, next_design, refunds_before, rejected_rate, replacement_share, respreads,
+  ships_or_forecasts, total_forecast, was_billed, wear_follows,
 }
 import ./units { Quantity, Sen, TooLarge, Yen, quantity, yen }
 
@@ -95,7 +95,14 @@ internal fn for_event(books: Ledger, event: Event) -> Change {
   claim if succeeds and event is :reject(_) {
     result.part is some(now)
       and books.parts.get(now.id) is some(was)
-      and identical(now, Part { ..was, good: now.good })
+      and identical(now, Part { ..was, good: now.good, forecast: now.forecast })
+  }
+
+  claim if succeeds { result.restores_only_paid_forecasts(books) }
+  claim if succeeds {
+    every id: AccountId {
+      result.action(id).rejected_rate() == rejected_rate(event, books, id)
+    }
   }
 
   claim if succeeds {
@@ -113,10 +120,7 @@ internal fn for_event(books: Ledger, event: Event) -> Change {
 
   claim if succeeds {
     every id: Text {
-      identical(
-        design(books.part_after(result.part, id)),
-        next_design(design(books.parts.get(id)), event, id),
-      )
+      identical(design(books.part_after(result.part, id)), next_design(books, event, id))
     }
   }
 
@@ -294,19 +298,26 @@ fn reject(books: Ledger, rejection: Rejection) -> Change {
     }
   }
 
+  claim if succeeds { result.restores_only_paid_forecasts(books) }
+  claim if succeeds {
+    every id: AccountId {
+      result.action(id).rejected_rate() == rejected_rate(:reject(rejection), books, id)
+    }
+  }
+
   event_id = unused_id(books, :reject, rejection.id)
   pieces = rejection.quantity
   shipment =
     books.shipments.get(rejection.shipment) else fail Refusal.unknown(:shipment, rejection.shipment)
   if pieces > shipment.good { fail Refusal.too_many_rejects(shipment.id, shipment.good) }
 
-  // The pieces go back into the forecast of today's molds. After a design change, those may differ
-  // from the molds that they were billed for.
+  // Any pieces that go back into the forecast are for today's molds. After a design change, those
+  // may differ from the molds that they were billed for.
   part = books.parts[shipment.part]
   var actions = for_each(part.accounts(), :reject(pieces, Billing {}))
   for done, surcharge in shipment.surcharges {
     invariant every id, action in actions {
-      action is :reject(_, _) and id.customer == part.customer
+      action is :reject(rejected, _) and rejected == pieces and id.customer == part.customer
     }
 
     invariant every id: AccountId {
@@ -317,9 +328,9 @@ fn reject(books: Ledger, rejection: Rejection) -> Change {
     }
 
     invariant every id: AccountId {
-      (actions.get(id) else :respread).accrues(0)
+      (actions.get(id) else :respread).rejected_rate()
         == if id.customer == part.customer {
-          -(pieces * billing_for(shipment.surcharges[..done], id.mold).rate)
+          billing_for(shipment.surcharges[..done], id.mold).rate
         } else {
           0
         }
@@ -329,12 +340,34 @@ fn reject(books: Ledger, rejection: Rejection) -> Change {
       :reject(pieces, surcharge.billing)
   }
 
+  good = part.good - pieces
+  forecast = if forecast_has_ended(books, part) { min(part.forecast, good) } else { part.forecast }
   Change {
-    part: Part { ..part, good: part.good - pieces },
+    part: Part { ..part, good, forecast },
     shipment: Shipment { ..shipment, good: shipment.good - pieces },
     actions,
     event_id,
   }
+}
+
+// Whether rejected pieces stay out of the part's forecast. If they went back, they alone would have
+// to carry a mold's balance, or the surcharge of more pieces than went back.
+fn forecast_has_ended(books: Ledger, part: Part) -> Bool {
+  proved require identical(books.parts.get(part.id), part)
+
+  claim succeeds and result == keeps_rejects_out(books, part)
+
+  // This is only for speed, since the part's own forecast counts toward each of its molds.
+  if not part.is_active or part.remaining() > 0 { return false }
+
+  for id in part.accounts() {
+    if (books.accounts[id].owed() > 0 or part.good > part.forecast)
+        and books.demand(id).remaining() == 0 {
+      return true
+    }
+  }
+
+  false
 }
 
 fn scrap(books: Ledger, loss: Scrap) -> Change {

@@ -275,7 +275,7 @@ pub fn Ledger.record(edit self, event: Event) -> Outcome fails Refusal {
   // pressed.
   claim if succeeds {
     every id: Text {
-      identical(design(@parts.get(id)), next_design(design((old @parts).get(id)), event, id))
+      identical(design(@parts.get(id)), next_design(old self, event, id))
     }
   }
 

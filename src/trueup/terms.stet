@@ -3,7 +3,7 @@ import ./account { Account, Amounts, Billing }
 import ./events { Event, Posting, Replacement }
 import ./ledger { Ledger }
 import ./records { AccountId, EventId, Mold, Part, Shipment, Surcharge }
-import ./units { Price, Sen, Unit, Yen }
+import ./units { Price, Quantity, Sen, Unit, Yen }
 
 // The share of a mold's cost that this event agrees for an account, if it agrees one.
 pub spec fn agreed_share(event: Event, id: AccountId) -> Yen? {
@@ -76,6 +76,7 @@ pub spec fn wanted(part: Part?, id: AccountId) -> Int {
 // The pieces that all of the customer's parts still forecast from the mold.
 pub spec fn forecast_left(parts: Map<Text, Part>, id: AccountId) -> Int {
   claim result >= 0
+  claim every _, part in parts { wanted(part, id) <= result }
 
   parts.entry_list().sum(entry => wanted(entry.value, id))
 }
@@ -218,8 +219,26 @@ pub spec fn design(part: Part?) -> Part? {
   if part is some(known) { Part { ..known, good: 0 } } else { none }
 }
 
-// A part's design after this event, given its design before.
-pub spec fn next_design(was: Part?, event: Event, id: Text) -> Part? {
+// Whether rejected pieces stay out of a part's forecast, on the books just before the reject.
+pub spec fn keeps_rejects_out(books: Ledger, part: Part) -> Bool {
+  part.is_active and any mold in part.molds {
+    id = AccountId { mold, customer: part.customer }
+    forecast_left(books.parts, id) == 0
+      and (books.account(id).owed() > 0 or part.good > part.forecast)
+  }
+}
+
+// A part's design after this event, given the books before it.
+pub spec fn next_design(books: Ledger, event: Event, id: Text) -> Part? {
+  if event is :reject(rejection)
+      and books.shipments.get(rejection.shipment)?.part == id
+      and books.parts.get(id) is some(part)
+      and keeps_rejects_out(books, part)
+      and Quantity.of(part.good - rejection.quantity) is some(good) {
+    return design(Part { ..part, forecast: min(part.forecast, good) })
+  }
+
+  was = design(books.parts.get(id))
   match (event, was) {
     (:part(new), _) if new.id == id => Part {
       id,

@@ -27,6 +27,16 @@ internal spec fn Change.touches_its_molds(self, parts: Map<Text, Part>) -> Bool 
   }
 }
 
+// Whether rejects only give a mold a forecast again if it's paid off, and then all of them go back.
+internal spec fn Change.restores_only_paid_forecasts(self, books: Ledger) -> Bool {
+  every id: AccountId {
+    if @action(id) is :reject(pieces, _) and forecast_left(books.parts, id) == 0 {
+      added = forecast_added(books.parts, @part, id)
+      added == 0 or (added == pieces and books.account(id).owed() == 0)
+    }
+  }
+}
+
 // Whether every shipment will still be of a known part, for the same customer.
 internal spec fn Change.keeps_customers(self, parts: Map<Text, Part>) -> Bool {
   (if @shipment is some(shipment) { parts.has(shipment.part) })

@@ -5,6 +5,7 @@ part of ledger
 fn Ledger.settle(self, change: Change) -> Map<AccountId, Step> {
   proved require change.touches_its_molds(@parts)
   proved require change.respreads_for_rounding(self)
+  proved require change.restores_only_paid_forecasts(self)
   proved require every id, action in change.actions {
     @account(id).accrued + action.accrues(@account(id).surcharge()) >= 0
   }
@@ -77,6 +78,15 @@ fn Ledger.settle(self, change: Change) -> Map<AccountId, Step> {
       if change.action(id) is :reject(_, _)
           and (@account(id).owed() == 0 or not @is_unused(id, change.part) or not @users.has(id)) {
         step.amounts.net() <= 0
+      }
+    }
+  }
+
+  claim if succeeds {
+    every id, step in result {
+      if change.action(id) is :reject(_, billing) and forecast_left(@parts, id) == 0 {
+        step.account.surcharge()
+          < max(@account(id).rate, billing.rate) + @unit_after(change, id.customer).in_sen()
       }
     }
   }
