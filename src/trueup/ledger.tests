@@ -742,3 +742,29 @@ test "rejects go back into the forecast while another part has some left for the
   expect forecast_and_status(books) == (150_000, :recovering)
   expect books.unit_price(each("A", "B")) == 105
 }
+
+test "a replacement has to last for the forecast that the old mold should have made" {
+  var books = long_lived_mold(150_000, [ship("S1", "A", 100_000)])
+  expect books.record(worn_out("M", each(0, 900_000), each(20_000, 49_999))) fails Refusal(_)
+
+  at_makers_cost = Outcome { replacement: replaced(:should_have_lasted, 900_000, []) }
+  expect books.record(worn_out("M", 900_000, 50_000)) == at_makers_cost
+  _ = books.record(ship("S2", "A", 20_000))
+  expect books.record(worn_out("M", 900_000)) == at_makers_cost
+  expect books.unit_price("A") == 106.67
+}
+
+test "a replacement has to make up the old mold's shortfall, if more than that is forecast" {
+  var books = long_lived_mold(400_000, [ship("S", "A", 190_000)])
+  expect books.record(worn_out("M", 900_000, 9999)) fails Refusal(_)
+  expect books.record(worn_out("M", 900_000, 10_000)) == Outcome {
+    replacement: replaced(:early_wear, 45_000, [("Aoba", 855_000)]),
+    prices: [repriced("A", 102.5, 106.58)],
+  }
+}
+
+test "after a full life, a replacement may have any rated life" {
+  var books = long_lived_mold(400_000, [ship("S", "A", 200_000)])
+  expect books.record(worn_out("M", 900_000, 1)).replacement
+    == replaced(:full_life, 0, [("Aoba", 900_000)])
+}
