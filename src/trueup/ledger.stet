@@ -316,6 +316,13 @@ pub fn Ledger.record(edit self, event: Event) -> Outcome fails Refusal {
     }
   }
 
+  // The new mold is rated for all of the forecast that the old one was still rated to make.
+  claim if succeeds and event is :replace(worn) and (old @molds).get(worn.mold) is some(was) {
+    @molds.get(worn.mold) is some(now)
+      and now.rated_life - now.pressed
+        >= min(was.rated_life - was.pressed, total_forecast(old @parts, was))
+  }
+
   claim if succeeds {
     every id, mold in @molds {
       mold.maker_paid
