@@ -27,6 +27,7 @@
 16. Nobody pays for replacing a mold that has pressed pieces until some forecast needs it.
 17. If I had no forecast left for a mold, a reject never takes its surcharge above both its last rate
     and what the rejected pieces carried, apart from rounding to whole yen.
+18. A mold that wears out early is replaced by one rated for all the work that the maker owes.
 
 ## Other rules
 - A shipment is billed whole at the price in force, and the same outcome refunds any excess.
@@ -102,6 +103,9 @@
 - What was owed on a worn mold is still owed after it's replaced.
 - With no forecast left for a mold from any customer, its replacement is refused, unless it costs
   nothing or the old mold pressed nothing.
+- After early wear, the work that the maker owes is the lower of the shortfall and all that's still
+  forecast from the mold, by every customer. A replacement that's rated for less is refused, naming the
+  mold and that number, even if it costs nothing.
 - Customers may share a mold. Each has an agreed share of its cost, which is recovered and settled
   by itself. One customer's active part doesn't put off another's lump sum.
 - A customer's part can use a mold only if they have an agreed share of its cost, which may be zero.

@@ -144,6 +144,15 @@ test "a bad line is named, and nothing is printed" with scenarios {
   })
 }
 
+test "a replacement that's too short-lived is refused with the life that it needs" with scenarios {
+  line = `{"type":"replace","mold":"M","cost":900,"rated_life":99}`
+  problem = "mold M wore out early, so its replacement needs a rated life of at least 100"
+  with_tool(() => {
+    expect run_command("", input: [mold, part, line].join("\n"))
+      == CommandResult { exit_code: 1, stderr: "trueup: line 3: {problem}\n" }
+  })
+}
+
 test "a repeated line with an id is named, with its type and its id" with scenarios {
   (line, record) = each(
     (`{"type":"reject","id":"X","shipment":"S","quantity":120}`, "reject X"),

@@ -346,8 +346,7 @@ fn Auditor.replace_mold(edit self, mold: Str, money: Money, new_life: Life?, sli
   life = @tools[mold].rated_life
   if remaining == 0 and money != 0 and used != 0 { return @refuses(event, :no_forecast(mold)) }
   if used < life and new_life is some(rated) and rated < life - used and rated < remaining {
-    expect @books.record(event) fails Refusal(_)
-    return
+    return @refuses(event, :too_short_lived(mold, min(life - used, remaining)))
   }
 
   (reason, due) = if used >= life {

@@ -298,6 +298,7 @@ fn reject(books: Ledger, rejection: Rejection) -> Change {
     }
   }
 
+  claim if succeeds { result.touches_its_molds(books.parts) }
   claim if succeeds { result.restores_only_paid_forecasts(books) }
   claim if succeeds {
     every id: AccountId {
@@ -443,6 +444,12 @@ fn replace_mold(books: Ledger, worn: WornMold) -> Change {
 
   // Who pays depends on the forecast, and a later one doesn't reopen the decision.
   if remaining == 0 and worn.cost > 0 and mold.pressed > 0 { fail Refusal.no_forecast(mold.id) }
+
+  // A shorter mold would give its full life, and leave the customers to pay for the next.
+  rated_life = worn.rated_life else mold.rated_life
+  work_owed = min(mold.rated_life - mold.pressed, remaining)
+  if rated_life < work_owed { fail Refusal.too_short_lived(mold.id, work_owed) }
+
   decision = replacement.decide(worn.cost, mold.rated_life, mold.pressed, remaining)
 
   // Those who will use the new mold pay for it, so a customer who has left pays nothing.
@@ -476,7 +483,7 @@ fn replace_mold(books: Ledger, worn: WornMold) -> Change {
 
   new_mold = Mold {
     ..mold,
-    rated_life: worn.rated_life else mold.rated_life,
+    rated_life,
     pressed: 0,
     maker_paid: yen(mold.maker_paid + decision.maker_pays),
   }

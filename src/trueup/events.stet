@@ -94,6 +94,7 @@ pub type Refusal =
   | discontinued(part: Text)
   | too_many_rejects(shipment: Text, good: Quantity)
   | no_forecast(mold: Text)
+  | too_short_lived(mold: Text, work_owed: Quantity)
   | too_large
 
 // Each kind of record has its own ids. One that's given no id counts each time that it's entered.
@@ -109,6 +110,8 @@ pub Refusal is Shown {
       :discontinued(part) => "part {part} is discontinued"
       :too_many_rejects(shipment, good) => "shipment {shipment} has only {good} left to reject"
       :no_forecast(mold) => "mold {mold} has no forecast left to spread a replacement over"
+      :too_short_lived(mold, work_owed) =>
+        "mold {mold} wore out early, so its replacement needs a rated life of at least {work_owed}"
       :too_large => "an amount, a price or a quantity would be too large"
     }
   }

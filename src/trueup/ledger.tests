@@ -745,7 +745,9 @@ test "rejects go back into the forecast while another part has some left for the
 
 test "a replacement has to last for the forecast that the old mold should have made" {
   var books = long_lived_mold(150_000, [ship("S1", "A", 100_000)])
-  expect books.record(worn_out("M", each(0, 900_000), each(20_000, 49_999))) fails Refusal(_)
+  expect books.record(
+    worn_out("M", each(0, 900_000), each(20_000, 49_999))
+  ) fails Refusal.too_short_lived("M", 50_000)
 
   at_makers_cost = Outcome { replacement: replaced(:should_have_lasted, 900_000, []) }
   expect books.record(worn_out("M", 900_000, 50_000)) == at_makers_cost
@@ -756,7 +758,7 @@ test "a replacement has to last for the forecast that the old mold should have m
 
 test "a replacement has to make up the old mold's shortfall, if more than that is forecast" {
   var books = long_lived_mold(400_000, [ship("S", "A", 190_000)])
-  expect books.record(worn_out("M", 900_000, 9999)) fails Refusal(_)
+  expect books.record(worn_out("M", 900_000, 9999)) fails Refusal.too_short_lived("M", 10_000)
   expect books.record(worn_out("M", 900_000, 10_000)) == Outcome {
     replacement: replaced(:early_wear, 45_000, [("Aoba", 855_000)]),
     prices: [repriced("A", 102.5, 106.58)],

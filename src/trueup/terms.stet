@@ -397,9 +397,13 @@ pub spec fn is_valid(event: Event, books: Ledger) -> Bool {
     :redesign(new) =>
       is_active(books, new.part) and may_use(books, books.parts[new.part].customer, new.molds)
     :discontinue(notice) => is_active(books, notice.part)
-    // With no forecast left, the new mold has to be free, or the old one unused.
+    // With no forecast left, the new mold has to be free, or the old one unused. A rated life has
+    // to cover the old one's shortfall, or else the forecast.
     :replace(worn) => books.molds.get(worn.mold) is some(mold)
       and (total_forecast(books.parts, mold) > 0 or worn.cost == 0 or mold.pressed == 0)
+      and if worn.rated_life is some(life) {
+        mold.pressed + life >= mold.rated_life or life >= total_forecast(books.parts, mold)
+      }
     :cap(new) => has_share(books.molds.get(new.mold), new.customer)
     :payment(new) => has_share(books.molds.get(new.mold), new.customer)
     :rounding(new) => any id, _ in books.accounts { id.customer == new.customer }
