@@ -153,6 +153,31 @@ test "a replacement that's too short-lived is refused with the life that it need
   })
 }
 
+test "a null amount or cap is refused, naming the line and the field" with scenarios {
+  (line, field) = each(
+    (`{"type":"payment","id":"P","mold":"M","customer":"青葉","amount":null}`, "amount"),
+    (`{"type":"cap","mold":"M","customer":"青葉","per_piece": null}`, "per_piece"),
+  )
+  with_tool(() => {
+    result = run_command("", input: [mold, part, line].join("\n"))
+    expect (result.exit_code, result.stdout) == (1, "")
+    expect result.stderr.starts_with("trueup: line 3: \"{field}\": ")
+  })
+}
+
+test "an id may be null, or the text null" with scenarios {
+  journal_lines: List<Text> = [
+    mold,
+    part,
+    `{"type":"scrap","id":null,"part":"A","quantity":5}`,
+    `{"type":"payment","id":"null","mold":"M","customer":"青葉"}`,
+  ]
+  with_tool(() => {
+    output = run_command("--json", input: journal_lines.join("\n")).stdout
+    expect output.contains(`"payment":1000,`) and output.contains(`"pressed":5,`)
+  })
+}
+
 test "a repeated line with an id is named, with its type and its id" with scenarios {
   (line, record) = each(
     (`{"type":"reject","id":"X","shipment":"S","quantity":120}`, "reject X"),
