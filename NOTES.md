@@ -116,6 +116,8 @@
   as unreadable.
 - Each of those four types has its own ids, apart from those of shipments, parts and molds. A
   refused record doesn't use up its id, and one with no id counts each time that it's entered.
+- A payment's `amount` or a cap's `per_piece` may be left out, but a null there makes the line
+  unreadable. In any other optional field, null is the same as leaving it out.
 - Names are compared exactly, and a part's id is unique across customers.
 - Unit prices go to the sen (0.01 yen), and all that's billed or refunded is whole yen. There's no
   tax or interest.

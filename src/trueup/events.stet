@@ -63,6 +63,10 @@ pub data Cap { mold: Text, customer: Text, per_piece: Price? = none }
 // Money toward a mold, outside any price. It's all that's owed if no amount is given.
 pub data Payment { id: Text, mold: Text, customer: Text, amount: Yen? = none }
 
+// Exports write an empty cell as null, which mustn't lift a cap or bill all that's owed.
+pub Cap is Json { null_is_none = false }
+pub Payment is Json { null_is_none = false }
+
 // What the customer's surcharges are rounded to from now on, for all of their molds and any that
 // they get a share of later. Every customer starts at sen.
 pub data Rounding { customer: Text, to: Unit }
