@@ -770,3 +770,51 @@ test "after a full life, a replacement may have any rated life" {
   expect books.record(worn_out("M", 900_000, 1)).replacement
     == replaced(:full_life, 0, [("Aoba", 900_000)])
 }
+
+// A small reject has left M's last rate at one sen, and further orders have paid it off.
+fn paid_off_at_one_sen(later: [Event]) -> Ledger {
+  history = [ship("S1", "A", 150_000), reject("S1", 75), ship("S2", "A", 2000)]
+  long_lived_mold(150_000, history + later)
+}
+
+test "a surcharge starts again at the rejected pieces' rate, if the last rate is lower" {
+  var books = paid_off_at_one_sen([])
+  expect books.record(reject("S1", 1000)) == Outcome {
+    postings: [posting("M", Amounts { reject_credit: 6670, already_refunded: 19 })],
+    prices: [repriced("A", 100, 106.67)],
+  }
+
+  expect books.record(ship("S3", "A", 1000)) == Outcome {
+    postings: [posting("M", Amounts { surcharge: 6670, refund: 19 })],
+    prices: [repriced("A", 106.67, 100)],
+  }
+}
+
+test "the rejected pieces' rate is capped and rounded like any other" {
+  (terms, now) = each((cap("M", 5), Price.units(10_500)), (rounding(:yen), Price.units(10_700)))
+  var books = paid_off_at_one_sen([terms])
+  expect books.record(reject("S1", 1000)).prices == [repriced("A", 100, now)]
+}
+
+test "the rejected pieces' rate puts no more on one piece than is owed" {
+  var books = paid_off_at_one_sen([])
+  expect books.record(reject("S1", 3)).prices == [repriced("A", 100, 100.26)]
+  expect statement.of(books).accounts[0].owed == 1
+}
+
+test "a surcharge starts again at the last rate, if the rejected pieces' rate is lower" {
+  var books = million_yen_mold(100_000, [
+    ship("S1", "A", 50_000),
+    forecast("A", 75_000),
+    ship("S2", "A", 25_000),
+  ])
+  _ = books.record(ship("S3", "A", 1))
+  expect books.record(reject("S1", 1000)).prices == [repriced("A", 100, 120)]
+}
+
+test "a reject with no forecast left doesn't raise a surcharge that's still running" {
+  var books =
+    million_yen_mold(100_000, [ship("S", "A", 20_000), forecast("A", 820_000), forecast("A", 0)])
+  expect books.record(reject("S", 1000)).prices.is_empty()
+  expect books.unit_price("A") == 101
+}
