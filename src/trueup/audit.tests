@@ -188,6 +188,13 @@ fn Auditor.rate_over(self, tab: Tab, pieces: Int) -> Int {
   (tab.owed() * 100 - @earned(tab) % 100).ceil_div(pieces)
 }
 
+// The rate that the pieces which this event rejects had carried for the tab's mold.
+fn Auditor.carried(self, event: Event, tab: Tab) -> Int {
+  :reject(rejection) = event else return 0
+  delivery = @deliveries[rejection.shipment.to_int() else panic("a shipment's id is its position")]
+  if delivery.customer == tab.customer { delivery.rates.get(tab.mold) else 0 } else { 0 }
+}
+
 fn names(molds: Molds) -> List<Text> { molds.map(mold => "{mold.name}") }
 
 fn id_on(slip: Slip?) -> Text? { slip.map(known => "{known.name}") }
@@ -451,7 +458,7 @@ fn Auditor.check(edit self, event: Event, outcome: Outcome, customers: [Text], m
       needed = @rate_over(tab, @remaining(tab))
       tab.rate = if is_revised { needed } else { max(in_price, needed) }
     } else if tab.owed() > 0 and (is_revised or was_paid_off) {
-      tab.rate = min(tab.rate, @rate_over(tab, 1))
+      tab.rate = min(max(tab.rate, @carried(event, tab)), @rate_over(tab, 1))
     }
 
     if tab.owed() > 0 and tab.cap is some(most) and tab.rate > most { tab.rate = most }

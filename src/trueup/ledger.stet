@@ -406,6 +406,16 @@ pub fn Ledger.record(edit self, event: Event) -> Outcome fails Refusal {
     }
   }
 
+  // If they reopen a mold with no forecast left, shipping as many again pays it off, unless the cap
+  // prevents that.
+  claim if succeeds and event is :reject(rejection) {
+    every id: AccountId {
+      if (old self).account(id).owed() == 0 and forecast_left(@parts, id) == 0 {
+        is_on_course(@account(id), rejection.quantity, @unit(id.customer))
+      }
+    }
+  }
+
   claim if succeeds and event is :scrap(_) { result.postings.is_empty() }
 
   // All that can fail comes before the first edit.
