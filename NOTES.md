@@ -40,8 +40,9 @@
   first of them brings a true-up.
 - When an event respreads a mold, or a reject starts its surcharge again, and no forecast is left,
   the surcharge is the lower of the last rate and the rate that a forecast of one more piece would
-  give. That becomes the last rate. An event that leaves nothing owed leaves the last rate alone,
-  as a true-up does, or a payment in full, or a cap on a mold that's paid off.
+  give. A reject starts from the rate that its pieces carried for that mold, if that's higher than the
+  last rate. The result becomes the last rate. An event that leaves nothing owed leaves the last rate
+  alone, as a true-up does, or a payment in full, or a cap on a mold that's paid off.
 - A cap is for one customer's account for one mold, and may be 0. It lasts, through revisions,
   replacements and being paid off, until another `cap` record replaces or lifts it. That record moves
   no money, and a cap plays no part in who pays for a replacement.
@@ -66,8 +67,8 @@
 - For a customer in whole yen, whenever a surcharge is set, raised or started again, it's what the
   other rules give, rounded up to a whole yen, or down if that would pass the cap. That becomes the last
   rate. So going back to sen with no forecast left doesn't undo the rounding.
-- Rejects are credited at the rate that they were billed. They raise the rate only if the forecast
-  would otherwise fall short, and never lower a running surcharge.
+- Rejects are credited at the rate that they were billed. They raise a running surcharge only if the
+  forecast would otherwise fall short, and never lower one.
 - Rejected pieces stay out of an active part's forecast if, just before the reject, one of its molds
   had no forecast left from that customer, and either they owed money on that mold or the part's good
   pieces exceeded its forecast. The forecast then drops to the good pieces, if those are now fewer, so

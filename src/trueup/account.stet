@@ -169,11 +169,19 @@ pub spec fn Account.rose_only_as_needed(self, was: Account, pieces: Int, unit: U
   pieces == 0 or @surcharge() <= was.surcharge() or @needs_its_rate(pieces, unit)
 }
 
-// Whether the rate is right for an account with no forecast left. A respread or a restart lowers it
-// to what one more piece would have to carry, rounds it up and caps it. Nothing else moves it.
-pub spec fn Account.follows_last_rate(self, was: Account, is_respread: Bool, unit: Unit) -> Bool {
+// Whether the rate is right for an account with no forecast left. A respread or a restart takes the
+// higher of the last rate and any rejected pieces', lowers it to what one more piece would have to
+// carry, rounds it up and caps it. Nothing else moves it.
+pub spec fn Account.follows_last_rate(
+  self,
+  was: Account,
+  is_respread: Bool,
+  rejected_rate: Int,
+  unit: Unit,
+) -> Bool {
   if @owed() > 0 and (is_respread or was.owed() == 0) {
-    exact = min(was.rate, (@cost() - @billed_outright() + @refunds) * 100 - @accrued)
+    start = max(was.rate, rejected_rate)
+    exact = min(start, (@cost() - @billed_outright() + @refunds) * 100 - @accrued)
     uncapped = if unit is :yen { (exact + 99) / 100 * 100 } else { exact }
     if @cap is some(most) and most < uncapped { @is_at_cap(unit) } else { @rate == uncapped }
   } else {
@@ -274,6 +282,11 @@ pub fn Account.after(self, action: Action, demand: Demand, unit: Unit) -> Step f
     }
   }
 
+  // With no forecast, as many pieces again pay off a mold that they reopen, if the cap allows.
+  claim if succeeds and action is :reject(pieces, _) and demand.remaining() == 0 and @owed() == 0 {
+    result.account.is_covered_by(pieces) or result.account.is_at_cap(unit)
+  }
+
   // A lump sum is charged only when demand has ended, and then it leaves nothing owed.
   claim if succeeds and demand is not :ended { result.amounts.lump_sum == 0 }
   claim if succeeds and demand is :ended { result.account.owed() == 0 }
@@ -310,7 +323,7 @@ pub fn Account.after(self, action: Action, demand: Demand, unit: Unit) -> Step f
     if demand.remaining() > 0 {
       result.account.rate == @rate or result.account.needs_its_rate(demand.remaining(), unit)
     } else {
-      result.account.follows_last_rate(self, action.is_revision(), unit)
+      result.account.follows_last_rate(self, action.is_revision(), action.rejected_rate(), unit)
     }
   }
 
@@ -369,9 +382,16 @@ pub fn Account.after(self, action: Action, demand: Demand, unit: Unit) -> Step f
   var rate = @rate
   if owed > lump_sum + true_up {
     // With no forecast left, further orders carry the last rate, or less if one piece needs less.
+    // That rate may be only a sen, so a reject that reopens the mold starts from its own if higher.
+    last = if action is :reject(_, billing) and @owed() == 0 {
+      max(@rate, billing.rate)
+    } else {
+      @rate
+    }
+
     owed_sen = owed * sen_per_yen - accrued % sen_per_yen
     remaining = demand.remaining()
-    needed = if remaining > 0 { spread(owed_sen, remaining) } else { min(@rate, owed_sen) }
+    needed = if remaining > 0 { spread(owed_sen, remaining) } else { min(last, owed_sen) }
     rate = action.next_rate(@surcharge(), unit.round_up(needed))
 
     // Rounding up mustn't pass the cap, so a customer in whole yen stops at the yen below it.

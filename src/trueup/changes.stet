@@ -88,8 +88,10 @@ internal fn for_event(books: Ledger, event: Event) -> Change {
     }
   }
 
-  claim if succeeds and event is :reject(_) {
-    every _, action in result.actions { action is :reject(_, _) }
+  claim if succeeds and event is :reject(rejection) {
+    every _, action in result.actions {
+      action is :reject(pieces, _) and pieces == rejection.quantity
+    }
   }
 
   claim if succeeds and event is :reject(_) {

@@ -206,8 +206,8 @@ pub fn Ledger.record(edit self, event: Event) -> Outcome fails Refusal {
   }
 
   // A shipment leaves the rates, and a new rate is the lowest that recovers the cost over the
-  // forecast. With none left, it's the last rate, or what one piece needs if that's less. Both
-  // are in the customer's unit, and a cap can lower either.
+  // forecast. With none left, it's the higher of the last rate and any rejected pieces', or what
+  // one piece needs if that's less. Both are in the customer's unit, and a cap can lower either.
   claim if succeeds {
     every id: AccountId {
       if forecast_left(@parts, id) > 0 {
@@ -218,6 +218,7 @@ pub fn Ledger.record(edit self, event: Event) -> Outcome fails Refusal {
         @account(id).follows_last_rate(
           (old self).account(id),
           respreads(event, result.replacement, old self, id),
+          rejected_rate(event, old self, id),
           @unit(id.customer),
         )
       }

@@ -93,6 +93,16 @@ fn Ledger.settle(self, change: Change) -> Map<AccountId, Step> {
 
   claim if succeeds {
     every id, step in result {
+      if change.action(id) is :reject(pieces, _)
+          and @account(id).owed() == 0
+          and @forecast_after(change.part, id) == 0 {
+        is_on_course(step.account, pieces, @unit_after(change, id.customer))
+      }
+    }
+  }
+
+  claim if succeeds {
+    every id, step in result {
       step.amounts.pays_back_fairly(@account(id), step.account, change.action(id).refunds_before())
     }
   }
@@ -110,6 +120,7 @@ fn Ledger.settle(self, change: Change) -> Map<AccountId, Step> {
         step.account.follows_last_rate(
           @account(id),
           change.action(id).is_revision(),
+          change.action(id).rejected_rate(),
           @unit_after(change, id.customer),
         )
       }
