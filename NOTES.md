@@ -1,10 +1,14 @@
 # Notes
 
 ## Open questions
-- What should a customer in whole yen pay under a cap that isn't a whole yen? Rounding up can pass the
-  cap, which rule 11 forbids, and stopping at the cap breaks rule 14. So in just that case the surcharge
-  is the cap rounded down, and the true-up collects the rest. A cap of 6.80 turns 6.67 into 6, and a cap
-  under one yen gives 0. Sales can avoid that by agreeing a cap in whole yen.
+In both, mold M is rated for 200,000 pieces and costs Aoba 1,000,000 yen, and the program does as agreed.
+- Should rejects stay out of the forecast of a part's other molds, if those still have some? Say that A
+  forecasts 150,000 from M and from a like mold N, and B forecasts 10 from N. Ship 150,001 of A, and
+  reject 1,000. M has no forecast left, so none go back, and B's 10 pieces carry all of N's balance. B
+  goes from 100.00 to 716.34, where it would be 106.11 if they went back. Rule 17 doesn't cover N.
+- Should a customer pay toward a replacement that's rated for only the work that the maker owes? With a
+  forecast of 400,000 and 190,000 shipped, Aoba pays 855,000 of 900,000 for a mold rated for 10,000, and
+  then all of the next one. That sits badly with rule 8, since the first gives them no extra work.
 
 ## Rules that must always hold
 1. Once I've paid for a mold, its surcharge stops, and anything I paid over comes back to the yen.
@@ -65,8 +69,10 @@
 - A `rounding` record respreads each of that customer's accounts, even if it repeats their choice. It
   moves no money, and is refused for a customer with no agreed share of any mold. A share of 0 counts.
 - For a customer in whole yen, whenever a surcharge is set, raised or started again, it's what the
-  other rules give, rounded up to a whole yen, or down if that would pass the cap. That becomes the last
+  other rules give, rounded up to a whole yen, but no more than the cap. That becomes the last
   rate. So going back to sen with no forecast left doesn't undo the rounding.
+- In whole yen, a cap with sen counts as the whole yen below it, and the true-up collects the rest. A
+  cap of 6.80 turns 6.67 into 6, and a cap under one yen gives 0.
 - Rejects are credited at the rate that they were billed. They raise a running surcharge only if the
   forecast would otherwise fall short, and never lower one.
 - Rejected pieces stay out of an active part's forecast if, just before the reject, one of its molds
@@ -94,7 +100,7 @@
   shortfall) ÷ work left, rounded down to the yen, and the maker pays the rest. The shortfall is the
   old mold's rated life less all that it pressed. The work left is all that's still forecast from the
   mold, by every customer, but at most the old mold's rated life.
-- That fraction is of the new mold's whole cost, and its own rated life plays no part. A later
+- That fraction is of the new mold's whole cost, and its own rated life doesn't change it. A later
   forecast doesn't reopen the decision.
 - Customers split a replacement by what each still forecasts from the mold, and not by who wore out
   the old one. So a customer who has left pays nothing.

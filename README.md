@@ -41,6 +41,9 @@ Each line is a JSON object, whose `type` is one of these. A `?` marks an optiona
 A line is refused if its `id` was already recorded for the same type. So give each `reject`, `scrap`
 and `replace` an id, since one that has none counts each time that it's entered.
 
+A payment's `amount` and a cap's `per_piece` may be left out, but a line with `null` there is refused.
+Any other optional field may be `null`.
+
 The money in the results is for tooling only, and leaves out the parts' base prices. For each
 posting, the customer pays
 `surcharge + lump_sum + payment + true_up - refund - reject_credit + already_refunded`.
@@ -48,6 +51,22 @@ posting, the customer pays
 A journal of a million shipments of 10,000 parts takes 8 to 25 seconds and 1.3 GB, with 20 parts to
 a mold. An event takes longer the more parts have ever used its molds, or customers share them. A
 `rounding` looks through every account, so 10,000 of them over 10,000 accounts take about a second.
+
+## When a forecast runs out, or a mold wears out
+
+Keep the forecasts up to date, because of two limits.
+
+- **Enter a new forecast before a replacement,** since a later one doesn't reopen the decision on who
+  pays. With no forecast left at all, a replacement is refused, unless it costs nothing or the old mold
+  pressed nothing. But the program can't tell that a forecast with some pieces left is stale.
+- **A last rate, however high or low, can last until there's a forecast.** Orders beyond the forecast
+  carry it while money is owed, and the statement says "needs a forecast".
+
+When a mold wears out early, the maker owes its shortfall, or all that's still forecast from it if that's
+less. A replacement that's rated for fewer pieces is refused. Enter a stopgap with the life that the
+maker guarantees.
+
+A reject can lower a part's forecast, if one of its molds had none left. NOTES.md says when.
 
 ## Caps and payments
 
@@ -141,8 +160,9 @@ and statement.stet, and terms.stet defines their words.
   that's lower. Nothing else lowers a surcharge until the mold is paid for. While any forecast is left,
   no surcharge is raised or started again at more than that forecast needs.
 - **No forecast left.** A surcharge that's respread or started again then keeps its last rate, but no
-  more than the cap, or than one piece needs to pay off the mold. Remembering that rate after a mold is
-  paid off is only tested.
+  more than the cap, or than one piece needs to pay off the mold. A reject that reopens a mold starts from
+  the rate that its pieces carried, if that's higher. So shipping as many again pays the mold off, unless
+  the surcharge is at its cap. Remembering the last rate after a mold is paid off is only tested.
 - **One piece.** A surcharge is never set, raised or started again at more for one piece than is owed.
   A shipment can still leave less owed than one piece carries, and the next bill then refunds the excess.
 - **Caps.** A mold never adds more to a piece's price than the cap that was last agreed for it. Only a
@@ -160,6 +180,9 @@ and statement.stet, and terms.stet defines their words.
   count toward the credit, unless another reject has used them up. The rest is paid back, up to all that
   they've paid for the mold. But if they've stopped using the mold, a lump sum cancels that out, since
   its cost is still due. A reject never leaves them with a net bill, and scrap moves no money.
+- **Rejects and forecasts.** A reject lowers its part's forecast just as NOTES.md says, and no other
+  part's. If the customer had no forecast left for a mold, a reject never takes its surcharge above both
+  its last rate and what the rejected pieces carried, apart from rounding to whole yen.
 - **Lump sums.** None is charged for a mold that one of that customer's active parts uses, or that
   they've never used. Once they've stopped using a mold, nothing is ever left owed on it.
 - **Forecasts.** If any forecast is left, shipping it at today's surcharge recovers the cost, unless
@@ -169,6 +192,8 @@ and statement.stet, and terms.stet defines their words.
   maker's share follow the rule in NOTES.md, from all that the mold pressed and all that's still
   forecast. The customers' part of the cost is never more than the part of that forecast which the old
   mold wasn't rated to make. Each customer pays by their forecast, to within less than a yen.
+  Nobody pays for replacing a mold that has pressed pieces unless some forecast is left for it. A mold
+  that wears out early is replaced by one rated for all the work that the maker owes.
 - **Refusals.** An invalid event, such as a repeated shipment, is always refused, and a valid one only
   as too large. A refused event changes nothing.
 - **Ids.** A reject, scrap, replacement or payment whose id was already recorded for its type is refused
@@ -183,10 +208,10 @@ and statement.stet, and terms.stet defines their words.
 
 - Which of several refunds a reject's credit uses up, and so which are left for later rejects.
 - Which customer pays the odd yen of a replacement.
-- Which reason a refusal gives, apart from those duplicates, and that an event of ordinary size isn't
-  refused as too large.
+- Which reason and numbers a refusal gives, apart from those duplicates, and that an event of ordinary
+  size isn't refused as too large.
 - The rest of the statement.
-- The command: reading the journal, printing the results, and its exit codes.
+- The command: reading the journal and its nulls, printing the results, and its exit codes.
 
 An auditor keeps separate books from the events alone. In generated histories, every posting, price
 change, replacement, refusal and statement has to match its own. Their numbers are small, so other

@@ -11,9 +11,9 @@ import ./replacement
 import ./terms {
   agreed_cap, agreed_payment, agreed_share, belongs_to, billed_rate, billing_for,
   charges_only_extra_work, design, earned_by, event_id_of, follows_all_refunds, forecast_added,
-  forecast_left, good_in, has_share, is_paid_by_wear, is_split_by_forecast, is_valid, maker_share,
-  keeps_rejects_out, next_design, refunds_before, rejected_rate, replacement_share, respreads,
-  ships_or_forecasts, total_forecast, was_billed, wear_follows,
+  forecast_left, good_in, has_share, is_paid_by_wear, is_split_by_forecast, is_valid,
+  keeps_rejects_out, maker_share, next_design, refunds_before, rejected_rate, replacement_share,
+  respreads, ships_or_forecasts, total_forecast, was_billed, wear_follows,
 }
 import ./units { Quantity, Sen, TooLarge, Yen, quantity, yen }
 
