@@ -1,15 +1,5 @@
 # Notes
 
-## Open questions
-In both, mold M is rated for 200,000 pieces and costs Aoba 1,000,000 yen, and the program does as agreed.
-- Should rejects stay out of the forecast of a part's other molds, if those still have some? Say that A
-  forecasts 150,000 from M and from a like mold N, and B forecasts 10 from N. Ship 150,001 of A, and
-  reject 1,000. M has no forecast left, so none go back, and B's 10 pieces carry all of N's balance. B
-  goes from 100.00 to 716.34, where it would be 106.11 if they went back. Rule 17 doesn't cover N.
-- Should a customer pay toward a replacement that's rated for only the work that the maker owes? With a
-  forecast of 400,000 and 190,000 shipped, Aoba pays 855,000 of 900,000 for a mold rated for 10,000, and
-  then all of the next one. That sits badly with rule 8, since the first gives them no extra work.
-
 ## Rules that must always hold
 1. Once I've paid for a mold, its surcharge stops, and anything I paid over comes back to the yen.
 2. I pay nothing toward a mold for a rejected part.
@@ -19,7 +9,8 @@ In both, mold M is rated for 200,000 pieces and costs Aoba 1,000,000 yen, and th
 6. What the books say I've paid is what I was billed, less what I got back.
 7. A record that's refused changes nothing, and no shipment is billed twice.
 8. When a mold wears out early, I pay toward the new one only for the work beyond what the old one
-   was rated to do, and the shares add up to its cost.
+   was rated to do, and the shares add up to its cost. The work is measured by the forecast, and not by
+   the new mold's rated life.
 9. No record with an id counts twice.
 10. When a surcharge is set or started again, one piece never carries more than I still owe for that
     mold.
@@ -30,7 +21,8 @@ In both, mold M is rated for 200,000 pieces and costs Aoba 1,000,000 yen, and th
 15. Rounding never makes me pay more for a mold than its cost.
 16. Nobody pays for replacing a mold that has pressed pieces until some forecast needs it.
 17. If I had no forecast left for a mold, a reject never takes its surcharge above both its last rate
-    and what the rejected pieces carried, apart from rounding to whole yen.
+    and what the rejected pieces carried, apart from rounding to whole yen. That's only about that mold,
+    and not about the part's other molds that still had some forecast.
 18. A mold that wears out early is replaced by one rated for all the work that the maker owes.
 
 ## Other rules
