@@ -153,6 +153,20 @@ test "a replacement that's too short-lived is refused with the life that it need
   })
 }
 
+test "a replacement with no forecast left is refused, naming the mold" with scenarios {
+  journal_lines: List<Text> = [
+    `{"type":"mold","id":"M","rated_life":200000,"costs":{"Aoba":1000000}}`,
+    `{"type":"part","id":"A","customer":"Aoba","base_price":100,"forecast":150000,"molds":["M"]}`,
+    `{"type":"ship","id":"S","part":"A","quantity":150000}`,
+    `{"type":"replace","mold":"M","cost":900000}`,
+  ]
+  problem = "mold M has no forecast left to spread a replacement over"
+  with_tool(() => {
+    expect run_command("", input: journal_lines.join("\n"))
+      == CommandResult { exit_code: 1, stderr: "trueup: line 4: {problem}\n" }
+  })
+}
+
 test "a null amount or cap is refused, naming the line and the field" with scenarios {
   (line, field) = each(
     (`{"type":"payment","id":"P","mold":"M","customer":"青葉","amount":null}`, "amount"),
@@ -189,6 +203,10 @@ test "a repeated line with an id is named, with its type and its id" with scenar
     expect run_command("", input: [mold, part, shipment, line, line].join("\n"))
       == CommandResult { exit_code: 1, stderr: "trueup: line 5: {record} is already recorded\n" }
   })
+}
+
+test "an empty journal exits with 0, and prints nothing" with scenarios {
+  with_tool(() => { expect run_command("", input: "") == CommandResult {} })
 }
 
 test "a missing file exits with 2" with scenarios {

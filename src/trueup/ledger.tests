@@ -818,3 +818,87 @@ test "a reject with no forecast left doesn't raise a surcharge that's still runn
   expect books.record(reject("S", 1000)).prices.is_empty()
   expect books.unit_price("A") == 101
 }
+
+test "a reject can send a price far up on a part's other mold, until the pieces are forecast" {
+  var books = long_lived_mold(150_000, [
+    mold("N", 1_000_000, 200_000),
+    redesign("A", ["M", "N"]),
+    part("B", 10, ["N"]),
+    ship("S", "A", 150_001),
+  ])
+  credit = Amounts { reject_credit: 6670, already_refunded: 506 }
+  expect books.record(reject("S", 1000)) == Outcome {
+    postings: [posting("M", credit), posting("N", credit)],
+    prices: [repriced("A", 100, 723.01), repriced("B", 100, 716.34)],
+  }
+
+  expect books.record(forecast("A", 150_001))
+    == Outcome { prices: [repriced("A", 723.01, 112.28), repriced("B", 716.34, 106.11)] }
+}
+
+test "a short-lived replacement doesn't lower the customer's share of it, or of the next" {
+  var books = long_lived_mold(400_000, [ship("S1", "A", 190_000)])
+  expect books.record(worn_out("M", 900_000, 10_000)).replacement
+    == replaced(:early_wear, 45_000, [("Aoba", 855_000)])
+  expect books.record(ship("S2", "A", 10_000))
+    == Outcome { postings: [posting("M", Amounts { surcharge: 65_800 })] }
+  expect books.record(worn_out("M", 900_000, 200_000)) == Outcome {
+    replacement: replaced(:full_life, 0, [("Aoba", 900_000)]),
+    prices: [repriced("A", 106.58, 111.08)],
+  }
+}
+
+test "a mold that was paid in full goes back to its last rate when the cost rises" {
+  var books = long_lived_mold(150_000, [])
+  expect books.record(payment("P", "M", none)) == Outcome {
+    postings: [posting("M", Amounts { payment: 1_000_000 })],
+    prices: [repriced("A", 106.67, 100)],
+  }
+
+  expect books.record(ship("S", "A", 150_000)) == Outcome {}
+  expect books.record(cost("M", "Aoba", 1_100_000))
+    == Outcome { prices: [repriced("A", 100, 106.67)] }
+  line = statement.of(books).accounts[0]
+  expect line.status is :needs_forecast and line.owed == 100_000
+}
+
+test "a cost after a replacement revises the first mold's share, and not the replacement's" {
+  var books = long_lived_mold(400_000, [ship("S", "A", 200_000)])
+  expect books.record(worn_out("M", 900_000)).prices == [repriced("A", 102.5, 107)]
+  expect books.record(cost("M", "Aoba", 950_000))
+    == Outcome { prices: [repriced("A", 107, 106.75)] }
+  line = statement.of(books).accounts[0]
+  expect (line.cost, line.owed) == (1_850_000, 1_350_000)
+}
+
+test "the work that the maker owes counts the forecast of a customer whose share is 0" {
+  var books = long_lived_mold(150_000, [
+    cost("M", "Kita", 0),
+    part("K", 20_000, ["M"], "Kita"),
+    ship("S", "A", 100_000),
+  ])
+  expect books.record(worn_out("M", 900_000, 69_999)) fails Refusal.too_short_lived("M", 70_000)
+  expect books.record(worn_out("M", 900_000, 70_000))
+    == Outcome { replacement: replaced(:should_have_lasted, 900_000, []) }
+}
+
+test "a reject of a discontinued part uses up the refund first, and leaves the forecast" {
+  var books = long_lived_mold(150_000, [])
+  expect books.record(ship("S", "A", 160_000)).postings
+    == [posting("M", Amounts { surcharge: 1_067_200, refund: 67_200 })]
+  expect books.record(discontinue("A")) == Outcome {}
+  amounts = Amounts { reject_credit: 133_400, already_refunded: 67_200, lump_sum: 66_200 }
+  expect books.record(reject("S", 20_000)) == Outcome { postings: [posting("M", amounts)] }
+  line = statement.of(books).parts[0]
+  expect (line.good, line.forecast) == (140_000, 150_000)
+}
+
+test "a surcharge of billions is rounded up to the yen, and the excess is refunded" {
+  var books = ledger_of([mold("M", 10_000_000_000, 200_000), part("A", 3, ["M"])])
+  expect books.record(rounding(:yen))
+    == Outcome { prices: [repriced("A", 3_333_333_433.34, 3_333_333_434)] }
+  expect books.record(ship("S", "A", 3)) == Outcome {
+    postings: [posting("M", Amounts { surcharge: 10_000_000_002, refund: 2 })],
+    prices: [repriced("A", 3_333_333_434, 100)],
+  }
+}
