@@ -344,83 +344,96 @@ pub fn Account.after(self, action: Action, demand: Demand, unit: Unit) -> Step f
 
   claim if succeeds and not action.is_revision() { result.account.rate >= @surcharge() }
 
-  var agreed_cost = @agreed_cost, replacement_costs = @replacement_costs, accrued = @accrued
-  var cap = @cap, payment: Yen = 0
-  match action {
-    :ship(pieces) => accrued = sen(accrued + surcharge_on(pieces, @surcharge()))
-    :reject(pieces, billing) => {
-      accrued = Sen.of(accrued - surcharge_on(pieces, billing.rate))
-        else panic("only pieces that were shipped are rejected")
-    }
-    :set_cost(cost) => agreed_cost = cost
-    :add_replacement(cost) => replacement_costs = yen(replacement_costs + cost)
-    :set_cap(agreed) => cap = agreed
-    :pay(amount) => payment = amount else @owed()
-    :reforecast | :respread => {}
-  }
-
-  billed = accrued / sen_per_yen - @accrued / sen_per_yen
-  surcharge = max(billed, 0)
+  applied = @apply(action)
+  billed = applied.accrued / sen_per_yen - @accrued / sen_per_yen
   reject_credit = max(-billed, 0)
 
-  // Had the rejects never shipped, each refund since would have been that much smaller.
-  var refunds_left = copy @refunds_left, already_refunded = 0
-  if action is :reject(_, billing) {
-    already_refunded = set_off(edit refunds_left, billing.refunds_before, reject_credit)
+  var refunds_left = copy @refunds_left
+  already_refunded = @set_against_refunds(edit refunds_left, action, reject_credit)
 
-    // Fractions carry over, so a credit can include a yen that was billed and refunded earlier.
-    overdrawn = max(reject_credit - already_refunded - @recovered(), 0)
-    already_refunded += set_off(edit refunds_left, 0, overdrawn)
-  }
+  paid = @recovered() + billed + applied.payment + already_refunded
+  settled = settle(applied.cost() - paid, action, demand, applied.cap)
+  if settled.refund > 0 { refunds_left.push(settled.refund) }
 
-  owed = yen(agreed_cost + replacement_costs) - (@recovered() + billed + payment + already_refunded)
-  refund = max(-owed, 0)
-  if refund > 0 { refunds_left.push(refund) }
-  lump_sum = if demand is :ended { max(owed, 0) } else { 0 }
-  true_up = if cap is not none and action.ends_forecast(demand) { max(owed, 0) } else { 0 }
-
-  var rate = @rate
-  if owed > lump_sum + true_up {
-    // With no forecast left, further orders carry the last rate, or less if one piece needs less.
-    // That rate may be only a sen, so a reject that reopens the mold starts from its own if higher.
-    last = if action is :reject(_, billing) and @owed() == 0 {
-      max(@rate, billing.rate)
-    } else {
-      @rate
-    }
-
-    owed_sen = owed * sen_per_yen - accrued % sen_per_yen
-    remaining = demand.remaining()
-    needed = if remaining > 0 { spread(owed_sen, remaining) } else { min(last, owed_sen) }
-    rate = action.next_rate(@surcharge(), unit.round_up(needed))
-
-    // Rounding up mustn't pass the cap, so a customer in whole yen stops at the yen below it.
-    if cap is some(most) { rate = min(rate, unit.round_down(most)) }
-  }
+  // The fraction of a yen that's waiting to be billed counts as paid.
+  owed_sen = max(settled.owed * sen_per_yen - applied.accrued % sen_per_yen, 0)
+  rate = @next_rate(action, owed_sen, demand.remaining(), applied.cap, unit)
 
   Step {
     account: Account {
-      agreed_cost,
-      replacement_costs,
-      accrued,
-      lump_sums: yen(@lump_sums + lump_sum),
-      payments: yen(@payments + payment),
-      true_ups: yen(@true_ups + true_up),
-      refunds: yen(@refunds - already_refunded + refund),
+      agreed_cost: applied.agreed_cost,
+      replacement_costs: applied.replacement_costs,
+      accrued: applied.accrued,
+      lump_sums: yen(@lump_sums + settled.lump_sum),
+      payments: yen(@payments + applied.payment),
+      true_ups: yen(@true_ups + settled.true_up),
+      refunds: yen(@refunds - already_refunded + settled.refund),
       refunds_left,
       rate,
-      cap,
+      cap: applied.cap,
     },
     amounts: Amounts {
-      surcharge,
-      lump_sum,
-      payment,
-      true_up,
-      refund,
+      surcharge: max(billed, 0),
+      lump_sum: settled.lump_sum,
+      payment: applied.payment,
+      true_up: settled.true_up,
+      refund: settled.refund,
       reject_credit,
       already_refunded,
     },
   }
+}
+
+// All that an action sets by itself, before the account is settled.
+data Applied { agreed_cost: Yen, replacement_costs: Yen, accrued: Sen, cap: Sen?, payment: Yen = 0 }
+
+fn Applied.cost(self) -> Yen { yen(@agreed_cost + @replacement_costs) }
+
+fn Account.apply(self, action: Action) -> Applied {
+  var applied = Applied {
+    agreed_cost: @agreed_cost,
+    replacement_costs: @replacement_costs,
+    accrued: @accrued,
+    cap: @cap,
+  }
+
+  match action {
+    :ship(pieces) => applied.accrued = sen(@accrued + surcharge_on(pieces, @surcharge()))
+    :reject(pieces, billing) => {
+      applied.accrued = Sen.of(@accrued - surcharge_on(pieces, billing.rate))
+        else panic("only pieces that were shipped are rejected")
+    }
+    :set_cost(cost) => applied.agreed_cost = cost
+    :add_replacement(cost) => applied.replacement_costs = yen(@replacement_costs + cost)
+    :set_cap(agreed) => applied.cap = agreed
+    :pay(amount) => applied.payment = amount else @owed()
+    :reforecast | :respread => {}
+  }
+
+  applied
+}
+
+// Takes a reject's credit out of the refunds that have already paid it, and returns how much.
+fn Account.set_against_refunds(self, edit refunds: List<Yen>, action: Action, credit: Yen) -> Int {
+  :reject(_, billing) = action else return 0
+
+  // Had the rejects never shipped, each refund since would have been that much smaller.
+  since_shipment = set_off(edit refunds, billing.refunds_before, credit)
+
+  // Fractions carry over, so a credit can include a yen that was billed and refunded earlier.
+  overdrawn = max(credit - since_shipment - @recovered(), 0)
+  since_shipment + set_off(edit refunds, 0, overdrawn)
+}
+
+// What becomes of a balance. All of it goes to just one of these.
+data Settlement { refund: Int = 0, lump_sum: Int = 0, true_up: Int = 0, owed: Int = 0 }
+
+// `balance` is the cost less all that's been paid, in yen.
+fn settle(balance: Int, action: Action, demand: Demand, cap: Sen?) -> Settlement {
+  if balance < 0 { return Settlement { refund: -balance } }
+  if demand is :ended { return Settlement { lump_sum: balance } }
+  if cap is not none and action.ends_forecast(demand) { return Settlement { true_up: balance } }
+  Settlement { owed: balance }
 }
 
 // A reject or a dropped part can leave no forecast too, but the balance then waits.
@@ -428,13 +441,39 @@ fn Action.ends_forecast(self, demand: Demand) -> Bool {
   self is :ship(_) | :reforecast and demand is :ongoing(0)
 }
 
-// Prices should hold still in everyday trade, so only a revision lowers a running surcharge.
-fn Action.next_rate(self, current: Sen, needed: Sen) -> Sen {
-  match self {
-    :ship(_) => current
-    :reject(_, _) => max(current, needed)
-    :set_cost(_) | :add_replacement(_) | :set_cap(_) | :pay(_) | :reforecast | :respread => needed
+// The whole rule for the rate after an action, which leaves `owed` to be recovered from `remaining`
+// pieces. `self` is the account before the action, so `@rate` is the last rate.
+fn Account.next_rate(
+  self,
+  action: Action,
+  owed: Sen,
+  remaining: Quantity,
+  cap: Sen?,
+  unit: Unit,
+) -> Sen {
+  // A mold that's paid off keeps its last rate, in case it's reopened.
+  if owed == 0 { return @rate }
+
+  // With no forecast left, further orders carry the last rate, or less if one piece needs less.
+  // That rate may be only a sen, so a reject that reopens the mold starts from its own if higher.
+  needed = if remaining > 0 {
+    spread(owed, remaining)
+  } else if action is :reject(_, billing) and @owed() == 0 {
+    min(max(@rate, billing.rate), owed)
+  } else {
+    min(@rate, owed)
   }
+
+  // Prices should hold still in everyday trade, so only a respread lowers a running surcharge.
+  rounded = unit.round_up(needed)
+  uncapped = match action {
+    :ship(_) => @surcharge()
+    :reject(_, _) => max(@surcharge(), rounded)
+    :set_cost(_) | :add_replacement(_) | :set_cap(_) | :pay(_) | :reforecast | :respread => rounded
+  }
+
+  // Rounding up mustn't pass the cap, so a customer in whole yen stops at the yen below it.
+  if cap is some(most) { min(uncapped, unit.round_down(most)) } else { uncapped }
 }
 
 // Takes as much of a credit as it can out of the refunds from `first` on, and returns how much. The
