@@ -15,9 +15,9 @@ import ./terms {
   keeps_rejects_out, maker_share, next_design, refunds_before, rejected_rate, replacement_share,
   respreads, ships_or_forecasts, total_forecast, was_billed, wear_follows,
 }
-import ./units { Quantity, Sen, TooLarge, Yen, quantity, yen }
+import ./units { Quantity, RatedLife, Sen, TooLarge, Yen, quantity, yen }
 
-part changes/proofs
+part changes/replacing, changes/proofs
 
 // The records to store, whether they're new or not, and what to do to each account.
 internal data Change {
@@ -408,99 +408,6 @@ fn redesign(books: Ledger, revision: Redesign) -> Change {
 fn discontinue(books: Ledger, part_id: Str) -> Change {
   part = active_part(books, part_id)
   Change { part: Part { ..part, is_active: false }, actions: for_each(part.accounts(), :respread) }
-}
-
-fn replace_mold(books: Ledger, worn: WornMold) -> Change {
-  claim if is_valid(:replace(worn), books) { succeeds or fails TooLarge } else { fails }
-  claim if succeeds {
-    every id, _ in result.actions { books.accounts.has(id) }
-  }
-
-  claim if succeeds {
-    every id: AccountId {
-      result.action(id).new_cost() is none
-        and result.actions.has(id) == (result.action(id).added_cost() > 0)
-        and result.action(id).added_cost() == replacement_share(result.replacement, id)
-    }
-  }
-
-  claim if succeeds {
-    result.replacement is some(new)
-      and new.mold == worn.mold
-      and books.molds.get(worn.mold) is some(mold)
-      and is_paid_by_wear(new, worn.cost, mold, total_forecast(books.parts, mold))
-      and charges_only_extra_work(new, worn.cost, mold, total_forecast(books.parts, mold))
-      and is_split_by_forecast(new, mold, books.parts)
-  }
-
-  event_id = unused_id(books, :replace, worn.id)
-  mold = find_mold(books, worn.mold)
-  accounts = mold.accounts()
-  forecasts = accounts.map(id => Int(books.demand(id).remaining()))
-  var remaining: Quantity = 0
-  for pieces in forecasts { remaining = quantity(remaining + pieces) }
-  prove forecasts == mold.customers.keys()
-    .map(customer => forecast_left(books.parts, AccountId { mold: mold.id, customer }))
-  prove remaining == forecasts.sum()
-  prove remaining == total_forecast(books.parts, mold)
-
-  // Who pays depends on the forecast, and a later one doesn't reopen the decision.
-  if remaining == 0 and worn.cost > 0 and mold.pressed > 0 { fail Refusal.no_forecast(mold.id) }
-
-  // A shorter mold would give its full life, and leave the customers to pay for the next.
-  rated_life = worn.rated_life else mold.rated_life
-  work_owed = min(mold.rated_life - mold.pressed, remaining)
-  if rated_life < work_owed { fail Refusal.too_short_lived(mold.id, work_owed) }
-
-  decision = replacement.decide(worn.cost, mold.rated_life, mold.pressed, remaining)
-
-  // Those who will use the new mold pay for it, so a customer who has left pays nothing.
-  var actions = Map<AccountId, Action>(), customers_pay = Map<Text, Yen>()
-  if decision.customers_pay > 0 {
-    shares = decimal.split_by_weights(decision.customers_pay, forecasts)
-      else panic("customers only pay if some forecast is left")
-    for index, id in accounts {
-      invariant every other: AccountId {
-        if other.mold == mold.id and customers_pay.get(other.customer) is some(share) {
-          actions.get(other) == Action.add_replacement(share)
-        } else {
-          not actions.has(other)
-        }
-      }
-
-      invariant customers_pay.values().sum() == shares[..index].sum()
-      invariant every at, other in accounts {
-        (customers_pay.get(other.customer) else 0) == if at < index { shares[at] } else { 0 }
-      }
-
-      invariant every customer, share in customers_pay {
-        share > 0 and mold.customers.has(customer)
-      }
-
-      if shares[index] == 0 { continue }
-      actions[id] = :add_replacement(shares[index])
-      customers_pay[id.customer] = shares[index]
-    }
-  }
-
-  new_mold = Mold {
-    ..mold,
-    rated_life,
-    pressed: 0,
-    maker_paid: yen(mold.maker_paid + decision.maker_pays),
-  }
-
-  Change {
-    molds: [new_mold],
-    actions,
-    replacement: Replacement {
-      mold: mold.id,
-      reason: decision.reason,
-      maker_pays: decision.maker_pays,
-      customers_pay,
-    },
-    event_id,
-  }
 }
 
 fn set_cap(books: Ledger, cap: Cap) -> Change {

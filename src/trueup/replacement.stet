@@ -9,6 +9,20 @@ pub table Reason     | explanation: Str {
 
 pub data Decision { reason: Reason, maker_pays: Yen, customers_pay: Yen }
 
+// How many more pieces the old mold was rated to make.
+fn shortfall_of(rated_life: RatedLife, pressed: Quantity) -> Quantity {
+  max(rated_life - pressed, 0)
+}
+
+// How many of the `remaining` pieces the old mold should have made, and so the maker still owes.
+pub fn work_owed(rated_life: RatedLife, pressed: Quantity, remaining: Quantity) -> Quantity {
+  min(shortfall_of(rated_life, pressed), remaining)
+}
+
+expect work_owed(100, 60, 25) == 25
+expect work_owed(100, 60, each(40, 5000)) == 40
+expect work_owed(100, each(100, 130), 50) == 0
+
 // `cost` is the new mold's. The old one made `pressed` pieces, and `remaining` more are forecast.
 pub fn decide(
   cost: Yen,
@@ -32,15 +46,15 @@ pub fn decide(
   claim (result.reason is :full_life) == (pressed >= rated_life)
   claim (result.reason is :early_wear) == (pressed < rated_life < pressed + remaining)
 
-  if pressed >= rated_life {
+  shortfall = shortfall_of(rated_life, pressed)
+  if shortfall == 0 {
     return Decision { reason: :full_life, maker_pays: 0, customers_pay: cost }
   }
 
-  if pressed + remaining <= rated_life {
+  if remaining <= shortfall {
     return Decision { reason: :should_have_lasted, maker_pays: cost, customers_pay: 0 }
   }
 
-  shortfall = rated_life - pressed
   work_left = min(remaining, rated_life)
   customers_pay = cost.mul_div(work_left - shortfall, work_left, :floor) else never
   Decision { reason: :early_wear, maker_pays: cost - customers_pay, customers_pay }
