@@ -17,7 +17,7 @@ import ./terms {
 }
 import ./units { Quantity, RatedLife, Sen, TooLarge, Yen, quantity, yen }
 
-part changes/replacing, changes/proofs
+part changes/rejecting, changes/replacing, changes/proofs
 
 // The records to store, whether they're new or not, and what to do to each account.
 internal data Change {
@@ -279,98 +279,6 @@ fn ship(books: Ledger, new: NewShipment) -> Change {
     shipment: Shipment { id: new.id, part: part.id, good: new.quantity, surcharges },
     actions: for_each(accounts, :ship(new.quantity)),
   }
-}
-
-fn reject(books: Ledger, rejection: Rejection) -> Change {
-  claim succeeds == is_valid(:reject(rejection), books)
-  claim if succeeds {
-    every id, _ in result.actions { books.accounts.has(id) }
-  }
-
-  claim if succeeds {
-    every id, action in result.actions {
-      action is :reject(_, billing)
-        and billing.refunds_before == refunds_before(:reject(rejection), books.shipments, id.mold)
-    }
-  }
-
-  claim if succeeds {
-    every id: AccountId {
-      result.action(id).accrues(books.account(id).surcharge()) == result.earns(books, id)
-    }
-  }
-
-  claim if succeeds { result.touches_its_molds(books.parts) }
-  claim if succeeds { result.restores_only_paid_forecasts(books) }
-  claim if succeeds {
-    every id: AccountId {
-      result.action(id).rejected_rate() == rejected_rate(:reject(rejection), books, id)
-    }
-  }
-
-  event_id = unused_id(books, :reject, rejection.id)
-  pieces = rejection.quantity
-  shipment =
-    books.shipments.get(rejection.shipment) else fail Refusal.unknown(:shipment, rejection.shipment)
-  if pieces > shipment.good { fail Refusal.too_many_rejects(shipment.id, shipment.good) }
-
-  // Any pieces that go back into the forecast are for today's molds. After a design change, those
-  // may differ from the molds that they were billed for.
-  part = books.parts[shipment.part]
-  var actions = for_each(part.accounts(), :reject(pieces, Billing {}))
-  for done, surcharge in shipment.surcharges {
-    invariant every id, action in actions {
-      action is :reject(rejected, _) and rejected == pieces and id.customer == part.customer
-    }
-
-    invariant every id: AccountId {
-      if id.customer == part.customer {
-        (actions.get(id) else :respread).refunds_before()
-          == billing_for(shipment.surcharges[..done], id.mold).refunds_before
-      }
-    }
-
-    invariant every id: AccountId {
-      (actions.get(id) else :respread).rejected_rate()
-        == if id.customer == part.customer {
-          billing_for(shipment.surcharges[..done], id.mold).rate
-        } else {
-          0
-        }
-    }
-
-    actions[AccountId { mold: surcharge.mold, customer: part.customer }] =
-      :reject(pieces, surcharge.billing)
-  }
-
-  good = part.good - pieces
-  forecast = if forecast_has_ended(books, part) { min(part.forecast, good) } else { part.forecast }
-  Change {
-    part: Part { ..part, good, forecast },
-    shipment: Shipment { ..shipment, good: shipment.good - pieces },
-    actions,
-    event_id,
-  }
-}
-
-// Whether rejected pieces stay out of the part's forecast. If they went back, they alone would have
-// to carry a mold's balance, or the surcharge of more pieces than went back.
-fn forecast_has_ended(books: Ledger, part: Part) -> Bool {
-  proved require identical(books.parts.get(part.id), part)
-
-  claim succeeds and result == keeps_rejects_out(books, part)
-
-  // This is only for speed, since the part's own forecast counts toward each of its molds.
-  if not part.is_active or part.remaining() > 0 { return false }
-
-  for id in part.accounts() {
-    if (books.accounts[id].owed() > 0 or part.good > part.forecast)
-        and books.demand(id).remaining() == 0 {
-      return true
-    }
-  }
-
-  false
 }
 
 fn scrap(books: Ledger, loss: Scrap) -> Change {
