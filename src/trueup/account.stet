@@ -5,7 +5,7 @@ import ./units { Quantity, Sen, TooLarge, Unit, Yen, max_yen, sen, sen_per_yen, 
 pub type Demand =
   | not_started        // None of their parts has used it yet.
   | ongoing(Quantity)  // Their active parts use it, and this many more pieces are forecast.
-  | ended              // Their parts used it, and no active one does now.
+  | no_longer_used     // Their parts used it, and no active one does now.
 
 pub fn Demand.remaining(self) -> Quantity {
   if self is :ongoing(pieces) { pieces } else { 0 }
@@ -15,6 +15,8 @@ pub fn Demand.remaining(self) -> Quantity {
 // had had before it.
 pub data Billing { rate: Sen = 0, refunds_before: Size = 0 }
 
+// What an event does to one account. Each action but `ship` and `reject` also respreads it, which
+// is to set its rate afresh from what's owed and the forecast.
 pub type Action =
   | ship(Quantity)
   | reject(Quantity, Billing)
@@ -22,8 +24,8 @@ pub type Action =
   | add_replacement(Yen)
   | set_cap(Sen?)
   | pay(Yen?)   // With no amount, it's all that's owed.
-  | reforecast  // This respreads too, and can bring a true-up.
-  | respread
+  | reforecast  // This can bring a true-up.
+  | respread    // This does nothing more.
 
 pub spec fn Action.new_cost(self) -> Yen? {
   if self is :set_cost(cost) { cost } else { none }
@@ -43,7 +45,8 @@ pub spec fn Action.payment(self, owed: Int) -> Int {
 
 pub spec fn Action.can_true_up(self) -> Bool { self is :ship(_) | :reforecast }
 
-pub spec fn Action.is_revision(self) -> Bool {
+// Whether the action sets the rate afresh.
+pub spec fn Action.respreads(self) -> Bool {
   self is :set_cost(_) | :add_replacement(_) | :set_cap(_) | :pay(_) | :reforecast | :respread
 }
 
@@ -237,7 +240,7 @@ pub data Step { account: Account, amounts: Amounts }
 // Takes an action, and then settles the account. `demand` and `unit` are as they stand after it.
 pub fn Account.after(self, action: Action, demand: Demand, unit: Unit) -> Step fails TooLarge {
   proved require if action is :reject(pieces, billing) { pieces * billing.rate <= @accrued }
-  proved require action.is_revision() or @is_rounded_to(unit)
+  proved require action.respreads() or @is_rounded_to(unit)
 
   claim never panics
 
@@ -251,7 +254,7 @@ pub fn Account.after(self, action: Action, demand: Demand, unit: Unit) -> Step f
     result.account.accrued == @accrued + action.accrues(@surcharge())
   }
 
-  // Only a revision or a replacement changes the cost.
+  // Only a new share or a replacement changes the cost.
   claim if succeeds {
     result.account.agreed_cost == (action.new_cost() else @agreed_cost)
       and result.account.replacement_costs == @replacement_costs + action.added_cost()
@@ -271,7 +274,7 @@ pub fn Account.after(self, action: Action, demand: Demand, unit: Unit) -> Step f
   // A reject takes its pieces' surcharge off the books, and bills nothing that wasn't owed before.
   claim if succeeds and action is :reject(pieces, billing) {
     result.account.accrued == @accrued - pieces * billing.rate
-      and result.amounts.net() <= if demand is :ended { @owed() } else { 0 }
+      and result.amounts.net() <= if demand is :no_longer_used { @owed() } else { 0 }
   }
 
   // With no forecast, or with just a paid-off mold's rejects to make again, the surcharge passes
@@ -287,9 +290,9 @@ pub fn Account.after(self, action: Action, demand: Demand, unit: Unit) -> Step f
     result.account.is_covered_by(pieces) or result.account.is_at_cap(unit)
   }
 
-  // A lump sum is charged only when demand has ended, and then it leaves nothing owed.
-  claim if succeeds and demand is not :ended { result.amounts.lump_sum == 0 }
-  claim if succeeds and demand is :ended { result.account.owed() == 0 }
+  // A lump sum is charged only for a mold that's no longer used, and then it leaves nothing owed.
+  claim if succeeds and demand is not :no_longer_used { result.amounts.lump_sum == 0 }
+  claim if succeeds and demand is :no_longer_used { result.account.owed() == 0 }
 
   // A true-up is charged only when a capped forecast runs out, and leaves nothing owed either.
   claim if succeeds {
@@ -323,7 +326,7 @@ pub fn Account.after(self, action: Action, demand: Demand, unit: Unit) -> Step f
     if demand.remaining() > 0 {
       result.account.rate == @rate or result.account.needs_its_rate(demand.remaining(), unit)
     } else {
-      result.account.follows_last_rate(self, action.is_revision(), action.rejected_rate(), unit)
+      result.account.follows_last_rate(self, action.respreads(), action.rejected_rate(), unit)
     }
   }
 
@@ -331,18 +334,16 @@ pub fn Account.after(self, action: Action, demand: Demand, unit: Unit) -> Step f
     result.account.rose_only_as_needed(self, demand.remaining(), unit)
   }
 
-  claim if succeeds {
-    result.account.is_set_within_debt(self, action.is_revision())
-  }
+  claim if succeeds { result.account.is_set_within_debt(self, action.respreads()) }
 
   claim if succeeds
-      and action.is_revision()
+      and action.respreads()
       and result.account.owed() > 0
       and demand.remaining() > 0 {
     result.account.needs_its_rate(demand.remaining(), unit)
   }
 
-  claim if succeeds and not action.is_revision() { result.account.rate >= @surcharge() }
+  claim if succeeds and not action.respreads() { result.account.rate >= @surcharge() }
 
   applied = @apply(action)
   billed = applied.accrued / sen_per_yen - @accrued / sen_per_yen
@@ -431,14 +432,14 @@ data Settlement { refund: Int = 0, lump_sum: Int = 0, true_up: Int = 0, owed: In
 // `balance` is the cost less all that's been paid, in yen.
 fn settle(balance: Int, action: Action, demand: Demand, cap: Sen?) -> Settlement {
   if balance < 0 { return Settlement { refund: -balance } }
-  if demand is :ended { return Settlement { lump_sum: balance } }
-  if cap is not none and action.ends_forecast(demand) { return Settlement { true_up: balance } }
+  if demand is :no_longer_used { return Settlement { lump_sum: balance } }
+  if brings_true_up(action, demand, cap) { return Settlement { true_up: balance } }
   Settlement { owed: balance }
 }
 
 // A reject or a dropped part can leave no forecast too, but the balance then waits.
-fn Action.ends_forecast(self, demand: Demand) -> Bool {
-  self is :ship(_) | :reforecast and demand is :ongoing(0)
+fn brings_true_up(action: Action, demand: Demand, cap: Sen?) -> Bool {
+  cap is not none and action is :ship(_) | :reforecast and demand is :ongoing(0)
 }
 
 // The whole rule for the rate after an action, which leaves `owed` to be recovered from `remaining`

@@ -77,11 +77,11 @@ test "with no forecast left, only a respread lowers a running surcharge" {
   expect account.surcharge() == 1100
 }
 
-test "the rest is billed once when demand ends" {
+test "the rest is billed once when the mold is no longer used" {
   var account = opened(1000, 100)
   account.act(:ship(30), :ongoing(70))
-  expect account.act(:respread, :ended) == Amounts { lump_sum: 700 }
-  expect account.act(:respread, :ended) == Amounts {}
+  expect account.act(:respread, :no_longer_used) == Amounts { lump_sum: 700 }
+  expect account.act(:respread, :no_longer_used) == Amounts {}
 }
 
 test "a cost that's lowered below what was collected brings a refund" {
@@ -166,8 +166,9 @@ test "a yen that was refunded isn't credited to a later shipment that only added
 test "a reject after the lump sum moves its credit to another lump sum" {
   var account = opened(1000, 100)
   account.act(:ship(30), :ongoing(70))
-  account.act(:respread, :ended)
-  expect account.act(:reject(10, at_first), :ended) == Amounts { reject_credit: 100, lump_sum: 100 }
+  account.act(:respread, :no_longer_used)
+  expect account.act(:reject(10, at_first), :no_longer_used)
+    == Amounts { reject_credit: 100, lump_sum: 100 }
 }
 
 test "in whole yen, a rate is rounded up, unless it's whole already" {

@@ -309,7 +309,7 @@ fn Auditor.reject(edit self, number: u8, percent: Percent, slip: Slip?) {
   if @repeated(:reject, slip) is some(reason) { return @refuses(event, reason) }
   if pieces > good { return @refuses(event, :too_many_rejects("{index}", good)) }
   @slips.push((:reject, slip))
-  if @active(@deliveries[index].part) is some(at) and @has_run_out(@designs[at]) {
+  if @active(@deliveries[index].part) is some(at) and @leaves_rejects_out(@designs[at]) {
     @designs[at].forecast = min(@designs[at].forecast, @good(@designs[at]) - pieces)
   }
 
@@ -318,7 +318,7 @@ fn Auditor.reject(edit self, number: u8, percent: Percent, slip: Slip?) {
 }
 
 // Whether rejected pieces would stay out of this design's forecast.
-fn Auditor.has_run_out(self, design: Design) -> Bool {
+fn Auditor.leaves_rejects_out(self, design: Design) -> Bool {
   @tabs
     .filter(tab => tab.customer == design.customer and design.molds.has(tab.mold))
     .any(tab => @remaining(tab) == 0 and (tab.owed() > 0 or @good(design) > design.forecast))
@@ -437,27 +437,27 @@ fn Auditor.check(edit self, event: Event, outcome: Outcome, customers: [Text], m
     var tab = @tabs[index]
     is_in_use = not @users(tab).is_empty()
     tab.was_used = tab.was_used or is_in_use
-    has_ended = tab.was_used and not is_in_use
+    is_no_longer_used = tab.was_used and not is_in_use
     was_paid_off = tab.owed() == 0
     in_price = if was_paid_off { 0 } else { tab.rate }
-    is_revised = customers.has(tab.customer) and molds.has(tab.mold)
-    payment = if is_revised and event is :payment(new) { new.amount else tab.owed() } else { 0 }
+    is_respread = customers.has(tab.customer) and molds.has(tab.mold)
+    payment = if is_respread and event is :payment(new) { new.amount else tab.owed() } else { 0 }
     is_trued_up =
       tab.cap is not none and @remaining(tab) == 0 and @users(tab).any(d => d.name == traded)
-    rest: Rest = if has_ended { :lump_sum } else if is_trued_up { :true_up } else { :waits }
+    rest: Rest = if is_no_longer_used { :lump_sum } else if is_trued_up { :true_up } else { :waits }
     amounts = tab.settle(@earned(tab), payment, rest, shipment)
     if amounts != Amounts {} {
       postings.push(Posting { mold: tab.mold, customer: tab.customer, amounts })
     }
 
     expect tab.paid >= 0 and tab.owed() >= 0
-    expect tab.owed() == 0 or not has_ended
+    expect tab.owed() == 0 or not is_no_longer_used
 
-    // A surcharge is set afresh by a revision, and otherwise rises only if it would fall short.
+    // A surcharge is set afresh by a respread, and otherwise rises only if it would fall short.
     if tab.owed() > 0 and @remaining(tab) > 0 {
       needed = @rate_over(tab, @remaining(tab))
-      tab.rate = if is_revised { needed } else { max(in_price, needed) }
-    } else if tab.owed() > 0 and (is_revised or was_paid_off) {
+      tab.rate = if is_respread { needed } else { max(in_price, needed) }
+    } else if tab.owed() > 0 and (is_respread or was_paid_off) {
       tab.rate = min(max(tab.rate, @carried(event, tab)), @rate_over(tab, 1))
     }
 

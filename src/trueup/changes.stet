@@ -156,7 +156,7 @@ internal fn for_event(books: Ledger, event: Event) -> Change {
   claim if succeeds {
     every id: AccountId {
       respreads(event, result.replacement, books, id)
-        == (result.actions.has(id) and result.action(id).is_revision())
+        == (result.actions.has(id) and result.action(id).respreads())
     }
   }
 

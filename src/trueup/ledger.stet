@@ -232,7 +232,7 @@ pub fn Ledger.record(edit self, event: Event) -> Outcome fails Refusal {
       .rose_only_as_needed((old self).account(id), forecast_left(@parts, id), @unit(id.customer))
   }
 
-  // A revision respreads all the accounts that it touches. Nothing else lowers a running surcharge.
+  // A respread spreads what's owed evenly. Nothing else lowers a running surcharge.
   claim if succeeds {
     every id: AccountId {
       if respreads(event, result.replacement, old self, id) {

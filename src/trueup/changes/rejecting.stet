@@ -36,7 +36,12 @@ fn reject(books: Ledger, rejection: Rejection) -> Change {
 
   part = books.parts[shipment.part]
   good = part.good - pieces
-  forecast = if forecast_has_ended(books, part) { min(part.forecast, good) } else { part.forecast }
+  forecast = if rejects_stay_out_of_forecast(books, part) {
+    min(part.forecast, good)
+  } else {
+    part.forecast
+  }
+
   Change {
     part: Part { ..part, good, forecast },
     shipment: Shipment { ..shipment, good: shipment.good - pieces },
@@ -78,7 +83,7 @@ fn reject_actions(part: Part, billed: [Surcharge], pieces: Quantity) -> Map<Acco
 
 // Whether rejected pieces stay out of the part's forecast. If they went back, they alone would have
 // to carry a mold's balance, or the surcharge of more pieces than went back.
-fn forecast_has_ended(books: Ledger, part: Part) -> Bool {
+fn rejects_stay_out_of_forecast(books: Ledger, part: Part) -> Bool {
   proved require identical(books.parts.get(part.id), part)
 
   claim succeeds and result == keeps_rejects_out(books, part)

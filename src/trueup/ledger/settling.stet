@@ -119,7 +119,7 @@ fn Ledger.settle(self, change: Change) -> Map<AccountId, Step> {
       } else {
         step.account.follows_last_rate(
           @account(id),
-          change.action(id).is_revision(),
+          change.action(id).respreads(),
           change.action(id).rejected_rate(),
           @unit_after(change, id.customer),
         )
@@ -139,7 +139,7 @@ fn Ledger.settle(self, change: Change) -> Map<AccountId, Step> {
 
   claim if succeeds {
     every id, step in result {
-      if change.action(id).is_revision() {
+      if change.action(id).respreads() {
         is_spread_evenly(
           step.account,
           @forecast_after(change.part, id),
@@ -153,7 +153,7 @@ fn Ledger.settle(self, change: Change) -> Map<AccountId, Step> {
 
   claim if succeeds {
     every id, step in result {
-      step.account.is_set_within_debt(@account(id), change.action(id).is_revision())
+      step.account.is_set_within_debt(@account(id), change.action(id).respreads())
     }
   }
 
@@ -208,7 +208,7 @@ fn Ledger.unit_after(self, change: Change, customer: Str) -> Unit {
 internal fn Ledger.demand(self, id: AccountId, changed: Part? = none) -> Demand {
   claim never panics
   claim if succeeds {
-    (result is :ended) == (@users.has(id) and @is_unused(id, changed))
+    (result is :no_longer_used) == (@users.has(id) and @is_unused(id, changed))
   }
 
   claim if succeeds { (result is :ongoing(_)) != @is_unused(id, changed) }
@@ -218,7 +218,7 @@ internal fn Ledger.demand(self, id: AccountId, changed: Part? = none) -> Demand 
 
   var demand = Demand.not_started
   if @users.get(id) is some(users) {
-    demand = :ended
+    demand = :no_longer_used
     for part_id in users {
       invariant demand is :ongoing(_) or every other, part in @parts {
         not users.has(other)
@@ -227,7 +227,7 @@ internal fn Ledger.demand(self, id: AccountId, changed: Part? = none) -> Demand 
           or not part.uses_account(id)
       }
 
-      invariant demand is :ended or not @is_unused(id, changed)
+      invariant demand is :no_longer_used or not @is_unused(id, changed)
       invariant demand.remaining()
         == @parts.entry_list()
           .sum(entry => if _rest.has(entry.key) or (changed is some(new) and new.id == entry.key) {
