@@ -1,4 +1,6 @@
-// Rules that compare several calls. These functions are only here for their claims.
+// Two proofs that rejected pieces recover nothing. Each compares several calls of `Account.after`,
+// so it can't be a claim of that function. They're only here for their claims, and nothing calls
+// them.
 import ./account { Account, Demand }
 import ./units { Quantity, Unit, Yen, quantity }
 
