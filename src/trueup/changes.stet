@@ -30,41 +30,60 @@ internal data Change {
   rounding: Rounding? = none,
 }
 
+// Its claims are what `Ledger.record` needs to prove those under the same headings.
 internal fn for_event(books: Ledger, event: Event) -> Change {
+  // -- Refusals --
+
+  // A valid event can only be refused for its size, and an invalid one is never accepted.
   claim never panics
   claim if is_valid(event, books) { succeeds or fails TooLarge } else { fails }
+
+  // An id that's been used is refused as a duplicate, and a new one is used up.
   claim if event_id_of(event) is some(given) and books.event_ids.has(given) {
     fails Refusal.duplicate(given.kind, given.id)
   }
 
-  // The change keeps the books consistent.
-  claim if succeeds { result.counts_good_pieces(books) }
-  claim if succeeds { result.keeps_shares(books) }
+  claim if succeeds { result.event_id == event_id_of(event) }
+
+  // -- Records --
+
+  // Each part is as the events have described it, and keeps its customer.
+  claim if succeeds {
+    every id: Text {
+      identical(design(books.part_after(result.part, id)), next_design(books, event, id))
+    }
+  }
+
   claim if succeeds { result.keeps_customers(books.parts) }
+
+  // A part's good pieces move with its shipments'.
+  claim if succeeds { result.counts_good_pieces(books) }
+
+  // Molds come only from the events that name them, and are worn by just what they press.
   claim if succeeds {
-    every id: AccountId {
-      result.action(id).accrues(books.account(id).surcharge()) == result.earns(books, id)
+    every id: Text {
+      (result.mold(books.molds, id) is not none)
+        == (books.molds.has(id) or (event is :mold(new) and new.id == id))
     }
   }
 
-  claim if succeeds { result.touches_its_molds(books.parts) }
-  claim if succeeds { result.respreads_for_rounding(books) }
-
-  // It's what the event asks for, and no more. Ledger.record says what each of these is for.
-  claim if succeeds and event is :ship(_) {
-    every _, action in result.actions { action is :ship(_) }
-  }
-
   claim if succeeds {
-    every id: AccountId { result.action(id).new_cost() == agreed_share(event, id) }
-  }
-
-  claim if succeeds {
-    every id: AccountId {
-      result.action(id).added_cost() == replacement_share(result.replacement, id)
+    every id: Text {
+      if result.mold(books.molds, id) is some(mold) {
+        wear_follows(books.molds.get(id), mold, event, books.parts)
+      }
     }
   }
 
+  // There's an account for each agreed share, and for nothing else.
+  claim if succeeds { result.keeps_shares(books) }
+  claim if succeeds {
+    every id, _ in result.actions {
+      books.accounts.has(id) or agreed_share(event, id) is not none
+    }
+  }
+
+  // A shipment is stored with today's surcharges, and only a reject of its own changes it.
   claim if succeeds {
     match event {
       :ship(new) => result.shipment is some(now)
@@ -88,23 +107,102 @@ internal fn for_event(books: Ledger, event: Event) -> Change {
     }
   }
 
+  // -- Cost --
+
+  // An account's cost changes only by an agreed share, or by its share of a replacement.
+  claim if succeeds {
+    every id: AccountId { result.action(id).new_cost() == agreed_share(event, id) }
+  }
+
+  claim if succeeds {
+    every id: AccountId {
+      result.action(id).added_cost() == replacement_share(result.replacement, id)
+    }
+  }
+
+  // -- Bills and refunds --
+
+  // An account's surcharges move with those of its good pieces.
+  claim if succeeds {
+    every id: AccountId {
+      result.action(id).accrues(books.account(id).surcharge()) == result.earns(books, id)
+    }
+  }
+
+  // A payment goes whole to its own account, and to no other.
+  claim if succeeds {
+    every id: AccountId {
+      result.action(id).payment(books.account(id).owed())
+        == agreed_payment(event, id, books.account(id).owed())
+    }
+  }
+
+  // -- Forecasts --
+
+  // A change to a part reaches every account whose forecast it could move. Lump sums and true-ups
+  // rely on that too.
+  claim if succeeds { result.touches_its_molds(books.parts) }
+
+  // -- Surcharges --
+
+  // Just the accounts that the event should respread are respread, and a shipment only ships.
+  claim if succeeds {
+    every id: AccountId {
+      respreads(event, result.replacement, books, id)
+        == (result.actions.has(id) and result.action(id).respreads())
+    }
+  }
+
+  claim if succeeds and event is :ship(_) {
+    every _, action in result.actions { action is :ship(_) }
+  }
+
+  // -- Caps and true-ups --
+
+  // Only a `cap` record changes a cap. It changes no part, and so brings no lump sum.
+  claim if succeeds {
+    every id: AccountId {
+      result.action(id).next_cap(books.account(id).cap)
+        == agreed_cap(event, id, books.account(id).cap)
+    }
+  }
+
+  claim if succeeds and event is :cap(_) { result.part is none }
+
+  // Only a shipment or a forecast can bring a true-up, and only on its own part's molds.
+  claim if succeeds {
+    every id: AccountId {
+      result.action(id).can_true_up() == ships_or_forecasts(event, books.parts, id)
+    }
+  }
+
+  // -- Whole yen --
+
+  // Only a `rounding` record changes a customer's choice, and it respreads all their accounts.
+  claim if succeeds {
+    if event is :rounding(new) { result.rounding == new } else { result.rounding is none }
+  }
+
+  claim if succeeds { result.respreads_for_rounding(books) }
+
+  // -- Rejects --
+
+  // A reject credits just its pieces, at the rates that they carried.
   claim if succeeds and event is :reject(rejection) {
     every _, action in result.actions {
       action is :reject(pieces, _) and pieces == rejection.quantity
     }
   }
 
-  claim if succeeds and event is :reject(_) {
-    result.part is some(now)
-      and books.parts.get(now.id) is some(was)
-      and identical(now, Part { ..was, good: now.good, forecast: now.forecast })
-  }
-
-  claim if succeeds { result.restores_only_paid_forecasts(books) }
   claim if succeeds {
     every id: AccountId {
       result.action(id).rejected_rate() == rejected_rate(event, books, id)
     }
+  }
+
+  // A shipment remembers how many refunds came before it, and its rejects can't use those.
+  claim if succeeds and event is :ship(_) {
+    result.shipment is some(now) and follows_all_refunds(now, books)
   }
 
   claim if succeeds {
@@ -113,27 +211,22 @@ internal fn for_event(books: Ledger, event: Event) -> Change {
     }
   }
 
-  claim if succeeds and event is :ship(_) {
-    result.shipment is some(now) and follows_all_refunds(now, books)
+  // A reject changes only its part's good pieces and forecast. If a mold had no forecast left, the
+  // pieces go back into it only if it's paid off.
+  claim if succeeds and event is :reject(_) {
+    result.part is some(now)
+      and books.parts.get(now.id) is some(was)
+      and identical(now, Part { ..was, good: now.good, forecast: now.forecast })
   }
 
+  claim if succeeds { result.restores_only_paid_forecasts(books) }
+
+  // Scrap reaches no account.
   claim if succeeds and event is :scrap(_) { result.actions.is_empty() }
-  claim if succeeds { result.event_id == event_id_of(event) }
 
-  claim if succeeds {
-    every id: Text {
-      identical(design(books.part_after(result.part, id)), next_design(books, event, id))
-    }
-  }
+  // -- Replacements --
 
-  claim if succeeds {
-    every id: Text {
-      if result.mold(books.molds, id) is some(mold) {
-        wear_follows(books.molds.get(id), mold, event, books.parts)
-      }
-    }
-  }
-
+  // A replacement is paid for by the wear and the forecasts on the books.
   claim if succeeds { (result.replacement is not none) == (event is :replace(_)) }
   claim if succeeds and event is :replace(worn) {
     result.replacement is some(new)
@@ -144,6 +237,7 @@ internal fn for_event(books: Ledger, event: Event) -> Change {
       and is_split_by_forecast(new, mold, books.parts)
   }
 
+  // A mold adds up what the maker has paid toward its replacements.
   claim if succeeds {
     every id: Text {
       if result.mold(books.molds, id) is some(mold) {
@@ -151,51 +245,6 @@ internal fn for_event(books: Ledger, event: Event) -> Change {
           == (books.molds.get(id)?.maker_paid else 0) + maker_share(result.replacement, id)
       }
     }
-  }
-
-  claim if succeeds {
-    every id: AccountId {
-      respreads(event, result.replacement, books, id)
-        == (result.actions.has(id) and result.action(id).respreads())
-    }
-  }
-
-  claim if succeeds {
-    every id: Text {
-      (result.mold(books.molds, id) is not none)
-        == (books.molds.has(id) or (event is :mold(new) and new.id == id))
-    }
-  }
-
-  claim if succeeds {
-    every id, _ in result.actions {
-      books.accounts.has(id) or agreed_share(event, id) is not none
-    }
-  }
-
-  claim if succeeds {
-    every id: AccountId {
-      result.action(id).next_cap(books.account(id).cap)
-        == agreed_cap(event, id, books.account(id).cap)
-    }
-  }
-
-  claim if succeeds {
-    every id: AccountId {
-      result.action(id).payment(books.account(id).owed())
-        == agreed_payment(event, id, books.account(id).owed())
-    }
-  }
-
-  claim if succeeds {
-    every id: AccountId {
-      result.action(id).can_true_up() == ships_or_forecasts(event, books.parts, id)
-    }
-  }
-
-  claim if succeeds and event is :cap(_) { result.part is none }
-  claim if succeeds {
-    if event is :rounding(new) { result.rounding == new } else { result.rounding is none }
   }
 
   match event {

@@ -1,7 +1,8 @@
 // Works out the money that a change moves.
 part of ledger
 
-// Works out what each account that the change touches will be.
+// Works out what each account that the change touches will be. Its claims carry those of
+// `Account.after` up to `Ledger.record`, under the same headings.
 fn Ledger.settle(self, change: Change) -> Map<AccountId, Step> {
   proved require change.touches_its_molds(@parts)
   proved require change.respreads_for_rounding(self)
@@ -10,23 +11,20 @@ fn Ledger.settle(self, change: Change) -> Map<AccountId, Step> {
     @account(id).accrued + action.accrues(@account(id).surcharge()) >= 0
   }
 
+  // -- Refusals --
+
   claim never panics
-  claim if succeeds {
-    every id, step in result {
-      step.amounts.lump_sum == 0 or (@users.has(id) and @is_unused(id, change.part))
-    }
-  }
 
-  claim if succeeds {
-    every id, step in result {
-      step.account.recovered() == @account(id).recovered() + step.amounts.net()
-    }
-  }
+  // -- Records --
 
+  // Just the accounts that the change has an action for are settled.
   claim if succeeds {
     every id: AccountId { result.has(id) == change.actions.has(id) }
   }
 
+  // -- Cost --
+
+  // An account's cost is the share that was last agreed, plus its shares of replacements.
   claim if succeeds {
     every id, step in result {
       step.account.agreed_cost == (change.action(id).new_cost() else @account(id).agreed_cost)
@@ -35,12 +33,45 @@ fn Ledger.settle(self, change: Change) -> Map<AccountId, Step> {
     }
   }
 
+  // -- Bills and refunds --
+
+  // Each account, and each of its totals, moves by exactly what's billed or paid back.
   claim if succeeds {
     every id, step in result {
-      if @users.has(id) and @is_unused(id, change.part) { step.account.owed() == 0 }
+      step.account.recovered() == @account(id).recovered() + step.amounts.net()
     }
   }
 
+  claim if succeeds {
+    every id, step in result { step.amounts.itemizes(@account(id), step.account) }
+  }
+
+  // Its surcharges move by just those of the pieces that were shipped or rejected.
+  claim if succeeds {
+    every id, step in result {
+      step.account.accrued
+        == @account(id).accrued + change.action(id).accrues(@account(id).surcharge())
+    }
+  }
+
+  // Only an excess is refunded, and a credit is paid unless a refund since its shipment covers it.
+  claim if succeeds {
+    every id, step in result {
+      step.amounts.pays_back_fairly(@account(id), step.account, change.action(id).refunds_before())
+    }
+  }
+
+  // A payment is billed whole, and the cap is the one that was last agreed.
+  claim if succeeds {
+    every id, step in result {
+      step.account.cap == change.action(id).next_cap(@account(id).cap)
+        and step.amounts.payment == change.action(id).payment(@account(id).owed())
+    }
+  }
+
+  // -- Forecasts --
+
+  // The forecast that's left recovers the cost, unless the surcharge is at its cap.
   claim if succeeds {
     every id, step in result {
       @forecast_after(change.part, id) <= max_quantity
@@ -52,6 +83,7 @@ fn Ledger.settle(self, change: Change) -> Map<AccountId, Step> {
     }
   }
 
+  // With a cap or without, the shipment that ends the forecast leaves nothing owed.
   claim if succeeds {
     every id, step in result {
       if change.action(id) is :ship(_)
@@ -62,51 +94,10 @@ fn Ledger.settle(self, change: Change) -> Map<AccountId, Step> {
     }
   }
 
-  claim if succeeds {
-    every id, step in result {
-      step.account.accrued
-        == @account(id).accrued + change.action(id).accrues(@account(id).surcharge())
-    }
-  }
+  // -- Surcharges --
 
-  claim if succeeds {
-    every id, step in result { step.amounts.itemizes(@account(id), step.account) }
-  }
-
-  claim if succeeds {
-    every id, step in result {
-      if change.action(id) is :reject(_, _)
-          and (@account(id).owed() == 0 or not @is_unused(id, change.part) or not @users.has(id)) {
-        step.amounts.net() <= 0
-      }
-    }
-  }
-
-  claim if succeeds {
-    every id, step in result {
-      if change.action(id) is :reject(_, billing) and forecast_left(@parts, id) == 0 {
-        step.account.surcharge()
-          < max(@account(id).rate, billing.rate) + @unit_after(change, id.customer).in_sen()
-      }
-    }
-  }
-
-  claim if succeeds {
-    every id, step in result {
-      if change.action(id) is :reject(pieces, _)
-          and @account(id).owed() == 0
-          and @forecast_after(change.part, id) == 0 {
-        is_on_course(step.account, pieces, @unit_after(change, id.customer))
-      }
-    }
-  }
-
-  claim if succeeds {
-    every id, step in result {
-      step.amounts.pays_back_fairly(@account(id), step.account, change.action(id).refunds_before())
-    }
-  }
-
+  // A new rate is the lowest that recovers the cost over the forecast. With none left, it follows
+  // the last rate.
   claim if succeeds {
     every id, step in result {
       if @forecast_after(change.part, id) > 0 {
@@ -127,6 +118,7 @@ fn Ledger.settle(self, change: Change) -> Map<AccountId, Step> {
     }
   }
 
+  // While any forecast is left, a surcharge never rises by more than is needed.
   claim if succeeds {
     every id, step in result {
       step.account.rose_only_as_needed(
@@ -137,6 +129,7 @@ fn Ledger.settle(self, change: Change) -> Map<AccountId, Step> {
     }
   }
 
+  // A respread spreads what's owed evenly. Nothing else lowers a running surcharge.
   claim if succeeds {
     every id, step in result {
       if change.action(id).respreads() {
@@ -151,19 +144,17 @@ fn Ledger.settle(self, change: Change) -> Map<AccountId, Step> {
     }
   }
 
+  // A surcharge is never set or started at more for a piece than is owed.
   claim if succeeds {
     every id, step in result {
       step.account.is_set_within_debt(@account(id), change.action(id).respreads())
     }
   }
 
-  claim if succeeds {
-    every id, step in result {
-      step.account.cap == change.action(id).next_cap(@account(id).cap)
-        and step.amounts.payment == change.action(id).payment(@account(id).owed())
-    }
-  }
+  // -- Caps and true-ups --
 
+  // A shipment or a forecast settles a capped account that has no forecast left. There's no other
+  // true-up.
   claim if succeeds {
     every id, step in result {
       if @account(id).cap is not none
@@ -176,8 +167,61 @@ fn Ledger.settle(self, change: Change) -> Map<AccountId, Step> {
     }
   }
 
+  // -- Whole yen --
+
+  // A customer who's quoted in whole yen has whole surcharges.
   claim if succeeds {
     every id, step in result { step.account.is_rounded_to(@unit_after(change, id.customer)) }
+  }
+
+  // -- Lump sums --
+
+  // A lump sum is charged only for a mold that's no longer used, and then nothing is left owed.
+  claim if succeeds {
+    every id, step in result {
+      step.amounts.lump_sum == 0 or (@users.has(id) and @is_unused(id, change.part))
+    }
+  }
+
+  claim if succeeds {
+    every id, step in result {
+      if @users.has(id) and @is_unused(id, change.part) { step.account.owed() == 0 }
+    }
+  }
+
+  // -- Rejects --
+
+  // A reject bills nothing that wasn't owed before.
+  claim if succeeds {
+    every id, step in result {
+      if change.action(id) is :reject(_, _)
+          and (@account(id).owed() == 0 or not @is_unused(id, change.part) or not @users.has(id)) {
+        step.amounts.net() <= 0
+      }
+    }
+  }
+
+  // If no forecast was left, it never takes the surcharge above both the last rate and what its
+  // pieces carried, apart from rounding.
+  claim if succeeds {
+    every id, step in result {
+      if change.action(id) is :reject(_, billing) and forecast_left(@parts, id) == 0 {
+        step.account.surcharge()
+          < max(@account(id).rate, billing.rate) + @unit_after(change, id.customer).in_sen()
+      }
+    }
+  }
+
+  // If it reopens a mold with no forecast left, as many pieces again pay that off, if the cap
+  // allows.
+  claim if succeeds {
+    every id, step in result {
+      if change.action(id) is :reject(pieces, _)
+          and @account(id).owed() == 0
+          and @forecast_after(change.part, id) == 0 {
+        is_on_course(step.account, pieces, @unit_after(change, id.customer))
+      }
+    }
   }
 
   var steps = Map<AccountId, Step>()
