@@ -242,7 +242,19 @@ pub fn Account.after(self, action: Action, demand: Demand, unit: Unit) -> Step f
   proved require if action is :reject(pieces, billing) { pieces * billing.rate <= @accrued }
   proved require action.respreads() or @is_rounded_to(unit)
 
+  // -- Refusals --
+
   claim never panics
+
+  // -- Cost --
+
+  // Only a new share or a replacement changes the cost.
+  claim if succeeds {
+    result.account.agreed_cost == (action.new_cost() else @agreed_cost)
+      and result.account.replacement_costs == @replacement_costs + action.added_cost()
+  }
+
+  // -- Bills and refunds --
 
   // The books move by exactly what's billed and paid back.
   claim if succeeds {
@@ -254,22 +266,89 @@ pub fn Account.after(self, action: Action, demand: Demand, unit: Unit) -> Step f
     result.account.accrued == @accrued + action.accrues(@surcharge())
   }
 
-  // Only a new share or a replacement changes the cost.
-  claim if succeeds {
-    result.account.agreed_cost == (action.new_cost() else @agreed_cost)
-      and result.account.replacement_costs == @replacement_costs + action.added_cost()
-  }
-
-  // The cap, the payments and the rounding are as agreed.
-  claim if succeeds { result.account.cap == action.next_cap(@cap) }
-  claim if succeeds { result.amounts.payment == action.payment(@owed()) }
-  claim if succeeds { result.account.is_rounded_to(unit) }
-
   // Nothing is surcharged once the cost is recovered, and only an excess is refunded.
   claim if succeeds and @owed() == 0 { result.amounts.surcharge == 0 }
   claim if succeeds {
     result.amounts.pays_back_fairly(self, result.account, action.refunds_before())
   }
+
+  // A payment is billed whole.
+  claim if succeeds { result.amounts.payment == action.payment(@owed()) }
+
+  // -- Forecasts --
+
+  // The forecast recovers the cost, if the cap allows. A shipment leaves the rate, and keeps that
+  // so.
+  claim if succeeds and action is not :ship(_) and demand is :ongoing(remaining) and remaining > 0 {
+    result.account.is_covered_by(remaining) or result.account.is_at_cap(unit)
+  }
+
+  claim if succeeds and action is :ship(pieces) {
+    result.account.rate == @rate and every later: Quantity {
+      if @is_covered_by(pieces + later) { result.account.is_covered_by(later) }
+    }
+  }
+
+  // So a shipment of at least the forecast leaves nothing owed.
+  claim if succeeds and action is :ship(pieces) {
+    every fewer in 0..=pieces {
+      if @is_covered_by(fewer) { result.account.owed() == 0 }
+    }
+  }
+
+  // -- Surcharges --
+
+  // A new rate is no higher than it has to be.
+  claim if succeeds {
+    if demand.remaining() > 0 {
+      result.account.rate == @rate or result.account.needs_its_rate(demand.remaining(), unit)
+    } else {
+      result.account.follows_last_rate(self, action.respreads(), action.rejected_rate(), unit)
+    }
+  }
+
+  claim if succeeds {
+    result.account.rose_only_as_needed(self, demand.remaining(), unit)
+  }
+
+  // A respread spreads what's owed evenly. Nothing else lowers a running surcharge.
+  claim if succeeds
+      and action.respreads()
+      and result.account.owed() > 0
+      and demand.remaining() > 0 {
+    result.account.needs_its_rate(demand.remaining(), unit)
+  }
+
+  claim if succeeds and not action.respreads() { result.account.rate >= @surcharge() }
+
+  // A surcharge is never set or started at more for a piece than is owed.
+  claim if succeeds { result.account.is_set_within_debt(self, action.respreads()) }
+
+  // -- Caps and true-ups --
+
+  // The cap is the one that was last agreed.
+  claim if succeeds { result.account.cap == action.next_cap(@cap) }
+
+  // A true-up is charged only when a capped forecast runs out, and leaves nothing owed.
+  claim if succeeds {
+    if @cap is not none and action.can_true_up() and demand is :ongoing(0) {
+      result.account.owed() == 0
+    } else {
+      result.amounts.true_up == 0
+    }
+  }
+
+  // -- Whole yen --
+
+  claim if succeeds { result.account.is_rounded_to(unit) }
+
+  // -- Lump sums --
+
+  // A lump sum is charged only for a mold that's no longer used, and then it leaves nothing owed.
+  claim if succeeds and demand is not :no_longer_used { result.amounts.lump_sum == 0 }
+  claim if succeeds and demand is :no_longer_used { result.account.owed() == 0 }
+
+  // -- Rejects --
 
   // A reject takes its pieces' surcharge off the books, and bills nothing that wasn't owed before.
   claim if succeeds and action is :reject(pieces, billing) {
@@ -289,61 +368,6 @@ pub fn Account.after(self, action: Action, demand: Demand, unit: Unit) -> Step f
   claim if succeeds and action is :reject(pieces, _) and demand.remaining() == 0 and @owed() == 0 {
     result.account.is_covered_by(pieces) or result.account.is_at_cap(unit)
   }
-
-  // A lump sum is charged only for a mold that's no longer used, and then it leaves nothing owed.
-  claim if succeeds and demand is not :no_longer_used { result.amounts.lump_sum == 0 }
-  claim if succeeds and demand is :no_longer_used { result.account.owed() == 0 }
-
-  // A true-up is charged only when a capped forecast runs out, and leaves nothing owed either.
-  claim if succeeds {
-    if @cap is not none and action.can_true_up() and demand is :ongoing(0) {
-      result.account.owed() == 0
-    } else {
-      result.amounts.true_up == 0
-    }
-  }
-
-  // The forecast recovers the cost, if the cap allows. A shipment leaves the rate, and keeps that
-  // so.
-  claim if succeeds and action is not :ship(_) and demand is :ongoing(remaining) and remaining > 0 {
-    result.account.is_covered_by(remaining) or result.account.is_at_cap(unit)
-  }
-
-  claim if succeeds and action is :ship(pieces) {
-    result.account.rate == @rate and every later: Quantity {
-      if @is_covered_by(pieces + later) { result.account.is_covered_by(later) }
-    }
-  }
-
-  claim if succeeds and action is :ship(pieces) {
-    every fewer in 0..=pieces {
-      if @is_covered_by(fewer) { result.account.owed() == 0 }
-    }
-  }
-
-  // A new rate is no higher than it has to be.
-  claim if succeeds {
-    if demand.remaining() > 0 {
-      result.account.rate == @rate or result.account.needs_its_rate(demand.remaining(), unit)
-    } else {
-      result.account.follows_last_rate(self, action.respreads(), action.rejected_rate(), unit)
-    }
-  }
-
-  claim if succeeds {
-    result.account.rose_only_as_needed(self, demand.remaining(), unit)
-  }
-
-  claim if succeeds { result.account.is_set_within_debt(self, action.respreads()) }
-
-  claim if succeeds
-      and action.respreads()
-      and result.account.owed() > 0
-      and demand.remaining() > 0 {
-    result.account.needs_its_rate(demand.remaining(), unit)
-  }
-
-  claim if succeeds and not action.respreads() { result.account.rate >= @surcharge() }
 
   applied = @apply(action)
   billed = applied.accrued / sen_per_yen - @accrued / sen_per_yen

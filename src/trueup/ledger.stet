@@ -77,44 +77,108 @@ pub fn Ledger.new() -> Ledger {
 
 // Records an event, and returns the money and the prices that follow from it.
 pub fn Ledger.record(edit self, event: Event) -> Outcome fails Refusal {
+  // -- Refusals --
+
   claim never panics
   claim if fails { identical(self, old self) }
 
   // A valid event can only be refused for its size, and an invalid one is never accepted.
   claim if is_valid(event, old self) { succeeds or fails :too_large } else { fails }
 
-  // No lump sum is charged for a mold that one of that customer's active parts uses.
+  // A shipment's id is accepted once, and is never forgotten.
+  claim if event is :ship(new) {
+    if (old @shipments).has(new.id) { fails } else { fails or @shipments.has(new.id) }
+  }
+
+  claim every id, _ in old @shipments { @shipments.has(id) }
+
+  // So is the id of a reject, a scrap, a replacement or a payment. Only a record that's accepted
+  // uses one up.
+  claim if event_id_of(event) is some(given) and (old @event_ids).has(given) {
+    fails Refusal.duplicate(given.kind, given.id)
+  }
+
+  claim every id: EventId {
+    @event_ids.has(id) == ((old @event_ids).has(id) or (succeeds and event_id_of(event) == id))
+  }
+
+  // -- Records --
+
+  // Each part is as the events have described it, and each mold is worn by just what it has
+  // pressed.
   claim if succeeds {
-    every posting in result.postings {
-      posting.amounts.lump_sum == 0 or every _, part in @parts {
-        not (part.is_active and part.customer == posting.customer and part.molds.has(posting.mold))
-      }
+    every id: Text {
+      identical(design(@parts.get(id)), next_design(old self, event, id))
     }
   }
 
-  // Nor is one charged for a mold that they've never used.
+  claim if succeeds {
+    every id, mold in @molds { wear_follows((old @molds).get(id), mold, event, old @parts) }
+  }
+
+  // Molds and shares come only from the events that name them, and are never lost.
+  claim if succeeds {
+    every id: Text {
+      @molds.has(id) == ((old @molds).has(id) or (event is :mold(new) and new.id == id))
+    }
+  }
+
   claim if succeeds {
     every id: AccountId {
-      amounts_for(result.postings, id).lump_sum == 0 or (old @users).has(id)
+      @accounts.has(id) == ((old @accounts).has(id) or agreed_share(event, id) is not none)
     }
   }
 
-  // Nothing is left owed when a mold's last part is dropped, or a shipment ends its forecast.
-  claim every id: AccountId {
-    if is_in_use(old @parts, id) and not is_in_use(@parts, id) { @account(id).owed() == 0 }
+  // A shipment carries today's surcharge for each of its part's molds, and for no other account.
+  claim if succeeds and event is :ship(new) {
+    @shipments.get(new.id) is some(now)
+      and now.part == new.part
+      and now.good == new.quantity
+      and follows_all_refunds(now, old self)
+      and every id: AccountId {
+        billed_rate(@parts, now, id)
+          == if belongs_to((old @parts).get(new.part), id) {
+            surcharge_of((old @accounts).get(id))
+          } else {
+            0
+          }
+      }
   }
 
-  claim every id: AccountId {
-    if event is :ship(_) and forecast_left(old @parts, id) > 0 and forecast_left(@parts, id) == 0 {
-      @account(id).owed() == 0
+  // It keeps those rates for good, and only a reject of its own changes how many pieces count.
+  claim if succeeds {
+    every shipment_id, was in old @shipments {
+      @shipments.get(shipment_id) is some(now)
+        and now.part == was.part
+        and now.surcharges == was.surcharges
+        and now.good == was.good - rejected(event, shipment_id)
+        and every id: AccountId {
+          billed_rate(@parts, now, id) == billed_rate(old @parts, was, id)
+        }
     }
   }
 
-  // `users` has just the accounts that have ever been in use, so a cost or a reject that comes
-  // after the last part is settled too.
-  claim every id: AccountId {
-    @users.has(id) == ((old @users).has(id) or is_in_use(@parts, id))
+  claim every id, _ in @shipments {
+    (old @shipments).has(id) or (event is :ship(new) and new.id == id)
   }
+
+  // -- Cost --
+
+  // An account's cost is the share that was last agreed, plus its shares of replacements.
+  claim if succeeds {
+    every id: AccountId {
+      @account(id).agreed_cost == (agreed_share(event, id) else (old self).account(id).agreed_cost)
+    }
+  }
+
+  claim if succeeds {
+    every id: AccountId {
+      @account(id).replacement_costs
+        == (old self).account(id).replacement_costs + replacement_share(result.replacement, id)
+    }
+  }
+
+  // -- Bills and refunds --
 
   // Each account moves by exactly what the outcome says to bill or pay back.
   claim if succeeds {
@@ -146,43 +210,6 @@ pub fn Ledger.record(edit self, event: Event) -> Outcome fails Refusal {
     }
   }
 
-  // An account's cost is the share that was last agreed, plus its shares of replacements.
-  claim if succeeds {
-    every id: AccountId {
-      @account(id).agreed_cost == (agreed_share(event, id) else (old self).account(id).agreed_cost)
-    }
-  }
-
-  claim if succeeds {
-    every id: AccountId {
-      @account(id).replacement_costs
-        == (old self).account(id).replacement_costs + replacement_share(result.replacement, id)
-    }
-  }
-
-  // An account's cap is the one that was last agreed, and its mold never adds more to a price.
-  claim if succeeds {
-    every id: AccountId {
-      @account(id).cap == agreed_cap(event, id, (old self).account(id).cap)
-    }
-  }
-
-  claim every id: AccountId {
-    if @account(id).cap is some(most) { surcharge_of(@accounts.get(id)) <= most }
-  }
-
-  // A customer's rounding is the one that they last chose.
-  claim if succeeds {
-    every customer: Text {
-      @unit(customer) == agreed_unit(event, customer, (old self).unit(customer))
-    }
-  }
-
-  // Choosing one moves no money, and nor does agreeing or lifting a cap.
-  claim if succeeds and event is :cap(_) | :rounding(_) {
-    every id: AccountId { amounts_for(result.postings, id) == Amounts {} }
-  }
-
   // A payment is billed whole, and to its own account alone.
   claim if succeeds {
     every id: AccountId {
@@ -191,19 +218,37 @@ pub fn Ledger.record(edit self, event: Event) -> Outcome fails Refusal {
     }
   }
 
-  // A shipment or a forecast settles each of its part's capped accounts that has no forecast left.
-  // There's no other true-up.
+  // -- Prices --
+
+  // The outcome announces every change in an active part's price, and nothing else.
   claim if succeeds {
-    every id: AccountId {
-      if @account(id).cap is not none
-          and ships_or_forecasts(event, old @parts, id)
-          and forecast_left(@parts, id) == 0 {
-        @account(id).owed() == 0
-      } else {
-        amounts_for(result.postings, id).true_up == 0
+    every change in result.prices {
+      is_quoted(old @accounts, (old @parts).get(change.part), change.was)
+        and is_quoted(@accounts, @parts.get(change.part), change.now)
+        and change.was != change.now
+    }
+  }
+
+  claim if succeeds {
+    every part_id, now in @parts {
+      if now.is_active and every change in result.prices { change.part != part_id } {
+        (old @parts).get(part_id) is some(was)
+          and was.is_active
+          and quote(old @accounts, was) == quote(@accounts, now)
       }
     }
   }
+
+  // -- Forecasts --
+
+  // Nothing is left owed when a shipment ends a mold's forecast.
+  claim every id: AccountId {
+    if event is :ship(_) and forecast_left(old @parts, id) > 0 and forecast_left(@parts, id) == 0 {
+      @account(id).owed() == 0
+    }
+  }
+
+  // -- Surcharges --
 
   // A shipment leaves the rates, and a new rate is the lowest that recovers the cost over the
   // forecast. With none left, it's the higher of the last rate and any rejected pieces', or what
@@ -253,135 +298,79 @@ pub fn Ledger.record(edit self, event: Event) -> Outcome fails Refusal {
     }
   }
 
-  // The outcome announces every change in an active part's price, and nothing else.
-  claim if succeeds {
-    every change in result.prices {
-      is_quoted(old @accounts, (old @parts).get(change.part), change.was)
-        and is_quoted(@accounts, @parts.get(change.part), change.now)
-        and change.was != change.now
-    }
-  }
+  // -- Caps and true-ups --
 
-  claim if succeeds {
-    every part_id, now in @parts {
-      if now.is_active and every change in result.prices { change.part != part_id } {
-        (old @parts).get(part_id) is some(was)
-          and was.is_active
-          and quote(old @accounts, was) == quote(@accounts, now)
-      }
-    }
-  }
-
-  // Each part is as the events have described it, and each mold is worn by just what it has
-  // pressed.
-  claim if succeeds {
-    every id: Text {
-      identical(design(@parts.get(id)), next_design(old self, event, id))
-    }
-  }
-
-  claim if succeeds {
-    every id, mold in @molds { wear_follows((old @molds).get(id), mold, event, old @parts) }
-  }
-
-  // Molds and shares come only from the events that name them, and are never lost.
-  claim if succeeds {
-    every id: Text {
-      @molds.has(id) == ((old @molds).has(id) or (event is :mold(new) and new.id == id))
-    }
-  }
-
+  // An account's cap is the one that was last agreed, and its mold never adds more to a price.
   claim if succeeds {
     every id: AccountId {
-      @accounts.has(id) == ((old @accounts).has(id) or agreed_share(event, id) is not none)
+      @account(id).cap == agreed_cap(event, id, (old self).account(id).cap)
     }
   }
 
-  // A replacement is paid for by the wear and the forecasts on the books.
-  claim if succeeds { (result.replacement is not none) == (event is :replace(_)) }
-  claim if succeeds and event is :replace(worn) {
-    result.replacement is some(new)
-      and new.mold == worn.mold
-      and (old @molds).get(worn.mold) is some(mold)
-      and is_paid_by_wear(new, worn.cost, mold, total_forecast(old @parts, mold))
-      and charges_only_extra_work(new, worn.cost, mold, total_forecast(old @parts, mold))
-      and is_split_by_forecast(new, mold, old @parts)
+  claim every id: AccountId {
+    if @account(id).cap is some(most) { surcharge_of(@accounts.get(id)) <= most }
   }
 
-  // Nobody pays for replacing a mold that has pressed pieces until some forecast needs it.
-  claim if succeeds
-      and result.replacement is some(new)
-      and (old @molds).get(new.mold) is some(worn) {
-    if new.maker_pays + new.customers_pay.values().sum() > 0 and worn.pressed > 0 {
-      total_forecast(old @parts, worn) > 0
-    }
-  }
-
-  // The new mold is rated for all of the forecast that the old one was still rated to make.
-  claim if succeeds and event is :replace(worn) and (old @molds).get(worn.mold) is some(was) {
-    @molds.get(worn.mold) is some(now)
-      and now.rated_life - now.pressed
-        >= min(was.rated_life - was.pressed, total_forecast(old @parts, was))
-  }
-
+  // A shipment or a forecast settles each of its part's capped accounts that has no forecast left.
+  // There's no other true-up.
   claim if succeeds {
-    every id, mold in @molds {
-      mold.maker_paid
-        == ((old @molds).get(id)?.maker_paid else 0) + maker_share(result.replacement, id)
-    }
-  }
-
-  // A shipment's id is accepted once, and is never forgotten.
-  claim if event is :ship(new) {
-    if (old @shipments).has(new.id) { fails } else { fails or @shipments.has(new.id) }
-  }
-
-  claim every id, _ in old @shipments { @shipments.has(id) }
-
-  // So is the id of a reject, a scrap, a replacement or a payment. Only a record that's accepted
-  // uses one up.
-  claim if event_id_of(event) is some(given) and (old @event_ids).has(given) {
-    fails Refusal.duplicate(given.kind, given.id)
-  }
-
-  claim every id: EventId {
-    @event_ids.has(id) == ((old @event_ids).has(id) or (succeeds and event_id_of(event) == id))
-  }
-
-  // A shipment carries today's surcharge for each of its part's molds, and for no other account.
-  claim if succeeds and event is :ship(new) {
-    @shipments.get(new.id) is some(now)
-      and now.part == new.part
-      and now.good == new.quantity
-      and follows_all_refunds(now, old self)
-      and every id: AccountId {
-        billed_rate(@parts, now, id)
-          == if belongs_to((old @parts).get(new.part), id) {
-            surcharge_of((old @accounts).get(id))
-          } else {
-            0
-          }
+    every id: AccountId {
+      if @account(id).cap is not none
+          and ships_or_forecasts(event, old @parts, id)
+          and forecast_left(@parts, id) == 0 {
+        @account(id).owed() == 0
+      } else {
+        amounts_for(result.postings, id).true_up == 0
       }
-  }
-
-  // It keeps those rates for good, and only a reject of its own changes how many pieces count.
-  claim if succeeds {
-    every shipment_id, was in old @shipments {
-      @shipments.get(shipment_id) is some(now)
-        and now.part == was.part
-        and now.surcharges == was.surcharges
-        and now.good == was.good - rejected(event, shipment_id)
-        and every id: AccountId {
-          billed_rate(@parts, now, id) == billed_rate(old @parts, was, id)
-        }
     }
   }
 
-  claim every id, _ in @shipments {
-    (old @shipments).has(id) or (event is :ship(new) and new.id == id)
+  // -- Whole yen --
+
+  // A customer's rounding is the one that they last chose.
+  claim if succeeds {
+    every customer: Text {
+      @unit(customer) == agreed_unit(event, customer, (old self).unit(customer))
+    }
   }
 
-  // So a reject comes off the molds that its shipment was billed for, at the rates that it carried.
+  // Choosing one moves no money, and nor does agreeing or lifting a cap.
+  claim if succeeds and event is :cap(_) | :rounding(_) {
+    every id: AccountId { amounts_for(result.postings, id) == Amounts {} }
+  }
+
+  // -- Lump sums --
+
+  // No lump sum is charged for a mold that one of that customer's active parts uses.
+  claim if succeeds {
+    every posting in result.postings {
+      posting.amounts.lump_sum == 0 or every _, part in @parts {
+        not (part.is_active and part.customer == posting.customer and part.molds.has(posting.mold))
+      }
+    }
+  }
+
+  // Nor is one charged for a mold that they've never used.
+  claim if succeeds {
+    every id: AccountId {
+      amounts_for(result.postings, id).lump_sum == 0 or (old @users).has(id)
+    }
+  }
+
+  // Nothing is left owed when a mold's last part is dropped.
+  claim every id: AccountId {
+    if is_in_use(old @parts, id) and not is_in_use(@parts, id) { @account(id).owed() == 0 }
+  }
+
+  // `users` has just the accounts that have ever been in use, so a cost or a reject that comes
+  // after the last part is settled too.
+  claim every id: AccountId {
+    @users.has(id) == ((old @users).has(id) or is_in_use(@parts, id))
+  }
+
+  // -- Rejects --
+
+  // A reject comes off the molds that its shipment was billed for, at the rates that it carried.
   claim if succeeds and event is :reject(rejection) {
     (old @shipments).get(rejection.shipment) is some(shipment) and every id: AccountId {
       @account(id).accrued
@@ -417,7 +406,45 @@ pub fn Ledger.record(edit self, event: Event) -> Outcome fails Refusal {
     }
   }
 
+  // Scrap moves no money.
   claim if succeeds and event is :scrap(_) { result.postings.is_empty() }
+
+  // -- Replacements --
+
+  // A replacement is paid for by the wear and the forecasts on the books.
+  claim if succeeds { (result.replacement is not none) == (event is :replace(_)) }
+  claim if succeeds and event is :replace(worn) {
+    result.replacement is some(new)
+      and new.mold == worn.mold
+      and (old @molds).get(worn.mold) is some(mold)
+      and is_paid_by_wear(new, worn.cost, mold, total_forecast(old @parts, mold))
+      and charges_only_extra_work(new, worn.cost, mold, total_forecast(old @parts, mold))
+      and is_split_by_forecast(new, mold, old @parts)
+  }
+
+  // Nobody pays for replacing a mold that has pressed pieces until some forecast needs it.
+  claim if succeeds
+      and result.replacement is some(new)
+      and (old @molds).get(new.mold) is some(worn) {
+    if new.maker_pays + new.customers_pay.values().sum() > 0 and worn.pressed > 0 {
+      total_forecast(old @parts, worn) > 0
+    }
+  }
+
+  // The new mold is rated for all of the forecast that the old one was still rated to make.
+  claim if succeeds and event is :replace(worn) and (old @molds).get(worn.mold) is some(was) {
+    @molds.get(worn.mold) is some(now)
+      and now.rated_life - now.pressed
+        >= min(was.rated_life - was.pressed, total_forecast(old @parts, was))
+  }
+
+  // A mold adds up what the maker has paid toward its replacements.
+  claim if succeeds {
+    every id, mold in @molds {
+      mold.maker_paid
+        == ((old @molds).get(id)?.maker_paid else 0) + maker_share(result.replacement, id)
+    }
+  }
 
   // All that can fail comes before the first edit.
   (change, steps, prices) = {
