@@ -17,7 +17,7 @@ import ./terms {
 }
 import ./units { Quantity, RatedLife, Sen, TooLarge, Yen, quantity, yen }
 
-part changes/rejecting, changes/replacing, changes/proofs
+part changes/rejecting, changes/replacing, terms/changes
 
 // The records to store, whether they're new or not, and what to do to each account.
 internal data Change {
@@ -34,8 +34,9 @@ internal data Change {
 internal fn for_event(books: Ledger, event: Event) -> Change {
   // -- Refusals --
 
-  // A valid event can only be refused for its size, and an invalid one is never accepted.
   claim never panics
+
+  // A valid event can only be refused for its size, and an invalid one is never accepted.
   claim if is_valid(event, books) { succeeds or fails TooLarge } else { fails }
 
   // An id that's been used is refused as a duplicate, and a new one is used up.

@@ -1,5 +1,5 @@
 // The library's entry point: a ledger that takes events in order, and says what to bill for each.
-import ./account { Account, Amounts, Demand, Step }
+import ./account { Account, Amounts, Demand, Step, sen_in }
 import ./changes { Change }
 import ./events { Event, Outcome, Posting, PriceChange, Refusal }
 import ./records { AccountId, EventId, Mold, Part, Shipment }
@@ -7,13 +7,14 @@ import ./terms {
   agreed_cap, agreed_payment, agreed_share, agreed_unit, amounts_for, belongs_to, billed_rate,
   charges_only_extra_work, design, earned, earned_goes_by_customer, event_id_of,
   follows_all_refunds, forecast_added, forecast_left, good_pieces, has_share, is_in_use,
-  is_paid_by_wear, is_quoted, is_split_by_forecast, is_valid, maker_share, next_design, quote,
-  refunds_before, rejected, rejected_rate, replacement_share, respreads, ships_or_forecasts,
-  surcharge_of, total_forecast, wanted, was_billed, wear_follows,
+  is_on_course, is_paid_by_wear, is_quoted, is_split_by_forecast, is_spread_evenly, is_valid,
+  maker_share, next_design, posted, quote, refunds_before, rejected, rejected_rate,
+  replacement_share, respreads, ships_or_forecasts, surcharge_of, times_posted, total_forecast,
+  wanted, was_billed, wear_follows,
 }
 import ./units { Price, TooLarge, Unit, max_quantity, max_sen, price, quantity, sen }
 
-part ledger/settling, ledger/pricing, ledger/storing, ledger/proofs
+part ledger/settling, ledger/pricing, ledger/storing, terms/ledger
 
 pub type Ledger {
   pub readonly molds: Map<Text, Mold> = Map(),
@@ -391,7 +392,7 @@ pub fn Ledger.record(edit self, event: Event) -> Outcome fails Refusal {
       if forecast_left(old @parts, id) == 0 {
         @account(id).surcharge()
           < max((old self).account(id).rate, rejected_rate(event, old self, id))
-            + @unit(id.customer).in_sen()
+            + sen_in(@unit(id.customer))
       }
     }
   }
@@ -489,33 +490,3 @@ pub fn Ledger.unit_price(self, part_id: Str) -> Price? {
 }
 
 fn Ledger.unit(self, customer: Str) -> Unit { @roundings.get(customer) else :sen }
-
-// An account that hasn't been opened is empty.
-internal spec fn Ledger.account(self, id: AccountId) -> Account {
-  @accounts.get(id) else Account.new()
-}
-
-spec fn is_on_course(balance: Account, pieces: Int, unit: Unit) -> Bool {
-  opaque
-  pieces == 0 or balance.is_covered_by(pieces) or balance.is_at_cap(unit)
-}
-
-spec fn is_spread_evenly(balance: Account, pieces: Int, unit: Unit) -> Bool {
-  balance.owed() == 0 or pieces == 0 or balance.needs_its_rate(pieces, unit)
-}
-
-spec fn posted(list: [Posting], id: AccountId) -> Int {
-  list.sum(each => if each.mold == id.mold and each.customer == id.customer {
-    each.amounts.net()
-  } else {
-    0
-  })
-}
-
-spec fn times_posted(list: [Posting], id: AccountId) -> Int {
-  list.count(each => each.mold == id.mold and each.customer == id.customer)
-}
-
-spec fn is_listed(users: Map<AccountId, Set<Text>>, id: AccountId, part_id: Text) -> Bool {
-  users.get(id) is some(parts) and parts.has(part_id)
-}

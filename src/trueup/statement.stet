@@ -3,7 +3,7 @@ import json { Json }
 import ./account { Account, Demand }
 import ./ledger { Ledger }
 import ./records { AccountId }
-import ./terms { earned, forecast_left, good_pieces, is_in_use, is_quoted, surcharge_of }
+import ./terms { describes, foresees_true_up, good_pieces, is_quoted }
 import ./units { Price, Quantity, RatedLife, Yen, price, sen_per_yen }
 
 pub data Statement { accounts: List<AccountLine>, molds: List<MoldLine>, parts: List<PartLine> }
@@ -28,26 +28,6 @@ pub data AccountLine {
   expected_true_up: Yen,  // if the rest of the forecast ships at today's surcharge
 }
 
-spec fn AccountLine.describes(self, books: Ledger, id: AccountId, balance: Account) -> Bool {
-  (@mold, @customer) == (id.mold, id.customer)
-    and @cost == balance.agreed_cost + balance.replacement_costs
-    and @surcharges == earned(books.parts, books.shipments, id) / 100
-    and (@lump_sums, @refunds) == (balance.lump_sums, balance.refunds)
-    and (@payments, @true_ups) == (balance.payments, balance.true_ups)
-    and @cost == @surcharges + @lump_sums + @payments + @true_ups - @refunds + @owed
-    and @surcharge_each.units == surcharge_of(balance)
-    and @cap?.units == balance.cap
-    and (@status is :recovered) == (@owed == 0)
-    and (@status is :recovering) == (@owed > 0 and forecast_left(books.parts, id) > 0)
-}
-
-spec fn AccountLine.foresees_true_up(self, books: Ledger, id: AccountId, balance: Account) -> Bool {
-  if balance.cap is none or not is_in_use(books.parts, id) { return @expected_true_up == 0 }
-
-  at_end = (balance.accrued + forecast_left(books.parts, id) * surcharge_of(balance)) / 100
-  @expected_true_up == max(@owed - (at_end - @surcharges), 0)
-}
-
 pub table Status | label: Str {
   recovering     | "recovering"
   recovered      | "recovered"
@@ -70,11 +50,11 @@ pub fn of(books: Ledger) -> Statement {
   claim never panics
   claim result.accounts.size == books.accounts.size and result.parts.size == books.parts.size
   claim every at, entry in books.accounts.entry_list() {
-    result.accounts[at].describes(books, entry.key, entry.value)
+    describes(result.accounts[at], books, entry.key, entry.value)
   }
 
   claim every at, entry in books.accounts.entry_list() {
-    result.accounts[at].foresees_true_up(books, entry.key, entry.value)
+    foresees_true_up(result.accounts[at], books, entry.key, entry.value)
   }
 
   claim every at, entry in books.parts.entry_list() {

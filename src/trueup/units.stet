@@ -35,10 +35,6 @@ pub fn price(amount: Sen) -> Price { Price.units(amount) }
 // What a customer's surcharges are rounded to.
 pub type Unit = sen | yen
 
-pub spec fn Unit.in_sen(self) -> Int {
-  if self is :yen { 100 } else { 1 }
-}
-
 pub fn Unit.round_down(self, amount: Sen) -> Sen {
   if self is :yen { amount - amount % sen_per_yen } else { amount }
 }

@@ -89,17 +89,3 @@ fn Ledger.price_after(self, part: Part, steps: Map<AccountId, Step>) -> Price {
 
   price(total)
 }
-
-// Whether the part will be inactive, or else cost what it does today.
-spec fn Ledger.keeps_price(
-  self,
-  changed: Part?,
-  steps: Map<AccountId, Step>,
-  part_id: Text,
-) -> Bool {
-  if @part_after(changed, part_id) is some(now) and now.is_active {
-    @parts.get(part_id) is some(was)
-      and was.is_active
-      and @quote_after(steps, now) == quote(@accounts, was)
-  }
-}

@@ -207,7 +207,7 @@ fn Ledger.settle(self, change: Change) -> Map<AccountId, Step> {
     every id, step in result {
       if change.action(id) is :reject(_, billing) and forecast_left(@parts, id) == 0 {
         step.account.surcharge()
-          < max(@account(id).rate, billing.rate) + @unit_after(change, id.customer).in_sen()
+          < max(@account(id).rate, billing.rate) + sen_in(@unit_after(change, id.customer))
       }
     }
   }
@@ -309,8 +309,4 @@ fn postings(steps: Map<AccountId, Step>) -> List<Posting> {
     if step.amounts == Amounts {} { return none }
     Posting { mold: id.mold, customer: id.customer, amounts: step.amounts }
   })
-}
-
-spec fn net_of(steps: Map<AccountId, Step>, id: AccountId) -> Int {
-  if steps.get(id) is some(step) { step.amounts.net() } else { 0 }
 }
