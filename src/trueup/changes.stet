@@ -317,6 +317,10 @@ fn ship(books: Ledger, new: NewShipment) -> Change {
     }
   }
 
+  claim if succeeds {
+    result.shipment is some(shipment) and follows_all_refunds(shipment, books)
+  }
+
   if books.shipments.has(new.id) { fail Refusal.duplicate(:shipment, new.id) }
 
   part = active_part(books, new.part)

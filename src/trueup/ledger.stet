@@ -471,6 +471,13 @@ pub fn Ledger.record(edit self, event: Event) -> Outcome fails Refusal {
   prove every id: AccountId { @account(id).surcharge() == surcharge_of(@accounts.get(id)) }
 
   @commit(change, steps)
+  prove every part_id, was in old @parts { @parts.get(part_id)?.customer == was.customer }
+  prove if change.shipment is some(shipment) {
+    every id: AccountId {
+      billed_rate(@parts, shipment, id) == billed_rate(old @parts, shipment, id)
+    }
+  }
+
   prove every id, step in steps {
     step.amounts.lump_sum == 0 or every _, part in @parts { not part.uses_account(id) }
   }

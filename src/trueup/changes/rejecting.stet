@@ -20,6 +20,7 @@ fn reject(books: Ledger, rejection: Rejection) -> Change {
     }
   }
 
+  claim if succeeds { result.counts_good_pieces(books) }
   claim if succeeds { result.touches_its_molds(books.parts) }
   claim if succeeds { result.restores_only_paid_forecasts(books) }
   claim if succeeds {

@@ -51,6 +51,11 @@ fn Ledger.commit(edit self, change: Change, steps: Map<AccountId, Step>) {
     identical(@parts.get(part_id), (old self).part_after(change.part, part_id))
   }
 
+  claim every id: Text {
+    @shipments.get(id)
+      == if change.shipment is some(new) and new.id == id { new } else { (old @shipments).get(id) }
+  }
+
   claim every id: AccountId {
     @accounts.has(id) == ((old @accounts).has(id) or steps.has(id))
   }
