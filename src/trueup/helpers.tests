@@ -1,9 +1,12 @@
-// Short ways to write events, for tests.
+// Short ways to write events, ledgers and outcomes, for tests.
+import ./account { Amounts }
 import ./events {
-  Cap, Cost, Discontinuation, Event, Forecast, NewMold, NewPart, NewShipment, Payment, Redesign,
-  Rejection, Rounding, Scrap, WornMold,
+  Cap, Cost, Discontinuation, Event, Forecast, NewMold, NewPart, NewShipment, Payment, Posting,
+  PriceChange, Redesign, Rejection, Replacement, Rounding, Scrap, WornMold,
 }
 import ./ledger { Ledger }
+import ./replacement { Reason }
+import ./statement
 import ./units { Price, Quantity, RatedLife, Unit, Yen }
 
 // Unless a test says otherwise, the customer is Aoba, a mold is rated for 1,000 pieces, and a
@@ -66,3 +69,23 @@ pub fn ledger_of(history: [Event]) -> Ledger {
   for event in history { _ = books.record(event) }
   books
 }
+
+// Mold M costs 1,000,000 yen and is rated for `life` pieces. Part A uses it, and forecasts
+// `pieces`.
+pub fn million_yen_mold(life: RatedLife, pieces: Quantity, later: [Event] = []) -> Ledger {
+  ledger_of([mold("M", 1_000_000, life), part("A", pieces, ["M"])] + later)
+}
+
+pub fn posting(mold_id: Text, amounts: Amounts, customer: Text = "Aoba") -> Posting {
+  Posting { mold: mold_id, customer, amounts }
+}
+
+pub fn replaced(reason: Reason, maker_pays: Yen, shares: [(Text, Yen)]) -> Replacement {
+  Replacement { mold: "M", reason, maker_pays, customers_pay: Map.of_pairs(shares) }
+}
+
+pub fn repriced(part_id: Text, was: Price?, now: Price) -> PriceChange {
+  PriceChange { part: part_id, was, now }
+}
+
+pub fn expected_true_up(books: Ledger) -> Yen { statement.of(books).accounts[0].expected_true_up }

@@ -1,30 +1,10 @@
-import ./events { Replacement }
 import ./helpers {
-  cap, cost, discontinue, forecast, ledger_of, mold, part, payment, redesign, reject, rounding,
-  scrap, ship, worn_out,
+  cap, cost, discontinue, expected_true_up, forecast, ledger_of, million_yen_mold, mold, part,
+  payment, posting, redesign, reject, replaced, repriced, rounding, scrap, ship, worn_out,
 }
 import ./replacement { Reason }
 import ./statement
 import ./units { Quantity, Yen }
-
-fn posting(mold_id: Text, amounts: Amounts, customer: Text = "Aoba") -> Posting {
-  Posting { mold: mold_id, customer, amounts }
-}
-
-fn replaced(reason: Reason, maker_pays: Yen, shares: [(Text, Yen)]) -> Replacement {
-  Replacement { mold: "M", reason, maker_pays, customers_pay: Map.of_pairs(shares) }
-}
-
-fn repriced(part_id: Text, was: Price?, now: Price) -> PriceChange {
-  PriceChange { part: part_id, was, now }
-}
-
-// Mold M is rated for 100,000 pieces and costs 1,000,000 yen, and part A uses it.
-fn million_yen_mold(pieces: Quantity, later: [Event]) -> Ledger {
-  var books = ledger_of([mold("M", 1_000_000, 100_000), part("A", pieces, ["M"])])
-  for event in later { _ = books.record(event) }
-  books
-}
 
 test "a price has a surcharge for each mold, spread over all the parts that share it" {
   var books = ledger_of([mold("M", 1000), mold("N", 50)])
@@ -191,7 +171,7 @@ test "a late reject can leave a balance after the whole forecast has shipped" {
 }
 
 test "a higher cost with no forecast left puts no more on a piece than is owed" {
-  var books = million_yen_mold(10, [ship("S", "A", 10)])
+  var books = million_yen_mold(life: 100_000, pieces: 10, [ship("S", "A", 10)])
   expect books.record(cost("M", "Aoba", 1_000_010)) == Outcome { prices: [repriced("A", 100, 110)] }
   expect books.record(ship("T", "A", 1000)) == Outcome {
     postings: [posting("M", Amounts { surcharge: 10_000, refund: 9990 })],
@@ -200,7 +180,7 @@ test "a higher cost with no forecast left puts no more on a piece than is owed" 
 }
 
 test "a reject with no forecast left starts the surcharge again at no more than is owed" {
-  var books = million_yen_mold(10, [ship("S", "A", 10)])
+  var books = million_yen_mold(life: 100_000, pieces: 10, [ship("S", "A", 10)])
   expect books.record(cost("M", "Aoba", 900_010))
     == Outcome { postings: [posting("M", Amounts { refund: 99_990 })] }
   expect books.record(forecast("A", 5)) == Outcome {}
@@ -211,7 +191,7 @@ test "a reject with no forecast left starts the surcharge again at no more than 
 }
 
 test "a forecast that's cut to what has shipped moves no money and no price" {
-  var books = million_yen_mold(100_000, [ship("S", "A", 20_000)])
+  var books = million_yen_mold(life: 100_000, pieces: 100_000, [ship("S", "A", 20_000)])
   expect books.record(forecast("A", 20_000)) == Outcome {}
   expect books.unit_price("A") == 110
   line = statement.of(books).accounts[0]
@@ -219,7 +199,7 @@ test "a forecast that's cut to what has shipped moves no money and no price" {
 }
 
 test "orders carry no surcharge if there never was a rate" {
-  var books = million_yen_mold(0, [cost("M", "Aoba", 1_000_010)])
+  var books = million_yen_mold(life: 100_000, pieces: 0, [cost("M", "Aoba", 1_000_010)])
   expect books.record(ship("S", "A", 10)) == Outcome {}
   expect statement.of(books).accounts[0].status == :needs_forecast
 }
@@ -260,7 +240,8 @@ test "after early wear, the customer's share is respread with what was still owe
 }
 
 test "a customer who needs one piece beyond the rated life pays for just that piece" {
-  var books = million_yen_mold(100_000, [ship("S", "A", 90_000), scrap("A", 1)])
+  var books =
+    million_yen_mold(life: 100_000, pieces: 100_000, [ship("S", "A", 90_000), scrap("A", 1)])
   expect books.record(worn_out("M", 1_000_000)) == Outcome {
     replacement: replaced(:early_wear, 999_900, [("Aoba", 100)]),
     prices: [repriced("A", 110, 110.01)],
@@ -268,7 +249,7 @@ test "a customer who needs one piece beyond the rated life pays for just that pi
 }
 
 test "with no piece beyond the rated life the maker pays it all, whatever is forecast later" {
-  var books = million_yen_mold(100_000, [ship("S", "A", 90_000)])
+  var books = million_yen_mold(life: 100_000, pieces: 100_000, [ship("S", "A", 90_000)])
   expect books.record(worn_out("M", 1_000_000))
     == Outcome { replacement: replaced(:should_have_lasted, 1_000_000, []) }
   expect books.record(forecast("A", 190_000)) == Outcome { prices: [repriced("A", 110, 101)] }
@@ -276,7 +257,7 @@ test "with no piece beyond the rated life the maker pays it all, whatever is for
 }
 
 test "the work left after early wear counts every customer's forecast" {
-  var books = million_yen_mold(100_000, [
+  var books = million_yen_mold(life: 100_000, pieces: 100_000, [
     cost("M", "Kita", 0),
     part("B", 20_000, ["M"], "Kita"),
     ship("S", "A", 60_000),
@@ -288,7 +269,7 @@ test "the work left after early wear counts every customer's forecast" {
 }
 
 test "the work left is at most the old mold's rated life, whatever the new one's is" {
-  var books = million_yen_mold(300_000, [ship("S", "A", 60_000)])
+  var books = million_yen_mold(life: 100_000, pieces: 300_000, [ship("S", "A", 60_000)])
   expect books.record(worn_out("M", 1_500_000, 200_000)) == Outcome {
     replacement: replaced(:early_wear, 600_000, [("Aoba", 900_000)]),
     prices: [repriced("A", 103.34, 107.09)],
@@ -363,7 +344,7 @@ test "customers aren't charged for a replacement that no forecast needs" {
 }
 
 test "a refused reject keeps its id free, and a repeated one is a duplicate and not too many" {
-  var books = million_yen_mold(100_000, [ship("S1", "A", 1000)])
+  var books = million_yen_mold(life: 100_000, pieces: 100_000, [ship("S1", "A", 1000)])
   expect books.record(reject("S1", 1001, id: "S1")) fails Refusal.too_many_rejects("S1", 1000)
   expect books.record(reject("S1", 1000, id: "S1"))
     == Outcome { postings: [posting("M", Amounts { reject_credit: 10_000 })] }
@@ -371,7 +352,7 @@ test "a refused reject keeps its id free, and a repeated one is a duplicate and 
 }
 
 test "scrap and replacements count once for each id, and every time with none" {
-  var books = million_yen_mold(100_000, [scrap("A", 5, id: "X")])
+  var books = million_yen_mold(life: 100_000, pieces: 100_000, [scrap("A", 5, id: "X")])
   expect books.record(scrap("A", 6, id: "X")) fails Refusal.duplicate(:scrap, "X")
   for _ in 0..2 { _ = books.record(scrap("A", 5)) }
   expect books.molds["M"].pressed == 15
@@ -417,14 +398,17 @@ test "a down payment lowers the first price, and the lump sum is only for what's
 }
 
 test "a payment needs a share of a known mold, and a refused one keeps its id free" {
-  var books = million_yen_mold(100_000, [])
+  var books = million_yen_mold(life: 100_000, pieces: 100_000)
   expect books.record(payment("P", "X", 1)) fails Refusal.unknown(:mold, "X")
   expect books.record(payment("P", "M", 1, "Kita")) fails Refusal.no_share("M", "Kita")
   expect books.record(payment("P", "M", 500_000)).prices == [repriced("A", 110, 105)]
 }
 
 test "a payment with no amount is for all that's owed, which may be nothing" {
-  var books = million_yen_mold(100_000, [ship("S", "A", 20_000), forecast("A", 20_000)])
+  var books = million_yen_mold(life: 100_000, pieces: 100_000, [
+    ship("S", "A", 20_000),
+    forecast("A", 20_000),
+  ])
   expect books.record(payment("P1", "M", none)) == Outcome {
     postings: [posting("M", Amounts { payment: 800_000 })],
     prices: [repriced("A", 110, 100)],
@@ -435,7 +419,7 @@ test "a payment with no amount is for all that's owed, which may be nothing" {
 }
 
 test "a payment's excess is refunded, and a reject's credit is set against that refund" {
-  var books = million_yen_mold(100_000, [ship("S1", "A", 20_000)])
+  var books = million_yen_mold(life: 100_000, pieces: 100_000, [ship("S1", "A", 20_000)])
   expect books.record(payment("P", "M", 900_000)) == Outcome {
     postings: [posting("M", Amounts { payment: 900_000, refund: 100_000 })],
     prices: [repriced("A", 110, 100)],
@@ -459,21 +443,18 @@ test "a cap needs a share of a known mold, and leaves other molds and customers 
   expect books.record(cap("M", 2.5)) == Outcome { prices: [repriced("A", 115, 107.5)] }
 }
 
-fn expected_true_up(books: Ledger) -> Yen { statement.of(books).accounts[0].expected_true_up }
-
 test "a cap holds the price down when the forecast is cut" {
   (total, true_up) = each((50_000, 350_000), (20_010, 799_850))
-  var books = million_yen_mold(100_000, [cap("M", 15), ship("S", "A", 20_000)])
+  var books =
+    million_yen_mold(life: 100_000, pieces: 100_000, [cap("M", 15), ship("S", "A", 20_000)])
   expect books.record(forecast("A", total)) == Outcome { prices: [repriced("A", 110, 115)] }
   expect expected_true_up(books) == true_up
 }
 
 // Under a cap of 15 yen, 800,000 yen is owed on the 30,000 pieces that are still forecast.
-fn cut_under_cap(later: [Event]) -> Ledger {
-  var books =
-    million_yen_mold(100_000, [cap("M", 15), ship("S", "A", 20_000), forecast("A", 50_000)])
-  for event in later { _ = books.record(event) }
-  books
+fn cut_under_cap(later: [Event] = []) -> Ledger {
+  history = [cap("M", 15), ship("S", "A", 20_000), forecast("A", 50_000)]
+  million_yen_mold(life: 100_000, pieces: 100_000, history + later)
 }
 
 test "lifting or changing a cap respreads the account, and moves no money" {
@@ -482,20 +463,23 @@ test "lifting or changing a cap respreads the account, and moves no money" {
     (cap("M", 0), Price.units(10_000), 800_000),
     (forecast("A", 120_000), Price.units(10_800), 0),
   )
-  var books = cut_under_cap([])
+  var books = cut_under_cap()
   expect books.record(event) == Outcome { prices: [repriced("A", 115, now)] }
   expect expected_true_up(books) == true_up
 }
 
 test "a capped rate becomes the last rate, so lifting the cap with no forecast left keeps it" {
-  var books =
-    million_yen_mold(100_000, [ship("S", "A", 20_000), forecast("A", 20_000), cap("M", 4)])
+  var books = million_yen_mold(life: 100_000, pieces: 100_000, [
+    ship("S", "A", 20_000),
+    forecast("A", 20_000),
+    cap("M", 4),
+  ])
   expect books.record(cap("M", none)) == Outcome {}
   expect books.unit_price("A") == 104
 }
 
 test "a cap that's agreed while the mold is paid off limits a surcharge that starts again" {
-  var books = million_yen_mold(100_000, [ship("S", "A", 100_000)])
+  var books = million_yen_mold(life: 100_000, pieces: 100_000, [ship("S", "A", 100_000)])
   expect books.record(cap("M", 4)) == Outcome {}
   expect books.record(each(reject("S", 100), cost("M", "Aoba", 2_000_000))).prices
     == [repriced("A", 100, 104)]
@@ -503,7 +487,7 @@ test "a cap that's agreed while the mold is paid off limits a surcharge that sta
 
 test "the shipment that ends a capped forecast is surcharged whole, and then trued up" {
   (pieces, surcharge, true_up) = each((30_000, 450_000, 350_000), (40_000, 600_000, 200_000))
-  var books = cut_under_cap([])
+  var books = cut_under_cap()
   expect books.record(ship("T", "A", pieces)) == Outcome {
     postings: [posting("M", Amounts { surcharge, true_up })],
     prices: [repriced("A", 115, 100)],
@@ -523,7 +507,8 @@ test "after a true-up, a reject is credited just its surcharge, and a lower cost
 }
 
 test "a capped forecast that's cut to what has shipped brings a true-up, and a rise leaves it" {
-  var books = million_yen_mold(100_000, [cap("M", 15), ship("S", "A", 20_000)])
+  var books =
+    million_yen_mold(life: 100_000, pieces: 100_000, [cap("M", 15), ship("S", "A", 20_000)])
   expect books.record(forecast("A", 20_000)) == Outcome {
     postings: [posting("M", Amounts { true_up: 800_000 })],
     prices: [repriced("A", 110, 100)],
@@ -533,8 +518,11 @@ test "a capped forecast that's cut to what has shipped brings a true-up, and a r
 }
 
 test "dropping one of two parts brings no true-up, but the other's next shipment does" {
-  var books =
-    million_yen_mold(100_000, [cap("M", 15), part("B", 25_000, ["M"]), ship("S", "B", 25_000)])
+  var books = million_yen_mold(life: 100_000, pieces: 100_000, [
+    cap("M", 15),
+    part("B", 25_000, ["M"]),
+    ship("S", "B", 25_000),
+  ])
   expect books.record(discontinue("A")) == Outcome {}
   expect books.unit_price("B") == 108
   expect statement.of(books).accounts[0].owed == 800_000
@@ -543,7 +531,10 @@ test "dropping one of two parts brings no true-up, but the other's next shipment
 }
 
 test "a waiting balance is trued up by any shipment or forecast, and by nothing else" {
-  var books = million_yen_mold(100_000, [ship("S", "A", 20_000), forecast("A", 10_000)])
+  var books = million_yen_mold(life: 100_000, pieces: 100_000, [
+    ship("S", "A", 20_000),
+    forecast("A", 10_000),
+  ])
   others = [
     cap("M", 15),
     reject("S", 1),
@@ -565,7 +556,7 @@ test "a waiting balance is trued up by any shipment or forecast, and by nothing 
 }
 
 test "a cap lasts through a replacement, and doesn't change who pays for it" {
-  var books = million_yen_mold(150_000, [cap("M", 12.35)])
+  var books = million_yen_mold(life: 100_000, pieces: 150_000, [cap("M", 12.35)])
   expect books.record(ship("S", "A", 100_001))
     == Outcome { postings: [posting("M", Amounts { surcharge: 667_006 })] }
   expect books.record(worn_out("M", 1_000_000)) == Outcome {
@@ -576,13 +567,6 @@ test "a cap lasts through a replacement, and doesn't change who pays for it" {
   expect expected_true_up(books) == 715_506
   expect books.record(ship("T", "A", 49_999)).postings
     == [posting("M", Amounts { surcharge: 617_488, true_up: 715_506 })]
-}
-
-// Like `million_yen_mold`, but M is rated for 200,000 pieces.
-fn long_lived_mold(pieces: Quantity, later: [Event]) -> Ledger {
-  var books = ledger_of([mold("M", 1_000_000, 200_000), part("A", pieces, ["M"])])
-  for event in later { _ = books.record(event) }
-  books
 }
 
 test "a surcharge in whole yen is rounded up, and the excess is refunded" {
@@ -598,7 +582,7 @@ test "a surcharge in whole yen is rounded up, and the excess is refunded" {
 }
 
 test "pieces that shipped before a rounding are credited at the rate that they carried" {
-  var books = long_lived_mold(150_000, [])
+  var books = million_yen_mold(life: 200_000, pieces: 150_000)
   expect books.record(ship("S1", "A", 1001)).postings == [posting("M", Amounts { surcharge: 6676 })]
   expect books.record(rounding(:yen)) == Outcome { prices: [repriced("A", 106.67, 107)] }
   expect books.record(reject("S1", 100))
@@ -607,8 +591,10 @@ test "pieces that shipped before a rounding are credited at the rate that they c
 }
 
 test "rounding covers a later mold, rounds each by itself, and leaves other customers alone" {
-  var books =
-    long_lived_mold(150_000, [cost("M", "Kita", 1_000_000), part("K", 150_000, ["M"], "Kita")])
+  var books = million_yen_mold(life: 200_000, pieces: 150_000, [
+    cost("M", "Kita", 1_000_000),
+    part("K", 150_000, ["M"], "Kita"),
+  ])
   expect books.record(rounding(:yen)) == Outcome { prices: [repriced("A", 106.67, 107)] }
   expect books.record(forecast("K", 150_000)) == Outcome {}
   expect books.unit_price("K") == 106.67
@@ -617,7 +603,7 @@ test "rounding covers a later mold, rounds each by itself, and leaves other cust
 }
 
 test "a rate that's whole already stays, and later respreads are rounded" {
-  var books = long_lived_mold(100_000, [])
+  var books = million_yen_mold(life: 200_000, pieces: 100_000)
   expect books.record(rounding(:yen)) == Outcome {}
   _ = books.record(ship("S", "A", 20_000))
   expect books.record(forecast("A", 50_000)) == Outcome { prices: [repriced("A", 110, 127)] }
@@ -625,7 +611,10 @@ test "a rate that's whole already stays, and later respreads are rounded" {
 }
 
 test "a rounded rate becomes the last rate, so going back to sen with no forecast left keeps it" {
-  var books = long_lived_mold(150_000, [ship("S", "A", 30_000), forecast("A", 30_000)])
+  var books = million_yen_mold(life: 200_000, pieces: 150_000, [
+    ship("S", "A", 30_000),
+    forecast("A", 30_000),
+  ])
   expect statement.of(books).accounts[0].owed == 799_900
   expect books.record(rounding(:yen)) == Outcome { prices: [repriced("A", 106.67, 107)] }
   expect books.record(rounding(:sen)) == Outcome {}
@@ -633,12 +622,12 @@ test "a rounded rate becomes the last rate, so going back to sen with no forecas
 }
 
 test "rounding leaves a base price as it was entered" {
-  var books = long_lived_mold(150_000, [redesign("A", ["M"], 100.5)])
+  var books = million_yen_mold(life: 200_000, pieces: 150_000, [redesign("A", ["M"], 100.5)])
   expect books.record(rounding(:yen)) == Outcome { prices: [repriced("A", 107.17, 107.5)] }
 }
 
 test "rounding needs a share of some mold, which may be 0" {
-  var books = long_lived_mold(150_000, [])
+  var books = million_yen_mold(life: 200_000, pieces: 150_000)
   event = rounding(each(Unit.all), "Ume")
   expect books.record(event) fails Refusal.no_shares("Ume")
   _ = books.record(cost("M", "Ume", 0))
@@ -646,12 +635,14 @@ test "rounding needs a share of some mold, which may be 0" {
 }
 
 test "a rounding that repeats the choice still respreads" {
-  var books = long_lived_mold(150_000, [rounding(:yen), ship("S", "A", 100_000)])
+  var books =
+    million_yen_mold(life: 200_000, pieces: 150_000, [rounding(:yen), ship("S", "A", 100_000)])
   expect books.record(rounding(:yen)) == Outcome { prices: [repriced("A", 107, 106)] }
 }
 
 test "a rounding that's chosen while the mold is paid off covers a surcharge that starts again" {
-  var books = long_lived_mold(150_000, [ship("S", "A", 150_000), forecast("A", 0)])
+  var books =
+    million_yen_mold(life: 200_000, pieces: 150_000, [ship("S", "A", 150_000), forecast("A", 0)])
   expect books.record(rounding(:yen)) == Outcome {}
   expect books.record(each(reject("S", 1000), cost("M", "Aoba", 2_000_000))).prices
     == [repriced("A", 100, 107)]
@@ -659,7 +650,7 @@ test "a rounding that's chosen while the mold is paid off covers a surcharge tha
 
 test "rounding stops at the whole yen below a cap, and the true-up collects the rest" {
   (first, second) = each((cap("M", 6.8), rounding(:yen)), (rounding(:yen), cap("M", 6.8)))
-  var books = long_lived_mold(150_000, [first, second])
+  var books = million_yen_mold(life: 200_000, pieces: 150_000, [first, second])
   expect statement.of(books).accounts[0].cap == 6.8
   expect expected_true_up(books) == 100_000
   expect books.record(ship("S", "A", 150_000)) == Outcome {
@@ -669,12 +660,16 @@ test "rounding stops at the whole yen below a cap, and the true-up collects the 
 }
 
 test "rounding brings no true-up of a balance that's waiting" {
-  var books = long_lived_mold(150_000, [ship("S", "A", 30_000), forecast("A", 0), cap("M", 15)])
+  var books = million_yen_mold(life: 200_000, pieces: 150_000, [
+    ship("S", "A", 30_000),
+    forecast("A", 0),
+    cap("M", 15),
+  ])
   expect books.record(rounding(:yen)) == Outcome { prices: [repriced("A", 106.67, 107)] }
 }
 
 test "a replacement waits for a forecast, though the old mold fell short" {
-  var books = long_lived_mold(150_000, [ship("S", "A", 199_999)])
+  var books = million_yen_mold(life: 200_000, pieces: 150_000, [ship("S", "A", 199_999)])
   replacement = worn_out("M", 900_000, id: "R1")
   expect books.record(replacement) fails Refusal.no_forecast("M")
   _ = books.record(forecast("A", 400_000))
@@ -686,7 +681,7 @@ test "a replacement waits for a forecast, though the old mold fell short" {
 
 test "a replacement that costs nothing needs no forecast" {
   (pieces, reason) = each((199_999, Reason.should_have_lasted), (200_000, Reason.full_life))
-  var books = long_lived_mold(150_000, [ship("S", "A", pieces)])
+  var books = million_yen_mold(life: 200_000, pieces: 150_000, [ship("S", "A", pieces)])
   expect books.record(worn_out("M", 0)) == Outcome { replacement: replaced(reason, 0, []) }
 }
 
@@ -701,7 +696,10 @@ fn forecast_and_status(books: Ledger) -> (Quantity, statement.Status) {
 }
 
 test "rejects don't bring back a forecast that was cut while money is owed" {
-  var books = long_lived_mold(150_000, [ship("S1", "A", 30_000), forecast("A", 30_000)])
+  var books = million_yen_mold(life: 200_000, pieces: 150_000, [
+    ship("S1", "A", 30_000),
+    forecast("A", 30_000),
+  ])
   for total in [29_999, 29_998] {
     expect books.record(reject("S1", 1))
       == Outcome { postings: [posting("M", Amounts { reject_credit: 7 })] }
@@ -716,7 +714,10 @@ test "rejects don't bring back a forecast that was cut while money is owed" {
 }
 
 test "rejects don't bring back a forecast that the orders have passed" {
-  var books = long_lived_mold(150_000, [ship("S1", "A", 150_000), ship("S2", "A", 2000)])
+  var books = million_yen_mold(life: 200_000, pieces: 150_000, [
+    ship("S1", "A", 150_000),
+    ship("S2", "A", 2000),
+  ])
   expect books.record(reject("S1", 2001)) == Outcome {
     postings: [posting("M", Amounts { reject_credit: 13_347, already_refunded: 500 })],
     prices: [repriced("A", 100, 106.67)],
@@ -730,13 +731,16 @@ test "rejects don't bring back a forecast that the orders have passed" {
 }
 
 test "rejects go back into a forecast that was just met, with nothing owed" {
-  var books = long_lived_mold(150_000, [ship("S1", "A", 150_000)])
+  var books = million_yen_mold(life: 200_000, pieces: 150_000, [ship("S1", "A", 150_000)])
   expect books.record(reject("S1", 1000)).prices == [repriced("A", 100, 106.17)]
   expect forecast_and_status(books) == (150_000, :recovering)
 }
 
 test "rejects go back into the forecast while another part has some left for the mold" {
-  var books = long_lived_mold(150_000, [part("B", 50_000, ["M"]), ship("S1", "A", 160_000)])
+  var books = million_yen_mold(life: 200_000, pieces: 150_000, [
+    part("B", 50_000, ["M"]),
+    ship("S1", "A", 160_000),
+  ])
   expect books.record(reject("S1", 20_000))
     == Outcome { postings: [posting("M", Amounts { reject_credit: 100_000 })] }
   expect forecast_and_status(books) == (150_000, :recovering)
@@ -744,7 +748,7 @@ test "rejects go back into the forecast while another part has some left for the
 }
 
 test "a replacement has to last for the forecast that the old mold should have made" {
-  var books = long_lived_mold(150_000, [ship("S1", "A", 100_000)])
+  var books = million_yen_mold(life: 200_000, pieces: 150_000, [ship("S1", "A", 100_000)])
   expect books.record(
     worn_out("M", each(0, 900_000), each(20_000, 49_999))
   ) fails Refusal.too_short_lived("M", 50_000)
@@ -757,7 +761,7 @@ test "a replacement has to last for the forecast that the old mold should have m
 }
 
 test "a replacement has to make up the old mold's shortfall, if more than that is forecast" {
-  var books = long_lived_mold(400_000, [ship("S", "A", 190_000)])
+  var books = million_yen_mold(life: 200_000, pieces: 400_000, [ship("S", "A", 190_000)])
   expect books.record(worn_out("M", 900_000, 9999)) fails Refusal.too_short_lived("M", 10_000)
   expect books.record(worn_out("M", 900_000, 10_000)) == Outcome {
     replacement: replaced(:early_wear, 45_000, [("Aoba", 855_000)]),
@@ -766,19 +770,19 @@ test "a replacement has to make up the old mold's shortfall, if more than that i
 }
 
 test "after a full life, a replacement may have any rated life" {
-  var books = long_lived_mold(400_000, [ship("S", "A", 200_000)])
+  var books = million_yen_mold(life: 200_000, pieces: 400_000, [ship("S", "A", 200_000)])
   expect books.record(worn_out("M", 900_000, 1)).replacement
     == replaced(:full_life, 0, [("Aoba", 900_000)])
 }
 
 // A small reject has left M's last rate at one sen, and further orders have paid it off.
-fn paid_off_at_one_sen(later: [Event]) -> Ledger {
+fn paid_off_at_one_sen(later: [Event] = []) -> Ledger {
   history = [ship("S1", "A", 150_000), reject("S1", 75), ship("S2", "A", 2000)]
-  long_lived_mold(150_000, history + later)
+  million_yen_mold(life: 200_000, pieces: 150_000, history + later)
 }
 
 test "a surcharge starts again at the rejected pieces' rate, if the last rate is lower" {
-  var books = paid_off_at_one_sen([])
+  var books = paid_off_at_one_sen()
   expect books.record(reject("S1", 1000)) == Outcome {
     postings: [posting("M", Amounts { reject_credit: 6670, already_refunded: 19 })],
     prices: [repriced("A", 100, 106.67)],
@@ -797,13 +801,13 @@ test "the rejected pieces' rate is capped and rounded like any other" {
 }
 
 test "the rejected pieces' rate puts no more on one piece than is owed" {
-  var books = paid_off_at_one_sen([])
+  var books = paid_off_at_one_sen()
   expect books.record(reject("S1", 3)).prices == [repriced("A", 100, 100.26)]
   expect statement.of(books).accounts[0].owed == 1
 }
 
 test "a surcharge starts again at the last rate, if the rejected pieces' rate is lower" {
-  var books = million_yen_mold(100_000, [
+  var books = million_yen_mold(life: 100_000, pieces: 100_000, [
     ship("S1", "A", 50_000),
     forecast("A", 75_000),
     ship("S2", "A", 25_000),
@@ -813,14 +817,17 @@ test "a surcharge starts again at the last rate, if the rejected pieces' rate is
 }
 
 test "a reject with no forecast left doesn't raise a surcharge that's still running" {
-  var books =
-    million_yen_mold(100_000, [ship("S", "A", 20_000), forecast("A", 820_000), forecast("A", 0)])
+  var books = million_yen_mold(life: 100_000, pieces: 100_000, [
+    ship("S", "A", 20_000),
+    forecast("A", 820_000),
+    forecast("A", 0),
+  ])
   expect books.record(reject("S", 1000)).prices.is_empty()
   expect books.unit_price("A") == 101
 }
 
 test "a reject can send a price far up on a part's other mold, until the pieces are forecast" {
-  var books = long_lived_mold(150_000, [
+  var books = million_yen_mold(life: 200_000, pieces: 150_000, [
     mold("N", 1_000_000, 200_000),
     redesign("A", ["M", "N"]),
     part("B", 10, ["N"]),
@@ -837,7 +844,7 @@ test "a reject can send a price far up on a part's other mold, until the pieces 
 }
 
 test "a short-lived replacement doesn't lower the customer's share of it, or of the next" {
-  var books = long_lived_mold(400_000, [ship("S1", "A", 190_000)])
+  var books = million_yen_mold(life: 200_000, pieces: 400_000, [ship("S1", "A", 190_000)])
   expect books.record(worn_out("M", 900_000, 10_000)).replacement
     == replaced(:early_wear, 45_000, [("Aoba", 855_000)])
   expect books.record(ship("S2", "A", 10_000))
@@ -849,7 +856,7 @@ test "a short-lived replacement doesn't lower the customer's share of it, or of 
 }
 
 test "a mold that was paid in full goes back to its last rate when the cost rises" {
-  var books = long_lived_mold(150_000, [])
+  var books = million_yen_mold(life: 200_000, pieces: 150_000)
   expect books.record(payment("P", "M", none)) == Outcome {
     postings: [posting("M", Amounts { payment: 1_000_000 })],
     prices: [repriced("A", 106.67, 100)],
@@ -863,7 +870,7 @@ test "a mold that was paid in full goes back to its last rate when the cost rise
 }
 
 test "a cost after a replacement revises the first mold's share, and not the replacement's" {
-  var books = long_lived_mold(400_000, [ship("S", "A", 200_000)])
+  var books = million_yen_mold(life: 200_000, pieces: 400_000, [ship("S", "A", 200_000)])
   expect books.record(worn_out("M", 900_000)).prices == [repriced("A", 102.5, 107)]
   expect books.record(cost("M", "Aoba", 950_000))
     == Outcome { prices: [repriced("A", 107, 106.75)] }
@@ -872,7 +879,7 @@ test "a cost after a replacement revises the first mold's share, and not the rep
 }
 
 test "the work that the maker owes counts the forecast of a customer whose share is 0" {
-  var books = long_lived_mold(150_000, [
+  var books = million_yen_mold(life: 200_000, pieces: 150_000, [
     cost("M", "Kita", 0),
     part("K", 20_000, ["M"], "Kita"),
     ship("S", "A", 100_000),
@@ -883,7 +890,7 @@ test "the work that the maker owes counts the forecast of a customer whose share
 }
 
 test "a reject of a discontinued part uses up the refund first, and leaves the forecast" {
-  var books = long_lived_mold(150_000, [])
+  var books = million_yen_mold(life: 200_000, pieces: 150_000)
   expect books.record(ship("S", "A", 160_000)).postings
     == [posting("M", Amounts { surcharge: 1_067_200, refund: 67_200 })]
   expect books.record(discontinue("A")) == Outcome {}
