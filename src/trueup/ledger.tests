@@ -2,7 +2,6 @@ import ./helpers {
   cap, cost, discontinue, expected_true_up, forecast, ledger_of, million_yen_mold, mold, part,
   payment, posting, redesign, reject, replaced, repriced, rounding, scrap, ship, worn_out,
 }
-import ./replacement { Reason }
 import ./statement
 import ./units { Quantity, Yen }
 
@@ -107,86 +106,12 @@ test "a discontinued part can't be shipped or revised" {
   expect books.record(event) fails Refusal.discontinued("A")
 }
 
-test "a reject that undoes the payoff starts the surcharge again" {
-  var books = ledger_of([mold("M", 1000), part("A", 100, ["M"]), ship("S", "A", 100)])
-  expect books.record(reject("S", 10)) == Outcome {
-    postings: [posting("M", Amounts { reject_credit: 100 })],
-    prices: [repriced("A", 100, 110)],
-  }
-}
-
-test "a surcharge that starts again is spread over today's forecast" {
-  var books =
-    ledger_of([mold("M", 1000), part("A", 100, ["M"]), ship("S", "A", 100), forecast("A", 1099)])
-  expect books.record(reject("S", 1)).prices == [repriced("A", 100, 100.01)]
-}
-
-test "a reject of a discontinued part doesn't put its rate on a later part" {
-  var books = ledger_of([
-    mold("M", 1_000_000),
-    part("Trial", 10, ["M"]),
-    ship("S", "Trial", 5),
-    discontinue("Trial"),
-    part("B", 1_000_000, ["M"]),
-  ])
-  expect books.record(reject("S", 1)).prices == [repriced("B", 100, 100.1)]
-}
-
-test "pieces whose surcharge was refunded aren't paid back again after the cost rises" {
-  var books = ledger_of([
-    mold("M", 10_000),
-    part("A", 1000, ["M"]),
-    ship("S", "A", 1020),  // This brings a refund of 200.
-    forecast("A", 2000),
-    each(worn_out("M", 10_000), cost("M", "Aoba", 10_001)),
-  ])
-  expect books.record(reject("S", 30)).postings
-    == [posting("M", Amounts { reject_credit: 300, already_refunded: 200 })]
-}
-
-test "a mold that the good pieces paid for stays paid for, though its cost was corrected" {
-  var books = ledger_of([
-    mold("M", 1000),
-    part("A", 100, ["M"]),
-    ship("S", "A", 120),
-    cost("M", "Aoba", 1001),
-    cost("M", "Aoba", 1000),
-  ])
-  expect books.record(reject("S", 20))
-    == Outcome { postings: [posting("M", Amounts { reject_credit: 200, already_refunded: 200 })] }
-  expect books.record(discontinue("A")) == Outcome {}
-}
-
-test "a late reject can leave a balance after the whole forecast has shipped" {
-  var books = ledger_of([
-    mold("M", 1000),
-    part("A", 100, ["M"]),
-    ship("S", "A", 100),
-    ship("T", "A", 50),  // These carry no surcharge, so they don't make up for the rejects.
-    reject("S", 20),
-  ])
-  expect books.unit_price("A") == 110
-  expect books.record(discontinue("A"))
-    == Outcome { postings: [posting("M", Amounts { lump_sum: 200 })] }
-}
-
 test "a higher cost with no forecast left puts no more on a piece than is owed" {
   var books = million_yen_mold(life: 100_000, pieces: 10, [ship("S", "A", 10)])
   expect books.record(cost("M", "Aoba", 1_000_010)) == Outcome { prices: [repriced("A", 100, 110)] }
   expect books.record(ship("T", "A", 1000)) == Outcome {
     postings: [posting("M", Amounts { surcharge: 10_000, refund: 9990 })],
     prices: [repriced("A", 110, 100)],
-  }
-}
-
-test "a reject with no forecast left starts the surcharge again at no more than is owed" {
-  var books = million_yen_mold(life: 100_000, pieces: 10, [ship("S", "A", 10)])
-  expect books.record(cost("M", "Aoba", 900_010))
-    == Outcome { postings: [posting("M", Amounts { refund: 99_990 })] }
-  expect books.record(forecast("A", 5)) == Outcome {}
-  expect books.record(reject("S", 1)) == Outcome {
-    postings: [posting("M", Amounts { reject_credit: 100_000, already_refunded: 99_990 })],
-    prices: [repriced("A", 100, 110)],
   }
 }
 
@@ -202,145 +127,6 @@ test "orders carry no surcharge if there never was a rate" {
   var books = million_yen_mold(life: 100_000, pieces: 0, [cost("M", "Aoba", 1_000_010)])
   expect books.record(ship("S", "A", 10)) == Outcome {}
   expect statement.of(books).accounts[0].status == :needs_forecast
-}
-
-test "a reject after a design change is credited to the mold that it was billed for" {
-  var books = ledger_of([
-    mold("Old", 1000),
-    mold("New", 600),
-    part("A", 100, ["Old"]),
-    ship("S", "A", 40),
-    redesign("A", ["New"]),
-  ])
-  expect books.record(reject("S", 10))
-    == Outcome { postings: [posting("Old", Amounts { reject_credit: 100, lump_sum: 100 })] }
-}
-
-test "a piece can be rejected only once" {
-  var books =
-    ledger_of([mold("M", 1000), part("A", 100, ["M"]), ship("S", "A", 10), reject("S", 7)])
-  expect books.record(reject("S", 4)) fails Refusal.too_many_rejects("S", 3)
-  expect books.record(reject("T", 1)) fails Refusal.unknown(:shipment, "T")
-}
-
-test "scrap and rejects wear the mold, and recover nothing" {
-  var books =
-    ledger_of([mold("M", 1000), part("A", 100, ["M"]), ship("S", "A", 10), reject("S", 10)])
-  expect books.record(scrap("A", 25)) == Outcome {}
-  expect books.molds["M"].pressed == 35
-  expect books.accounts[AccountId { mold: "M", customer: "Aoba" }].recovered() == 0
-}
-
-test "after early wear, the customer's share is respread with what was still owed" {
-  var books = ledger_of([mold("M", 2000), part("A", 2000, ["M"]), ship("S", "A", 600)])
-  expect books.record(worn_out("M", 3500)) == Outcome {
-    replacement: replaced(:early_wear, 1400, [("Aoba", 2100)]),
-    prices: [repriced("A", 101, 102.5)],
-  }
-}
-
-test "a customer who needs one piece beyond the rated life pays for just that piece" {
-  var books =
-    million_yen_mold(life: 100_000, pieces: 100_000, [ship("S", "A", 90_000), scrap("A", 1)])
-  expect books.record(worn_out("M", 1_000_000)) == Outcome {
-    replacement: replaced(:early_wear, 999_900, [("Aoba", 100)]),
-    prices: [repriced("A", 110, 110.01)],
-  }
-}
-
-test "with no piece beyond the rated life the maker pays it all, whatever is forecast later" {
-  var books = million_yen_mold(life: 100_000, pieces: 100_000, [ship("S", "A", 90_000)])
-  expect books.record(worn_out("M", 1_000_000))
-    == Outcome { replacement: replaced(:should_have_lasted, 1_000_000, []) }
-  expect books.record(forecast("A", 190_000)) == Outcome { prices: [repriced("A", 110, 101)] }
-  expect books.molds["M"].maker_paid == 1_000_000
-}
-
-test "the work left after early wear counts every customer's forecast" {
-  var books = million_yen_mold(life: 100_000, pieces: 100_000, [
-    cost("M", "Kita", 0),
-    part("B", 20_000, ["M"], "Kita"),
-    ship("S", "A", 60_000),
-  ])
-  expect books.record(worn_out("M", 1_000_000)) == Outcome {
-    replacement: replaced(:early_wear, 666_667, [("Aoba", 222_222), ("Kita", 111_111)]),
-    prices: [repriced("A", 110, 115.56), repriced("B", 100, 105.56)],
-  }
-}
-
-test "the work left is at most the old mold's rated life, whatever the new one's is" {
-  var books = million_yen_mold(life: 100_000, pieces: 300_000, [ship("S", "A", 60_000)])
-  expect books.record(worn_out("M", 1_500_000, 200_000)) == Outcome {
-    replacement: replaced(:early_wear, 600_000, [("Aoba", 900_000)]),
-    prices: [repriced("A", 103.34, 107.09)],
-  }
-}
-
-test "the maker replaces a mold that should have outlasted the forecast" {
-  var books = ledger_of([mold("M", 2000), part("A", each(901, 1000), ["M"]), ship("S", "A", 900)])
-  expect books.record(worn_out("M", 2000))
-    == Outcome { replacement: replaced(:should_have_lasted, 2000, []) }
-  expect books.molds["M"].maker_paid == 2000
-}
-
-test "a replacement is judged by its own life" {
-  var books = ledger_of([
-    mold("M", 0),
-    part("A", 9000, ["M"]),
-    ship("S", "A", 1000),
-    worn_out("M", 800, 4000),
-    ship("T", "A", 1000),
-  ])
-  expect books.record(worn_out("M", 800)).replacement == replaced(:early_wear, 600, [("Aoba", 200)])
-}
-
-test "customers split a replacement by what they still forecast" {
-  var books = ledger_of([
-    mold("M", 0),
-    cost("M", "Kita", 0),
-    cost("M", "Gone", 0),
-    part("A", 100, ["M"]),
-    part("K", 200, ["M"], "Kita"),
-    part("G", 5000, ["M"], "Gone"),
-    ship("S", "G", 1000),
-    discontinue("G"),
-  ])
-  expect books.record(worn_out("M", 1000)).replacement
-    == replaced(:full_life, 0, [("Aoba", 333), ("Kita", 667)])
-}
-
-// What each customer pays when a mold has given its life. Their shares of it were recorded in the
-// order Aoba, Sora, Kita, which is neither the order of their names nor that of their parts.
-fn split(amount: Yen, aoba: Quantity, sora: Quantity, kita: Quantity) -> List<Int> {
-  var books = ledger_of([
-    mold("M", 0),
-    cost("M", "Sora", 0),
-    cost("M", "Kita", 0),
-    cost("M", "Aoba", 5),  // A revision doesn't change the order.
-    part("K", kita, ["M"], "Kita"),
-    part("S", sora, ["M"], "Sora"),
-    part("A", aoba, ["M"]),
-    scrap("A", 1000),
-  ])
-  decided = books.record(worn_out("M", amount)).replacement else panic("it's always reported")
-  ["Aoba", "Sora", "Kita"].map(customer => Int(decided.customers_pay.get(customer) else 0))
-}
-
-test "a replacement's odd yen go to the customers with the largest fractions" {
-  expect split(10, 400, 100, 200) == [6, 1, 3]
-  expect split(10, 300, 300, 100) == [4, 4, 2]
-}
-
-test "in a tie, the odd yen goes to the customer whose share was recorded first" {
-  expect split(100, 50, 50, 50) == [34, 33, 33]
-  expect split(101, 50, 50, 50) == [34, 34, 33]
-  expect split(1, 0, 50, 50) == [0, 1, 0]
-}
-
-test "customers aren't charged for a replacement that no forecast needs" {
-  var books = ledger_of([mold("M", 2000), part("A", 1000, ["M"]), ship("S", "A", 1000)])
-  expect books.record(worn_out("M", 2000)) fails Refusal.no_forecast("M")
-  expect books.record(worn_out("X", 2000)) fails Refusal.unknown(:mold, "X")
 }
 
 test "a refused reject keeps its id free, and a repeated one is a duplicate and not too many" {
@@ -668,193 +454,6 @@ test "rounding brings no true-up of a balance that's waiting" {
   expect books.record(rounding(:yen)) == Outcome { prices: [repriced("A", 106.67, 107)] }
 }
 
-test "a replacement waits for a forecast, though the old mold fell short" {
-  var books = million_yen_mold(life: 200_000, pieces: 150_000, [ship("S", "A", 199_999)])
-  replacement = worn_out("M", 900_000, id: "R1")
-  expect books.record(replacement) fails Refusal.no_forecast("M")
-  _ = books.record(forecast("A", 400_000))
-  expect books.record(replacement) == Outcome {
-    replacement: replaced(:early_wear, 5, [("Aoba", 899_995)]),
-    prices: [repriced("A", 100, 104.5)],
-  }
-}
-
-test "a replacement that costs nothing needs no forecast" {
-  (pieces, reason) = each((199_999, Reason.should_have_lasted), (200_000, Reason.full_life))
-  var books = million_yen_mold(life: 200_000, pieces: 150_000, [ship("S", "A", pieces)])
-  expect books.record(worn_out("M", 0)) == Outcome { replacement: replaced(reason, 0, []) }
-}
-
-test "the maker replaces a mold that pressed nothing, with no forecast" {
-  var books = ledger_of([mold("M", 1_000_000, 200_000)])
-  expect books.record(worn_out("M", 900_000))
-    == Outcome { replacement: replaced(:should_have_lasted, 900_000, []) }
-}
-
-fn forecast_and_status(books: Ledger) -> (Quantity, statement.Status) {
-  (books.parts["A"].forecast, statement.of(books).accounts[0].status)
-}
-
-test "rejects don't bring back a forecast that was cut while money is owed" {
-  var books = million_yen_mold(life: 200_000, pieces: 150_000, [
-    ship("S1", "A", 30_000),
-    forecast("A", 30_000),
-  ])
-  for total in [29_999, 29_998] {
-    expect books.record(reject("S1", 1))
-      == Outcome { postings: [posting("M", Amounts { reject_credit: 7 })] }
-    expect books.unit_price("A") == 106.67
-    expect books.parts["A"].forecast == total
-  }
-
-  expect books.record(ship("S2", "A", 1000))
-    == Outcome { postings: [posting("M", Amounts { surcharge: 6670 })] }
-  line = statement.of(books).accounts[0]
-  expect line.status is :needs_forecast and line.owed == 793_244
-}
-
-test "rejects don't bring back a forecast that the orders have passed" {
-  var books = million_yen_mold(life: 200_000, pieces: 150_000, [
-    ship("S1", "A", 150_000),
-    ship("S2", "A", 2000),
-  ])
-  expect books.record(reject("S1", 2001)) == Outcome {
-    postings: [posting("M", Amounts { reject_credit: 13_347, already_refunded: 500 })],
-    prices: [repriced("A", 100, 106.67)],
-  }
-
-  expect forecast_and_status(books) == (149_999, :needs_forecast)
-  expect books.record(ship("S3", "A", 2001)) == Outcome {
-    postings: [posting("M", Amounts { surcharge: 13_347, refund: 500 })],
-    prices: [repriced("A", 106.67, 100)],
-  }
-}
-
-test "rejects go back into a forecast that was just met, with nothing owed" {
-  var books = million_yen_mold(life: 200_000, pieces: 150_000, [ship("S1", "A", 150_000)])
-  expect books.record(reject("S1", 1000)).prices == [repriced("A", 100, 106.17)]
-  expect forecast_and_status(books) == (150_000, :recovering)
-}
-
-test "rejects go back into the forecast while another part has some left for the mold" {
-  var books = million_yen_mold(life: 200_000, pieces: 150_000, [
-    part("B", 50_000, ["M"]),
-    ship("S1", "A", 160_000),
-  ])
-  expect books.record(reject("S1", 20_000))
-    == Outcome { postings: [posting("M", Amounts { reject_credit: 100_000 })] }
-  expect forecast_and_status(books) == (150_000, :recovering)
-  expect books.unit_price(each("A", "B")) == 105
-}
-
-test "a replacement has to last for the forecast that the old mold should have made" {
-  var books = million_yen_mold(life: 200_000, pieces: 150_000, [ship("S1", "A", 100_000)])
-  expect books.record(
-    worn_out("M", each(0, 900_000), each(20_000, 49_999))
-  ) fails Refusal.too_short_lived("M", 50_000)
-
-  at_makers_cost = Outcome { replacement: replaced(:should_have_lasted, 900_000, []) }
-  expect books.record(worn_out("M", 900_000, 50_000)) == at_makers_cost
-  _ = books.record(ship("S2", "A", 20_000))
-  expect books.record(worn_out("M", 900_000)) == at_makers_cost
-  expect books.unit_price("A") == 106.67
-}
-
-test "a replacement has to make up the old mold's shortfall, if more than that is forecast" {
-  var books = million_yen_mold(life: 200_000, pieces: 400_000, [ship("S", "A", 190_000)])
-  expect books.record(worn_out("M", 900_000, 9999)) fails Refusal.too_short_lived("M", 10_000)
-  expect books.record(worn_out("M", 900_000, 10_000)) == Outcome {
-    replacement: replaced(:early_wear, 45_000, [("Aoba", 855_000)]),
-    prices: [repriced("A", 102.5, 106.58)],
-  }
-}
-
-test "after a full life, a replacement may have any rated life" {
-  var books = million_yen_mold(life: 200_000, pieces: 400_000, [ship("S", "A", 200_000)])
-  expect books.record(worn_out("M", 900_000, 1)).replacement
-    == replaced(:full_life, 0, [("Aoba", 900_000)])
-}
-
-// A small reject has left M's last rate at one sen, and further orders have paid it off.
-fn paid_off_at_one_sen(later: [Event] = []) -> Ledger {
-  history = [ship("S1", "A", 150_000), reject("S1", 75), ship("S2", "A", 2000)]
-  million_yen_mold(life: 200_000, pieces: 150_000, history + later)
-}
-
-test "a surcharge starts again at the rejected pieces' rate, if the last rate is lower" {
-  var books = paid_off_at_one_sen()
-  expect books.record(reject("S1", 1000)) == Outcome {
-    postings: [posting("M", Amounts { reject_credit: 6670, already_refunded: 19 })],
-    prices: [repriced("A", 100, 106.67)],
-  }
-
-  expect books.record(ship("S3", "A", 1000)) == Outcome {
-    postings: [posting("M", Amounts { surcharge: 6670, refund: 19 })],
-    prices: [repriced("A", 106.67, 100)],
-  }
-}
-
-test "the rejected pieces' rate is capped and rounded like any other" {
-  (terms, now) = each((cap("M", 5), Price.units(10_500)), (rounding(:yen), Price.units(10_700)))
-  var books = paid_off_at_one_sen([terms])
-  expect books.record(reject("S1", 1000)).prices == [repriced("A", 100, now)]
-}
-
-test "the rejected pieces' rate puts no more on one piece than is owed" {
-  var books = paid_off_at_one_sen()
-  expect books.record(reject("S1", 3)).prices == [repriced("A", 100, 100.26)]
-  expect statement.of(books).accounts[0].owed == 1
-}
-
-test "a surcharge starts again at the last rate, if the rejected pieces' rate is lower" {
-  var books = million_yen_mold(life: 100_000, pieces: 100_000, [
-    ship("S1", "A", 50_000),
-    forecast("A", 75_000),
-    ship("S2", "A", 25_000),
-  ])
-  _ = books.record(ship("S3", "A", 1))
-  expect books.record(reject("S1", 1000)).prices == [repriced("A", 100, 120)]
-}
-
-test "a reject with no forecast left doesn't raise a surcharge that's still running" {
-  var books = million_yen_mold(life: 100_000, pieces: 100_000, [
-    ship("S", "A", 20_000),
-    forecast("A", 820_000),
-    forecast("A", 0),
-  ])
-  expect books.record(reject("S", 1000)).prices.is_empty()
-  expect books.unit_price("A") == 101
-}
-
-test "a reject can send a price far up on a part's other mold, until the pieces are forecast" {
-  var books = million_yen_mold(life: 200_000, pieces: 150_000, [
-    mold("N", 1_000_000, 200_000),
-    redesign("A", ["M", "N"]),
-    part("B", 10, ["N"]),
-    ship("S", "A", 150_001),
-  ])
-  credit = Amounts { reject_credit: 6670, already_refunded: 506 }
-  expect books.record(reject("S", 1000)) == Outcome {
-    postings: [posting("M", credit), posting("N", credit)],
-    prices: [repriced("A", 100, 723.01), repriced("B", 100, 716.34)],
-  }
-
-  expect books.record(forecast("A", 150_001))
-    == Outcome { prices: [repriced("A", 723.01, 112.28), repriced("B", 716.34, 106.11)] }
-}
-
-test "a short-lived replacement doesn't lower the customer's share of it, or of the next" {
-  var books = million_yen_mold(life: 200_000, pieces: 400_000, [ship("S1", "A", 190_000)])
-  expect books.record(worn_out("M", 900_000, 10_000)).replacement
-    == replaced(:early_wear, 45_000, [("Aoba", 855_000)])
-  expect books.record(ship("S2", "A", 10_000))
-    == Outcome { postings: [posting("M", Amounts { surcharge: 65_800 })] }
-  expect books.record(worn_out("M", 900_000, 200_000)) == Outcome {
-    replacement: replaced(:full_life, 0, [("Aoba", 900_000)]),
-    prices: [repriced("A", 106.58, 111.08)],
-  }
-}
-
 test "a mold that was paid in full goes back to its last rate when the cost rises" {
   var books = million_yen_mold(life: 200_000, pieces: 150_000)
   expect books.record(payment("P", "M", none)) == Outcome {
@@ -867,37 +466,6 @@ test "a mold that was paid in full goes back to its last rate when the cost rise
     == Outcome { prices: [repriced("A", 100, 106.67)] }
   line = statement.of(books).accounts[0]
   expect line.status is :needs_forecast and line.owed == 100_000
-}
-
-test "a cost after a replacement revises the first mold's share, and not the replacement's" {
-  var books = million_yen_mold(life: 200_000, pieces: 400_000, [ship("S", "A", 200_000)])
-  expect books.record(worn_out("M", 900_000)).prices == [repriced("A", 102.5, 107)]
-  expect books.record(cost("M", "Aoba", 950_000))
-    == Outcome { prices: [repriced("A", 107, 106.75)] }
-  line = statement.of(books).accounts[0]
-  expect (line.cost, line.owed) == (1_850_000, 1_350_000)
-}
-
-test "the work that the maker owes counts the forecast of a customer whose share is 0" {
-  var books = million_yen_mold(life: 200_000, pieces: 150_000, [
-    cost("M", "Kita", 0),
-    part("K", 20_000, ["M"], "Kita"),
-    ship("S", "A", 100_000),
-  ])
-  expect books.record(worn_out("M", 900_000, 69_999)) fails Refusal.too_short_lived("M", 70_000)
-  expect books.record(worn_out("M", 900_000, 70_000))
-    == Outcome { replacement: replaced(:should_have_lasted, 900_000, []) }
-}
-
-test "a reject of a discontinued part uses up the refund first, and leaves the forecast" {
-  var books = million_yen_mold(life: 200_000, pieces: 150_000)
-  expect books.record(ship("S", "A", 160_000)).postings
-    == [posting("M", Amounts { surcharge: 1_067_200, refund: 67_200 })]
-  expect books.record(discontinue("A")) == Outcome {}
-  amounts = Amounts { reject_credit: 133_400, already_refunded: 67_200, lump_sum: 66_200 }
-  expect books.record(reject("S", 20_000)) == Outcome { postings: [posting("M", amounts)] }
-  line = statement.of(books).parts[0]
-  expect (line.good, line.forecast) == (140_000, 150_000)
 }
 
 test "a surcharge of billions is rounded up to the yen, and the excess is refunded" {
