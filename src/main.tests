@@ -17,6 +17,14 @@ fn with_tool(scene: fn()) {
   )
 }
 
+// Expects the command to name the journal's last line and its problem, and to print no results.
+fn expect_refused(journal_lines: [Text], problem: Str) {
+  with_tool(() => {
+    expect run_command("", input: journal_lines.join("\n"))
+      == CommandResult { exit_code: 1, stderr: "trueup: line {journal_lines.size}: {problem}\n" }
+  })
+}
+
 test "a journal's results are written as JSON" with scenarios {
   expected = `{"entries":[`
     + `{"line":3,"outcome":{"postings":[],"prices":[{"part":"A","now":22.50}]}},`
@@ -138,19 +146,13 @@ test "a bad line is named, and nothing is printed" with scenarios {
     (`{"type":"rounding","customer":"青葉","to":"ten"}`, `"to": must be sen or yen`),
     (`{`, "must be JSON, but ends too soon"),
   )
-  with_tool(() => {
-    expect run_command("", input: [mold, part, shipment, line].join("\n"))
-      == CommandResult { exit_code: 1, stderr: "trueup: line 4: {problem}\n" }
-  })
+  expect_refused([mold, part, shipment, line], problem)
 }
 
 test "a replacement that's too short-lived is refused with the life that it needs" with scenarios {
   line = `{"type":"replace","mold":"M","cost":900,"rated_life":99}`
   problem = "mold M wore out early, so its replacement needs a rated life of at least 100"
-  with_tool(() => {
-    expect run_command("", input: [mold, part, line].join("\n"))
-      == CommandResult { exit_code: 1, stderr: "trueup: line 3: {problem}\n" }
-  })
+  expect_refused([mold, part, line], problem)
 }
 
 test "a replacement with no forecast left is refused, naming the mold" with scenarios {
@@ -161,10 +163,7 @@ test "a replacement with no forecast left is refused, naming the mold" with scen
     `{"type":"replace","mold":"M","cost":900000}`,
   ]
   problem = "mold M has no forecast left to spread a replacement over"
-  with_tool(() => {
-    expect run_command("", input: journal_lines.join("\n"))
-      == CommandResult { exit_code: 1, stderr: "trueup: line 4: {problem}\n" }
-  })
+  expect_refused(journal_lines, problem)
 }
 
 test "a null amount or cap is refused, naming the line and the field" with scenarios {
@@ -172,11 +171,7 @@ test "a null amount or cap is refused, naming the line and the field" with scena
     (`{"type":"payment","id":"P","mold":"M","customer":"青葉","amount":null}`, "amount"),
     (`{"type":"cap","mold":"M","customer":"青葉","per_piece": null}`, "per_piece"),
   )
-  with_tool(() => {
-    result = run_command("", input: [mold, part, line].join("\n"))
-    expect (result.exit_code, result.stdout) == (1, "")
-    expect result.stderr.starts_with("trueup: line 3: \"{field}\": ")
-  })
+  expect_refused([mold, part, line], "\"{field}\": is null")
 }
 
 test "an id may be null, or the text null" with scenarios {
@@ -199,10 +194,7 @@ test "a repeated line with an id is named, with its type and its id" with scenar
     (`{"type":"replace","id":"X","mold":"M","cost":0}`, "replace X"),
     (`{"type":"payment","id":"X","mold":"M","customer":"青葉"}`, "payment X"),
   )
-  with_tool(() => {
-    expect run_command("", input: [mold, part, shipment, line, line].join("\n"))
-      == CommandResult { exit_code: 1, stderr: "trueup: line 5: {record} is already recorded\n" }
-  })
+  expect_refused([mold, part, shipment, line, line], "{record} is already recorded")
 }
 
 test "an empty journal exits with 0, and prints nothing" with scenarios {
