@@ -1,5 +1,6 @@
 // Numbers at the ends of their ranges may be refused, but must never crash the ledger.
-import ./events { Refusal }
+import json
+import ./events { Event, Refusal }
 import ./helpers {
   cap, cost, discontinue, forecast, ledger_of, mold, part, payment, redesign, reject, rounding,
   scrap, ship, worn_out,
@@ -43,37 +44,47 @@ test "huge numbers are recorded or refused" (moves: List<Move>) {
   }
 }
 
+const billion = 1_000_000_000
+
+const history_in_billions: List<Event> = [
+  // M is revised in every way, and ends in a lump sum.
+  mold("M", 10 * billion),
+  part("A", 10 * billion, ["M"]),
+  ship("S", "A", 4 * billion),
+  reject("S", billion),
+  scrap("A", billion),
+  forecast("A", 20 * billion),
+  cost("M", "Aoba", 12 * billion),
+  worn_out("M", 8 * billion, billion),
+  redesign("A", ["M"], 1_000_000_000),
+  discontinue("A"),
+  // N ends in a true-up.
+  mold("N", 10 * billion),
+  payment("P", "N", 3 * billion),
+  cap("N", 1_000_000_000),
+  part("B", 2, ["N"]),
+  ship("T", "B", 2),
+  // O is rounded up to the yen, and ends in a refund.
+  mold("O", 10 * billion),
+  part("C", 3, ["O"]),
+  rounding(:yen),
+  ship("U", "C", 3),
+]
+
 // The claims let any event be refused as too large, and the audited histories are small.
 test "every kind of event is accepted at billions of yen and of pieces" {
-  billion = 1_000_000_000
-  books = ledger_of([
-    mold("M", 10 * billion),
-    part("A", 10 * billion, ["M"]),
-    ship("S", "A", 4 * billion),
-    reject("S", billion),
-    scrap("A", billion),
-    forecast("A", 20 * billion),
-    cost("M", "Aoba", 12 * billion),
-    worn_out("M", 8 * billion, billion),
-    redesign("A", ["M"], 1_000_000_000),
-    discontinue("A"),
-  ])
-  line = statement.of(books).accounts[0]
-  expect (line.cost, line.surcharges, line.lump_sums) == (20 * billion, 3 * billion, 17 * billion)
+  [m, n, o] =
+    statement.of(ledger_of(history_in_billions)).accounts else panic("there are three molds")
+  expect (m.cost, m.surcharges, m.lump_sums) == (20 * billion, 3 * billion, 17 * billion)
+  expect (n.surcharges, n.payments, n.true_ups) == (2 * billion, 3 * billion, 5 * billion)
+  expect (o.surcharges, o.refunds) == (10 * billion + 2, 2)
 }
 
-test "caps, payments and true-ups are accepted at billions of yen" {
-  billion = 1_000_000_000
-  books = ledger_of([
-    mold("M", 10 * billion),
-    payment("P", "M", 3 * billion),
-    cap("M", 1_000_000_000),
-    part("A", 2, ["M"]),
-    ship("S", "A", 2),
-  ])
-  line = statement.of(books).accounts[0]
-  expect (line.surcharges, line.payments, line.true_ups) == (2 * billion, 3 * billion, 5 * billion)
+test "the history in billions leaves out no kind of event" (event: Event) {
+  expect history_in_billions.map(kind_of).has(kind_of(event))
 }
+
+fn kind_of(event: Event) -> Text { json.parse(json.encode(event)).at("type").text() }
 
 test "the largest cost is recovered to the yen over the largest forecast" {
   most: Quantity = 999_999_999_999_999
