@@ -1,8 +1,11 @@
 // Runs generated histories past an auditor, who keeps separate books from the events alone.
-// After each event, the ledger's outcome and statement have to match what NOTES.md's rules give.
+// After each event, the ledger's outcome and statement have to match the rules in README.md and
+// NOTES.md.
 import random
 import ./account { Amounts }
-import ./events { Event, Kind, NewMold, NewPart, Outcome, Posting, Refusal, Replacement }
+import ./events {
+  Event, Kind, NewMold, NewPart, Outcome, Posting, PriceChange, Refusal, Replacement,
+}
 import ./helpers
 import ./ledger { Ledger }
 import ./replacement { Reason }
@@ -68,6 +71,14 @@ data Tab {
 }
 
 fn Tab.owed(self) -> Int { @agreed + @replacements - @paid }
+
+data TabName { mold: Text, customer: Text }
+
+fn Tab.name(self) -> TabName { TabName { mold: @mold, customer: @customer } }
+
+fn tabs_of(customer: Str, molds: [Text]) -> List<TabName> {
+  molds.map(mold => TabName { mold, customer })
+}
 
 // What one event billed, less any credit for its rejects since, and the cost as it stood then.
 data Charge { shipment: Text?, billed: Int, cost: Int }
@@ -207,7 +218,7 @@ fn Auditor.repeated(self, kind: Kind, slip: Slip?) -> Refusal? {
 
 fn Auditor.refuses(edit self, event: Event, reason: Refusal) {
   expect @books.record(event) fails reason
-  expect statement.of(@books) == @statement()
+  @compare_statements()
 }
 
 fn Auditor.play(edit self, move: Move) {
@@ -250,7 +261,7 @@ fn Auditor.add_mold(edit self, mold: Str, rated_life: Life, shares: Map<Customer
 
   @tools[mold] = Tool { rated_life }
   for customer, agreed in new.costs { @tabs.push(Tab { mold, customer, agreed }) }
-  @audit(:mold(new), [], [])
+  @audit(:mold(new))
 }
 
 fn Auditor.add_design(edit self, design: Design) {
@@ -268,7 +279,7 @@ fn Auditor.add_design(edit self, design: Design) {
 
   if @missing_share(design) is some(reason) { return @refuses(event, reason) }
   @designs.push(design)
-  @audit(event, [design.customer], design.molds)
+  @audit(event, respread: tabs_of(design.customer, design.molds))
 }
 
 fn Auditor.agree(edit self, mold: Str, customer: Str, agreed: Money) {
@@ -280,7 +291,7 @@ fn Auditor.agree(edit self, mold: Str, customer: Str, agreed: Money) {
     @tabs.push(Tab { mold, customer, agreed })
   }
 
-  @audit(event, [customer], [mold])
+  @audit(event, respread: [TabName { mold, customer }])
 }
 
 fn Auditor.ship(edit self, part: Str, pieces: Int) {
@@ -294,7 +305,7 @@ fn Auditor.ship(edit self, part: Str, pieces: Int) {
   })
 
   for mold in design.molds { @tools[mold].pressed += pieces }
-  @audit(event, [], [])
+  @audit(event)
 }
 
 fn Auditor.reject(edit self, number: u8, percent: Percent, slip: Slip?) {
@@ -314,7 +325,7 @@ fn Auditor.reject(edit self, number: u8, percent: Percent, slip: Slip?) {
   }
 
   @deliveries[index].good -= pieces
-  @audit(event, [], [])
+  @audit(event)
 }
 
 // Whether rejected pieces would stay out of this design's forecast.
@@ -330,7 +341,7 @@ fn Auditor.scrap(edit self, part: Str, pieces: Pieces, slip: Slip?) {
   index = @active(part) else return @refuses(event, @why_inactive(part))
   @slips.push((:scrap, slip))
   for mold in @designs[index].molds { @tools[mold].pressed += pieces }
-  @audit(event, [], [])
+  @audit(event)
 }
 
 fn Auditor.revise(edit self, part: PartName, event: Event, change: fn(edit Design)) {
@@ -340,7 +351,7 @@ fn Auditor.revise(edit self, part: PartName, event: Event, change: fn(edit Desig
   change(edit after)
   if @missing_share(after) is some(reason) { return @refuses(event, reason) }
   @designs[index] = after
-  @audit(event, [before.customer], before.molds + after.molds)
+  @audit(event, respread: tabs_of(before.customer, before.molds + after.molds))
 }
 
 fn Auditor.replace_mold(edit self, mold: Str, money: Money, new_life: Life?, slip: Slip?) {
@@ -385,14 +396,14 @@ fn Auditor.replace_mold(edit self, mold: Str, money: Money, new_life: Life?, sli
   @tools[mold].rated_life = new_life else life
   @tools[mold].pressed = 0
   @tools[mold].maker_paid += money - due
-  @check(event, outcome, customers_pay.keys(), [mold])
+  @check(event, outcome, respread: customers_pay.map((customer, _) => TabName { mold, customer }))
 }
 
 fn Auditor.set_cap(edit self, mold: Str, customer: Str, most: CapSen?) {
   event = helpers.cap(mold, most.map(sen => Price.units(sen)), customer)
   index = @find_tab(mold, customer) else return @refuses(event, @why_no_tab(mold, customer))
   @tabs[index].cap = most
-  @audit(event, [customer], [mold])
+  @audit(event, respread: [TabName { mold, customer }])
 }
 
 fn Auditor.pay(edit self, mold: Str, customer: Str, money: Money?, slip: Slip) {
@@ -400,7 +411,7 @@ fn Auditor.pay(edit self, mold: Str, customer: Str, money: Money?, slip: Slip) {
   if @repeated(:payment, slip) is some(reason) { return @refuses(event, reason) }
   if @find_tab(mold, customer) is none { return @refuses(event, @why_no_tab(mold, customer)) }
   @slips.push((:payment, slip))
-  @audit(event, [customer], [mold])
+  @audit(event, respread: [TabName { mold, customer }])
 }
 
 fn Auditor.set_rounding(edit self, customer: Str, to: Unit) {
@@ -409,72 +420,107 @@ fn Auditor.set_rounding(edit self, customer: Str, to: Unit) {
   if molds.is_empty() { return @refuses(event, :no_shares(customer)) }
   @in_whole_yen.retain(name => name != customer)
   if to is :yen { @in_whole_yen.add(customer) }
-  @audit(event, [customer], molds)
+  @audit(event, respread: tabs_of(customer, molds))
 }
 
-fn Auditor.audit(edit self, event: Event, customers: [Text], molds: [Text]) {
+// Records an event other than a replacement, which should respread just the tabs in `respread`.
+fn Auditor.audit(edit self, event: Event, respread: [TabName] = []) {
   outcome = @books.record(event)
   expect outcome.replacement is none
-  @check(event, outcome, customers, molds)
+  @check(event, outcome, respread)
 }
 
-// These customers' balances on these molds should have been respread.
-fn Auditor.check(edit self, event: Event, outcome: Outcome, customers: [Text], molds: [Text]) {
-  shipment: Text? = match event {
-    :ship(new) => new.id
-    :reject(rejection) => rejection.shipment
-    else => none
+// Brings the auditor's own books up to date, and then compares the ledger's answers with them.
+fn Auditor.check(edit self, event: Event, outcome: Outcome, respread: [TabName]) {
+  postings = @update_tabs(event, respread)
+  compare_postings(outcome.postings, postings)
+  @compare_prices(outcome.prices)
+  @compare_statements()
+}
+
+// Settles every tab and sets its rate, and returns the money that should have moved.
+fn Auditor.update_tabs(edit self, event: Event, respread: [TabName]) -> List<Posting> {
+  var postings = List<Posting>()
+  for index in 0..@tabs.size {
+    var tab = @tabs[index]
+    amounts = @settle_tab(edit tab, event)
+    tab.rate = @next_rate(@tabs[index], tab, event, respread.has(tab.name()))
+    @tabs[index] = tab
+    if amounts != Amounts {} {
+      postings.push(Posting { mold: tab.mold, customer: tab.customer, amounts })
+    }
   }
 
-  traded: Text? = match event {
+  postings
+}
+
+fn Auditor.settle_tab(self, edit tab: Tab, event: Event) -> Amounts {
+  is_in_use = not @users(tab).is_empty()
+  tab.was_used = tab.was_used or is_in_use
+  is_no_longer_used = tab.was_used and not is_in_use
+  is_trued_up = tab.cap is not none
+    and @remaining(tab) == 0
+    and @users(tab).any(d => d.name == part_shipped_or_forecast(event))
+  rest: Rest = if is_no_longer_used { :lump_sum } else if is_trued_up { :true_up } else { :waits }
+  amounts = tab.settle(@earned(tab), payment_toward(tab, event), rest, shipment_of(event))
+
+  expect tab.paid >= 0 and tab.owed() >= 0
+  expect tab.owed() == 0 or not is_no_longer_used
+  amounts
+}
+
+fn part_shipped_or_forecast(event: Event) -> Text? {
+  match event {
     :ship(new) => new.part
     :forecast(new) => new.part
     else => none
   }
+}
 
-  var postings = List<Posting>()
-  for index in 0..@tabs.size {
-    var tab = @tabs[index]
-    is_in_use = not @users(tab).is_empty()
-    tab.was_used = tab.was_used or is_in_use
-    is_no_longer_used = tab.was_used and not is_in_use
-    was_paid_off = tab.owed() == 0
-    in_price = if was_paid_off { 0 } else { tab.rate }
-    is_respread = customers.has(tab.customer) and molds.has(tab.mold)
-    payment = if is_respread and event is :payment(new) { new.amount else tab.owed() } else { 0 }
-    is_trued_up =
-      tab.cap is not none and @remaining(tab) == 0 and @users(tab).any(d => d.name == traded)
-    rest: Rest = if is_no_longer_used { :lump_sum } else if is_trued_up { :true_up } else { :waits }
-    amounts = tab.settle(@earned(tab), payment, rest, shipment)
-    if amounts != Amounts {} {
-      postings.push(Posting { mold: tab.mold, customer: tab.customer, amounts })
-    }
+fn shipment_of(event: Event) -> Text? {
+  match event {
+    :ship(new) => new.id
+    :reject(rejection) => rejection.shipment
+    else => none
+  }
+}
 
-    expect tab.paid >= 0 and tab.owed() >= 0
-    expect tab.owed() == 0 or not is_no_longer_used
+fn payment_toward(tab: Tab, event: Event) -> Yen {
+  :payment(new) = event else return 0
+  if new.mold == tab.mold and new.customer == tab.customer { new.amount else tab.owed() } else { 0 }
+}
 
-    // A surcharge is set afresh by a respread, and otherwise rises only if it would fall short.
-    if tab.owed() > 0 and @remaining(tab) > 0 {
-      needed = @rate_over(tab, @remaining(tab))
-      tab.rate = if is_respread { needed } else { max(in_price, needed) }
-    } else if tab.owed() > 0 and (is_respread or was_paid_off) {
-      tab.rate = min(max(tab.rate, @carried(event, tab)), @rate_over(tab, 1))
-    }
+// The rate for a tab that has just been settled. `before` is how it stood before that.
+fn Auditor.next_rate(self, before: Tab, tab: Tab, event: Event, is_respread: Bool) -> Int {
+  if tab.owed() == 0 { return tab.rate }
 
-    if tab.owed() > 0 and tab.cap is some(most) and tab.rate > most { tab.rate = most }
-    if tab.owed() > 0 and @in_whole_yen.has(tab.customer) {
-      while tab.rate % 100 != 0 { tab.rate += 1 }
-      if tab.cap is some(most) and tab.rate > most { tab.rate -= 100 }
-    }
-
-    @tabs[index] = tab
+  // A surcharge is set afresh by a respread, and otherwise rises only if it would fall short.
+  var rate = tab.rate
+  if @remaining(tab) > 0 {
+    needed = @rate_over(tab, @remaining(tab))
+    rate = if is_respread or before.owed() == 0 { needed } else { max(rate, needed) }
+  } else if is_respread or before.owed() == 0 {
+    rate = min(max(rate, @carried(event, tab)), @rate_over(tab, 1))
   }
 
-  expect outcome.postings.size == postings.size
-  for posting in postings { expect outcome.postings.has(posting) }
+  if tab.cap is some(most) and rate > most { rate = most }
+  if @in_whole_yen.has(tab.customer) {
+    while rate % 100 != 0 { rate += 1 }
+    if tab.cap is some(most) and rate > most { rate -= 100 }
+  }
 
-  // An office that follows only the announced changes always has the right prices.
-  for change in outcome.prices {
+  rate
+}
+
+// They may come in any order.
+fn compare_postings(given: [Posting], expected: [Posting]) {
+  expect given.size == expected.size
+  for posting in expected { expect given.has(posting) }
+}
+
+// An office that follows only the announced changes always has the right prices.
+fn Auditor.compare_prices(edit self, announced: [PriceChange]) {
+  for change in announced {
     expect change.was.map(was => was.units) == @quoted.get(change.part)
     expect change.was != change.now
     @quoted[change.part] = change.now.units
@@ -483,9 +529,9 @@ fn Auditor.check(edit self, event: Event, outcome: Outcome, customers: [Text], m
   for design in @designs.filter(d => d.is_active) {
     expect @quoted[design.name] == design.base_sen + @rates(design).values().sum()
   }
-
-  expect statement.of(@books) == @statement()
 }
+
+fn Auditor.compare_statements(self) { expect statement.of(@books) == @statement() }
 
 fn Auditor.expected_true_up(self, tab: Tab) -> Int {
   if tab.cap is none or @users(tab).is_empty() { return 0 }
