@@ -46,8 +46,9 @@ In these, "I" is a customer.
   lower of its last rate and the rate that a forecast of one more piece would give. Such a reject starts
   from the rate that its pieces carried for that mold, if that's higher than the last rate.
 - Whenever a surcharge is set, raised or started again, it's rounded up to the customer's unit and then
-  held to the cap, and the result becomes the last rate. So with no forecast left, lifting a cap or going
-  back to sen moves no price back. An event that leaves nothing owed leaves the last rate alone.
+  held to the cap, and the result becomes the last rate. So with no forecast left, lifting a cap
+  raises no price, and going back to sen doesn't undo the rounding. An event that leaves nothing owed
+  leaves the last rate alone.
 
 ### Caps, true-ups and rounding
 - A cap may be 0. It lasts, through replacements and being paid off, until another `cap` record replaces
