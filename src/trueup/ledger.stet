@@ -471,6 +471,8 @@ pub fn Ledger.record(edit self, event: Event) -> Outcome fails Refusal {
   prove every id: AccountId { @account(id).surcharge() == surcharge_of(@accounts.get(id)) }
 
   @commit(change, steps)
+
+  // No part has changed its customer, so a shipment's rates are still for the same accounts.
   prove every part_id, was in old @parts { @parts.get(part_id)?.customer == was.customer }
   prove if change.shipment is some(shipment) {
     every id: AccountId {

@@ -2,6 +2,7 @@
 part of changes
 
 fn reject(books: Ledger, rejection: Rejection) -> Change {
+  // These are this event's part of `for_event`'s claims, which are much quicker to prove here.
   claim succeeds == is_valid(:reject(rejection), books)
   claim if succeeds {
     every id, _ in result.actions { books.accounts.has(id) }

@@ -2,6 +2,7 @@
 part of changes
 
 fn replace_mold(books: Ledger, worn: WornMold) -> Change {
+  // These are this event's part of `for_event`'s claims, which are much quicker to prove here.
   claim if is_valid(:replace(worn), books) { succeeds or fails TooLarge } else { fails }
   claim if succeeds {
     every id, _ in result.actions { books.accounts.has(id) }
